@@ -22,13 +22,13 @@ pub type Voice = male(MaleId) | decoy(Int)
 // `start` is the tick at which the call began.
 pub type Call {
   pub readonly voice: Voice,
-  pub readonly start: Int,
+  pub readonly start: Size,
   pub readonly at: Spot,
   pub readonly power: Power,
 }
 
 // A decoy is a toy, so it needs neither a pad nor a reserve.
-pub fn Call.of_decoy(id: Int, start: Int, at: Spot, power: Power) -> Call {
+pub fn Call.of_decoy(id: Int, start: Size, at: Spot, power: Power) -> Call {
   Call { voice: :decoy(id), start, at, power }
 }
 
@@ -94,7 +94,7 @@ pub fn Roster.feed(edit self, male: MaleId, meal: Reserve) {
 }
 
 // A male can call just when he holds a pad and has a unit to spend.
-pub fn Roster.call(edit self, male: MaleId, start: Int, at: Spot, power: Power) -> Call? {
+pub fn Roster.call(edit self, male: MaleId, start: Size, at: Spot, power: Power) -> Call? {
   spec before = old @accounts[male]
   claim (result is not none) == (before.pad is not none and before.reserve > 0)
   claim if result is some(call) {
