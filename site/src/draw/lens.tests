@@ -1,0 +1,11 @@
+test "the whole pond shows in a window of any shape" {
+  (width, height) = each((1280, 800), (390, 844), (3000, 600), (700, 700), (0, 0))
+  lens = Lens(F32(width), F32(height))
+  corner = lens.place_under(vec2(1, 1))
+  expect corner.x > shore.half_size.x and corner.y > shore.half_size.y
+  expect lens.place_under(vec2(0, 0)) == corner * -1
+}
+
+test "the top of a tall window is the left end of the pond" {
+  expect Lens(400, 640).place_under(vec2(0.5, 0)) == vec2(-80, 0)
+}

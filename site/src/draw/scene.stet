@@ -1,0 +1,67 @@
+// Draws the pond from the bottom up, and then develops the picture.
+import browser
+import gpu
+import graphics { Frame, RenderPass, Sampler, Texture }
+import shading { Rgb, Vec2, black, direction, exp, sqrt, transparent }
+import ../pond/pond { Pond }
+import ./lens { Lens }
+import ./lilies
+import ./night { Night }
+import ./water
+
+// A texture with smaller copies of itself is cheap to blur.
+const blurrable = Sampler { repeats: false, srgb: false, most_mipmaps: 5 }
+
+pub fn draw(pond: Pond, canvas: HTMLCanvasElement) {
+  var frame = Frame.new(canvas)
+  lens = Lens(F32(frame.width), F32(frame.height))
+  (width, height) = (max(frame.width, frame.height), min(frame.width, frame.height))
+  night = Night { lens, time: pond.time(), pixel: lens.camera.size.y / F32(height) }
+
+  scene = frame.render_to_texture(width, height, transparent, sampler: blurrable, (edit pass) => {
+    pass.camera = lens.camera
+    pass.fill(pixel => water.color_at(pixel.position_2d(), night))
+    draw_surface(edit pass, pond, night)
+  })
+
+  glow = frame.render_to_texture(320, 200, transparent, (edit pass) => {
+    pass.fill(pixel => blur(scene, pixel.uv, night))
+  })
+
+  frame.render_to_screen(black, (edit pass) => pass.fill(pixel => {
+    uv = lens.turn(pixel.uv)
+    vignette = 1.15 - (uv - 0.5).length_squared() * 0.9
+    develop((scene.sample(uv).rgb() + glow.sample(uv).rgb() * 0.3) * vignette)
+  }))
+}
+
+fn draw_surface(edit pass: RenderPass, pond: Pond, night: Night) {
+  pass.draw_quads(
+    gpu.Buffer.of(pond.pads),
+    :alpha,
+    pad => lilies.quad(pad),
+    (pixel, pad) => lilies.color_at(pad, pixel.position_2d(), night),
+  )
+}
+
+const blur_samples = 20
+
+// Turning by this much each time spreads samples evenly around a point.
+const golden_angle: F32 = 2.39996
+
+fn blur(scene: Texture, uv: Vec2, night: Night) -> Rgb {
+  var sum = black
+  for k in 0..blur_samples {
+    reach = (F32(k) + 0.5) / F32(blur_samples) * 4
+    offset = direction(F32(k) * golden_angle) * reach / night.lens.camera.size
+    sum += scene.sample(uv + offset, (sqrt(reach) * 0.9 / night.pixel).log2()).rgb()
+  }
+
+  sum / F32(blur_samples)
+}
+
+// Shadows deepen, and bright light fades gently toward white, as they do on film.
+fn develop(light: Rgb) -> Rgb {
+  spill = (light.r + light.g + light.b).powi(2) * 0.012
+  light.map(amount => (1 - exp((max(amount, 0) + spill) * -1.7)).pow(1.2))
+}
