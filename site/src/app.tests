@@ -30,7 +30,7 @@ test "the pond is dark blue water, with a moon in it and a green leaf at each pa
   water = color_at(tab, vec2(-12, 24))
   expect water.r < water.g < water.b < 60
   expect color_at(tab, vec2(36, -19)).b > 150
-  for pad in Pond(1).pads {
+  for pad in Pond(1).habitat.pads {
     expect is_leaf(color_at(tab, pad.at - direction(pad.angle) * 3))
   }
 }

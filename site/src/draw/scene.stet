@@ -16,7 +16,7 @@ pub fn draw(pond: Pond, canvas: HTMLCanvasElement) {
   var frame = Frame.new(canvas)
   lens = Lens(F32(frame.width), F32(frame.height))
   (width, height) = (max(frame.width, frame.height), min(frame.width, frame.height))
-  night = Night { lens, time: pond.time(), pixel: lens.camera.size.y / F32(height) }
+  night = Night { lens, time: pond.habitat.time(), pixel: lens.camera.size.y / F32(height) }
 
   scene = frame.render_to_texture(width, height, transparent, sampler: blurrable, (edit pass) => {
     pass.camera = lens.camera
@@ -37,7 +37,7 @@ pub fn draw(pond: Pond, canvas: HTMLCanvasElement) {
 
 fn draw_surface(edit pass: RenderPass, pond: Pond, night: Night) {
   pass.draw_quads(
-    gpu.Buffer.of(pond.pads),
+    gpu.Buffer.of(pond.habitat.pads),
     :alpha,
     pad => lilies.quad(pad),
     (pixel, pad) => lilies.color_at(pad, pixel.position_2d(), night),

@@ -1,20 +1,25 @@
 // Everything that lives in the pond, moved on a tick at a time. Nothing here draws.
-import random { Rng }
-import ../rules/beat
-import ./pads { Pad }
+import ../rules/beat { period }
+import ../rules/roster { male_count }
+import ./habitat { Attention, Habitat }
+import ./males { Male }
 
-pub type Pond { pub readonly now: Size = 0, pub readonly pads: List<Pad>, rng: Rng }
+pub type Pond { pub readonly habitat: Habitat, pub readonly males: List<Male> }
 
 // The same seed always gives the same night.
 pub fn Pond.new(seed: Int) -> Pond {
-  var rng = random.new(seed)
-  Pond { pads: pads.plant(edit rng), rng }
+  var habitat = Habitat(seed), males = List<Male>()
+  for id in 0..male_count { males.push(Male(id, edit habitat)) }
+
+  // One round is played at once, so that the first picture has ripples in it.
+  var pond = Pond { habitat, males }
+  for _ in 0..period { pond.step() }
+  pond
 }
 
-// In seconds. It starts over after a few hours, before an F32 is too coarse to animate by.
-pub fn Pond.time(self) -> F32 { F32(@now % 1_000_000) / F32(beat.ticks_per_second) }
+pub fn Pond.set_attention(edit self, attention: Attention) { @habitat.attention = attention }
 
 pub fn Pond.step(edit self) {
-  @now += 1
-  pads.step(edit @pads, @time())
+  @habitat.step()
+  for edit male in @males { male.step(edit @habitat) }
 }

@@ -1,0 +1,65 @@
+// What all the pond's creatures share: the time, the pads, the calls in the air and the ripples.
+import random { Rng }
+import shading { Vec2 }
+import ../rules/beat { Phase, max_shift, period }
+import ../rules/roster { Call, Roster, Spot }
+import ./pads { Pad }
+import ./shore
+
+pub const ripple_ticks = 170
+
+// A call's ripple has that call's phase, and a splash's has none. `reach` is how far it spreads.
+pub data Ripple { at: Vec2, born: Size, reach: F32, phase: Phase? = none }
+
+// How many of his loudest neighbors each male keeps track of.
+pub type Attention = Int where 1 <= it <= 4
+
+// `air` has the latest call of each voice that has called in the last round.
+pub data Habitat {
+  now: Size = 0,
+  pads: List<Pad>,
+  roster: Roster = Roster(),
+  air: List<Call> = [],
+  ripples: List<Ripple> = [],
+  attention: Attention = 2,
+  rng: Rng,
+}
+
+pub fn Habitat.new(seed: Int) -> Habitat {
+  var rng = random.new(seed)
+  Habitat { pads: pads.plant(edit rng), rng }
+}
+
+// In seconds. It starts over after a few hours, before an F32 is too coarse to animate by.
+pub fn Habitat.time(self) -> F32 { F32(@now % 1_000_000) / F32(beat.ticks_per_second) }
+
+pub fn Habitat.between(edit self, low: F32, high: F32) -> F32 {
+  shore.between(edit @rng, low, high)
+}
+
+pub fn Habitat.step(edit self) {
+  @now += 1
+  now = @now
+  pads.step(edit @pads, @time())
+  @air.retain(call => now - call.start <= period + max_shift)
+  @ripples.retain(ripple => now - ripple.born < ripple_ticks)
+}
+
+pub fn Habitat.sound(edit self, call: Call) {
+  @air.retain(other => other.voice != call.voice)
+  @air.push(call)
+  @ripples.push(Ripple {
+    at: place_of(call.at),
+    born: call.start,
+    reach: F32(call.power).sqrt() * 2.3,
+    phase: beat.phase_of(call.start),
+  })
+}
+
+// The rules of hearing measure places in whole numbers.
+pub fn spot_of(at: Vec2) -> Spot {
+  tenths = (at * 10).map(shading.round)
+  Spot { x: tenths.x.to_int_clamped(-2000, 2000), y: tenths.y.to_int_clamped(-2000, 2000) }
+}
+
+pub fn place_of(spot: Spot) -> Vec2 { shading.vec2(F32(spot.x), F32(spot.y)) / 10 }

@@ -1,0 +1,60 @@
+import ../rules/beat { call_ticks, distance, ticks_per_second }
+import ../rules/roster { full_reserve, male_count }
+import ./teams
+
+// Callers who stay where they are. Swaying pads would keep changing who's loudest, so that somebody
+// would always be on his way to another team.
+data Choir { habitat: Habitat, songs: List<Song> }
+
+fn Choir.new(seed: Int) -> Choir {
+  var habitat = Habitat(seed), songs = List<Song>()
+  for id in 0..male_count {
+    habitat.roster.feed(id, full_reserve)
+    _ = habitat.roster.take_pad(id, id)
+    songs.push(Song {
+      singer: id,
+      power: 70 + habitat.rng.below(70),
+      due: 1 + habitat.rng.below(period),
+    })
+  }
+
+  Choir { habitat, songs }
+}
+
+fn Choir.sing_for(edit self, seconds: Int) {
+  for _ in 0..seconds * ticks_per_second {
+    @habitat.step()
+    for id, edit song in @songs { song.step(copy @habitat.pads[id].root, edit @habitat) }
+  }
+}
+
+// How many callers overlap a neighbor whom they track.
+fn Choir.collisions(self) -> Int {
+  @habitat.air.count(call => {
+    near = hearing.neighbors(@habitat.air, call.voice, call.at, @habitat.attention).tracked
+    phases(near).any(phase => distance(phase, beat.phase_of(call.start)) < call_ticks)
+  })
+}
+
+fn Choir.team_count(self) -> Int { teams.find(phases(@habitat.air)).size }
+
+// Listening isn't always mutual, so in about one layout in twelve a few frogs go on chasing each
+// other around. These five layouts all settle, the fourth only because strides are uneven.
+test "a jumble of callers sorts itself into three teams that keep out of each other's way" {
+  var choir = Choir(each(1..=5))
+  choir.sing_for(2)
+  expect choir.collisions() > 6
+  choir.sing_for(50)
+  expect choir.collisions() == 0 and choir.team_count() == 3
+}
+
+test "frogs who track one neighbor make two teams, and those who track four make more than three" {
+  var choir = Choir(1)
+  choir.habitat.attention = 1
+  choir.sing_for(40)
+  expect choir.collisions() == 0 and choir.team_count() == 2
+
+  choir.habitat.attention = 4
+  choir.sing_for(40)
+  expect choir.team_count() > 3
+}
