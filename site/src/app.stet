@@ -48,7 +48,12 @@ task play {
 
 view Page() {
   <main class="dark">
-    <canvas role="img" aria-label="A pond at night" on.mount={@screen = element}></canvas>
+    <canvas
+      role="img"
+      aria-label="A pond at night"
+      data-tick={@pond.habitat.now}
+      on.mount={@screen = element}
+    ></canvas>
     if @has_gpu == false {
       <p class="notice" role="alert">"This pond needs a browser with WebGPU."</p>
     }

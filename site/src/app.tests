@@ -1,38 +1,63 @@
-// These open the page on a GPU, and look in its picture. The same seed always gives the same night,
-// so a twin of the page's pond says where to look.
-import shading { Vec2, direction, vec2 }
-import test_tabs { BrowserTab, TestColor, css, open_blank_tab, open_tab, role, wait }
+import shading { Rgb, direction, vec2 }
+import test_tabs { open_tab, role }
+import ./draw/hues
+import ./draw/rings { Ring }
+import ./outing { Outing, brightness, glows_like }
+import ./pond/pads { room_at }
+import ./pond/shore
 
 with test_tabs
 
-// In a window of this size, the pond has four pixels to a unit, and its middle is in the middle.
-const width = 640
-const height = 400
+fn is_leaf(color: Rgb) -> Bool { 0.1 < color.g < 0.4 and color.g > max(color.r, color.b) }
 
-fn open_pond() -> BrowserTab {
-  tab = open_blank_tab()
-  tab.add_gpu()
-  tab.resize(width, height)
-  tab.visit("/")
-  wait(50ms)
-  tab
-}
-
-fn color_at(tab: BrowserTab, at: Vec2) -> TestColor {
-  tab.color_at(css("canvas"), F64(at.x) * 4 + F64(width / 2), F64(at.y) * 4 + F64(height / 2))
-}
-
-fn is_leaf(color: TestColor) -> Bool { color.g > 40 and color.g > color.b + 10 }
-
-test "the pond is dark blue water, with a moon in it and a green leaf at each pad" {
+test "the pond is dark blue water, with a moon in it and a leaf at each free pad" {
   set_time_limit(2m)
-  tab = open_pond()
-  water = color_at(tab, vec2(-12, 24))
-  expect water.r < water.g < water.b < 60
-  expect color_at(tab, vec2(36, -19)).b > 150
-  for pad in Pond(1).habitat.pads {
-    expect is_leaf(color_at(tab, pad.at - direction(pad.angle) * 3))
+  var outing = Outing()
+  outing.look()
+
+  // Some of these places are under a leaf or a ripple.
+  across = List.filled_by(20, k => outing.color_at(vec2(F32(k) * 5 - 50, 24)))
+  expect across.count(color => color.r < color.b and brightness(color) < 0.25) >= 8
+  expect outing.color_at(vec2(36, -19)).b > 0.6
+  for id, pad in outing.twin.habitat.pads {
+    if not outing.twin.habitat.roster.is_free(id) { continue }
+    expect is_leaf(outing.color_at(pad.at - direction(pad.angle) * 2))
   }
+}
+
+test "each caller's back, and the crest of his ripple, have the color of his moment" {
+  set_time_limit(2m)
+  var outing = Outing()
+  outing.look()
+  habitat = outing.twin.habitat
+  for male in outing.twin.males {
+    expect glows_like(outing.color_at(male.at), hues.of_phase(male.song.phase()))
+  }
+
+  fresh = habitat.ripples.filter(ripple => 25 < habitat.now - ripple.born < 50)
+  expect fresh.size >= 2
+  for ripple in fresh {
+    radius = Ring.of(ripple, habitat.now).radius
+    crest = List
+      .filled_by(12, k => ripple.at + direction(F32(k) * 0.52) * radius)
+      .filter(at => room_at(at, habitat.pads) > 1 and shore.depth(at) > 2)
+    hue = hues.of_phase(beat.phase_of(ripple.born))
+    expect crest.count(at => glows_like(outing.color_at(at), hue)) * 2 > crest.size
+  }
+}
+
+test "a caller's sacs swell while he calls, and not between calls" {
+  set_time_limit(2m)
+  var outing = Outing()
+  outing.look_when(
+    pond => pond.males[0].song.last_call is some(start) and 2 < pond.habitat.now - start < 14
+  )
+  male = copy outing.twin.males[0]
+  cheek = male.at + vec2(1.2, 2).rotate(direction(male.heading))
+  expect brightness(outing.color_at(cheek)) > 0.85
+  outing.pass_frames(3)
+  outing.look()
+  expect brightness(outing.color_at(cheek)) < 0.7
 }
 
 test "a browser without WebGPU is told so" {

@@ -22,9 +22,9 @@ pub fn color_at(pad: Pad, at: Vec2, night: Night) -> Rgba {
   slope = outward.perpendicular() * (sin(between_veins * 2 * pi) * from_middle * 0.16)
     - outward * (rim * 0.7)
 
-  green = rgb(0.022, 0.1, 0.04).mix(rgb(0.06, 0.12, 0.028), fract(pad.radius * 37))
+  green = rgb(0.012, 0.06, 0.036).mix(rgb(0.03, 0.07, 0.026), fract(pad.radius * 37))
   mottled = green * (0.7 + noise(local * 0.9 + pad.radius * 20) * 0.35 + from_middle * 0.2)
-  color = (mottled + green * vein).mix(rgb(0.13, 0.14, 0.05), rim * 0.6) * night.light(at, slope)
+  color = (mottled + green * vein).mix(rgb(0.07, 0.11, 0.05), rim * 0.6) * night.light(at, slope)
   shadow = smoothstep(1.2, -0.8, (offset + moonward * 0.7).length() - pad.radius) * 0.7
   black.mix(color, leaf).with_alpha(max(leaf, shadow))
 }

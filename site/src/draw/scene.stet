@@ -4,9 +4,11 @@ import gpu
 import graphics { Frame, RenderPass, Sampler, Texture }
 import shading { Rgb, Vec2, black, direction, exp, sqrt, transparent }
 import ../pond/pond { Pond }
+import ./cast
 import ./lens { Lens }
 import ./lilies
 import ./night { Night }
+import ./rings { Ring }
 import ./water
 
 // A texture with smaller copies of itself is cheap to blur.
@@ -16,8 +18,13 @@ pub fn draw(pond: Pond, canvas: HTMLCanvasElement) {
   var frame = Frame.new(canvas)
   lens = Lens(F32(frame.width), F32(frame.height))
   (width, height) = (max(frame.width, frame.height), min(frame.width, frame.height))
-  night = Night { lens, time: pond.habitat.time(), pixel: lens.camera.size.y / F32(height) }
+  ripples = frame.render_to_texture(width, height, transparent, sampler: blurrable, (edit pass) => {
+    pass.camera = lens.camera
+    draw_ripples(edit pass, pond)
+  })
 
+  time = pond.habitat.time()
+  night = Night { lens, time, pixel: lens.camera.size.y / F32(height), ripples }
   scene = frame.render_to_texture(width, height, transparent, sampler: blurrable, (edit pass) => {
     pass.camera = lens.camera
     pass.fill(pixel => water.color_at(pixel.position_2d(), night))
@@ -35,12 +42,27 @@ pub fn draw(pond: Pond, canvas: HTMLCanvasElement) {
   }))
 }
 
+fn draw_ripples(edit pass: RenderPass, pond: Pond) {
+  pass.draw_quads(
+    gpu.Buffer.of(pond.habitat.ripples.map(ripple => Ring.of(ripple, pond.habitat.now))),
+    :sum,
+    ring => ring.quad(),
+    (pixel, ring) => ring.color_at(pixel.position_2d()),
+  )
+}
+
 fn draw_surface(edit pass: RenderPass, pond: Pond, night: Night) {
   pass.draw_quads(
     gpu.Buffer.of(pond.habitat.pads),
     :alpha,
     pad => lilies.quad(pad),
     (pixel, pad) => lilies.color_at(pad, pixel.position_2d(), night),
+  )
+  pass.draw_quads(
+    gpu.Buffer.of(cast.figures(pond)),
+    :premultiplied,
+    figure => figure.quad(),
+    (pixel, figure) => figure.color_at(pixel.position_2d(), night),
   )
 }
 

@@ -7,7 +7,8 @@ const deep_water = rgb(0.0012, 0.004, 0.011)
 const shallow_water = rgb(0.002, 0.017, 0.024)
 
 pub fn color_at(at: Vec2, night: Night) -> Rgb {
-  slope = breeze(at, night.time)
+  swell = night.swell(at)
+  slope = breeze(at, night.time) + swell * 0.9
   depth = shore.depth(at) + (noise(at * 0.35) - 0.5) * 1.6
   if depth < -1 { return bank(at, depth, night) }
 
@@ -15,6 +16,7 @@ pub fn color_at(at: Vec2, night: Night) -> Rgb {
   water = deep_water.mix(shallow_water, shallows * 0.8 + noise(at * 0.06) * 0.25)
     + bed(at + slope * 2) * (0.06 + shallows)
     + sky(at + slope * 5, night.time) * smoothstep(0, 7, depth)
+    + night.call_light(at, 0) * (0.8 + noise(at * 0.45 + night.time * 0.3) * 0.5)
   lapping = exp(-(depth - 0.35 - slope.x).powi(2) * 14) * noise(at * 0.2 + night.time * 0.2)
   bank(at, depth, night).mix(water + moonlight * (lapping * 0.03), smoothstep(-0.25, 0.25, depth))
 }

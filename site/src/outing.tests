@@ -1,0 +1,75 @@
+// Helpers for tests that open the page on a GPU, and look in its picture. The same seed always
+// gives the same night, so a twin of the page's pond, kept in step with it, says where to look.
+import shading { Rgb, Vec2, rgb, vec3 }
+import test_tabs { BrowserTab, css, open_blank_tab, wait }
+import ./pond/pond { Pond }
+
+// In a window of this size, the pond has six pixels to a unit, and its middle is in the middle.
+const width = 960
+const height = 600
+
+pub data Outing { tab: BrowserTab, twin: Pond }
+
+// It runs at four frames a second, and only draws when it's asked to look.
+pub fn Outing.new() -> Outing {
+  tab = open_blank_tab()
+  tab.add_gpu()
+  tab.resize(width, height)
+  tab.set_frame_rate(4)
+  tab.set_gpu_drawing(false)
+  tab.visit("/")
+  var outing = Outing { tab, twin: Pond(1) }
+  outing.pass_frames(1)
+  outing
+}
+
+pub fn Outing.pass_frames(edit self, count: Int) {
+  wait(250ms * count)
+  tick = @tab.attribute(css("canvas"), "data-tick")?.to_int() else panic("the page has no clock")
+  while @twin.habitat.now < tick { @twin.step() }
+}
+
+// Draws the next frame.
+pub fn Outing.look(edit self) {
+  @tab.set_gpu_drawing(true)
+  @pass_frames(1)
+  @tab.set_gpu_drawing(false)
+}
+
+// Draws the first frame in which `is_ready` holds of the pond.
+pub fn Outing.look_when(edit self, is_ready: fn(Pond) -> Bool) {
+  var ahead = copy @twin
+  for frame in 0..600 {
+    for _ in 0..15 { ahead.step() }
+    if is_ready(ahead) {
+      @pass_frames(frame)
+      @look()
+      return
+    }
+  }
+
+  panic("the pond never came to that")
+}
+
+fn pixel_of(at: Vec2) -> (F64, F64) {
+  (F64(at.x) * 6 + F64(width / 2), F64(at.y) * 6 + F64(height / 2))
+}
+
+// Each channel is from 0.0 to 1.0, as the screen shows it.
+pub fn Outing.color_at(self, at: Vec2) -> Rgb {
+  (x, y) = pixel_of(at)
+  color = @tab.color_at(css("canvas"), x, y)
+  rgb(F32(color.r), F32(color.g), F32(color.b)) / 255
+}
+
+pub fn brightness(color: Rgb) -> F32 { max(color.r, max(color.g, color.b)) }
+
+// Whether a color on the screen is bright, and has about the hue of this light.
+pub fn glows_like(color: Rgb, light: Rgb) -> Bool {
+  brightness(color) > 0.4 and tint(color).dot(tint(light.to_srgb())) > 0.85
+}
+
+// Which way a color leans from gray.
+fn tint(color: Rgb) -> shading.Vec3 {
+  (vec3(color.r, color.g, color.b) - (color.r + color.g + color.b) / 3).normalize_or_zero()
+}
