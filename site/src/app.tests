@@ -30,11 +30,13 @@ test "each caller's back, and the crest of his ripple, have the color of his mom
   var outing = Outing()
   outing.look()
   habitat = outing.twin.habitat
-  for male in outing.twin.males {
-    expect glows_like(outing.color_at(male.at), hues.of_phase(male.song.phase()))
+  for male in outing.twin.males.filter(male => male.role is :calling) {
+    expect glows_like(outing.color_at(male.body.at), hues.of_phase(male.song.phase()))
   }
 
-  fresh = habitat.ripples.filter(ripple => 25 < habitat.now - ripple.born < 50)
+  fresh = habitat.ripples.filter(
+    ripple => ripple.phase is not none and 25 < habitat.now - ripple.born < 50
+  )
   expect fresh.size >= 2
   for ripple in fresh {
     radius = Ring.of(ripple, habitat.now).radius
@@ -53,11 +55,27 @@ test "a caller's sacs swell while he calls, and not between calls" {
     pond => pond.males[0].song.last_call is some(start) and 2 < pond.habitat.now - start < 14
   )
   male = copy outing.twin.males[0]
-  cheek = male.at + vec2(1.2, 2).rotate(direction(male.heading))
+  cheek = male.body.at + vec2(1.2, 2).rotate(direction(male.body.heading))
   expect brightness(outing.color_at(cheek)) > 0.85
   outing.pass_frames(3)
   outing.look()
   expect brightness(outing.color_at(cheek)) < 0.7
+}
+
+test "a silent male shows in the water" {
+  set_time_limit(2m)
+  var outing = Outing()
+  outing.pass_frames(40)
+  outing.look()
+  silent = outing.twin.males.filter(male => male.body.footing is :water)
+  necks = silent
+    .map(male => male.body.at + direction(male.body.heading) * 1.2)
+    .filter(at => room_at(at, outing.twin.habitat.pads) > 1.5)
+  expect necks.size >= 4
+  for at in necks {
+    color = outing.color_at(at)
+    expect color.g > 0.25 and color.g > color.b
+  }
 }
 
 test "a browser without WebGPU is told so" {

@@ -1,6 +1,7 @@
 // How each kind of frog looks at this moment.
 import math { pi }
-import shading { fract, rgb, saturate, sin, sqrt }
+import shading { Rgb, fract, rgb, saturate, sin, smoothstep, sqrt }
+import ../pond/body { Body }
 import ../pond/habitat { Habitat }
 import ../pond/males { Male }
 import ../pond/pond { Pond }
@@ -9,23 +10,40 @@ import ../rules/roster { full_reserve }
 import ./figure { Figure }
 import ./hues
 
-// Those in the water come first, so that those on pads and in the air are drawn over them.
+// The lowest come first, so that those in the air are drawn over them.
 pub fn figures(pond: Pond) -> List<Figure> {
-  pond.males.map(male => of_male(male, pond.habitat)).sorted_by(figure => figure.lift - figure.sunk)
+  pond.males.map(male => of_male(male, pond.habitat)).sorted_by(figure => figure.lift)
 }
 
-// A strong voice goes with a large body, and he grows thin as he spends his reserve.
+fn of_body(body: Body, size: F32, skin: Rgb) -> Figure {
+  Figure {
+    at: body.at,
+    heading: body.heading,
+    size,
+    skin,
+    stretch: max(saturate(body.lift() * 1.5), kick(body)),
+    sunk: if body.footing is :water { 1 } else { 0 },
+    lift: body.lift() * 3,
+  }
+}
+
+// The legs snap straight and are drawn up slowly. At rest in the water they hang half open.
+fn kick(body: Body) -> F32 {
+  if body.footing is not :water { return 0 }
+  0.22 + smoothstep(0, 0.13, body.stroke) * smoothstep(1, 0.45, body.stroke) * 0.78
+}
+
+// A strong voice goes with a large body, and he grows thin as he spends his reserve. Only a caller
+// wears a color.
 fn of_male(male: Male, habitat: Habitat) -> Figure {
   power = F32(male.song.power)
-  Figure {
-    at: male.at,
-    heading: male.heading,
-    size: 0.8 + power * 0.003,
-    skin: rgb(0.22, 0.46, 0.08).mix(rgb(0.36, 0.48, 0.1), fract(power * 0.37)),
-    accent: hues.of_phase(male.song.phase()),
-    sacs: male.song.last_call.map(start => swelling(habitat.now - start)) else 0,
-    girth: F32(habitat.roster.reserve_of(male.song.singer)) / F32(full_reserve),
-  }
+  skin = rgb(0.22, 0.46, 0.08).mix(rgb(0.36, 0.48, 0.1), fract(power * 0.37))
+  girth = F32(habitat.roster.reserve_of(male.id)) / F32(full_reserve)
+  figure = Figure { ..of_body(male.body, 0.8 + power * 0.003, skin), girth }
+  if male.role is not :calling { return Figure { ..figure, accent: skin * 0.15 } }
+
+  sacs = male.song.last_call.map(start => swelling(habitat.now - start)) else 0
+  Figure { ..figure, accent: hues.of_phase(male.song.phase()), sacs }
 }
 
 // The sacs fill quickly, and take a little longer than the call to empty.

@@ -4,9 +4,11 @@ import ../rules/beat { Phase, period }
 
 const wheel = [
   rgb(1, 0.13, 0.09),
-  rgb(1, 0.5, 0.03),
-  rgb(0.06, 0.9, 0.42),
-  rgb(0.03, 0.5, 1.15),
+  rgb(1, 0.33, 0.02),
+  rgb(0.9, 0.7, 0.02),
+  rgb(0.1, 0.85, 0.1),
+  rgb(0.01, 0.72, 0.7),
+  rgb(0.04, 0.34, 1.3),
   rgb(0.36, 0.17, 1.35),
   rgb(1, 0.1, 0.62),
 ]

@@ -5,6 +5,7 @@ import graphics { Frame, RenderPass, Sampler, Texture }
 import shading { Rgb, Vec2, black, direction, exp, sqrt, transparent }
 import ../pond/pond { Pond }
 import ./cast
+import ./figure { Figure }
 import ./lens { Lens }
 import ./lilies
 import ./night { Night }
@@ -51,15 +52,22 @@ fn draw_ripples(edit pass: RenderPass, pond: Pond) {
   )
 }
 
+// Swimmers pass under the pads.
 fn draw_surface(edit pass: RenderPass, pond: Pond, night: Night) {
+  frogs = cast.figures(pond)
+  draw_frogs(edit pass, frogs.filter(frog => frog.sunk > 0), night)
   pass.draw_quads(
     gpu.Buffer.of(pond.habitat.pads),
     :alpha,
     pad => lilies.quad(pad),
     (pixel, pad) => lilies.color_at(pad, pixel.position_2d(), night),
   )
+  draw_frogs(edit pass, frogs.filter(frog => frog.sunk == 0), night)
+}
+
+fn draw_frogs(edit pass: RenderPass, frogs: [Figure], night: Night) {
   pass.draw_quads(
-    gpu.Buffer.of(cast.figures(pond)),
+    gpu.Buffer.of(frogs),
     :premultiplied,
     figure => figure.quad(),
     (pixel, figure) => figure.color_at(pixel.position_2d(), night),

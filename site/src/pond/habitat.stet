@@ -14,13 +14,15 @@ pub data Ripple { at: Vec2, born: Size, reach: F32, phase: Phase? = none }
 // How many of his loudest neighbors each male keeps track of.
 pub type Attention = Int where 1 <= it <= 4
 
-// `air` has the latest call of each voice that has called in the last round.
+// `air` has the latest call of each voice that has called in the last round. `swimmers` is
+// where the frogs who are in the water were at the start of this tick.
 pub data Habitat {
   now: Size = 0,
   pads: List<Pad>,
   roster: Roster = Roster(),
   air: List<Call> = [],
   ripples: List<Ripple> = [],
+  swimmers: List<Vec2> = [],
   attention: Attention = 2,
   rng: Rng,
 }
@@ -54,6 +56,10 @@ pub fn Habitat.sound(edit self, call: Call) {
     reach: F32(call.power).sqrt() * 2.3,
     phase: beat.phase_of(call.start),
   })
+}
+
+pub fn Habitat.splash(edit self, at: Vec2, reach: F32) {
+  @ripples.push(Ripple { at, born: @now, reach })
 }
 
 // The rules of hearing measure places in whole numbers.

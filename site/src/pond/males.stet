@@ -1,23 +1,129 @@
-// The males, who call from the pads.
+// The males. Each calls from a pad until his reserve is spent, and then waits in the water beside a
+// good singer until he has eaten enough to call again.
 import math { tau }
-import shading { Vec2 }
+import shading { Vec2, direction }
 import ../rules/beat { period }
-import ../rules/roster { MaleId, full_reserve }
+import ../rules/roster { MaleId, PadId, full_reserve }
+import ./body { Body }
 import ./habitat { Habitat }
+import ./shore
 import ./song { Song }
 
-pub data Male { at: Vec2, heading: F32, song: Song }
+const first_callers = 21
+const rested_reserve = 54
 
-// Each begins at a random phase, so the teams form while the viewer watches.
-pub fn Male.new(id: MaleId, edit habitat: Habitat) -> Male {
-  habitat.roster.feed(id, full_reserve)
-  _ = habitat.roster.take_pad(id, id)
-  song = Song { singer: id, power: 70 + habitat.rng.below(70), due: 1 + habitat.rng.below(period) }
-  Male { at: habitat.pads[id].at, heading: habitat.between(0, tau), song }
+// A male who's `moving` already holds the pad that he's on his way to.
+pub type Role = moving | calling | waiting(host: MaleId?)
+
+pub data Male { id: MaleId, body: Body, song: Song, role: Role }
+
+// What the other frogs can tell of a caller. `followers` counts the silent males beside him.
+pub data Singer { id: MaleId, at: Vec2, quality: F32, followers: Int }
+
+pub fn singers(males: [Male]) -> List<Singer> {
+  males.filter(male => male.role is :calling).map(male => Singer {
+    id: male.id,
+    at: male.body.at,
+    quality: male.song.quality(),
+    followers: males.count(other => other.role == :waiting(male.id)),
+  })
 }
 
-pub fn Male.step(edit self, edit habitat: Habitat) {
-  pad = habitat.roster.pad_of(@song.singer) else return
-  @at = habitat.pads[pad].at
-  @song.step(@at, edit habitat)
+// The callers begin at random phases, so the teams form while the viewer watches.
+pub fn Male.new(id: MaleId, edit habitat: Habitat) -> Male {
+  song = Song { singer: id, power: 70 + habitat.rng.below(70), due: 1 + habitat.rng.below(period) }
+  heading = habitat.between(0, tau)
+  if id < first_callers and habitat.roster.take_pad(id, id) {
+    habitat.roster.feed(id, 12 + habitat.rng.below(full_reserve - 11))
+    body = Body { at: habitat.pads[id].at, heading, footing: :leaf }
+    return Male { id, body, song, role: :calling }
+  }
+
+  habitat.roster.feed(id, habitat.rng.below(45))
+  at = station(id, habitat.pads[(id - first_callers) * 2].at)
+  Male { id, body: Body { at, heading, footing: :water }, song, role: :waiting(none) }
+}
+
+pub fn Male.step(edit self, singers: [Singer], edit habitat: Habitat) {
+  @body.fly(edit habitat)
+  match copy @role {
+    :moving => @approach(habitat.pads[@pad(habitat)].at, habitat)
+    :calling => @call(edit habitat)
+    :waiting(host) => @wait(host, singers, edit habitat)
+  }
+}
+
+fn Male.pad(self, habitat: Habitat) -> PadId {
+  habitat.roster.pad_of(@id) else panic("a male who isn't waiting holds a pad")
+}
+
+// ## Calling
+
+fn Male.approach(edit self, perch: Vec2, habitat: Habitat) {
+  if @body.footing is :air(_) or (perch - @body.at).length() > 2 {
+    @body.hop_toward(perch)
+    return
+  }
+
+  (@role, @body.footing) = (:calling, :leaf)
+  @song.begin(perch, habitat)
+}
+
+fn Male.call(edit self, edit habitat: Habitat) {
+  pad = copy habitat.pads[@pad(habitat)]
+  @body.at = pad.at + (@body.at - pad.at) * 0.5
+  @song.step(@body.at, edit habitat)
+  if habitat.roster.reserve_of(@id) == 0 and @song.is_between_calls(habitat.now) {
+    habitat.roster.leave_pad(@id)
+    @role = :waiting(none)
+    @body.leap_to(shore.keep_afloat(pad.at + direction(@body.heading) * (pad.radius + 4), 3))
+  }
+}
+
+// Sets off for a free pad, if there's one where the din is below `tolerable`. He weighs how quiet
+// each one is against how far he'd have to go.
+fn Male.find_pad(edit self, tolerable: Int, edit habitat: Habitat) {
+  var best: (PadId, F32)? = none
+  for id, pad in habitat.pads {
+    din = @song.din_at(pad.at, habitat)
+    if din >= tolerable or not habitat.roster.is_free(id) { continue }
+    cost = F32(din) + (pad.at - @body.at).length() * 300
+    if best is none or best is some((_, least)) and cost < least { best = (id, cost) }
+  }
+
+  if best is some((pad, _)) and habitat.roster.take_pad(@id, pad) { @role = :moving }
+}
+
+// ## Waiting
+
+fn Male.wait(edit self, host: MaleId?, singers: [Singer], edit habitat: Habitat) {
+  if singers.first_where(singer => singer.id == host) is some(singer) {
+    place = station(@id, singer.at)
+    @body.swim_toward(place, 3, 0.13, edit habitat)
+    if (place - @body.at).length() <= 3 { _ = @body.face(singer.at, rate: 0.015) }
+  } else if @body.footing is not :air(_) {
+    @body.glide()
+  }
+
+  @body.give_way(habitat)
+
+  // The males take turns to reconsider, so that they don't all rush to the same singer.
+  if (habitat.now + @id * 4) % period != 0 { return }
+  @role = :waiting(best_host(@body.at, host, singers))
+  if habitat.roster.reserve_of(@id) >= rested_reserve {
+    @find_pad(song.unbearable_din, edit habitat)
+  }
+}
+
+// Each male has his own side of a singer to wait on.
+fn station(id: MaleId, singer_at: Vec2) -> Vec2 {
+  shore.keep_afloat(singer_at + direction(F32(id) * 2.4) * 7.8, 3)
+}
+
+// A singer is worth less if he's far away, or if there are rivals beside him already.
+fn best_host(at: Vec2, host: MaleId?, singers: [Singer]) -> MaleId? {
+  singers.max_by(singer => {
+    rivals = singer.followers - (if singer.id == host { 1 } else { 0 })
+    singer.quality / F32(1 + rivals) / (1 + (singer.at - at).length() * 0.03)
+  })?.id
 }

@@ -21,5 +21,7 @@ pub fn Pond.set_attention(edit self, attention: Attention) { @habitat.attention 
 
 pub fn Pond.step(edit self) {
   @habitat.step()
-  for edit male in @males { male.step(edit @habitat) }
+  @habitat.swimmers = @males.filter(male => male.body.footing is :water).map(male => male.body.at)
+  singers = males.singers(@males)
+  for edit male in @males { male.step(singers, edit @habitat) }
 }

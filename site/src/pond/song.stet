@@ -1,12 +1,37 @@
 // A caller's timing: he listens just before each call, and moves it toward the longest gap.
-import shading { Vec2 }
-import ../rules/beat { Phase, max_shift, period }
+import shading { Vec2, mix, saturate }
+import ../rules/beat { Phase, call_ticks, max_shift, period }
 import ../rules/hearing { Neighbors }
 import ../rules/roster { Call, MaleId, Power }
 import ./habitat { Habitat, spot_of }
 
-// `due` is the tick of his next call, and `last_call` that of the one before.
-pub data Song { singer: MaleId, power: Power, due: Size = 0, last_call: Size? = none }
+// A male won't settle where his neighbors' calls add up to this loudness.
+pub const unbearable_din = 27_000
+
+// A call that's overlapped by one this loud, where he sits, doesn't stand clear at all.
+const ruinous_interference: F32 = 6000
+
+// `due` is the tick of his next call, and `last_call` that of the one before. `clarity` is how well
+// his recent calls have stood clear, from 0.0 to 1.0.
+pub data Song {
+  singer: MaleId,
+  power: Power,
+  due: Size = 0,
+  last_call: Size? = none,
+  clarity: F32 = 0.5,
+}
+
+// A good singer is both strong and clear.
+pub fn Song.quality(self) -> F32 { F32(@power) * @clarity }
+
+pub fn Song.is_between_calls(self, now: Size) -> Bool {
+  @last_call is some(start) and now - start == period / 2
+}
+
+pub fn Song.din_at(self, at: Vec2, habitat: Habitat) -> Int {
+  ear = spot_of(at)
+  habitat.air.filter(call => call.voice != :male(@singer)).sum(call => hearing.loudness(call, ear))
+}
 
 pub fn Song.phase(self) -> Phase { beat.phase_of(@due) }
 
@@ -21,7 +46,16 @@ pub fn Song.aim(self, at: Vec2, habitat: Habitat) -> Phase {
   beat.aim(@phase(), phases(heard.tracked), phases(heard.distant))
 }
 
+// A newcomer to a pad has been listening on his way, so his first call is already in the gap.
+pub fn Song.begin(edit self, at: Vec2, habitat: Habitat) {
+  earliest = habitat.now + period / 2
+  @due = earliest + beat.ticks_until(beat.phase_of(earliest), @aim(at, habitat))
+  (@last_call, @clarity) = (none, 0.5)
+}
+
 pub fn Song.step(edit self, at: Vec2, edit habitat: Habitat) {
+  if @last_call == habitat.now - call_ticks { @judge_last_call(habitat) }
+
   // This is the last moment at which he could still call as early as he's able to.
   if @last_call == habitat.now - period + max_shift {
     // With equal strides, two neighbors who dodge each other at once could swap places forever.
@@ -33,4 +67,10 @@ pub fn Song.step(edit self, at: Vec2, edit habitat: Habitat) {
   call = habitat.roster.call(@singer, habitat.now, spot_of(at), @power) else return
   habitat.sound(call)
   (@last_call, @due) = (habitat.now, habitat.now + period)
+}
+
+fn Song.judge_last_call(edit self, habitat: Habitat) {
+  call = habitat.air.first_where(call => call.voice == :male(@singer)) else return
+  interference = F32(hearing.interference(call, habitat.air, call.at))
+  @clarity = mix(@clarity, saturate(1 - interference / ruinous_interference), 0.3)
 }
