@@ -1,8 +1,9 @@
-import shading { Rgb, direction, vec2 }
+import shading { Rgb, Vec2, direction, rgb, vec2 }
 import test_tabs { open_tab, role }
 import ./draw/hues
 import ./draw/rings { Ring }
 import ./outing { Outing, brightness, glows_like }
+import ./pond/fireflies { Firefly }
 import ./pond/pads { room_at }
 import ./pond/shore
 
@@ -62,20 +63,33 @@ test "a caller's sacs swell while he calls, and not between calls" {
   expect brightness(outing.color_at(cheek)) < 0.7
 }
 
-test "a silent male shows in the water" {
+fn necks_in_the_open(pond: Pond) -> List<Vec2> {
+  pond.males
+    .filter(male => male.body.footing is :water)
+    .map(male => male.body.at + direction(male.body.heading) * 1.2)
+    .filter(at => room_at(at, pond.habitat.pads) > 1.5)
+}
+
+// The tongue is at its full length.
+fn is_on_tongue(fly: Firefly, pond: Pond) -> Bool {
+  fly.caught is some(caught) and 4 <= pond.habitat.now - caught.tick <= 5
+}
+
+test "a silent male shows in the water, and catches a firefly with his tongue" {
   set_time_limit(2m)
   var outing = Outing()
-  outing.pass_frames(40)
-  outing.look()
-  silent = outing.twin.males.filter(male => male.body.footing is :water)
-  necks = silent
-    .map(male => male.body.at + direction(male.body.heading) * 1.2)
-    .filter(at => room_at(at, outing.twin.habitat.pads) > 1.5)
-  expect necks.size >= 4
-  for at in necks {
+  outing.look_when(pond => necks_in_the_open(pond).size >= 4)
+  for at in necks_in_the_open(outing.twin) {
     color = outing.color_at(at)
     expect color.g > 0.25 and color.g > color.b
   }
+
+  outing.look_when(pond => pond.fireflies.any(fly => is_on_tongue(fly, pond)))
+  twin = outing.twin
+  fly = twin.fireflies.first_where(fly => is_on_tongue(fly, twin)) else panic("one was caught")
+  mouth = twin.males[fly.caught?.by else 0].body.mouth()
+  expect glows_like(outing.color_at(fly.at.mix(mouth, 0.6)), rgb(1, 0.2, 0.3))
+  expect outing.color_at(fly.at).g > 0.85
 }
 
 test "a browser without WebGPU is told so" {

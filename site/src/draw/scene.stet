@@ -7,9 +7,11 @@ import ../pond/pond { Pond }
 import ./cast
 import ./figure { Figure }
 import ./lens { Lens }
+import ./lights
 import ./lilies
 import ./night { Night }
 import ./rings { Ring }
+import ./streak { Streak }
 import ./water
 
 // A texture with smaller copies of itself is cheap to blur.
@@ -30,6 +32,7 @@ pub fn draw(pond: Pond, canvas: HTMLCanvasElement) {
     pass.camera = lens.camera
     pass.fill(pixel => water.color_at(pixel.position_2d(), night))
     draw_surface(edit pass, pond, night)
+    draw_streaks(edit pass, lights.streaks(pond), night)
   })
 
   glow = frame.render_to_texture(320, 200, transparent, (edit pass) => {
@@ -71,6 +74,15 @@ fn draw_frogs(edit pass: RenderPass, frogs: [Figure], night: Night) {
     :premultiplied,
     figure => figure.quad(),
     (pixel, figure) => figure.color_at(pixel.position_2d(), night),
+  )
+}
+
+fn draw_streaks(edit pass: RenderPass, streaks: [Streak], night: Night) {
+  pass.draw_quads(
+    gpu.Buffer.of(streaks),
+    :add,
+    streak => streak.quad(),
+    (pixel, streak) => streak.color_at(pixel.position_2d(), night),
   )
 }
 

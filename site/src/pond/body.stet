@@ -23,10 +23,13 @@ pub data Body {
   crouch: Int = 0,
 }
 
+pub fn angle_of(way: Vec2) -> F32 { way.y.atan2(way.x) }
+
+pub fn Body.mouth(self) -> Vec2 { @at + direction(@heading) * 2.3 }
+
 // Turns a little toward a place, and returns how far it still has to turn.
 pub fn Body.face(edit self, goal: Vec2, rate: F32 = 0.06) -> F32 {
-  way = goal - @at
-  turn = modulo(way.y.atan2(way.x) - @heading + pi, tau) - pi
+  turn = modulo(angle_of(goal - @at) - @heading + pi, tau) - pi
   @heading = modulo(@heading + clamp(turn * 0.25, -rate, rate), tau)
   turn.abs()
 }
@@ -34,8 +37,7 @@ pub fn Body.face(edit self, goal: Vec2, rate: F32 = 0.06) -> F32 {
 // ## Leaping
 
 pub fn Body.leap_to(edit self, goal: Vec2) {
-  way = goal - @at
-  @heading = way.y.atan2(way.x)
+  @heading = angle_of(goal - @at)
   @footing = :air(Leap { from: @at, to: goal })
   (@speed, @stroke) = (0, 0)
 }

@@ -15,7 +15,8 @@ const rested_reserve = 54
 // A male who's `moving` already holds the pad that he's on his way to.
 pub type Role = moving | calling | waiting(host: MaleId?)
 
-pub data Male { id: MaleId, body: Body, song: Song, role: Role }
+// `next_meal` is the tick from which he's hungry again.
+pub data Male { id: MaleId, body: Body, song: Song, role: Role, next_meal: Size = 0 }
 
 // What the other frogs can tell of a caller. `followers` counts the silent males beside him.
 pub data Singer { id: MaleId, at: Vec2, quality: F32, followers: Int }

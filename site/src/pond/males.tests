@@ -20,7 +20,9 @@ test "a male makes just as many calls as his reserve, and then leaves his pad fo
 test "silent males wait beside singers, and spend nothing" {
   var pond = Pond(each(1..=3))
   before = copy pond.habitat.roster
-  run_for(edit pond, 20)
+
+  // Any later, and many of those who began silent have eaten enough to call.
+  run_for(edit pond, 12)
   silent = pond.males[first_callers..].filter(male => male.role is :waiting(_))
   beside = silent.count(male => singers(pond.males).any(s => (s.at - male.body.at).length() < 11))
   expect silent.size >= 5 and beside >= silent.size - 1
