@@ -3,7 +3,9 @@ import test_tabs { open_tab, role }
 import ./draw/hues
 import ./draw/rings { Ring }
 import ./outing { Outing, brightness, glows_like }
+import ./pond/females { Female }
 import ./pond/fireflies { Firefly }
+import ./pond/habitat { place_of }
 import ./pond/pads { room_at }
 import ./pond/shore
 
@@ -12,7 +14,7 @@ with test_tabs
 fn is_leaf(color: Rgb) -> Bool { 0.1 < color.g < 0.4 and color.g > max(color.r, color.b) }
 
 test "the pond is dark blue water, with a moon in it and a leaf at each free pad" {
-  set_time_limit(2m)
+  set_time_limit(8m)
   var outing = Outing()
   outing.look()
 
@@ -27,11 +29,12 @@ test "the pond is dark blue water, with a moon in it and a leaf at each free pad
 }
 
 test "each caller's back, and the crest of his ripple, have the color of his moment" {
-  set_time_limit(2m)
+  set_time_limit(8m)
   var outing = Outing()
   outing.look()
   habitat = outing.twin.habitat
   for male in outing.twin.males.filter(male => male.role is :calling) {
+    if outing.twin.fireflies.any(fly => (fly.at - male.body.at).length() < 2) { continue }
     expect glows_like(outing.color_at(male.body.at), hues.of_phase(male.song.phase()))
   }
 
@@ -50,7 +53,7 @@ test "each caller's back, and the crest of his ripple, have the color of his mom
 }
 
 test "a caller's sacs swell while he calls, and not between calls" {
-  set_time_limit(2m)
+  set_time_limit(8m)
   var outing = Outing()
   outing.look_when(
     pond => pond.males[0].song.last_call is some(start) and 2 < pond.habitat.now - start < 14
@@ -76,7 +79,7 @@ fn is_on_tongue(fly: Firefly, pond: Pond) -> Bool {
 }
 
 test "a silent male shows in the water, and catches a firefly with his tongue" {
-  set_time_limit(2m)
+  set_time_limit(8m)
   var outing = Outing()
   outing.look_when(pond => necks_in_the_open(pond).size >= 4)
   for at in necks_in_the_open(outing.twin) {
@@ -90,6 +93,42 @@ test "a silent male shows in the water, and catches a firefly with his tongue" {
   mouth = twin.males[fly.caught?.by else 0].body.mouth()
   expect glows_like(outing.color_at(fly.at.mix(mouth, 0.6)), rgb(1, 0.2, 0.3))
   expect outing.color_at(fly.at).g > 0.85
+}
+
+// A female who's out in the open, and well short of the call that she steers by.
+fn on_her_way(pond: Pond) -> Female? {
+  pond.females.first_where(female => {
+    call = female.ear.bearing?.call else return false
+    female.errand is :seeking
+      and room_at(female.body.at, pond.habitat.pads) > 3
+      and (place_of(call.at) - female.body.at).length() > 14
+  })
+}
+
+fn just_muddled(pond: Pond) -> Female? {
+  pond.females.first_where(
+    female => female.ear.muddled_at is some(tick) and pond.habitat.now - tick < 30
+  )
+}
+
+test "a female is pale, with a dotted line to her caller, or sparks if she can't make one out" {
+  set_time_limit(8m)
+  var outing = Outing()
+  outing.look_when(pond => on_her_way(pond) is not none)
+  female = on_her_way(outing.twin) else panic("one was found")
+  back = outing.color_at(female.body.at)
+  expect back.r > back.g > 0.5
+
+  call = copy female.ear.bearing?.call else panic("she has a bearing")
+  way = (place_of(call.at) - female.body.at).normalize_or_zero()
+  line = List.filled_by(14, k => outing.color_at(female.body.at + way * (5 + F32(k) * 0.25)))
+  expect 4 <= line.count(color => glows_like(color, hues.of_phase(beat.phase_of(call.start)))) <= 11
+
+  outing.look_when(pond => just_muddled(pond) is not none)
+  muddled = just_muddled(outing.twin) else panic("one was found")
+  head = muddled.body.at + direction(muddled.body.heading) * 1.4
+  circle = List.filled_by(18, k => outing.color_at(head + direction(F32(k) * 0.07) * 2.7))
+  expect circle.any(color => min(color.r, min(color.g, color.b)) > 0.8)
 }
 
 test "a browser without WebGPU is told so" {

@@ -2,9 +2,11 @@
 import math { pi }
 import shading { Rgb, fract, rgb, saturate, sin, smoothstep, sqrt }
 import ../pond/body { Body }
+import ../pond/females { Female }
 import ../pond/habitat { Habitat }
 import ../pond/males { Male }
 import ../pond/pond { Pond }
+import ../pond/shore
 import ../rules/beat { call_ticks }
 import ../rules/roster { full_reserve }
 import ./figure { Figure }
@@ -12,7 +14,8 @@ import ./hues
 
 // The lowest come first, so that those in the air are drawn over them.
 pub fn figures(pond: Pond) -> List<Figure> {
-  pond.males.map(male => of_male(male, pond.habitat)).sorted_by(figure => figure.lift)
+  all = pond.females.map(of_female) + pond.males.map(male => of_male(male, pond.habitat))
+  all.sorted_by(figure => figure.lift)
 }
 
 fn of_body(body: Body, size: F32, skin: Rgb) -> Figure {
@@ -31,6 +34,13 @@ fn of_body(body: Body, size: F32, skin: Rgb) -> Figure {
 fn kick(body: Body) -> F32 {
   if body.footing is not :water { return 0 }
   0.22 + smoothstep(0, 0.13, body.stroke) * smoothstep(1, 0.45, body.stroke) * 0.78
+}
+
+// She's large and pale, and fades into the grass as she goes up the bank.
+fn of_female(female: Female) -> Figure {
+  figure = of_body(female.body, 1.3, rgb(1.15, 0.78, 0.42))
+  opacity = smoothstep(-4, 0, shore.depth(female.body.at))
+  Figure { ..figure, accent: rgb(0.75, 0.55, 0.4), girth: 1.2, opacity }
 }
 
 // A strong voice goes with a large body, and he grows thin as he spends his reserve. Only a caller

@@ -19,6 +19,7 @@ pub data Figure {
   girth: F32 = 0.5,
   sunk: F32 = 0,
   lift: F32 = 0,
+  opacity: F32 = 1,
 }
 
 fn Figure.scale(self) -> F32 { @size * (1 + @lift * 0.11) }
@@ -50,11 +51,11 @@ pub fn Figure.color_at(self, at: Vec2, night: Night) -> Rgba? {
 
   // The legs and rump go under first, and the eyes last.
   covered = night.coverage(outside * @scale())
-  opacity = covered * (1 - @sunk * smoothstep(1.2, -2.5, local.x - local.y * 0.5) * 0.72)
+  solid = covered * (1 - @sunk * smoothstep(1.2, -2.5, local.x - local.y * 0.5) * 0.72)
   swollen = night.coverage(sac * @scale()) * (1 - covered)
   sac_color = @accent * (0.9 + @sacs * smoothstep(0, -0.9, sac) * 2.6)
-  alpha = opacity + swollen
-  (body * opacity + sac_color * swollen).with_alpha(alpha + shadow * (1 - alpha))
+  alpha = solid + swollen
+  (body * solid + sac_color * swollen).with_alpha(alpha + shadow * (1 - alpha)) * @opacity
 }
 
 fn Figure.skin_at(self, local: Vec2, outside: F32) -> Rgb {

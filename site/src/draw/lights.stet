@@ -1,7 +1,12 @@
 // The small bright things that hang over the pond.
-import shading { rgb, saturate, sin, smoothstep }
+import math { tau }
+import shading { direction, exp, rgb, saturate, sin, smoothstep, white }
+import ../pond/females { Female }
 import ../pond/fireflies { Firefly }
+import ../pond/habitat { place_of }
 import ../pond/pond { Pond }
+import ../rules/beat { call_ticks }
+import ./hues
 import ./streak { Streak }
 
 const firefly_light = rgb(2.2, 2.3, 0.35)
@@ -10,7 +15,40 @@ const tongue_pink = rgb(0.9, 0.22, 0.28)
 pub fn streaks(pond: Pond) -> List<Streak> {
   var streaks = List<Streak>()
   for fly in pond.fireflies { add_firefly(edit streaks, fly, pond) }
+  for female in pond.females {
+    if female.errand is :seeking { add_bearing(edit streaks, female, pond.habitat.now) }
+    add_muddle(edit streaks, female, pond.habitat.now)
+  }
+
   streaks
+}
+
+// A dotted line runs to the call that she steers by. It flares each time that she hears it clearly.
+fn add_bearing(edit streaks: List<Streak>, female: Female, now: Size) {
+  call = female.ear.bearing?.call else return
+  (from, caller) = (female.body.at, place_of(call.at))
+  way = (caller - from).normalize_or_zero()
+  flare = 0.45 + exp(F32(now - call.start - call_ticks) * -0.04) * 1.6
+  color = hues.of_phase(beat.phase_of(call.start)).mix(white, 0.15) * flare
+  streaks.push(Streak {
+    from: from + way * 3.4,
+    to: caller - way * 3,
+    radius: 0.17,
+    color,
+    is_dotted: true,
+  })
+}
+
+// Gray sparks circle her head after a call that she couldn't make out.
+fn add_muddle(edit streaks: List<Streak>, female: Female, now: Size) {
+  muddled_at = female.ear.muddled_at else return
+  age = F32(now - muddled_at) / 100
+  if age >= 1 { return }
+  head = female.body.at + direction(female.body.heading) * 1.4
+  for k in 0..5 {
+    at = head + direction(F32(k) * tau / 5 + age * 7) * 2.7
+    streaks.push(Streak { from: at, to: at, radius: 0.2, color: white * (1.4 * (1 - age * age)) })
+  }
 }
 
 fn add_firefly(edit streaks: List<Streak>, fly: Firefly, pond: Pond) {

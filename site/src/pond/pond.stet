@@ -1,13 +1,18 @@
 // Everything that lives in the pond, moved on a tick at a time. Nothing here draws.
 import ../rules/beat { period }
 import ../rules/roster { male_count }
+import ./females { Female }
 import ./fireflies { Firefly }
 import ./habitat { Attention, Habitat }
 import ./males { Male }
 
+const most_females = 6
+const ticks_between_females = 330
+
 pub type Pond {
   pub readonly habitat: Habitat,
   pub readonly males: List<Male>,
+  pub readonly females: List<Female> = [],
   pub readonly fireflies: List<Firefly>,
 }
 
@@ -26,8 +31,20 @@ pub fn Pond.set_attention(edit self, attention: Attention) { @habitat.attention 
 
 pub fn Pond.step(edit self) {
   @habitat.step()
-  @habitat.swimmers = @males.filter(male => male.body.footing is :water).map(male => male.body.at)
+  bodies = @males.map(male => male.body) + @females.map(female => female.body)
+  @habitat.swimmers = bodies.filter(body => body.footing is :water).map(body => body.at)
+
   singers = males.singers(@males)
   for edit male in @males { male.step(singers, edit @habitat) }
   fireflies.step(edit @fireflies, edit @males, edit @habitat)
+  @step_females()
+}
+
+fn Pond.step_females(edit self) {
+  if @habitat.now % ticks_between_females == 1 and @females.size < most_females {
+    @females.push(Female(edit @habitat))
+  }
+
+  for edit female in @females { female.step(@males, edit @habitat) }
+  @females.retain(female => not female.is_gone())
 }

@@ -1,0 +1,60 @@
+// What a female makes of the chorus. She judges each call as it ends, and steers by the loudest of
+// those that stood clear.
+import shading { Vec2 }
+import ../rules/beat { call_ticks, max_shift, period }
+import ../rules/hearing { Bearing }
+import ../rules/roster { Call, Spot, Voice }
+import ./habitat { Habitat, spot_of }
+
+// She doesn't notice a call that's fainter than this. An average male carries some fifty units.
+const faintest = 400
+
+// `passed_over` has the callers whom she has visited and turned down. `muddled_at` is the last tick
+// when a call was drowned out and left her with no bearing.
+pub type Ear {
+  pub readonly bearing: Bearing? = none,
+  pub readonly muddled_at: Size? = none,
+  pub readonly passed_over: List<Voice> = [],
+}
+
+pub fn Ear.new() -> Ear { Ear {} }
+
+pub fn Ear.listen(edit self, at: Vec2, habitat: Habitat) {
+  // A caller who has missed his turn has fallen silent.
+  if @bearing is some(old_one)
+      and habitat.now - old_one.call.start > period + max_shift + call_ticks {
+    @bearing = none
+  }
+
+  for call in habitat.air {
+    if call.start + call_ticks == habitat.now { @judge(call, habitat.air, spot_of(at)) }
+  }
+}
+
+fn Ear.judge(edit self, call: Call, air: [Call], at: Spot) {
+  // The only way for her bearing to change, short of being lost, is to one from a clear call.
+  claim @bearing is none
+    or @bearing == old @bearing
+    or @bearing == hearing.take_bearing(call, air, at)
+
+  if not @is_drawn_to(call, at) { return }
+  if hearing.take_bearing(call, air, at) is some(bearing) {
+    (@bearing, @muddled_at) = (bearing, none)
+    return
+  }
+
+  if @bearing?.call.voice == call.voice { @bearing = none }
+  if @bearing is none { @muddled_at = call.start + call_ticks }
+}
+
+fn Ear.is_drawn_to(self, call: Call, at: Spot) -> Bool {
+  loudness = hearing.loudness(call, at)
+  if loudness < faintest or @passed_over.has(call.voice) { return false }
+  followed = @bearing?.call else return true
+  followed.voice == call.voice or loudness > hearing.loudness(followed, at)
+}
+
+// Turns down the caller whom she was following, for good.
+pub fn Ear.pass_over(edit self) {
+  if @bearing.take() is some(bearing) { @passed_over.push(bearing.call.voice) }
+}

@@ -1,0 +1,57 @@
+// Plays the calls to an ear in the middle of an empty pond, up to a tick.
+fn hear(edit ear: Ear, calls: [Call], from: Size, to: Size) {
+  var habitat = Habitat { ..Habitat(1), pads: [], now: from }
+  while habitat.now < to {
+    habitat.step()
+    for call in calls {
+      if call.start == habitat.now { habitat.sound(call) }
+    }
+
+    ear.listen(Vec2.zero(), habitat)
+  }
+}
+
+// A call from `x` tenths of a unit away, whose voice is also numbered `x`.
+fn call_from(x: roster.Coordinate, start: Size) -> Call {
+  Call.of_decoy(x, start, Spot { x, y: 0 }, 100)
+}
+
+fn followed_after(calls: [Call], ticks: Size = 100) -> Voice? {
+  var ear = Ear()
+  hear(edit ear, calls, 0, ticks)
+  ear.bearing?.call.voice
+}
+
+test "she follows the louder of two clear calls, whichever comes first" {
+  expect followed_after([call_from(100, 10), call_from(-200, 50)]) == Voice.decoy(100)
+  expect followed_after([call_from(100, 50), call_from(-200, 10)]) == Voice.decoy(100)
+}
+
+test "she follows a far call that's clear, and not two near ones that collide" {
+  calls = [call_from(100, 10), call_from(-110, 25), call_from(300, 70)]
+  expect followed_after(calls) == Voice.decoy(300)
+}
+
+test "she takes no bearing until a call is over, since another may yet drown it" {
+  expect followed_after([call_from(100, 10)], ticks: 25) is none
+  expect followed_after([call_from(100, 10)], ticks: 26) is not none
+}
+
+test "she loses her bearing when her caller is drowned out" {
+  var ear = Ear()
+  hear(edit ear, [call_from(100, 10), call_from(100, 130), call_from(-100, 125)], 0, 146)
+  expect ear.bearing is none and ear.muddled_at == 146
+}
+
+test "she forgets a caller who falls silent, and doesn't notice one who's very far" {
+  expect followed_after([call_from(100, 10)], ticks: 160) is none
+  expect followed_after([call_from(600, 10)]) is none
+}
+
+test "she ignores a caller whom she has turned down, though he can still drown another" {
+  var ear = Ear()
+  hear(edit ear, [call_from(100, 10)], 0, 100)
+  ear.pass_over()
+  hear(edit ear, [call_from(100, 130), call_from(200, 135), call_from(-300, 170)], 100, 200)
+  expect ear.bearing?.call.voice == Voice.decoy(-300)
+}

@@ -1,0 +1,80 @@
+// The females. Each leaps in from the bank, and visits one clear caller after another until she
+// finds one who'll do.
+import math { tau }
+import shading { Vec2, direction }
+import ../rules/beat { ticks_per_second }
+import ../rules/roster { MaleId, Voice }
+import ./body { Body }
+import ./ear { Ear }
+import ./habitat { Habitat, place_of }
+import ./males { Male }
+import ./shore
+
+const visiting_distance: F32 = 8
+const visit_ticks = 150
+const patience_ticks = 110 * ticks_per_second
+
+// She's `visiting` a caller until the tick when she makes up her mind.
+pub type Errand = seeking | visiting(until: Size) | leaving
+
+pub data Female { body: Body, ear: Ear = Ear(), errand: Errand = :seeking, arrived: Size }
+
+pub fn Female.new(edit habitat: Habitat) -> Female {
+  inland = direction(habitat.between(0, tau)) * shore.half_size * 1.5
+  var body = Body { at: shore.keep_afloat(inland, -7), heading: 0, footing: :leaf }
+  body.leap_to(shore.keep_afloat(inland, 4))
+  Female { body, arrived: habitat.now }
+}
+
+pub fn Female.is_gone(self) -> Bool { @errand is :leaving and shore.depth(@body.at) < -4 }
+
+pub fn Female.step(edit self, males: [Male], edit habitat: Habitat) {
+  @body.fly(edit habitat)
+  if @body.footing is :air(_) { return }
+  match copy @errand {
+    :seeking => @seek(edit habitat)
+    :visiting(until) => @visit(until, males, edit habitat)
+    :leaving => @body.swim_toward(@body.at * 2 + 1, 0, 0.2, edit habitat)
+  }
+}
+
+// Without a bearing she only drifts.
+fn Female.seek(edit self, edit habitat: Habitat) {
+  @ear.listen(@body.at, habitat)
+  if @ear.bearing.map(bearing => place_of(bearing.call.at)) is some(goal) {
+    @body.swim_toward(goal, 0, 0.15, edit habitat)
+    if (goal - @body.at).length() < visiting_distance {
+      @errand = :visiting(habitat.now + visit_ticks)
+    }
+  } else {
+    @body.glide()
+  }
+
+  @body.give_way(habitat)
+  if habitat.now - @arrived > patience_ticks { @errand = :leaving }
+}
+
+fn Female.visit(edit self, until: Size, males: [Male], edit habitat: Habitat) {
+  call = copy @ear.bearing?.call else panic("she doesn't listen for others during a visit")
+  _ = @body.face(place_of(call.at))
+  @body.glide()
+  @body.give_way(habitat)
+  if habitat.now < until { return }
+
+  if @choice(call.voice, males, edit habitat) is not none {
+    @errand = :leaving
+  } else {
+    @ear.pass_over()
+    @errand = :seeking
+  }
+}
+
+// She's likelier to take a good singer, and grows less fussy with each that she turns down.
+fn Female.choice(self, voice: Voice, males: [Male], edit habitat: Habitat) -> MaleId? {
+  :male(id) = voice else return none
+  male = males[id]
+  if male.role is not :calling or (male.body.at - @body.at).length() > 12 { return none }
+
+  standard = habitat.between(70, 170) - F32(@ear.passed_over.size) * 20
+  if male.song.quality() > standard { id } else { none }
+}
