@@ -3,6 +3,7 @@ import test_tabs { open_tab, role }
 import ./draw/hues
 import ./draw/rings { Ring }
 import ./outing { Outing, brightness, glows_like }
+import ./pond/brood { Young }
 import ./pond/females { Female }
 import ./pond/fireflies { Firefly }
 import ./pond/habitat { place_of }
@@ -129,6 +130,27 @@ test "a female is pale, with a dotted line to her caller, or sparks if she can't
   head = muddled.body.at + direction(muddled.body.heading) * 1.4
   circle = List.filled_by(18, k => outing.color_at(head + direction(F32(k) * 0.07) * 2.7))
   expect circle.any(color => min(color.r, min(color.g, color.b)) > 0.8)
+}
+
+// One that's this many seconds old, with no pad or frog over it.
+fn young_in_the_open(pond: Pond, seconds: Int) -> Young? {
+  habitat = pond.habitat
+  pond.young.first_where(young => {
+    young.phase is not none
+      and (habitat.now - young.laid) / 60 == seconds
+      and room_at(young.at, habitat.pads) > 2
+      and habitat.swimmers.all(at => (at - young.at).length() > 7)
+  })
+}
+
+test "eggs and tadpoles glow in their father's color" {
+  set_time_limit(8m)
+  var outing = Outing()
+  for seconds in [10, 22] {
+    outing.look_when(pond => young_in_the_open(pond, seconds) is not none)
+    young = young_in_the_open(outing.twin, seconds) else panic("one was found")
+    expect glows_like(outing.color_at(young.at), hues.of_phase(young.phase else 0))
+  }
 }
 
 test "a browser without WebGPU is told so" {

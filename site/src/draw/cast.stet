@@ -50,6 +50,7 @@ fn of_male(male: Male, habitat: Habitat) -> Figure {
   skin = rgb(0.22, 0.46, 0.08).mix(rgb(0.36, 0.48, 0.1), fract(power * 0.37))
   girth = F32(habitat.roster.reserve_of(male.id)) / F32(full_reserve)
   figure = Figure { ..of_body(male.body, 0.8 + power * 0.003, skin), girth }
+  if male.role is :clasping { return Figure { ..figure, sunk: figure.sunk * 0.1 } }
   if male.role is not :calling { return Figure { ..figure, accent: skin * 0.15 } }
 
   sacs = male.song.last_call.map(start => swelling(habitat.now - start)) else 0

@@ -12,6 +12,7 @@ import ./lilies
 import ./night { Night }
 import ./rings { Ring }
 import ./streak { Streak }
+import ./tadpoles
 import ./water
 
 // A texture with smaller copies of itself is cheap to blur.
@@ -31,6 +32,7 @@ pub fn draw(pond: Pond, canvas: HTMLCanvasElement) {
   scene = frame.render_to_texture(width, height, transparent, sampler: blurrable, (edit pass) => {
     pass.camera = lens.camera
     pass.fill(pixel => water.color_at(pixel.position_2d(), night))
+    draw_streaks(edit pass, tadpoles.streaks(pond), night)
     draw_surface(edit pass, pond, night)
     draw_streaks(edit pass, lights.streaks(pond), night)
   })

@@ -2,20 +2,29 @@
 // finds one who'll do.
 import math { tau }
 import shading { Vec2, direction }
-import ../rules/beat { ticks_per_second }
+import ../rules/beat { Phase, ticks_per_second }
 import ../rules/roster { MaleId, Voice }
 import ./body { Body }
+import ./brood { Young }
 import ./ear { Ear }
 import ./habitat { Habitat, place_of }
 import ./males { Male }
+import ./pads
 import ./shore
 
 const visiting_distance: F32 = 8
 const visit_ticks = 150
+const spawning_ticks = 7 * ticks_per_second
+
+// The chance that a silent male takes a female who has come to the singer whom he waits beside.
+const ambush_chance = 0.2
 const patience_ticks = 110 * ticks_per_second
 
+// A pair swims to open water at `nest`, and spawns at the tick `until`.
+pub data Pairing { mate: MaleId, phase: Phase?, nest: Vec2, until: Size }
+
 // She's `visiting` a caller until the tick when she makes up her mind.
-pub type Errand = seeking | visiting(until: Size) | leaving
+pub type Errand = seeking | visiting(until: Size) | spawning(Pairing) | leaving
 
 pub data Female { body: Body, ear: Ear = Ear(), errand: Errand = :seeking, arrived: Size }
 
@@ -28,12 +37,13 @@ pub fn Female.new(edit habitat: Habitat) -> Female {
 
 pub fn Female.is_gone(self) -> Bool { @errand is :leaving and shore.depth(@body.at) < -4 }
 
-pub fn Female.step(edit self, males: [Male], edit habitat: Habitat) {
+pub fn Female.step(edit self, edit males: [Male], edit young: List<Young>, edit habitat: Habitat) {
   @body.fly(edit habitat)
   if @body.footing is :air(_) { return }
   match copy @errand {
     :seeking => @seek(edit habitat)
-    :visiting(until) => @visit(until, males, edit habitat)
+    :visiting(until) => @visit(until, edit males, edit habitat)
+    :spawning(pairing) => @spawn(pairing, edit males[pairing.mate], edit young, edit habitat)
     :leaving => @body.swim_toward(@body.at * 2 + 1, 0, 0.2, edit habitat)
   }
 }
@@ -54,19 +64,30 @@ fn Female.seek(edit self, edit habitat: Habitat) {
   if habitat.now - @arrived > patience_ticks { @errand = :leaving }
 }
 
-fn Female.visit(edit self, until: Size, males: [Male], edit habitat: Habitat) {
+fn Female.visit(edit self, until: Size, edit males: [Male], edit habitat: Habitat) {
   call = copy @ear.bearing?.call else panic("she doesn't listen for others during a visit")
   _ = @body.face(place_of(call.at))
   @body.glide()
   @body.give_way(habitat)
   if habitat.now < until { return }
 
-  if @choice(call.voice, males, edit habitat) is not none {
-    @errand = :leaving
+  if @ambusher(call.voice, males) is some(id) and habitat.rng.chance(ambush_chance) {
+    habitat.tally.silent_males += 1
+    @pair_with(edit males[id], none, edit habitat)
+  } else if @choice(call.voice, males, edit habitat) is some(id) {
+    habitat.tally.singers += 1
+    @pair_with(edit males[id], beat.phase_of(call.start), edit habitat)
   } else {
     @ear.pass_over()
     @errand = :seeking
   }
+}
+
+fn Female.ambusher(self, voice: Voice, males: [Male]) -> MaleId? {
+  :male(host) = voice else return none
+  males.first_where(
+    male => male.role == :waiting(host) and (male.body.at - @body.at).length() < 13
+  )?.id
 }
 
 // She's likelier to take a good singer, and grows less fussy with each that she turns down.
@@ -75,6 +96,30 @@ fn Female.choice(self, voice: Voice, males: [Male], edit habitat: Habitat) -> Ma
   male = males[id]
   if male.role is not :calling or (male.body.at - @body.at).length() > 12 { return none }
 
-  standard = habitat.between(70, 170) - F32(@ear.passed_over.size) * 20
+  standard = habitat.between(80, 200) - F32(@ear.passed_over.size) * 20
   if male.song.quality() > standard { id } else { none }
+}
+
+fn Female.pair_with(edit self, edit male: Male, phase: Phase?, edit habitat: Habitat) {
+  male.clasp(@body, edit habitat)
+  places =
+    List.filled_by(12, k => shore.keep_afloat(@body.at + direction(F32(k) * tau / 12) * 10, 5))
+  nest = places.max_by(at => pads.room_at(at, habitat.pads)) else @body.at
+  @errand = :spawning(Pairing { mate: male.id, phase, nest, until: habitat.now + spawning_ticks })
+}
+
+fn Female.spawn(
+  edit self,
+  pairing: Pairing,
+  edit mate: Male,
+  edit young: List<Young>,
+  edit habitat: Habitat,
+) {
+  if mate.body.footing is not :air(_) { @body.swim_toward(pairing.nest, 2.5, 0.12, edit habitat) }
+  mate.ride(@body)
+  if habitat.now < pairing.until { return }
+
+  young.append(brood.clutch(@body.at, pairing.phase, edit habitat))
+  mate.let_go()
+  @errand = :leaving
 }

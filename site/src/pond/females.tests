@@ -2,12 +2,14 @@ import shading { vec2 }
 import ../rules/beat { call_ticks, period }
 import ../rules/roster { Call }
 import ./habitat { spot_of }
+import ./helpers { run_for, run_until }
 import ./pond { Pond }
 
 // Where a female ends up after ten seconds between two callers, with this lag between their calls.
 fn swim_between_callers(lag: Size) -> Vec2 {
   var habitat = Habitat { ..Habitat(1), pads: [] }
   var female = Female { body: Body { at: Vec2.zero(), heading: 1.5, footing: :water }, arrived: 0 }
+  var males = List<Male>(), young = List<Young>()
   for _ in 0..600 {
     habitat.step()
     now = habitat.now
@@ -19,7 +21,7 @@ fn swim_between_callers(lag: Size) -> Vec2 {
       habitat.sound(Call.of_decoy(1, now, spot_of(vec2(30, 0)), 100))
     }
 
-    female.step([], edit habitat)
+    female.step(edit males, edit young, edit habitat)
   }
 
   female.body.at
@@ -59,4 +61,31 @@ test "in a whole pond, no bearing is ever from a call that another drowned out" 
 
 fn strength(call: Call, at: Vec2) -> F32 {
   F32(call.power) / ((place_of(call.at) - at).length_squared() + 9)
+}
+
+test "a singer who's chosen leaves his pad, rides with her, and fathers eggs of his color" {
+  var pond = Pond(1)
+  expect run_until(edit pond, 90, now => now.habitat.tally.singers == 1)
+  pairing = copy pond.females
+      .filter_map(female => if female.errand is :spawning(it) { it } else { none })
+      .last_where(pair => pair.phase is not none)
+    else panic("she has just chosen")
+  mate = pairing.mate
+  expect pond.males[mate].role is :clasping and pond.habitat.roster.pad_of(mate) is none
+  expect beat.distance(pairing.phase else 0, pond.males[mate].song.phase()) <= 2 * beat.max_shift
+
+  run_for(edit pond, 5)
+  expect pond.females.any(female => (female.body.at - pond.males[mate].body.at).length() < 1.5)
+  run_for(edit pond, 2)
+  expect pond.males[mate].role is :waiting(_)
+  expect pond.young.count(young => young.laid == pond.habitat.now and young.phase == pairing.phase)
+    == 11
+}
+
+test "singers win most of the females, and silent males some" {
+  set_time_limit(2m)
+  var pond = Pond(each(1, 2))
+  run_for(edit pond, 480)
+  tally = pond.habitat.tally
+  expect tally.singers > tally.silent_males >= 3
 }

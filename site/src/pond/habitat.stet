@@ -14,6 +14,9 @@ pub data Ripple { at: Vec2, born: Size, reach: F32, phase: Phase? = none }
 // How many of his loudest neighbors each male keeps track of.
 pub type Attention = Int where 1 <= it <= 4
 
+// How the females' searches have ended: with a singer, or with a silent male who got there first.
+pub data Tally { singers: Size = 0, silent_males: Size = 0 }
+
 // `air` has the latest call of each voice that has called in the last round. `swimmers` is
 // where the frogs who are in the water were at the start of this tick.
 pub data Habitat {
@@ -24,6 +27,7 @@ pub data Habitat {
   ripples: List<Ripple> = [],
   swimmers: List<Vec2> = [],
   attention: Attention = 2,
+  tally: Tally = Tally {},
   rng: Rng,
 }
 

@@ -12,8 +12,9 @@ import ./song { Song }
 const first_callers = 21
 const rested_reserve = 54
 
-// A male who's `moving` already holds the pad that he's on his way to.
-pub type Role = moving | calling | waiting(host: MaleId?)
+// A male who's `moving` already holds the pad that he's on his way to. One who's `clasping`
+// rides on a female, and goes where she does.
+pub type Role = moving | calling | waiting(host: MaleId?) | clasping
 
 // `next_meal` is the tick from which he's hungry again.
 pub data Male { id: MaleId, body: Body, song: Song, role: Role, next_meal: Size = 0 }
@@ -51,11 +52,12 @@ pub fn Male.step(edit self, singers: [Singer], edit habitat: Habitat) {
     :moving => @approach(habitat.pads[@pad(habitat)].at, habitat)
     :calling => @call(edit habitat)
     :waiting(host) => @wait(host, singers, edit habitat)
+    :clasping => {}
   }
 }
 
 fn Male.pad(self, habitat: Habitat) -> PadId {
-  habitat.roster.pad_of(@id) else panic("a male who isn't waiting holds a pad")
+  habitat.roster.pad_of(@id) else panic("he holds a pad while he's moving or calling")
 }
 
 // ## Calling
@@ -94,6 +96,21 @@ fn Male.find_pad(edit self, tolerable: Int, edit habitat: Habitat) {
 
   if best is some((pad, _)) and habitat.roster.take_pad(@id, pad) { @role = :moving }
 }
+
+// ## Mating
+
+pub fn Male.clasp(edit self, female: Body, edit habitat: Habitat) {
+  habitat.roster.leave_pad(@id)
+  @role = :clasping
+  @body.leap_to(female.at)
+}
+
+pub fn Male.ride(edit self, female: Body) {
+  if @body.footing is :air(_) { return }
+  @body = Body { ..female, at: @body.at.mix(female.at - direction(female.heading) * 0.9, 0.5) }
+}
+
+pub fn Male.let_go(edit self) { @role = :waiting(none) }
 
 // ## Waiting
 

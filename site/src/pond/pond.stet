@@ -1,6 +1,7 @@
 // Everything that lives in the pond, moved on a tick at a time. Nothing here draws.
 import ../rules/beat { period }
 import ../rules/roster { male_count }
+import ./brood { Young }
 import ./females { Female }
 import ./fireflies { Firefly }
 import ./habitat { Attention, Habitat }
@@ -13,6 +14,7 @@ pub type Pond {
   pub readonly habitat: Habitat,
   pub readonly males: List<Male>,
   pub readonly females: List<Female> = [],
+  pub readonly young: List<Young> = [],
   pub readonly fireflies: List<Firefly>,
 }
 
@@ -38,6 +40,7 @@ pub fn Pond.step(edit self) {
   for edit male in @males { male.step(singers, edit @habitat) }
   fireflies.step(edit @fireflies, edit @males, edit @habitat)
   @step_females()
+  brood.step(edit @young, @habitat)
 }
 
 fn Pond.step_females(edit self) {
@@ -45,6 +48,6 @@ fn Pond.step_females(edit self) {
     @females.push(Female(edit @habitat))
   }
 
-  for edit female in @females { female.step(@males, edit @habitat) }
+  for edit female in @females { female.step(edit @males, edit @young, edit @habitat) }
   @females.retain(female => not female.is_gone())
 }
