@@ -1,3 +1,4 @@
+import math { tau }
 import shading { Rgb, Vec2, direction, rgb, vec2 }
 import test_tabs { open_tab, role }
 import ./draw/hues
@@ -7,8 +8,11 @@ import ./pond/brood { Young }
 import ./pond/females { Female }
 import ./pond/fireflies { Firefly }
 import ./pond/habitat { place_of }
+import ./pond/males { Male }
 import ./pond/pads { room_at }
+import ./pond/pond { Pond }
 import ./pond/shore
+import ./rules/beat
 
 with test_tabs
 
@@ -53,13 +57,17 @@ test "each caller's back, and the crest of his ripple, have the color of his mom
   }
 }
 
+fn in_mid_call(pond: Pond) -> Male? {
+  pond.males.first_where(
+    male => male.song.last_call is some(start) and 2 < pond.habitat.now - start < 14
+  )
+}
+
 test "a caller's sacs swell while he calls, and not between calls" {
   set_time_limit(8m)
   var outing = Outing()
-  outing.look_when(
-    pond => pond.males[0].song.last_call is some(start) and 2 < pond.habitat.now - start < 14
-  )
-  male = copy outing.twin.males[0]
+  outing.look_when(pond => in_mid_call(pond) is not none)
+  male = copy in_mid_call(outing.twin) else panic("one was found")
   cheek = male.body.at + vec2(1.2, 2).rotate(direction(male.body.heading))
   expect brightness(outing.color_at(cheek)) > 0.85
   outing.pass_frames(3)
@@ -151,6 +159,24 @@ test "eggs and tadpoles glow in their father's color" {
     young = young_in_the_open(outing.twin, seconds) else panic("one was found")
     expect glows_like(outing.color_at(young.at), hues.of_phase(young.phase else 0))
   }
+}
+
+const open_water: Vec2 = vec2(-24, 0)
+
+test "a tap on the water puts a decoy there, in a red and white ring" {
+  set_time_limit(8m)
+  var outing = Outing()
+  outing.tap(open_water)
+  outing.look()
+  decoy = outing.twin.decoys[0]
+  ring = List.filled_by(
+    8,
+    k => outing.color_at(decoy.at + direction(decoy.heading + F32(k) * tau / 8) * 3.65),
+  )
+  expect (decoy.at - open_water).length() < 1
+  expect ring.count(color => color.r > 0.5 and color.g < 0.45) >= 3
+  expect ring.count(color => color.r > 0.5 and color.b > 0.5) >= 3
+  expect glows_like(outing.color_at(decoy.at), hues.of_phase(decoy.phase))
 }
 
 test "a browser without WebGPU is told so" {

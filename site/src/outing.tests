@@ -55,6 +55,14 @@ fn pixel_of(at: Vec2) -> (F64, F64) {
   (F64(at.x) * 6 + F64(width / 2), F64(at.y) * 6 + F64(height / 2))
 }
 
+pub fn Outing.tap(edit self, at: Vec2) {
+  (x, y) = pixel_of(at)
+  @tab.point_at(css("canvas"), x, y)
+  @tab.pointer_down()
+  @tab.pointer_up()
+  @twin.drop_decoy(at)
+}
+
 // Each channel is from 0.0 to 1.0, as the screen shows it.
 pub fn Outing.color_at(self, at: Vec2) -> Rgb {
   (x, y) = pixel_of(at)

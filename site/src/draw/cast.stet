@@ -2,6 +2,7 @@
 import math { pi }
 import shading { Rgb, fract, rgb, saturate, sin, smoothstep, sqrt }
 import ../pond/body { Body }
+import ../pond/decoys { Decoy }
 import ../pond/females { Female }
 import ../pond/habitat { Habitat }
 import ../pond/males { Male }
@@ -14,8 +15,10 @@ import ./hues
 
 // The lowest come first, so that those in the air are drawn over them.
 pub fn figures(pond: Pond) -> List<Figure> {
-  all = pond.females.map(of_female) + pond.males.map(male => of_male(male, pond.habitat))
-  all.sorted_by(figure => figure.lift)
+  living = pond.females.map(of_female) + pond.males.map(male => of_male(male, pond.habitat))
+  (living + pond.decoys.map(decoy => of_decoy(decoy, pond.habitat.now))).sorted_by(
+    figure => figure.lift
+  )
 }
 
 fn of_body(body: Body, size: F32, skin: Rgb) -> Figure {
@@ -55,6 +58,18 @@ fn of_male(male: Male, habitat: Habitat) -> Figure {
 
   sacs = male.song.last_call.map(start => swelling(habitat.now - start)) else 0
   Figure { ..figure, accent: hues.of_phase(male.song.phase()), sacs }
+}
+
+fn of_decoy(decoy: Decoy, now: Size) -> Figure {
+  Figure {
+    at: decoy.at,
+    heading: decoy.heading,
+    size: 1,
+    skin: rgb(0.75, 0.8, 0.88),
+    accent: hues.of_phase(decoy.phase),
+    sacs: decoy.last_call.map(start => swelling(now - start)) else 0,
+    girth: 1,
+  }
 }
 
 // The sacs fill quickly, and take a little longer than the call to empty.

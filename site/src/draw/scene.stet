@@ -13,6 +13,7 @@ import ./night { Night }
 import ./rings { Ring }
 import ./streak { Streak }
 import ./tadpoles
+import ./toy { Toy }
 import ./water
 
 // A texture with smaller copies of itself is cheap to blur.
@@ -67,7 +68,21 @@ fn draw_surface(edit pass: RenderPass, pond: Pond, night: Night) {
     pad => lilies.quad(pad),
     (pixel, pad) => lilies.color_at(pad, pixel.position_2d(), night),
   )
+
+  toys = gpu.Buffer.of(pond.decoys.map(Toy.of))
+  pass.draw_quads(
+    toys,
+    :alpha,
+    toy => toy.quad(),
+    (pixel, toy) => toy.ring_at(pixel.position_2d(), night),
+  )
   draw_frogs(edit pass, frogs.filter(frog => frog.sunk == 0), night)
+  pass.draw_quads(
+    toys,
+    :alpha,
+    toy => toy.quad(),
+    (pixel, toy) => toy.key_at(pixel.position_2d(), night),
+  )
 }
 
 fn draw_frogs(edit pass: RenderPass, frogs: [Figure], night: Night) {

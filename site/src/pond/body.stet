@@ -109,7 +109,8 @@ pub fn Body.give_way(edit self, habitat: Habitat) {
   @at = @at.mix(shore.keep_afloat(@at, 2.5), 0.1)
 }
 
-fn nudge(at: Vec2, obstacle: Vec2, reach: F32) -> Vec2 {
+// A small step away from an obstacle, if it's within `reach`.
+pub fn nudge(at: Vec2, obstacle: Vec2, reach: F32) -> Vec2 {
   away = at - obstacle
   if away.length_squared() >= reach * reach { return Vec2.zero() }
 

@@ -78,6 +78,7 @@ fn Female.visit(edit self, until: Size, edit males: [Male], edit habitat: Habita
     habitat.tally.singers += 1
     @pair_with(edit males[id], beat.phase_of(call.start), edit habitat)
   } else {
+    if call.voice is :decoy(_) { habitat.tally.fooled += 1 }
     @ear.pass_over()
     @errand = :seeking
   }

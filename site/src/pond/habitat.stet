@@ -15,10 +15,11 @@ pub data Ripple { at: Vec2, born: Size, reach: F32, phase: Phase? = none }
 pub type Attention = Int where 1 <= it <= 4
 
 // How the females' searches have ended: with a singer, or with a silent male who got there first.
-pub data Tally { singers: Size = 0, silent_males: Size = 0 }
+// `fooled` counts their visits to decoys.
+pub data Tally { singers: Size = 0, silent_males: Size = 0, fooled: Size = 0 }
 
 // `air` has the latest call of each voice that has called in the last round. `swimmers` is
-// where the frogs who are in the water were at the start of this tick.
+// where the decoys, and the frogs who are in the water, were at the start of this tick.
 pub data Habitat {
   now: Size = 0,
   pads: List<Pad>,

@@ -76,12 +76,20 @@ fn Male.call(edit self, edit habitat: Habitat) {
   pad = copy habitat.pads[@pad(habitat)]
   @body.at = pad.at + (@body.at - pad.at) * 0.5
   @song.step(@body.at, edit habitat)
-  if habitat.roster.reserve_of(@id) == 0 and @song.is_between_calls(habitat.now) {
+  if not @song.is_between_calls(habitat.now) { return }
+
+  if habitat.roster.reserve_of(@id) == 0 {
     habitat.roster.leave_pad(@id)
     @role = :waiting(none)
     @body.leap_to(shore.keep_afloat(pad.at + direction(@body.heading) * (pad.radius + 4), 3))
+  } else if @song.annoyance >= @patience() {
+    @find_pad(@song.din_at(@body.at, habitat) * 2 / 3, edit habitat)
   }
 }
+
+// How many calls he'll make in an unbearable din. It varies, so that of two males who are too close
+// together, one usually leaves and the other gets to stay.
+fn Male.patience(self) -> Int { 2 + @id % 3 }
 
 // Sets off for a free pad, if there's one where the din is below `tolerable`. He weighs how quiet
 // each one is against how far he'd have to go.

@@ -1,12 +1,15 @@
 // Everything that lives in the pond, moved on a tick at a time. Nothing here draws.
+import shading { Vec2 }
 import ../rules/beat { period }
 import ../rules/roster { male_count }
 import ./brood { Young }
+import ./decoys { Decoy }
 import ./females { Female }
 import ./fireflies { Firefly }
 import ./habitat { Attention, Habitat }
 import ./males { Male }
 
+const most_decoys = 5
 const most_females = 6
 const ticks_between_females = 330
 
@@ -16,6 +19,8 @@ pub type Pond {
   pub readonly females: List<Female> = [],
   pub readonly young: List<Young> = [],
   pub readonly fireflies: List<Firefly>,
+  pub readonly decoys: List<Decoy> = [],
+  next_decoy_id: Int = 0,
 }
 
 // The same seed always gives the same night.
@@ -31,10 +36,18 @@ pub fn Pond.new(seed: Int) -> Pond {
 
 pub fn Pond.set_attention(edit self, attention: Attention) { @habitat.attention = attention }
 
+pub fn Pond.drop_decoy(edit self, at: Vec2) {
+  if @decoys.size == most_decoys { _ = @decoys.remove(0) }
+  @decoys.push(Decoy(@next_decoy_id, at, edit @habitat))
+  @next_decoy_id += 1
+}
+
 pub fn Pond.step(edit self) {
   @habitat.step()
+  floats = @decoys.map(decoy => decoy.at)
   bodies = @males.map(male => male.body) + @females.map(female => female.body)
-  @habitat.swimmers = bodies.filter(body => body.footing is :water).map(body => body.at)
+  @habitat.swimmers = bodies.filter(body => body.footing is :water).map(body => body.at) + floats
+  for edit decoy in @decoys { decoy.step(floats, edit @habitat) }
 
   singers = males.singers(@males)
   for edit male in @males { male.step(singers, edit @habitat) }

@@ -12,13 +12,15 @@ pub const unbearable_din = 27_000
 const ruinous_interference: F32 = 6000
 
 // `due` is the tick of his next call, and `last_call` that of the one before. `clarity` is how well
-// his recent calls have stood clear, from 0.0 to 1.0.
+// his recent calls have stood clear, from 0.0 to 1.0. `annoyance` counts the calls in a row that
+// he has made in an unbearable din.
 pub data Song {
   singer: MaleId,
   power: Power,
   due: Size = 0,
   last_call: Size? = none,
   clarity: F32 = 0.5,
+  annoyance: Int = 0,
 }
 
 // A good singer is both strong and clear.
@@ -50,11 +52,11 @@ pub fn Song.aim(self, at: Vec2, habitat: Habitat) -> Phase {
 pub fn Song.begin(edit self, at: Vec2, habitat: Habitat) {
   earliest = habitat.now + period / 2
   @due = earliest + beat.ticks_until(beat.phase_of(earliest), @aim(at, habitat))
-  (@last_call, @clarity) = (none, 0.5)
+  (@last_call, @clarity, @annoyance) = (none, 0.5, 0)
 }
 
 pub fn Song.step(edit self, at: Vec2, edit habitat: Habitat) {
-  if @last_call == habitat.now - call_ticks { @judge_last_call(habitat) }
+  if @last_call == habitat.now - call_ticks { @judge_last_call(at, habitat) }
 
   // This is the last moment at which he could still call as early as he's able to.
   if @last_call == habitat.now - period + max_shift {
@@ -69,8 +71,9 @@ pub fn Song.step(edit self, at: Vec2, edit habitat: Habitat) {
   (@last_call, @due) = (habitat.now, habitat.now + period)
 }
 
-fn Song.judge_last_call(edit self, habitat: Habitat) {
+fn Song.judge_last_call(edit self, at: Vec2, habitat: Habitat) {
   call = habitat.air.first_where(call => call.voice == :male(@singer)) else return
   interference = F32(hearing.interference(call, habitat.air, call.at))
   @clarity = mix(@clarity, saturate(1 - interference / ruinous_interference), 0.3)
+  @annoyance = if @din_at(at, habitat) >= unbearable_din { @annoyance + 1 } else { 0 }
 }

@@ -1,0 +1,59 @@
+import shading { direction, vec2 }
+import ../rules/beat { call_ticks, distance }
+import ./helpers { run_for, run_until }
+import ./males { Male }
+import ./pads { room_at }
+import ./pond { Pond }
+
+// Drops a decoy this far from the caller who has the most reserve, and returns him as he was.
+fn pester(edit pond: Pond, gap: F32) -> Male {
+  run_for(edit pond, 20)
+  victim = copy pond.males
+      .filter(male => male.role is :calling)
+      .max_by(male => pond.habitat.roster.reserve_of(male.id))
+    else panic("someone is calling")
+  ring = List.filled_by(24, k => victim.body.at + direction(F32(k) * tau / 24) * gap)
+  place = ring.max_by(at => min(room_at(at, pond.habitat.pads), shore.depth(at)))
+  pond.drop_decoy(place else Vec2.zero())
+  victim
+}
+
+test "a decoy takes its neighbor's moment and keeps it, so he gives way" {
+  var pond = Pond(each(1..=3))
+  victim = pester(edit pond, 8.5)
+  phase = pond.decoys[0].phase
+  expect distance(phase, victim.song.phase()) <= beat.max_shift
+  expect run_until(
+    edit pond,
+    10,
+    now => distance(phase, now.males[victim.id].song.phase()) >= call_ticks,
+  )
+
+  for _ in 0..10 {
+    run_for(edit pond, 2)
+    call = pond.habitat.air.first_where(call => call.voice == :decoy(0))
+    expect call.map(it => beat.phase_of(it.start)) == phase
+  }
+}
+
+test "a caller who can't bear the din hops to another pad" {
+  var pond = Pond(each(1..=3))
+  id = pester(edit pond, 8.5).id
+  pad = pond.habitat.roster.pad_of(id)
+  expect run_until(edit pond, 14, now => now.males[id].role is :moving)
+  expect run_until(edit pond, 10, now => now.males[id].role is :calling)
+  expect pond.habitat.roster.pad_of(id) != pad
+}
+
+test "a sixth decoy replaces the oldest" {
+  var pond = Pond(1)
+  for k in 0..6 { pond.drop_decoy(vec2(F32(k) * 10, 0)) }
+  expect pond.decoys.map(decoy => decoy.id) == [1, 2, 3, 4, 5]
+}
+
+test "females are drawn to decoys, and turn them down" {
+  var pond = Pond(1)
+  for k in 0..4 { pond.drop_decoy(direction(F32(k) * tau / 4) * vec2(55, 30)) }
+  expect run_until(edit pond, 120, now => now.habitat.tally.fooled > 0)
+  expect pond.females.any(female => female.ear.passed_over.any(voice => voice is :decoy(_)))
+}

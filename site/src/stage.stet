@@ -1,0 +1,63 @@
+// The page's state: the pond, the GPU that draws it, and what the viewer is doing to it.
+import browser
+import gpu
+import graphics
+import shading { Vec2, vec2 }
+import ./draw/lens { Lens }
+import ./draw/scene
+import ./pond/pond { Pond }
+import ./pond/shore
+import ./rules/beat
+
+const tick_ms = 1000.0 / F64(beat.ticks_per_second)
+
+pub var pond = Pond(1)
+pub var has_gpu: Bool? = none
+var screen: HTMLCanvasElement? = none
+
+pub fn show_on(canvas: HTMLCanvasElement) { @screen = canvas }
+
+// A browser may take its GPU away, as after a long sleep, and then have none for a while.
+task find_gpu {
+  loop {
+    @has_gpu = await gpu.start()
+    if @has_gpu == true {
+      await gpu.lost()
+      @has_gpu = none
+    }
+
+    await sleep(2s)
+  }
+}
+
+task play {
+  run while @has_gpu == true and @screen is some(canvas)
+
+  // Starting part of the way into a tick keeps a frame's jitter from skipping or doubling one.
+  var last_frame = await Window.next_frame(), unspent_ms = tick_ms / 2.0
+  loop {
+    now = await Window.next_frame()
+
+    // A hidden tab gets no frames, so the gap is limited.
+    unspent_ms += min(now - last_frame, 15.0 * tick_ms)
+    last_frame = now
+    while unspent_ms >= tick_ms {
+      @pond.step()
+      unspent_ms -= tick_ms
+    }
+
+    graphics.resize_to_display(canvas, most_pixels: 3_000_000)
+    scene.draw(@pond, canvas)
+  }
+}
+
+// ## The pointer
+
+fn place_under(event: PointerEvent) -> Vec2 {
+  size = vec2(F32(max(event.width, 1.0)), F32(max(event.height, 1.0)))
+  Lens(size.x, size.y).place_under(vec2(F32(event.x), F32(event.y)) / size)
+}
+
+pub fn press(event: PointerEvent) {
+  if shore.depth(place_under(event)) > 0 { @pond.drop_decoy(place_under(event)) }
+}
