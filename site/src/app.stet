@@ -10,6 +10,9 @@ view Page() {
       data-tick={stage.pond.habitat.now}
       on.mount={stage.show_on(element)}
       on.pointerdown={stage.press(event)}
+      on.pointermove={stage.move(event)}
+      on.pointerup={stage.release(event)}
+      on.pointercancel={stage.cancel(event)}
     ></canvas>
     if stage.has_gpu == false {
       <p class="notice" role="alert">"This pond needs a browser with WebGPU."</p>

@@ -1,6 +1,7 @@
 import math { tau }
 import shading { Rgb, Vec2, direction, rgb, vec2 }
 import test_tabs { open_tab, role }
+import ./draw/eddy
 import ./draw/hues
 import ./draw/rings { Ring }
 import ./outing { Outing, brightness, glows_like }
@@ -166,7 +167,8 @@ const open_water: Vec2 = vec2(-24, 0)
 test "a tap on the water puts a decoy there, in a red and white ring" {
   set_time_limit(8m)
   var outing = Outing()
-  outing.tap(open_water)
+  outing.press(open_water)
+  outing.release()
   outing.look()
   decoy = outing.twin.decoys[0]
   ring = List.filled_by(
@@ -177,6 +179,28 @@ test "a tap on the water puts a decoy there, in a red and white ring" {
   expect ring.count(color => color.r > 0.5 and color.g < 0.45) >= 3
   expect ring.count(color => color.r > 0.5 and color.b > 0.5) >= 3
   expect glows_like(outing.color_at(decoy.at), hues.of_phase(decoy.phase))
+}
+
+test "a dragged pad moves in the picture, and a press that's held stirs up foam" {
+  set_time_limit(8m)
+  var outing = Outing()
+  pad = copy outing.twin.habitat.pads[33]
+  outing.press(pad.at.map(shading.round))
+  outing.point_at(open_water)
+  outing.pass_frames(3)
+  outing.release()
+  outing.look()
+  expect is_leaf(outing.color_at(open_water - direction(pad.angle) * 2))
+  expect not is_leaf(outing.color_at(pad.at - direction(pad.angle) * 2))
+
+  outing.press(vec2(-12, 21))
+  outing.pass_frames(4)
+  outing.look()
+  hand = outing.twin.hand else panic("it's pressed")
+  flecks = eddy.streaks(hand, outing.twin.habitat.time())
+    .filter(fleck => fleck.color.b > 0.35 and room_at(fleck.from, outing.twin.habitat.pads) > 2)
+  expect flecks.size >= 8
+  expect flecks[..8].count(fleck => outing.color_at(fleck.from.mix(fleck.to, 0.5)).g > 0.35) >= 6
 }
 
 test "a browser without WebGPU is told so" {

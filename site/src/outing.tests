@@ -55,12 +55,21 @@ fn pixel_of(at: Vec2) -> (F64, F64) {
   (F64(at.x) * 6 + F64(width / 2), F64(at.y) * 6 + F64(height / 2))
 }
 
-pub fn Outing.tap(edit self, at: Vec2) {
+pub fn Outing.point_at(edit self, at: Vec2) {
   (x, y) = pixel_of(at)
   @tab.point_at(css("canvas"), x, y)
+  @twin.move_hand(at)
+}
+
+pub fn Outing.press(edit self, at: Vec2) {
+  @point_at(at)
   @tab.pointer_down()
+  @twin.press(at)
+}
+
+pub fn Outing.release(edit self) {
   @tab.pointer_up()
-  @twin.drop_decoy(at)
+  @twin.release()
 }
 
 // Each channel is from 0.0 to 1.0, as the screen shows it.

@@ -6,7 +6,6 @@ import shading { Vec2, vec2 }
 import ./draw/lens { Lens }
 import ./draw/scene
 import ./pond/pond { Pond }
-import ./pond/shore
 import ./rules/beat
 
 const tick_ms = 1000.0 / F64(beat.ticks_per_second)
@@ -14,6 +13,9 @@ const tick_ms = 1000.0 / F64(beat.ticks_per_second)
 pub var pond = Pond(1)
 pub var has_gpu: Bool? = none
 var screen: HTMLCanvasElement? = none
+
+// The pointer that's pressed. Other fingers are ignored until it lets go.
+var pressing: Int? = none
 
 pub fn show_on(canvas: HTMLCanvasElement) { @screen = canvas }
 
@@ -59,5 +61,23 @@ fn place_under(event: PointerEvent) -> Vec2 {
 }
 
 pub fn press(event: PointerEvent) {
-  if shore.depth(place_under(event)) > 0 { @pond.drop_decoy(place_under(event)) }
+  if event.button != 0 or (@pressing is some(id) and id != event.id) { return }
+  @pressing = event.id
+  @pond.press(place_under(event))
+}
+
+pub fn move(event: PointerEvent) {
+  if @pressing == event.id { @pond.move_hand(place_under(event)) }
+}
+
+pub fn release(event: PointerEvent) {
+  if @pressing != event.id { return }
+  @pressing = none
+  @pond.release()
+}
+
+pub fn cancel(event: PointerEvent) {
+  if @pressing != event.id { return }
+  @pressing = none
+  @pond.cancel_press()
 }

@@ -5,6 +5,7 @@ import graphics { Frame, RenderPass, Sampler, Texture }
 import shading { Rgb, Vec2, black, direction, exp, sqrt, transparent }
 import ../pond/pond { Pond }
 import ./cast
+import ./eddy
 import ./figure { Figure }
 import ./lens { Lens }
 import ./lights
@@ -33,7 +34,8 @@ pub fn draw(pond: Pond, canvas: HTMLCanvasElement) {
   scene = frame.render_to_texture(width, height, transparent, sampler: blurrable, (edit pass) => {
     pass.camera = lens.camera
     pass.fill(pixel => water.color_at(pixel.position_2d(), night))
-    draw_streaks(edit pass, tadpoles.streaks(pond), night)
+    foam = pond.hand.map(hand => eddy.streaks(hand, time)) else []
+    draw_streaks(edit pass, tadpoles.streaks(pond) + foam, night)
     draw_surface(edit pass, pond, night)
     draw_streaks(edit pass, lights.streaks(pond), night)
   })

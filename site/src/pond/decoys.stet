@@ -9,7 +9,7 @@ import ./body { nudge }
 import ./habitat { Habitat, spot_of }
 import ./shore
 
-pub const radius: F32 = 4.2
+pub const decoy_radius: F32 = 4.2
 const power = 240
 
 pub type Decoy {
@@ -32,9 +32,9 @@ pub fn Decoy.new(id: Int, at: Vec2, edit habitat: Habitat) -> Decoy {
 // `floats` is where all the decoys are. A nudge from its own place is nothing.
 pub fn Decoy.step(edit self, floats: [Vec2], edit habitat: Habitat) {
   here = @at
-  for other in floats { @at += nudge(here, other, 2 * radius) }
-  for pad in habitat.pads { @at += nudge(@at, pad.at, pad.radius + radius) }
-  @at = shore.keep_afloat(@at, radius)
+  for other in floats { @at += nudge(here, other, 2 * decoy_radius) }
+  for pad in habitat.pads { @at += nudge(@at, pad.at, pad.radius + decoy_radius) }
+  @at = shore.keep_afloat(@at, decoy_radius)
   @heading = (@heading + 0.002) % tau
 
   if beat.phase_of(habitat.now) == @phase {

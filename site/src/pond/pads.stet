@@ -49,7 +49,7 @@ fn separate(edit pads: [Pad]) {
       if apart.length_squared() >= reach * reach { continue }
 
       // Two pads in exactly the same place still need a way to part.
-      push = (apart.normalize() else direction(F32(a))) * ((reach - apart.length()) * 0.2)
+      push = (apart.normalize() else direction(F32(a))) * ((reach - apart.length()) * 0.35)
       pads[a].at += push
       pads[b].at -= push
     }

@@ -7,7 +7,9 @@ import ./decoys { Decoy }
 import ./females { Female }
 import ./fireflies { Firefly }
 import ./habitat { Attention, Habitat }
+import ./hand { Hand }
 import ./males { Male }
+import ./shore
 
 const most_decoys = 5
 const most_females = 6
@@ -20,6 +22,7 @@ pub type Pond {
   pub readonly young: List<Young> = [],
   pub readonly fireflies: List<Firefly>,
   pub readonly decoys: List<Decoy> = [],
+  pub readonly hand: Hand? = none,
   next_decoy_id: Int = 0,
 }
 
@@ -34,6 +37,8 @@ pub fn Pond.new(seed: Int) -> Pond {
   pond
 }
 
+// ## What the viewer can do
+
 pub fn Pond.set_attention(edit self, attention: Attention) { @habitat.attention = attention }
 
 pub fn Pond.drop_decoy(edit self, at: Vec2) {
@@ -42,7 +47,29 @@ pub fn Pond.drop_decoy(edit self, at: Vec2) {
   @next_decoy_id += 1
 }
 
+pub fn Pond.press(edit self, at: Vec2) { @hand = Hand(at, @habitat.pads, @decoys) }
+
+pub fn Pond.move_hand(edit self, at: Vec2) {
+  if edit @hand is some(hand) { hand.move_to(at) }
+}
+
+// A tap on open water drops a decoy, and a tap on a decoy takes it out.
+pub fn Pond.release(edit self) {
+  hand = @hand.take() else return
+  if not hand.is_tap() { return }
+  match hand.grip {
+    :water => if shore.depth(hand.at) > 0 { @drop_decoy(hand.at) }
+    :decoy(id) => @decoys.retain(decoy => decoy.id != id)
+    :pad(_) => {}
+  }
+}
+
+pub fn Pond.cancel_press(edit self) { @hand = none }
+
+// ## Time passing
+
 pub fn Pond.step(edit self) {
+  if edit @hand is some(hand) { hand.step(edit @habitat.pads, edit @decoys) }
   @habitat.step()
   floats = @decoys.map(decoy => decoy.at)
   bodies = @males.map(male => male.body) + @females.map(female => female.body)

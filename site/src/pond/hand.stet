@@ -1,0 +1,82 @@
+// The viewer's hand, from a press until it lets go. It drags a pad or a decoy, and if it's held in
+// open water it stirs up an eddy that draws the pads together.
+import shading { Vec2, saturate, smoothstep }
+import ../rules/roster { PadId }
+import ./decoys { Decoy, decoy_radius }
+import ./pads { Pad }
+import ./shore
+
+// A press is a tap if it's shorter than this, and strays no farther than `tap_slack`.
+const tap_ticks = 20
+const tap_slack: F32 = 1.5
+pub const eddy_reach: F32 = 38
+
+pub type Grip = pad(PadId) | decoy(Int) | water
+
+// `offset` goes from the hand to the middle of what it holds.
+pub type Hand {
+  pub readonly grip: Grip,
+  pub readonly at: Vec2,
+  pressed_at: Vec2,
+  offset: Vec2 = Vec2.zero(),
+  ticks: Size = 0,
+  has_strayed: Bool = false,
+}
+
+pub fn Hand.new(at: Vec2, pads: [Pad], decoys: [Decoy]) -> Hand {
+  for decoy in reverse decoys {
+    if (decoy.at - at).length() < decoy_radius {
+      return Hand { grip: :decoy(decoy.id), at, pressed_at: at, offset: decoy.at - at }
+    }
+  }
+
+  for id, pad in pads {
+    if (pad.at - at).length() < pad.radius + 0.5 {
+      return Hand { grip: :pad(id), at, pressed_at: at, offset: pad.at - at }
+    }
+  }
+
+  Hand { grip: :water, at, pressed_at: at }
+}
+
+pub fn Hand.move_to(edit self, at: Vec2) {
+  @at = at
+  if (at - @pressed_at).length() > tap_slack { @has_strayed = true }
+}
+
+pub fn Hand.is_tap(self) -> Bool { @ticks < tap_ticks and not @has_strayed }
+
+// How strong the eddy has grown, from 0.0 to 1.0.
+pub fn Hand.eddy(self) -> F32 {
+  if @grip is :water { saturate(F32(@ticks - tap_ticks) / 30) } else { 0 }
+}
+
+pub fn Hand.step(edit self, edit pads: [Pad], edit decoys: [Decoy]) {
+  @ticks += 1
+  match @grip {
+    :pad(id) => @replant(edit pads[id])
+    :decoy(id) => for edit decoy in decoys {
+      if decoy.id == id { decoy.at = @pull(decoy.at, decoy_radius) }
+    }
+    :water => for edit pad in pads { @swirl(edit pad) }
+  }
+}
+
+fn Hand.pull(self, held: Vec2, radius: F32) -> Vec2 {
+  held.mix(shore.keep_afloat(@at + @offset, radius), 0.25)
+}
+
+// A pad that's dragged stays where it's put.
+fn Hand.replant(self, edit pad: Pad) {
+  pad.at = @pull(pad.at, pad.radius)
+  pad.root = pad.at
+}
+
+// The eddy leaves the roots alone, so the pads drift home afterward.
+fn Hand.swirl(self, edit pad: Pad) {
+  inward = @at - pad.at
+  force = @eddy() * smoothstep(eddy_reach, eddy_reach * 0.55, inward.length())
+  way = inward.normalize_or_zero()
+  pad.at += (way + way.perpendicular() * 0.45) * (force * saturate(inward.length() / 8) * 0.12)
+  pad.angle -= force * 0.006
+}

@@ -1,0 +1,71 @@
+import shading { vec2 }
+import ./helpers { run_for, run_until }
+import ./pond { Pond }
+
+const open_water: Vec2 = vec2(-24, 0)
+
+fn tap(edit pond: Pond, at: Vec2) {
+  pond.press(at)
+  pond.release()
+}
+
+fn drag(edit pond: Pond, from: Vec2, to: Vec2) {
+  pond.press(from)
+  pond.move_hand(to)
+  run_for(edit pond, 1)
+  pond.release()
+}
+
+fn pads_near(pond: Pond, at: Vec2) -> Int {
+  pond.habitat.pads.count(pad => (pad.at - at).length() < 18)
+}
+
+test "a tap on the water drops a decoy, and a tap on the decoy takes it out" {
+  var pond = Pond(1)
+  tap(edit pond, open_water)
+  expect pond.decoys.map(decoy => decoy.at) == [open_water]
+  tap(edit pond, open_water + 1)
+  expect pond.decoys.is_empty()
+}
+
+test "a tap on a pad or on the bank, a long press and a canceled touch drop nothing" {
+  var pond = Pond(1)
+  tap(edit pond, copy pond.habitat.pads[3].at)
+  tap(edit pond, vec2(-78, -48))
+  pond.press(open_water)
+  pond.cancel_press()
+  pond.release()
+  drag(edit pond, open_water, open_water)
+  expect pond.decoys.is_empty()
+}
+
+test "a decoy can be dragged, but not out of the pond" {
+  var pond = Pond(1)
+  tap(edit pond, open_water)
+  drag(edit pond, open_water, vec2(-5000, 0))
+  expect pond.decoys[0].at.x < -60 and shore.depth(pond.decoys[0].at) > 4
+}
+
+test "a dragged pad takes its caller along, and stays where it's put" {
+  var pond = Pond(1)
+  drag(edit pond, copy pond.habitat.pads[0].at, open_water)
+  expect (pond.males[0].body.at - open_water).length() < 1
+  run_for(edit pond, 60)
+  expect (pond.habitat.pads[0].at - open_water).length() < 2
+}
+
+test "an eddy crowds the pads so that callers hop away, and the pads drift home afterward" {
+  var pond = Pond(1)
+  run_for(edit pond, 10)
+  before = pads_near(pond, open_water)
+  pond.press(open_water)
+  run_for(edit pond, 4)
+  expect pads_near(pond, open_water) >= before + 4
+
+  crowded =
+    pond.males.filter(male => male.role is :calling and (male.body.at - open_water).length() < 18)
+  expect run_until(edit pond, 8, now => crowded.any(male => now.males[male.id].role is :moving))
+  pond.release()
+  run_for(edit pond, 120)
+  expect pond.habitat.pads.all(pad => (pad.at - pad.root).length() < 2)
+}
