@@ -3,6 +3,7 @@ import shading { Rgb, Vec2, direction, rgb, vec2 }
 import test_tabs { open_tab, role }
 import ./draw/eddy
 import ./draw/hues
+import ./draw/plants
 import ./draw/rings { Ring }
 import ./outing { Outing, brightness, glows_like }
 import ./pond/brood { Young }
@@ -201,6 +202,22 @@ test "a dragged pad moves in the picture, and a press that's held stirs up foam"
     .filter(fleck => fleck.color.b > 0.35 and room_at(fleck.from, outing.twin.habitat.pads) > 2)
   expect flecks.size >= 8
   expect flecks[..8].count(fleck => outing.color_at(fleck.from.mix(fleck.to, 0.5)).g > 0.35) >= 6
+}
+
+test "lilies bloom in the shallows, and sedges hang over the water" {
+  set_time_limit(8m)
+  var outing = Outing()
+  outing.look()
+  petals = plants.flowers().filter(petal => petal.color.b >= 1)[..6]
+  expect petals.all(petal => brightness(outing.color_at(petal.root + petal.span * 0.7)) > 0.5)
+
+  // The water is blue, so green there can only be a leaf that hangs over it.
+  tips = plants.bank()
+    .filter(blade => blade.fronds == 0 and blade.curl.abs() < 0.3)
+    .map(blade => blade.root + blade.span * 0.6)
+    .filter(at => shore.depth(at) > 0.5)
+  expect tips.size >= 4
+  expect tips.count(at => outing.color_at(at).g > outing.color_at(at).b) * 2 > tips.size
 }
 
 test "a browser without WebGPU is told so" {

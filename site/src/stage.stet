@@ -4,6 +4,7 @@ import gpu
 import graphics
 import shading { Vec2, vec2 }
 import ./draw/lens { Lens }
+import ./draw/plants { Plants }
 import ./draw/scene
 import ./pond/pond { Pond }
 import ./rules/beat
@@ -35,6 +36,8 @@ task find_gpu {
 task play {
   run while @has_gpu == true and @screen is some(canvas)
 
+  plants = Plants()
+
   // Starting part of the way into a tick keeps a frame's jitter from skipping or doubling one.
   var last_frame = await Window.next_frame(), unspent_ms = tick_ms / 2.0
   loop {
@@ -49,7 +52,7 @@ task play {
     }
 
     graphics.resize_to_display(canvas, most_pixels: 3_000_000)
-    scene.draw(@pond, canvas)
+    scene.draw(@pond, plants, canvas)
   }
 }
 

@@ -29,7 +29,9 @@ pub fn Ring.color_at(self, at: Vec2) -> Rgba? {
   wave = cos(behind / spacing * 6.2832)
   envelope = smoothstep(-0.6, 0, behind) * exp(max(behind, 0) / spacing * -1.15)
   wash = smoothstep(-1, 0.3, behind) * exp(max(behind, 0) * -0.3) * 0.09
-  strength = (1 - @age).powi(3) * 1.25 + (1 - @age) * 0.07
+
+  // It swells as it clears the pad, so that it doesn't outshine the caller himself.
+  strength = ((1 - @age).powi(3) * 1.35 + (1 - @age) * 0.08) * smoothstep(-0.02, 0.09, @age)
   crest = (wave * 0.5 + 0.5).powi(9) * envelope
   (@color * ((crest + wash) * strength)).with_alpha(wave * envelope * strength)
 }

@@ -11,6 +11,7 @@ import ./lens { Lens }
 import ./lights
 import ./lilies
 import ./night { Night }
+import ./plants { Blade, Plants }
 import ./rings { Ring }
 import ./streak { Streak }
 import ./tadpoles
@@ -20,7 +21,7 @@ import ./water
 // A texture with smaller copies of itself is cheap to blur.
 const blurrable = Sampler { repeats: false, srgb: false, most_mipmaps: 5 }
 
-pub fn draw(pond: Pond, canvas: HTMLCanvasElement) {
+pub fn draw(pond: Pond, scenery: Plants, canvas: HTMLCanvasElement) {
   var frame = Frame.new(canvas)
   lens = Lens(F32(frame.width), F32(frame.height))
   (width, height) = (max(frame.width, frame.height), min(frame.width, frame.height))
@@ -36,7 +37,8 @@ pub fn draw(pond: Pond, canvas: HTMLCanvasElement) {
     pass.fill(pixel => water.color_at(pixel.position_2d(), night))
     foam = pond.hand.map(hand => eddy.streaks(hand, time)) else []
     draw_streaks(edit pass, tadpoles.streaks(pond) + foam, night)
-    draw_surface(edit pass, pond, night)
+    draw_surface(edit pass, pond, scenery, night)
+    draw_blades(edit pass, scenery.bank, night)
     draw_streaks(edit pass, lights.streaks(pond), night)
   })
 
@@ -61,9 +63,10 @@ fn draw_ripples(edit pass: RenderPass, pond: Pond) {
 }
 
 // Swimmers pass under the pads.
-fn draw_surface(edit pass: RenderPass, pond: Pond, night: Night) {
+fn draw_surface(edit pass: RenderPass, pond: Pond, scenery: Plants, night: Night) {
   frogs = cast.figures(pond)
   draw_frogs(edit pass, frogs.filter(frog => frog.sunk > 0), night)
+  draw_blades(edit pass, scenery.flowers, night)
   pass.draw_quads(
     gpu.Buffer.of(pond.habitat.pads),
     :alpha,
@@ -93,6 +96,15 @@ fn draw_frogs(edit pass: RenderPass, frogs: [Figure], night: Night) {
     :premultiplied,
     figure => figure.quad(),
     (pixel, figure) => figure.color_at(pixel.position_2d(), night),
+  )
+}
+
+fn draw_blades(edit pass: RenderPass, blades: gpu.Buffer<Blade>, night: Night) {
+  pass.draw_quads(
+    blades,
+    :alpha,
+    blade => blade.quad(night.time),
+    (pixel, blade) => blade.color_at(pixel.position_2d(), night),
   )
 }
 

@@ -4,7 +4,7 @@ import ../pond/shore
 import ./night { Night, moon_at, moonlight }
 
 const deep_water = rgb(0.0012, 0.004, 0.011)
-const shallow_water = rgb(0.002, 0.017, 0.024)
+const shallow_water = rgb(0.002, 0.014, 0.02)
 
 pub fn color_at(at: Vec2, night: Night) -> Rgb {
   swell = night.swell(at)
@@ -13,7 +13,7 @@ pub fn color_at(at: Vec2, night: Night) -> Rgb {
   if depth < -1 { return bank(at, depth, night) }
 
   shallows = exp(-max(depth, 0) * 0.13)
-  water = deep_water.mix(shallow_water, shallows * 0.8 + noise(at * 0.06) * 0.25)
+  water = deep_water.mix(shallow_water, shallows * 0.8 + noise(at * 0.06) * 0.15)
     + bed(at + slope * 2) * (0.06 + shallows)
     + sky(at + slope * 5, night.time) * smoothstep(0, 7, depth)
     + night.call_light(at, 0) * (0.8 + noise(at * 0.45 + night.time * 0.3) * 0.5)

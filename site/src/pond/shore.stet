@@ -15,11 +15,12 @@ pub fn depth(at: Vec2) -> F32 {
 
 // The same place, or one nearer the middle if it's within `margin` of the bank.
 pub fn keep_afloat(at: Vec2, margin: F32) -> Vec2 {
+  if depth(at) >= margin { return at }
+
+  // Each try would be exact if the shore had no bays.
   var moved = at
-  for _ in 0..8 {
-    shortfall = margin - depth(moved)
-    if shortfall < 0.01 { break }
-    moved *= half_size.y / (half_size.y + shortfall)
+  for _ in 0..6 {
+    moved *= (half_size.y - margin) / (half_size.y - depth(moved))
   }
 
   moved
