@@ -1,12 +1,17 @@
-// The page, which is a canvas for the pond.
+// The page: a canvas for the pond, with a few words and figures in its corners.
 import browser
-import ./stage
+import ./page/census { Census }
+import ./page/dial { Dial }
+import ./page/stage
+import ./rules/beat
+
+live latest = Census.of(stage.pond)
 
 view Page() {
   <main class="dark">
     <canvas
       role="img"
-      aria-label="A pond at night"
+      aria-label="A pond at night, where frogs on lily pads call in turn and send out colored ripples"
       data-tick={stage.pond.habitat.now}
       on.mount={stage.show_on(element)}
       on.pointerdown={stage.press(event)}
@@ -14,8 +19,28 @@ view Page() {
       on.pointerup={stage.release(event)}
       on.pointercancel={stage.cancel(event)}
     ></canvas>
+    <header>
+      <h1>"Room in the Chorus"</h1>
+      <p>"Each frog aims for the gap between his neighbors. Frogs of one color call together."</p>
+    </header>
     if stage.has_gpu == false {
       <p class="notice" role="alert">"This pond needs a browser with WebGPU."</p>
+    } else {
+      <Figures/>
+      <Dial census={@latest} now={beat.phase_of(stage.pond.habitat.now)}/>
     }
   </main>
+}
+
+view Figures() {
+  tally = stage.pond.habitat.tally
+
+  <dl class="figures">
+    <div><dt>"Calling"</dt><dd>{@latest.calling}</dd></div>
+    <div><dt>"Silent"</dt><dd>{@latest.silent}</dd></div>
+    <div><dt>"Females"</dt><dd>{@latest.females}</dd></div>
+    <div><dt>"Won by song"</dt><dd>{tally.singers}</dd></div>
+    <div><dt>"By stealth"</dt><dd>{tally.silent_males}</dd></div>
+    <div><dt>"Fooled"</dt><dd>{tally.fooled}</dd></div>
+  </dl>
 }

@@ -1,6 +1,6 @@
 import math { tau }
 import shading { Rgb, Vec2, direction, rgb, vec2 }
-import test_tabs { open_tab, role }
+import test_tabs { BrowserTab, css, open_tab, role }
 import ./draw/eddy
 import ./draw/hues
 import ./draw/plants
@@ -14,6 +14,7 @@ import ./pond/males { Male }
 import ./pond/pads { room_at }
 import ./pond/pond { Pond }
 import ./pond/shore
+import ./pond/teams
 import ./rules/beat
 
 with test_tabs
@@ -218,6 +219,37 @@ test "lilies bloom in the shallows, and sedges hang over the water" {
     .filter(at => shore.depth(at) > 0.5)
   expect tips.size >= 4
   expect tips.count(at => outing.color_at(at).g > outing.color_at(at).b) * 2 > tips.size
+}
+
+test "the figures and the dial say what's in the pond" {
+  set_time_limit(8m)
+  var outing = Outing()
+  outing.press(open_water)
+  outing.release()
+  outing.pass_frames(360)
+  (tab, twin) = (outing.tab, outing.twin)
+  callers = twin.males.filter(male => male.role is :calling).map(male => male.song.phase())
+  tally = twin.habitat.tally
+  expect tab.texts(css(".figures div")) == [
+    "Calling {callers.size}",
+    "Silent {30 - callers.size}",
+    "Females {twin.females.size}",
+    "Won by song {tally.singers}",
+    "By stealth {tally.silent_males}",
+    "Fooled {tally.fooled}",
+  ]
+  expect Set.of([tally.singers, tally.silent_males, tally.fooled]).size == 3
+  expect tab.texts(css(".dial text")) == ["{teams.find(callers).size}", "teams"]
+  expect tab.count(css(".dial .caller")) == callers.size + 1
+
+  // A phase is three degrees, clockwise from the top.
+  expect tab.attribute(css(".hand"), "transform") == "rotate({twin.habitat.now % 120 * 3})"
+  dot = vec2(number(tab, ".decoy", "cx"), number(tab, ".decoy", "cy")).normalize_or_zero()
+  expect dot.dot(direction(F32(twin.decoys[0].phase * 3 - 90).to_radians())) > 0.999
+}
+
+fn number(tab: BrowserTab, selector: Str, attribute: Str) -> F32 {
+  F32(tab.attribute(css(selector), attribute)?.to_float() else panic("it's a number"))
 }
 
 test "a browser without WebGPU is told so" {

@@ -3,11 +3,11 @@ import browser
 import gpu
 import graphics
 import shading { Vec2, vec2 }
-import ./draw/lens { Lens }
-import ./draw/plants { Plants }
-import ./draw/scene
-import ./pond/pond { Pond }
-import ./rules/beat
+import ../draw/lens { Lens }
+import ../draw/plants { Plants }
+import ../draw/scene
+import ../pond/pond { Pond }
+import ../rules/beat
 
 const tick_ms = 1000.0 / F64(beat.ticks_per_second)
 

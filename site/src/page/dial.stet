@@ -1,0 +1,53 @@
+// A clock face for one round. Each caller is a dot at the moment when he calls, so a team is a
+// spoke, and the gaps are plain to see.
+import math { tau }
+import ../draw/hues
+import ../rules/beat { Phase, period }
+import ./census { Census, Mark }
+
+const rim = 54.0
+const hub = 17.0
+
+// The middle of the dial is (0, 0), and phase 0 is at the top.
+fn point(phase: Int, radius: F64) -> (F64, F64) {
+  angle = F64(phase) * tau / F64(period)
+  (angle.sin() * radius, -angle.cos() * radius)
+}
+
+// As CSS's `rgb` takes it.
+fn channels(phase: Phase) -> (Int, Int, Int) {
+  color = hues.of_phase(phase).to_srgb() * 255
+  (color.r.to_int_clamped(0, 255), color.g.to_int_clamped(0, 255), color.b.to_int_clamped(0, 255))
+}
+
+pub view Dial(census: Census, now: Phase) {
+  <svg class="dial" viewBox="-62 -62 124 124" role="img" aria-label="When each frog calls">
+    <circle class="face" r="61"/>
+    for phase in 0..period by 2 { <Tick phase={phase}/> }
+    <line class="hand" y1={-hub} y2={-rim} transform="rotate({now * 360 / period})"/>
+    for k, mark in census.marks key k { <Dot mark={mark}/> }
+    <text class="team-count" y="3">"{census.teams.size}"</text>
+    <text class="team-word" y="12">
+      if census.teams.size == 1 { "team" } else { "teams" }
+    </text>
+  </svg>
+}
+
+view Tick(phase: Phase) {
+  (r, g, b) = channels(phase)
+
+  <line
+    y1={-rim - 2.0}
+    y2={-rim - 4.5}
+    stroke="rgb({r} {g} {b})"
+    transform="rotate({phase * 360 / period})"
+  />
+}
+
+// A stack runs in from the rim, and its dots close up so that even a tall one stops at the hub.
+view Dot(mark: Mark) {
+  (x, y) = point(mark.phase, hub + (rim - hub - 3.0) * (F64(mark.rank) * -0.15).exp())
+  (r, g, b) = channels(mark.phase)
+
+  <circle class="caller" class.decoy={mark.is_decoy} cx={x} cy={y} r="2.3" fill="rgb({r} {g} {b})"/>
+}
