@@ -4,11 +4,13 @@
 :root { --ink: #dbe9e6; --faint: #93aaa8; --glass: rgb(3 10 14 / 0.72); --edge: clamp(0.6rem, 1.6vmin, 1.4rem); }
 html, body { margin: 0; height: 100%; overflow: hidden; background: #02060a; }
 main { color: var(--ink); }
-canvas { position: fixed; inset: 0; width: 100%; height: 100%; touch-action: none; }
+canvas { position: fixed; inset: 0; width: 100%; height: 100%; touch-action: none; cursor: crosshair; }
+canvas.can-grab { cursor: grab; }
+canvas.can-grab:active { cursor: grabbing; }
 .notice { position: fixed; inset: 45% 1rem auto; text-align: center; }
 
 /* What's only there to be read lets the pointer through to the pond. */
-main > header, .figures, .dial { position: fixed; pointer-events: none; user-select: none; text-shadow: 0 1px 6px #000, 0 0 2px #000; }
+main > header, .figures, .dial, .caption { position: fixed; pointer-events: none; user-select: none; text-shadow: 0 1px 6px #000, 0 0 2px #000; }
 
 main > header { display: block; top: var(--edge); left: calc(var(--edge) * 1.3); max-width: 19rem; }
 h1 { margin: 0; font: italic 400 clamp(1.2rem, 3.6vmin, 2rem)/1.15 Georgia, "Iowan Old Style", serif; }
@@ -23,7 +25,10 @@ main > header p { margin: 0.3rem 0 0; font-size: 0.8rem; line-height: 1.35; colo
 .dial .face { fill: var(--glass); }
 .dial line { stroke-width: 1.5; stroke-linecap: round; }
 .dial .hand { stroke: var(--ink); stroke-width: 0.8; opacity: 0.7; }
+.dial .gap { fill: none; stroke: white; opacity: 0.2; }
 .dial .decoy { stroke: white; stroke-width: 1.4; }
 .dial text { text-anchor: middle; fill: var(--ink); }
 .dial .team-count { font: 17px Georgia, serif; font-variant-numeric: lining-nums; }
 .dial .team-word { font-size: 7.5px; fill: var(--faint); }
+
+.caption { bottom: var(--edge); left: 50%; translate: -50%; width: max-content; max-width: calc(100vw - 44rem); margin: 0; padding: 0.3rem 0.9rem; border-radius: 1rem; background: var(--glass); font-size: 0.82rem; line-height: 1.35; text-align: center; }

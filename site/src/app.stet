@@ -5,6 +5,8 @@ import ./page/dial { Dial }
 import ./page/stage
 import ./rules/beat
 
+const invitation = "Tap the water to drop a decoy. Drag a pad, or hold the water to gather them."
+
 live latest = Census.of(stage.pond)
 
 view Page() {
@@ -18,6 +20,8 @@ view Page() {
       on.pointermove={stage.move(event)}
       on.pointerup={stage.release(event)}
       on.pointercancel={stage.cancel(event)}
+      on.pointerleave={stage.leave(event)}
+      class.can-grab={stage.can_grab}
     ></canvas>
     <header>
       <h1>"Room in the Chorus"</h1>
@@ -27,7 +31,12 @@ view Page() {
       <p class="notice" role="alert">"This pond needs a browser with WebGPU."</p>
     } else {
       <Figures/>
-      <Dial census={@latest} now={beat.phase_of(stage.pond.habitat.now)}/>
+      <Dial
+        census={@latest}
+        now={beat.phase_of(stage.pond.habitat.now)}
+        gap={stage.listening?.gap}
+      />
+      <p class="caption">{stage.pointed_at?.caption(stage.pond) else invitation}</p>
     }
   </main>
 }

@@ -252,6 +252,29 @@ fn number(tab: BrowserTab, selector: Str, attribute: Str) -> F32 {
   F32(tab.attribute(css(selector), attribute)?.to_float() else panic("it's a number"))
 }
 
+test "pointing at a caller shows whom he tracks, the gap that he aims for, and his reserve" {
+  set_time_limit(8m)
+  var outing = Outing()
+  tab = outing.tab
+  expect tab.has_text(css(".caption"), "Tap the water") and tab.count(css(".gap")) == 0
+
+  outing.point_at(copy outing.twin.males[0].body.at)
+  outing.look()
+  (habitat, male) = (outing.twin.habitat, outing.twin.males[0])
+  expect tab.has_text(css(".caption"), "He has {habitat.roster.reserve_of(0)} calls left.")
+
+  tracked = male.song.neighbors(male.body.at, habitat).tracked
+  for call in tracked {
+    halfway = outing.color_at(male.body.at.mix(place_of(call.at), 0.5))
+    expect brightness(halfway) > 0.7 and glows_like(halfway, hues.of_phase(call.start % 120))
+  }
+
+  [a, b] = tracked.map(call => call.start % 120).sorted() else panic("he tracks two")
+  (start, length) = if b - a > 60 { (a, b - a) } else { (b, 120 - b + a) }
+  expect tab.attribute(css(".gap"), "stroke-dasharray") == "{length} 120"
+  expect tab.attribute(css(".gap"), "transform") == "rotate({start * 3 - 90})"
+}
+
 test "a browser without WebGPU is told so" {
   tab = open_tab("/")
   expect tab.texts(role(:alert)) == ["This pond needs a browser with WebGPU."]

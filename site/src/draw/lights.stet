@@ -1,11 +1,12 @@
 // The small bright things that hang over the pond.
 import math { tau }
-import shading { direction, exp, rgb, saturate, sin, smoothstep, white }
+import shading { Vec2, direction, exp, rgb, saturate, sin, smoothstep, white }
 import ../pond/females { Female }
 import ../pond/fireflies { Firefly }
 import ../pond/habitat { place_of }
 import ../pond/pond { Pond }
 import ../rules/beat { call_ticks }
+import ../rules/roster { Call }
 import ./hues
 import ./streak { Streak }
 
@@ -36,6 +37,17 @@ fn add_bearing(edit streaks: List<Streak>, female: Female, now: Size) {
     radius: 0.17,
     color,
     is_dotted: true,
+  })
+}
+
+// A line runs in to a caller from each neighbor whom he tracks, and flares as that neighbor calls.
+pub fn attention(listener: Vec2, tracked: [Call], now: Size) -> List<Streak> {
+  tracked.map(call => {
+    neighbor = place_of(call.at)
+    way = (listener - neighbor).normalize_or_zero()
+    color =
+      hues.of_phase(beat.phase_of(call.start)) * (0.9 + exp(F32(now - call.start) * -0.05) * 2.5)
+    Streak { from: neighbor + way * 3, to: listener - way * 3, radius: 0.16, color, halo: 1 }
   })
 }
 

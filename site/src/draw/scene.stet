@@ -21,7 +21,8 @@ import ./water
 // A texture with smaller copies of itself is cheap to blur.
 const blurrable = Sampler { repeats: false, srgb: false, most_mipmaps: 5 }
 
-pub fn draw(pond: Pond, scenery: Plants, canvas: HTMLCanvasElement) {
+// `overlay` is drawn over everything else.
+pub fn draw(pond: Pond, scenery: Plants, overlay: [Streak], canvas: HTMLCanvasElement) {
   var frame = Frame.new(canvas)
   lens = Lens(F32(frame.width), F32(frame.height))
   (width, height) = (max(frame.width, frame.height), min(frame.width, frame.height))
@@ -39,7 +40,7 @@ pub fn draw(pond: Pond, scenery: Plants, canvas: HTMLCanvasElement) {
     draw_streaks(edit pass, tadpoles.streaks(pond) + foam, night)
     draw_surface(edit pass, pond, scenery, night)
     draw_blades(edit pass, scenery.bank, night)
-    draw_streaks(edit pass, lights.streaks(pond), night)
+    draw_streaks(edit pass, lights.streaks(pond) + overlay, night)
   })
 
   glow = frame.render_to_texture(320, 200, transparent, (edit pass) => {

@@ -2,7 +2,7 @@
 // spoke, and the gaps are plain to see.
 import math { tau }
 import ../draw/hues
-import ../rules/beat { Phase, period }
+import ../rules/beat { Gap, Phase, period }
 import ./census { Census, Mark }
 
 const rim = 54.0
@@ -20,10 +20,12 @@ fn channels(phase: Phase) -> (Int, Int, Int) {
   (color.r.to_int_clamped(0, 255), color.g.to_int_clamped(0, 255), color.b.to_int_clamped(0, 255))
 }
 
-pub view Dial(census: Census, now: Phase) {
+// `gap` is the one that the caller under the pointer aims for.
+pub view Dial(census: Census, now: Phase, gap: Gap?) {
   <svg class="dial" viewBox="-62 -62 124 124" role="img" aria-label="When each frog calls">
     <circle class="face" r="61"/>
     for phase in 0..period by 2 { <Tick phase={phase}/> }
+    if gap is some(longest) { <Wedge gap={longest}/> }
     <line class="hand" y1={-hub} y2={-rim} transform="rotate({now * 360 / period})"/>
     for k, mark in census.marks key k { <Dot mark={mark}/> }
     <text class="team-count" y="3">"{census.teams.size}"</text>
@@ -31,6 +33,18 @@ pub view Dial(census: Census, now: Phase) {
       if census.teams.size == 1 { "team" } else { "teams" }
     </text>
   </svg>
+}
+
+// One dash of a thick circle, whose length is measured in ticks.
+view Wedge(gap: Gap) {
+  <circle
+    class="gap"
+    r={(rim + hub) / 2.0}
+    stroke-width={rim - hub}
+    pathLength={period}
+    stroke-dasharray="{gap.length} {period}"
+    transform="rotate({gap.start * 360 / period - 90})"
+  />
 }
 
 view Tick(phase: Phase) {

@@ -4,10 +4,13 @@ import gpu
 import graphics
 import shading { Vec2, vec2 }
 import ../draw/lens { Lens }
+import ../draw/lights
 import ../draw/plants { Plants }
 import ../draw/scene
+import ../pond/hand { Hand }
 import ../pond/pond { Pond }
 import ../rules/beat
+import ./subject { Subject }
 
 const tick_ms = 1000.0 / F64(beat.ticks_per_second)
 
@@ -17,6 +20,13 @@ var screen: HTMLCanvasElement? = none
 
 // The pointer that's pressed. Other fingers are ignored until it lets go.
 var pressing: Int? = none
+var pointer: Vec2? = none
+
+pub live pointed_at: Subject? = if @pointer is some(at) { Subject.at(at, @pond) } else { none }
+pub live listening = @pointed_at?.listening(@pond)
+
+pub live can_grab =
+  @pointer is some(at) and Hand(at, @pond.habitat.pads, @pond.decoys).grip is not :water
 
 pub fn show_on(canvas: HTMLCanvasElement) { @screen = canvas }
 
@@ -52,7 +62,8 @@ task play {
     }
 
     graphics.resize_to_display(canvas, most_pixels: 3_000_000)
-    scene.draw(@pond, plants, canvas)
+    lines = @listening.map(caller => lights.attention(caller.at, caller.tracked, @pond.habitat.now))
+    scene.draw(@pond, plants, lines else [], canvas)
   }
 }
 
@@ -65,12 +76,19 @@ fn place_under(event: PointerEvent) -> Vec2 {
 
 pub fn press(event: PointerEvent) {
   if event.button != 0 or (@pressing is some(id) and id != event.id) { return }
-  @pressing = event.id
+  (@pressing, @pointer) = (event.id, place_under(event))
   @pond.press(place_under(event))
 }
 
 pub fn move(event: PointerEvent) {
-  if @pressing == event.id { @pond.move_hand(place_under(event)) }
+  if @pressing is some(id) and id != event.id { return }
+  @pointer = place_under(event)
+  @pond.move_hand(place_under(event))
+}
+
+// A finger leaves whenever it lifts, so what it touched last stays the subject.
+pub fn leave(event: PointerEvent) {
+  if not event.touch { @pointer = none }
 }
 
 pub fn release(event: PointerEvent) {

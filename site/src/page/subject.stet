@@ -1,0 +1,60 @@
+// Whatever the pointer is on, and a sentence about what it's doing.
+import shading { Vec2 }
+import ../pond/females { Female }
+import ../pond/males { Male }
+import ../pond/pond { Pond }
+import ../pond/song { phases }
+import ../rules/beat { Gap }
+import ../rules/roster { Call }
+
+const reach: F32 = 4.2
+
+pub type Subject = male(Male) | female(Female) | decoy
+
+pub fn Subject.at(place: Vec2, pond: Pond) -> Subject? {
+  var all = List<(Vec2, Subject)>()
+  for male in pond.males { all.push((male.body.at, :male(male))) }
+  for female in pond.females { all.push((female.body.at, :female(female))) }
+  for decoy in pond.decoys { all.push((decoy.at, :decoy)) }
+  (at, nearest) = try all.min_by(((at, _)) => (at - place).length())
+  if (at - place).length() < reach { nearest } else { none }
+}
+
+// What a caller is listening to, and the gap that he hears in it.
+pub data Listening { at: Vec2, tracked: List<Call>, gap: Gap? }
+
+pub fn Subject.listening(self, pond: Pond) -> Listening? {
+  :male(male) = self else return none
+  if male.role is not :calling { return none }
+  tracked = male.song.neighbors(male.body.at, pond.habitat).tracked
+  Listening { at: male.body.at, tracked, gap: beat.longest_gap(phases(tracked), male.song.phase()) }
+}
+
+pub fn Subject.caption(self, pond: Pond) -> Text {
+  match self {
+    :male(male) => of_male(male, pond)
+    :female(female) => of_female(female)
+    :decoy => "A decoy never changes its timing. Drag it about, or tap it to take it out."
+  }
+}
+
+fn of_male(male: Male, pond: Pond) -> Text {
+  calls = pond.habitat.roster.reserve_of(male.id).with_noun("call", "calls")
+  match male.role {
+    :calling if male.song.annoyance > 0 => "It's too loud here for him. He has {calls} left."
+    :calling => "He aims for the longest gap among the neighbors he tracks. He has {calls} left."
+    :moving => "He's hopping to a free pad."
+    :waiting(_) => "He keeps silent near a good singer and eats fireflies. He has saved up {calls}."
+    :clasping => "He has found a mate."
+  }
+}
+
+fn of_female(female: Female) -> Text {
+  match female.errand {
+    :seeking if female.ear.bearing is none => "She's waiting for a call that she can make out."
+    :seeking => "She's swimming toward the loudest call that stood clear."
+    :visiting(_) => "She's making up her mind about this caller."
+    :spawning(_) => "She's looking for a place to lay her eggs."
+    :leaving => "She's going home."
+  }
+}
