@@ -1,7 +1,14 @@
 @import "stet/look";
 @palette { color: #5fc9a8 }
 
-:root { --ink: #dbe9e6; --faint: #93aaa8; --glass: rgb(3 10 14 / 0.72); --edge: clamp(0.6rem, 1.6vmin, 1.4rem); }
+:root {
+  --ink: #dbe9e6;
+  --faint: #93aaa8;
+  --glass: rgb(3 10 14 / 0.72);
+  --edge: clamp(0.6rem, 1.6vmin, 1.4rem);
+  --dial: clamp(6.5rem, 20vmin, 12rem);
+}
+
 html, body { margin: 0; height: 100%; overflow: hidden; background: #02060a; }
 main { color: var(--ink); }
 canvas { position: fixed; inset: 0; width: 100%; height: 100%; touch-action: none; cursor: crosshair; }
@@ -10,25 +17,86 @@ canvas.can-grab:active { cursor: grabbing; }
 .notice { position: fixed; inset: 45% 1rem auto; text-align: center; }
 
 /* What's only there to be read lets the pointer through to the pond. */
-main > header, .figures, .dial, .caption { position: fixed; pointer-events: none; user-select: none; text-shadow: 0 1px 6px #000, 0 0 2px #000; }
+main > header, .figures, .dial, .caption {
+  position: fixed;
+  pointer-events: none;
+  user-select: none;
+  text-shadow: 0 1px 6px #000, 0 0 2px #000;
+}
 
 main > header { display: block; top: var(--edge); left: calc(var(--edge) * 1.3); max-width: 19rem; }
-h1 { margin: 0; font: italic 400 clamp(1.2rem, 3.6vmin, 2rem)/1.15 Georgia, "Iowan Old Style", serif; }
 main > header p { margin: 0.3rem 0 0; font-size: 0.8rem; line-height: 1.35; color: var(--faint); }
+h1 { margin: 0; font: italic 400 clamp(1.2rem, 3.6vmin, 2rem)/1.15 Georgia, serif; }
 
-.figures { top: var(--edge); right: calc(var(--edge) * 1.3); display: grid; grid-template-columns: repeat(3, auto); gap: 0.35rem 1.1rem; margin: 0; text-align: right; }
+.figures {
+  top: var(--edge);
+  right: calc(var(--edge) * 1.3);
+  display: grid;
+  grid-template-columns: repeat(3, auto);
+  gap: 0.35rem 1.1rem;
+  margin: 0;
+  line-height: 1.2;
+  text-align: right;
+}
 .figures div { display: flex; flex-direction: column-reverse; }
-.figures dt { font-size: 0.68rem; line-height: 1.2; color: var(--faint); }
-.figures dd { margin: 0; font-size: 1.05rem; line-height: 1.2; font-variant-numeric: tabular-nums; }
+.figures dt { font-size: 0.68rem; color: var(--faint); }
+.figures dd { margin: 0; font-size: 1.05rem; font-variant-numeric: tabular-nums; }
 
-.dial { bottom: var(--edge); left: var(--edge); width: clamp(6.5rem, 20vmin, 12rem); height: auto; }
+.dial { bottom: var(--edge); left: var(--edge); width: var(--dial); height: auto; }
 .dial .face { fill: var(--glass); }
 .dial line { stroke-width: 1.5; stroke-linecap: round; }
 .dial .hand { stroke: var(--ink); stroke-width: 0.8; opacity: 0.7; }
-.dial .gap { fill: none; stroke: white; opacity: 0.2; }
+.dial .gap { fill: none; stroke: #bfe6ff; opacity: 0.17; }
 .dial .decoy { stroke: white; stroke-width: 1.4; }
 .dial text { text-anchor: middle; fill: var(--ink); }
-.dial .team-count { font: 17px Georgia, serif; font-variant-numeric: lining-nums; }
+.dial .team-count { font-size: 16px; }
 .dial .team-word { font-size: 7.5px; fill: var(--faint); }
 
-.caption { bottom: var(--edge); left: 50%; translate: -50%; width: max-content; max-width: calc(100vw - 44rem); margin: 0; padding: 0.3rem 0.9rem; border-radius: 1rem; background: var(--glass); font-size: 0.82rem; line-height: 1.35; text-align: center; }
+.caption {
+  bottom: var(--edge);
+  left: 50%;
+  translate: -50%;
+  width: max-content;
+  max-width: calc(100vw - 31rem);
+  margin: 0;
+  padding: 0.3rem 0.9rem;
+  border-radius: 1rem;
+  background: var(--glass);
+  font-size: 0.82rem;
+  line-height: 1.35;
+  text-align: center;
+}
+
+.controls {
+  position: fixed;
+  right: var(--edge);
+  bottom: var(--edge);
+  display: grid;
+  gap: 0.2rem;
+  padding: 0.45rem 0.5rem 0.3rem;
+  border-radius: 0.9rem;
+  background: var(--glass);
+  user-select: none;
+}
+.controls .buttons, .attention { display: flex; align-items: center; justify-content: space-between; }
+.attention span { width: min-content; padding: 0 0.5rem; font-size: 0.68rem; line-height: 1.15; color: var(--faint); }
+.attention .segmented { background: rgb(150 220 230 / 0.08); }
+.attention [aria-pressed="true"] { background: var(--primary); color: var(--primary-foreground); }
+
+dialog { width: 38rem; background: #07141a; }
+dialog h2 { outline: none; }
+dialog p { color: var(--ink); }
+
+/* Without room between the dial and the buttons, the caption goes above them. */
+@media (max-width: 50rem) and (orientation: portrait), (max-width: 40rem) {
+  .caption { bottom: calc(var(--dial) + var(--edge) + 0.4rem); max-width: calc(100vw - 1.5rem); }
+}
+
+/* A small window gives the pond all the room that it can. */
+@media (max-width: 44rem), (max-height: 32rem) {
+  main > header { max-width: 8rem; }
+  main > header p, .caption.spare { display: none; }
+  .caption { font-size: 0.75rem; }
+  .figures { gap: 0.1rem 0.7rem; }
+  .figures dd { font-size: 0.9rem; }
+}

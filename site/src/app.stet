@@ -1,6 +1,7 @@
 // The page: a canvas for the pond, with a few words and figures in its corners.
 import browser
 import ./page/census { Census }
+import ./page/controls { Controls }
 import ./page/dial { Dial }
 import ./page/stage
 import ./rules/beat
@@ -10,7 +11,7 @@ const invitation = "Tap the water to drop a decoy. Drag a pad, or hold the water
 live latest = Census.of(stage.pond)
 
 view Page() {
-  <main class="dark">
+  <main class="dark" on.keydown={controls.press_key(event)}>
     <canvas
       role="img"
       aria-label="A pond at night, where frogs on lily pads call in turn and send out colored ripples"
@@ -36,9 +37,16 @@ view Page() {
         now={beat.phase_of(stage.pond.habitat.now)}
         gap={stage.listening?.gap}
       />
-      <p class="caption">{stage.pointed_at?.caption(stage.pond) else invitation}</p>
+      <Caption/>
+      <Controls/>
     }
   </main>
+}
+
+view Caption() {
+  <p class="caption" class.spare={stage.was_touched and stage.pointed_at is none}>
+    {stage.pointed_at?.caption(stage.pond) else invitation}
+  </p>
 }
 
 view Figures() {

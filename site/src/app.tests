@@ -1,6 +1,6 @@
 import math { tau }
 import shading { Rgb, Vec2, direction, rgb, vec2 }
-import test_tabs { BrowserTab, css, open_tab, role }
+import test_tabs { BrowserTab, css, open_tab, role, wait }
 import ./draw/eddy
 import ./draw/hues
 import ./draw/plants
@@ -271,8 +271,46 @@ test "pointing at a caller shows whom he tracks, the gap that he aims for, and h
 
   [a, b] = tracked.map(call => call.start % 120).sorted() else panic("he tracks two")
   (start, length) = if b - a > 60 { (a, b - a) } else { (b, 120 - b + a) }
-  expect tab.attribute(css(".gap"), "stroke-dasharray") == "{length} 120"
-  expect tab.attribute(css(".gap"), "transform") == "rotate({start * 3 - 90})"
+  expect tab.attribute(css(".gap"), "stroke-dasharray") == "{length - 16} 120"
+  expect tab.attribute(css(".gap"), "transform") == "rotate({(start + 8) * 3 - 90})"
+}
+
+fn tick(tab: BrowserTab) -> F32 { number(tab, "canvas", "data-tick") }
+
+test "the buttons and their keys drop and clear decoys, pause, and go to another pond" {
+  set_time_limit(8m)
+  tab = Outing().tab
+  tab.click("Drop a decoy by the best singer")
+  tab.press("d")
+  expect tab.count(css(".dial .decoy")) == 2
+  tab.press("c")
+  expect tab.count(css(".dial .decoy")) == 0
+
+  tab.click("Pause")
+  paused_at = tick(tab)
+  wait(1s)
+  expect tick(tab) == paused_at
+  tab.click("Play")
+  wait(1s)
+  expect tick(tab) == paused_at + 60
+
+  tab.click(role(:button, "1"))
+  tab.press("n")
+  expect tick(tab) == 120 and tab.texts(css("[aria-pressed=true]")) == ["1"]
+
+  // A few frogs who are changing sides can count as a team for a moment, so this reads it often.
+  wait(40s)
+  counts = List.filled_by(10, _ => {
+    wait(2s)
+    tab.texts(css(".team-count")).join("")
+  })
+
+  expect counts.count(count => count == "2") >= 7
+
+  tab.press("?")
+  expect tab.has_text(role(:dialog), "aims for the longest gap")
+  tab.click("Back to the pond")
+  expect tab.count(role(:dialog)) == 0
 }
 
 test "a browser without WebGPU is told so" {

@@ -2,7 +2,7 @@
 // spoke, and the gaps are plain to see.
 import math { tau }
 import ../draw/hues
-import ../rules/beat { Gap, Phase, period }
+import ../rules/beat { Gap, Phase, call_ticks, period }
 import ./census { Census, Mark }
 
 const rim = 54.0
@@ -35,15 +35,16 @@ pub view Dial(census: Census, now: Phase, gap: Gap?) {
   </svg>
 }
 
-// One dash of a thick circle, whose length is measured in ticks.
+// One dash of a thick circle, whose length is measured in ticks. It stops half a call short at each
+// end, so that even a gap of a whole round shows where it begins.
 view Wedge(gap: Gap) {
   <circle
     class="gap"
     r={(rim + hub) / 2.0}
     stroke-width={rim - hub}
     pathLength={period}
-    stroke-dasharray="{gap.length} {period}"
-    transform="rotate({gap.start * 360 / period - 90})"
+    stroke-dasharray="{max(gap.length - call_ticks, 0)} {period}"
+    transform="rotate({(gap.start + call_ticks / 2) * 360 / period - 90})"
   />
 }
 

@@ -7,6 +7,7 @@ import ../draw/lens { Lens }
 import ../draw/lights
 import ../draw/plants { Plants }
 import ../draw/scene
+import ../pond/habitat { Attention }
 import ../pond/hand { Hand }
 import ../pond/pond { Pond }
 import ../rules/beat
@@ -14,7 +15,10 @@ import ./subject { Subject }
 
 const tick_ms = 1000.0 / F64(beat.ticks_per_second)
 
-pub var pond = Pond(1)
+var seed = 1
+pub var pond = Pond(@seed)
+pub var is_paused = false
+pub var was_touched = false
 pub var has_gpu: Bool? = none
 var screen: HTMLCanvasElement? = none
 
@@ -54,7 +58,7 @@ task play {
     now = await Window.next_frame()
 
     // A hidden tab gets no frames, so the gap is limited.
-    unspent_ms += min(now - last_frame, 15.0 * tick_ms)
+    if not @is_paused { unspent_ms += min(now - last_frame, 15.0 * tick_ms) }
     last_frame = now
     while unspent_ms >= tick_ms {
       @pond.step()
@@ -67,6 +71,23 @@ task play {
   }
 }
 
+// ## The controls
+
+pub fn set_attention(count: Attention) { @pond.set_attention(count) }
+
+pub fn pester_best_singer() { @pond.pester_best_singer() }
+
+pub fn clear_decoys() { @pond.clear_decoys() }
+
+pub fn toggle_pause() { @is_paused = not @is_paused }
+
+pub fn go_to_another_pond() {
+  attention = @pond.habitat.attention
+  @seed += 1
+  @pond = Pond(@seed)
+  @pond.set_attention(attention)
+}
+
 // ## The pointer
 
 fn place_under(event: PointerEvent) -> Vec2 {
@@ -74,9 +95,11 @@ fn place_under(event: PointerEvent) -> Vec2 {
   Lens(size.x, size.y).place_under(vec2(F32(event.x), F32(event.y)) / size)
 }
 
+// Nothing can be dragged while time stands still, so a press ends a pause.
 pub fn press(event: PointerEvent) {
   if event.button != 0 or (@pressing is some(id) and id != event.id) { return }
   (@pressing, @pointer) = (event.id, place_under(event))
+  (@is_paused, @was_touched) = (false, true)
   @pond.press(place_under(event))
 }
 

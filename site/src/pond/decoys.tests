@@ -57,3 +57,11 @@ test "females are drawn to decoys, and turn them down" {
   expect run_until(edit pond, 120, now => now.habitat.tally.fooled > 0)
   expect pond.females.any(female => female.ear.passed_over.any(voice => voice is :decoy(_)))
 }
+
+test "a decoy can be dropped beside the best singer without aiming" {
+  var pond = Pond(1)
+  run_for(edit pond, 20)
+  best = copy males.singers(pond.males).sorted_by(singer => -singer.quality)[0].at
+  pond.pester_best_singer()
+  expect (pond.decoys[0].at - best).length() < 10.1
+}

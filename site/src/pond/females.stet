@@ -9,7 +9,6 @@ import ./brood { Young }
 import ./ear { Ear }
 import ./habitat { Habitat, place_of }
 import ./males { Male }
-import ./pads
 import ./shore
 
 const visiting_distance: F32 = 8
@@ -103,9 +102,7 @@ fn Female.choice(self, voice: Voice, males: [Male], edit habitat: Habitat) -> Ma
 
 fn Female.pair_with(edit self, edit male: Male, phase: Phase?, edit habitat: Habitat) {
   male.clasp(@body, edit habitat)
-  places =
-    List.filled_by(12, k => shore.keep_afloat(@body.at + direction(F32(k) * tau / 12) * 10, 5))
-  nest = places.max_by(at => pads.room_at(at, habitat.pads)) else @body.at
+  nest = habitat.open_water_near(@body.at)
   @errand = :spawning(Pairing { mate: male.id, phase, nest, until: habitat.now + spawning_ticks })
 }
 

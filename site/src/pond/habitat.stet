@@ -1,6 +1,7 @@
 // What all the pond's creatures share: the time, the pads, the calls in the air and the ripples.
+import math { tau }
 import random { Rng }
-import shading { Vec2 }
+import shading { Vec2, direction }
 import ../rules/beat { Phase, max_shift, period }
 import ../rules/roster { Call, Roster, Spot }
 import ./pads { Pad }
@@ -42,6 +43,12 @@ pub fn Habitat.time(self) -> F32 { F32(@now % 1_000_000) / F32(beat.ticks_per_se
 
 pub fn Habitat.between(edit self, low: F32, high: F32) -> F32 {
   shore.between(edit @rng, low, high)
+}
+
+// The place that's farthest from any pad, of those about ten units away.
+pub fn Habitat.open_water_near(self, at: Vec2) -> Vec2 {
+  around = List.filled_by(12, k => shore.keep_afloat(at + direction(F32(k) * tau / 12) * 10, 5))
+  around.max_by(place => pads.room_at(place, @pads)) else at
 }
 
 pub fn Habitat.step(edit self) {

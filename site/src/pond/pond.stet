@@ -47,6 +47,13 @@ pub fn Pond.drop_decoy(edit self, at: Vec2) {
   @next_decoy_id += 1
 }
 
+pub fn Pond.pester_best_singer(edit self) {
+  best = males.singers(@males).max_by(singer => singer.quality)
+  @drop_decoy(@habitat.open_water_near(best?.at else Vec2.zero()))
+}
+
+pub fn Pond.clear_decoys(edit self) { @decoys.clear() }
+
 pub fn Pond.press(edit self, at: Vec2) { @hand = Hand(at, @habitat.pads, @decoys) }
 
 pub fn Pond.move_hand(edit self, at: Vec2) {

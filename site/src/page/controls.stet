@@ -1,0 +1,107 @@
+// The buttons, their keys, and the help that lists them.
+import icons { Icon }
+import widgets/dialog
+import widgets/shortcuts { Command }
+import widgets/tooltips
+import ../pond/habitat { Attention }
+import ./stage
+
+type Action = track(Attention) | drop_decoy | clear_decoys | pause | new_pond | help
+
+var listener = shortcuts.Listener()
+var shows_help = false
+
+live commands: List<Command<Action>> = [
+  Command { id: :drop_decoy, label: "Drop a decoy by the best singer", keys: "d" },
+  Command { id: :clear_decoys, label: "Take out the decoys", keys: "c" },
+  Command { id: :pause, label: if stage.is_paused { "Play" } else { "Pause" }, keys: "p" },
+  Command { id: :new_pond, label: "Go to another pond", keys: "n" },
+  Command { id: :help, label: "About this pond", keys: "?" },
+  Command { id: :track(1), label: "Track 1 neighbor", keys: "1" },
+  Command { id: :track(2), label: "Track 2 neighbors", keys: "2" },
+  Command { id: :track(3), label: "Track 3 neighbors", keys: "3" },
+  Command { id: :track(4), label: "Track 4 neighbors", keys: "4" },
+]
+
+fn run(chosen: Action) {
+  match chosen {
+    :track(count) => stage.set_attention(count)
+    :drop_decoy => stage.pester_best_singer()
+    :clear_decoys => stage.clear_decoys()
+    :pause => stage.toggle_pause()
+    :new_pond => stage.go_to_another_pond()
+    :help => @shows_help = true
+  }
+}
+
+pub fn press_key(event: KeyEvent) {
+  if @listener.press(event, @commands) is some(chosen) { run(chosen) }
+}
+
+pub view Controls() {
+  <div class="controls">
+    <div class="attention" role="group" aria-labelledby="attention-label">
+      <span id="attention-label">"Neighbors tracked"</span>
+      <div class="segmented">
+        for count in 1..=4 {
+          <button
+            aria-pressed={stage.pond.habitat.attention == count}
+            on.click={run(:track(count))}
+          >
+            "{count}"
+          </button>
+        }
+      </div>
+    </div>
+    <div class="buttons">
+      <IconButton does={:drop_decoy} icon={icons.life_buoy}/>
+      <IconButton does={:clear_decoys} icon={icons.eraser}/>
+      <IconButton does={:pause} icon={if stage.is_paused { icons.play } else { icons.pause }}/>
+      <IconButton does={:new_pond} icon={icons.shuffle}/>
+      <IconButton does={:help} icon={icons.info}/>
+    </div>
+  </div>
+  <tooltips.Tooltips/>
+  if @shows_help { <Help/> }
+}
+
+view IconButton(does: Action, icon: icons.Drawing) {
+  command = @commands.first_where(command => command.id == does) else return
+
+  <button
+    class="ghost icon"
+    aria-label={command.label}
+    data-tip={command.label}
+    data-tip-keys={command.keys.upper_ascii()}
+    on.click={run(does)}
+  >
+    <Icon name={icon}/>
+  </button>
+}
+
+view Help() {
+  <dialog.Dialog aria-label="About this pond" on.close={@shows_help = false}>
+    <h2 tabindex="-1" autofocus>"About this pond"</h2>
+    <p>
+      "A male wants his call to stand clear, so he listens to his loudest neighbors and aims for "
+      "the longest gap. His color is the moment that he calls in, as the dial shows. The more "
+      "neighbors each frog tracks, the more teams there are."
+    </p>
+    <p>
+      "The large, pale frogs are females. A dotted line shows the call that one is following, and "
+      "sparks mean that she couldn't make one out. Eggs and tadpoles keep their father's color."
+    </p>
+    <p>
+      "Every call costs energy. A male who has run out waits beside a good singer and eats "
+      "fireflies, and sometimes he wins a female by stealth. Their tadpoles are silver."
+    </p>
+    <p>
+      "A decoy steals its neighbor's moment and never gives way. Crowd the pads, and frogs will "
+      "hop off in search of quiet. Point at any frog to see what it's doing."
+    </p>
+    <shortcuts.Sheet commands={@commands}/>
+    <footer>
+      <button class="primary" on.click={@shows_help = false}>"Back to the pond"</button>
+    </footer>
+  </dialog.Dialog>
+}
