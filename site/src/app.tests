@@ -313,6 +313,30 @@ test "the buttons and their keys drop and clear decoys, pause, and go to another
   expect tab.count(role(:dialog)) == 0
 }
 
+test "the sound is off until it's asked for, and the pond plays on with it" {
+  set_time_limit(8m)
+  tab = Outing().tab
+  tab.click("Listen")
+  tab.press("d")
+  before = tick(tab)
+  wait(5s)
+  expect tick(tab) == before + 300
+  tab.click("Mute")
+  expect tab.is_visible("Listen")
+}
+
+test "the same pond is drawn again after the GPU is lost" {
+  set_time_limit(8m)
+  var outing = Outing()
+  outing.pass_frames(8)
+  before = tick(outing.tab)
+  outing.tab.lose_gpu(missing_for: 3s)
+  outing.pass_frames(32)
+  outing.look()
+  expect tick(outing.tab) > before and outing.tab.count(role(:alert)) == 0
+  expect outing.color_at(vec2(36, -19)).b > 0.6
+}
+
 test "a browser without WebGPU is told so" {
   tab = open_tab("/")
   expect tab.texts(role(:alert)) == ["This pond needs a browser with WebGPU."]

@@ -4,9 +4,10 @@ import widgets/dialog
 import widgets/shortcuts { Command }
 import widgets/tooltips
 import ../pond/habitat { Attention }
+import ./sound
 import ./stage
 
-type Action = track(Attention) | drop_decoy | clear_decoys | pause | new_pond | help
+type Action = track(Attention) | drop_decoy | clear_decoys | sound | pause | new_pond | help
 
 var listener = shortcuts.Listener()
 var shows_help = false
@@ -14,6 +15,7 @@ var shows_help = false
 live commands: List<Command<Action>> = [
   Command { id: :drop_decoy, label: "Drop a decoy by the best singer", keys: "d" },
   Command { id: :clear_decoys, label: "Take out the decoys", keys: "c" },
+  Command { id: :sound, label: if sound.is_on { "Mute" } else { "Listen" }, keys: "m" },
   Command { id: :pause, label: if stage.is_paused { "Play" } else { "Pause" }, keys: "p" },
   Command { id: :new_pond, label: "Go to another pond", keys: "n" },
   Command { id: :help, label: "About this pond", keys: "?" },
@@ -28,6 +30,7 @@ fn run(chosen: Action) {
     :track(count) => stage.set_attention(count)
     :drop_decoy => stage.pester_best_singer()
     :clear_decoys => stage.clear_decoys()
+    :sound => sound.toggle()
     :pause => stage.toggle_pause()
     :new_pond => stage.go_to_another_pond()
     :help => @shows_help = true
@@ -56,6 +59,7 @@ pub view Controls() {
     <div class="buttons">
       <IconButton does={:drop_decoy} icon={icons.life_buoy}/>
       <IconButton does={:clear_decoys} icon={icons.eraser}/>
+      <IconButton does={:sound} icon={if sound.is_on { icons.volume_2 } else { icons.volume_x }}/>
       <IconButton does={:pause} icon={if stage.is_paused { icons.play } else { icons.pause }}/>
       <IconButton does={:new_pond} icon={icons.shuffle}/>
       <IconButton does={:help} icon={icons.info}/>

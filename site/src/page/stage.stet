@@ -7,10 +7,11 @@ import ../draw/lens { Lens }
 import ../draw/lights
 import ../draw/plants { Plants }
 import ../draw/scene
-import ../pond/habitat { Attention }
+import ../pond/habitat { Attention, place_of }
 import ../pond/hand { Hand }
 import ../pond/pond { Pond }
 import ../rules/beat
+import ./sound
 import ./subject { Subject }
 
 const tick_ms = 1000.0 / F64(beat.ticks_per_second)
@@ -62,12 +63,20 @@ task play {
     last_frame = now
     while unspent_ms >= tick_ms {
       @pond.step()
+      play_new_calls(Lens(F32(canvas.width), F32(canvas.height)))
       unspent_ms -= tick_ms
     }
 
     graphics.resize_to_display(canvas, most_pixels: 3_000_000)
     lines = @listening.map(caller => lights.attention(caller.at, caller.tracked, @pond.habitat.now))
     scene.draw(@pond, plants, lines else [], canvas)
+  }
+}
+
+fn play_new_calls(lens: Lens) {
+  for call in @pond.habitat.air.filter(call => call.start == @pond.habitat.now) {
+    across = lens.turn(lens.scene_uv(place_of(call.at))).x
+    sound.play(call, F64(across) * 1.8 - 0.9)
   }
 }
 
