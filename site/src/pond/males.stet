@@ -74,7 +74,10 @@ fn Male.approach(edit self, perch: Vec2, habitat: Habitat) {
 
 fn Male.call(edit self, edit habitat: Habitat) {
   pad = copy habitat.pads[@pad(habitat)]
-  @body.at = pad.at + (@body.at - pad.at) * 0.5
+
+  // He sways a little when the pad moves, but he can't be shaken off it.
+  lag = @body.at - pad.at
+  @body.at = pad.at + lag * min(0.5, 1 / max(lag.length(), 1))
   @song.step(@body.at, edit habitat)
   if not @song.is_between_calls(habitat.now) { return }
 

@@ -58,3 +58,39 @@ test "frogs who track one neighbor make two teams, and those who track four make
   choir.sing_for(40)
   expect choir.team_count() > 3
 }
+
+// How many ticks lie between the calls on either side of a phase, counted one by one.
+fn silence_around(phase: Phase, calls: [Phase]) -> Int {
+  var before = 0, after = 1
+  while not calls.has(beat.phase_of(phase - before)) { before += 1 }
+  while not calls.has(beat.phase_of(phase + after)) { after += 1 }
+  before + after
+}
+
+test "before each call he moves toward the longest silence among his loudest neighbors" {
+  var choir = Choir(2), moves = 0
+  choir.habitat.attention = each(1..=4)
+  choir.sing_for(2)
+  for _ in 0..10 * period {
+    choir.habitat.step()
+    for id, edit song in choir.songs {
+      (at, own, habitat) = (choir.habitat.pads[id].root, song.phase(), copy choir.habitat)
+      is_listening = song.last_call == habitat.now - 108
+      aim = song.aim(at, habitat)
+      song.step(at, edit choir.habitat)
+      if not is_listening {
+        expect song.phase() == own
+        continue
+      }
+
+      others = habitat.air.filter(call => call.voice != :male(id))
+      loudest =
+        phases(others.sorted_by(call => -hearing.loudness(call, spot_of(at)))[..habitat.attention])
+      expect loudest.all(call => silence_around(call, loudest) <= silence_around(aim, loudest))
+      expect distance(song.phase(), aim) <= max(distance(own, aim) - 7, 0)
+      if song.phase() != own { moves += 1 }
+    }
+  }
+
+  expect moves > 20
+}
