@@ -1,7 +1,7 @@
 // Decoys, which are clockwork toys. One takes over the moment of the loudest caller who's near it,
 // and then keeps to that moment whatever anyone else does.
 import math { tau }
-import shading { Vec2 }
+import shading { Vec2, direction }
 import ../rules/beat { Phase }
 import ../rules/hearing
 import ../rules/roster { Call }
@@ -34,7 +34,9 @@ pub fn Decoy.step(edit self, floats: [Vec2], edit habitat: Habitat) {
   here = @at
   for other in floats { @at += nudge(here, other, 2 * decoy_radius) }
   for pad in habitat.pads { @at += nudge(@at, pad.at, pad.radius + decoy_radius) }
-  @at = shore.keep_afloat(@at, decoy_radius)
+
+  // It drifts in a small circle, which also parts two that were dropped in the very same place.
+  @at = shore.keep_afloat(@at + direction(@heading) * 0.001, decoy_radius)
   @heading = (@heading + 0.002) % tau
 
   if beat.phase_of(habitat.now) == @phase {

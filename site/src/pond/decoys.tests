@@ -1,4 +1,4 @@
-import shading { direction, vec2 }
+import shading { vec2 }
 import ../rules/beat { call_ticks, distance }
 import ./helpers { run_for, run_until }
 import ./males { Male }
@@ -63,5 +63,15 @@ test "a decoy can be dropped beside the best singer without aiming" {
   run_for(edit pond, 20)
   best = copy males.singers(pond.males).sorted_by(singer => -singer.quality)[0].at
   pond.pester_best_singer()
+  pond.pester_best_singer()
   expect (pond.decoys[0].at - best).length() < 10.1
+  expect (pond.decoys[1].at - pond.decoys[0].at).length() > 8
+}
+
+test "two decoys that are dropped in the same place move apart" {
+  var pond = Pond(1)
+  pond.drop_decoy(vec2(-24, 0))
+  pond.drop_decoy(vec2(-24, 0))
+  run_for(edit pond, 5)
+  expect (pond.decoys[1].at - pond.decoys[0].at).length() > 7
 }

@@ -47,8 +47,11 @@ pub fn Pond.drop_decoy(edit self, at: Vec2) {
   @next_decoy_id += 1
 }
 
+// Drops a decoy beside the best of the singers who haven't got one near them already.
 pub fn Pond.pester_best_singer(edit self) {
-  best = males.singers(@males).max_by(singer => singer.quality)
+  best = males.singers(@males)
+    .filter(singer => @decoys.all(decoy => (decoy.at - singer.at).length() > 18))
+    .max_by(singer => singer.quality)
   @drop_decoy(@habitat.open_water_near(best?.at else Vec2.zero()))
 }
 
