@@ -1,10 +1,9 @@
 // What a female makes of the chorus. She judges each call as it ends, and steers by the loudest of
 // those that stood clear.
-import shading { Vec2 }
 import ../rules/beat { call_ticks, max_shift, period }
 import ../rules/hearing { Bearing }
 import ../rules/roster { Call, Spot, Voice }
-import ./habitat { Habitat, spot_of }
+import ./habitat { Habitat }
 
 // She doesn't notice a call that's fainter than this. An average male carries some fifty units.
 const faintest = 400
@@ -19,7 +18,10 @@ pub type Ear {
 
 pub fn Ear.new() -> Ear { Ear {} }
 
-pub fn Ear.listen(edit self, at: Vec2, habitat: Habitat) {
+pub fn Ear.listen(edit self, at: Spot, habitat: Habitat) {
+  // She keeps her bearing, or loses it, or takes one from a call that has just ended and was clear.
+  claim @bearing is none or @bearing == old @bearing or is_fresh(@bearing, at, habitat)
+
   // A caller who has missed his turn has fallen silent.
   if @bearing is some(old_one)
       and habitat.now - old_one.call.start > period + max_shift + call_ticks {
@@ -27,16 +29,20 @@ pub fn Ear.listen(edit self, at: Vec2, habitat: Habitat) {
   }
 
   for call in habitat.air {
-    if call.start + call_ticks == habitat.now { @judge(call, habitat.air, spot_of(at)) }
+    invariant @bearing is none or @bearing == old @bearing or is_fresh(@bearing, at, habitat)
+
+    if call.start + call_ticks == habitat.now { @judge(call, habitat.air, at) }
+  }
+}
+
+spec fn is_fresh(bearing: Bearing?, at: Spot, habitat: Habitat) -> Bool {
+  any call in habitat.air {
+    call.start + call_ticks == habitat.now
+      and bearing == hearing.take_bearing(call, habitat.air, at)
   }
 }
 
 fn Ear.judge(edit self, call: Call, air: [Call], at: Spot) {
-  // The only way for her bearing to change, short of being lost, is to one from a clear call.
-  claim @bearing is none
-    or @bearing == old @bearing
-    or @bearing == hearing.take_bearing(call, air, at)
-
   if not @is_drawn_to(call, at) { return }
   if hearing.take_bearing(call, air, at) is some(bearing) {
     (@bearing, @muddled_at) = (bearing, none)

@@ -7,7 +7,7 @@ fn hear(edit ear: Ear, calls: [Call], from: Size, to: Size) {
       if call.start == habitat.now { habitat.sound(call) }
     }
 
-    ear.listen(Vec2.zero(), habitat)
+    ear.listen(Spot { x: 0, y: 0 }, habitat)
   }
 }
 

@@ -7,7 +7,7 @@ import ../rules/roster { MaleId, Voice }
 import ./body { Body }
 import ./brood { Young }
 import ./ear { Ear }
-import ./habitat { Habitat, place_of }
+import ./habitat { Habitat, place_of, spot_of }
 import ./males { Male }
 import ./shore
 
@@ -49,7 +49,7 @@ pub fn Female.step(edit self, edit males: [Male], edit young: List<Young>, edit 
 
 // Without a bearing she only drifts.
 fn Female.seek(edit self, edit habitat: Habitat) {
-  @ear.listen(@body.at, habitat)
+  @ear.listen(spot_of(@body.at), habitat)
   if @ear.bearing.map(bearing => place_of(bearing.call.at)) is some(goal) {
     @body.swim_toward(goal, 0, 0.15, edit habitat)
     if (goal - @body.at).length() < visiting_distance {

@@ -1,7 +1,6 @@
 import shading { vec2 }
 import ../rules/beat { call_ticks, period }
 import ../rules/roster { Call }
-import ./habitat { spot_of }
 import ./helpers { run_for, run_until }
 import ./pond { Pond }
 

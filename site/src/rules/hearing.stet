@@ -57,16 +57,15 @@ spec fn is_drowned(call: Call, calls: [Call], ear: Spot) -> Bool {
 }
 
 // A call that a female can steer by. Other modules can only get one from `take_bearing`.
-pub type Bearing { pub readonly call: Call, pub readonly loudness: Int }
+pub type Bearing { pub readonly call: Call }
 
 // She can take a bearing from a call just when no other drowns it out.
 pub fn take_bearing(call: Call, calls: [Call], ear: Spot) -> Bearing? {
   claim (result is none) == is_drowned(call, calls, ear)
-  claim if result is some(bearing) { bearing == Bearing { call, loudness: loudness(call, ear) } }
+  claim if result is some(bearing) { bearing.call == call }
 
-  level = loudness(call, ear)
-  if interference(call, calls, ear) * clear_ratio > level { return none }
-  Bearing { call, loudness: level }
+  if interference(call, calls, ear) * clear_ratio > loudness(call, ear) { return none }
+  Bearing { call }
 }
 
 // She's never pulled two ways at once, and never follows the quieter of two calls that collide.
