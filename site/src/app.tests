@@ -166,7 +166,7 @@ test "eggs and tadpoles glow in their father's color" {
 
 const open_water: Vec2 = vec2(-24, 0)
 
-test "a tap on the water puts a decoy there, in a red and white ring" {
+test "a tap on the water puts a decoy there, with a brass key, in a red and white ring" {
   set_time_limit(8m)
   var outing = Outing()
   outing.press(open_water)
@@ -181,6 +181,7 @@ test "a tap on the water puts a decoy there, in a red and white ring" {
   expect ring.count(color => color.r > 0.5 and color.g < 0.45) >= 3
   expect ring.count(color => color.r > 0.5 and color.b > 0.5) >= 3
   expect glows_like(outing.color_at(decoy.at), hues.of_phase(decoy.phase))
+  expect glows_like(outing.color_at(decoy.at - direction(decoy.heading) * 2.5), rgb(1, 0.7, 0.2))
 }
 
 test "a dragged pad moves in the picture, and a press that's held stirs up foam" {
@@ -323,6 +324,49 @@ test "the sound is off until it's asked for, and the pond plays on with it" {
   expect tick(tab) == before + 300
   tab.click("Mute")
   expect tab.is_visible("Listen")
+}
+
+// One who's at the top of a leap over open water.
+fn in_mid_leap(pond: Pond) -> Male? {
+  pond.males.first_where(
+    male => male.body.lift() > 0.8 and room_at(male.body.at, pond.habitat.pads) > 2
+  )
+}
+
+test "a leaping frog shows in the air, with his legs stretched out behind" {
+  set_time_limit(8m)
+  var outing = Outing()
+  outing.look_when(pond => in_mid_leap(pond) is not none)
+  body = in_mid_leap(outing.twin)?.body else panic("one was found")
+  for part in [Vec2.zero(), vec2(-4, 1.3), vec2(-4, -1.3)] {
+    color = outing.color_at(body.at + part.rotate(direction(body.heading)))
+    expect color.g > 0.3 and color.g > color.b
+  }
+}
+
+test "a phone shows the pond on its side, and a finger lands where it's put" {
+  set_time_limit(8m)
+  var outing = Outing()
+  (tab, canvas) = (outing.tab, css("canvas"))
+
+  // This has four pixels to a unit, so the open water at (-24, 0) is at (200, 224).
+  tab.resize(400, 640)
+  tab.finger_down(canvas, 200.0, 224.0)
+  tab.finger_up()
+  outing.look()
+  expect tab.has_text(css(".caption"), "A decoy")
+  back = tab.color_at(canvas, 200.0, 224.0)
+  expect max(back.r, max(back.g, back.b)) > 150
+  expect tab.color_at(canvas, 200.0 - 19.0 * 4.0, 320.0 + 36.0 * 4.0).b > 150
+
+  boxes = ["main > header", ".figures", ".dial", ".caption", ".controls"].map(
+    part => tab.bounding_box(css(part))
+  )
+  for k, box in boxes {
+    expect box.x >= 0
+      and box.x + box.width <= 400
+      and not boxes[..k].any(other => other.overlaps(box))
+  }
 }
 
 test "the same pond is drawn again after the GPU is lost" {
