@@ -44,7 +44,7 @@ h1 { margin: 0; font: italic 400 clamp(1.2rem, 3.6vmin, 2rem)/1.15 Georgia, seri
 
 .dial { bottom: var(--edge); left: var(--edge); width: var(--dial); height: auto; }
 .dial .face { fill: var(--glass); }
-.dial line { stroke-width: 1.5; stroke-linecap: round; }
+.dial line { stroke-width: 1.1; stroke-linecap: round; opacity: 0.6; }
 .dial .hand { stroke: var(--ink); stroke-width: 0.8; opacity: 0.7; }
 .dial .gap { fill: none; stroke: #bfe6ff; opacity: 0.17; }
 .dial .decoy { stroke: white; stroke-width: 1.4; }

@@ -326,11 +326,13 @@ test "the sound is off until it's asked for, and the pond plays on with it" {
   expect tab.is_visible("Listen")
 }
 
-// One who's at the top of a leap over open water.
+// One who's at the top of a leap over open water. It's on a slant, so that a frog who was turned
+// the wrong way wouldn't look the same.
 fn in_mid_leap(pond: Pond) -> Male? {
-  pond.males.first_where(
-    male => male.body.lift() > 0.8 and room_at(male.body.at, pond.habitat.pads) > 2
-  )
+  pond.males.first_where(male => {
+    is_slanting = (male.body.heading * 2).sin().abs() > 0.7
+    is_slanting and male.body.lift() > 0.8 and room_at(male.body.at, pond.habitat.pads) > 2
+  })
 }
 
 test "a leaping frog shows in the air, with his legs stretched out behind" {
