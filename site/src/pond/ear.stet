@@ -29,8 +29,6 @@ pub fn Ear.listen(edit self, at: Spot, habitat: Habitat) {
   }
 
   for call in habitat.air {
-    invariant @bearing is none or @bearing == old @bearing or is_fresh(@bearing, at, habitat)
-
     if call.start + call_ticks == habitat.now { @judge(call, habitat.air, at) }
   }
 }

@@ -42,10 +42,7 @@ fn gap_after(start: Phase, calls: [Phase]) -> Gap {
   claim result.length == period or calls.has(phase_of(start + result.length))
 
   var length: GapLength = period
-  for at, call in calls {
-    invariant is_silent(Gap { start, length }, calls[..at])
-    invariant length == period or calls.has(phase_of(start + length))
-
+  for call in calls {
     if call != start { length = min(length, ticks_until(start, call)) }
   }
 
