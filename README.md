@@ -18,7 +18,7 @@ stet test     # runs the tests, which take a few minutes, since some draw on a G
 
 These are proved for every input, of the functions in site/src/rules and of a female's listening in site/src/pond/ear.stet. A proof says nothing about a call that panics.
 
-1. **A frog aims for the longest gap among the neighbors that he tracks.** Those that he tracks are the loudest where he sits, and never include himself. No gap between their calls is longer than the one that he picks, and his aim is in its middle third, to the nearest tick. If there's any moment when he could call without overlapping one of them, he aims for such a moment.
+1. **A frog aims for the longest gap among the neighbors that he tracks.** Those that he tracks are the loudest where he sits, and never include himself. No gap between their calls is longer than the one that he picks, and his aim is in its middle third, give or take a sixtieth of a second. If there's any moment when he could call without overlapping one of them, he aims for such a moment.
 2. **A female never takes a bearing from a call that's drowned out.** A call gives a bearing just when it's at least twice as loud, where she is, as each call that overlaps it. So two calls that collide never both give one, and the quieter never does. Listening only gives her a new bearing from such a call, as it ends.
 3. **Each pad holds one caller.** No two males ever hold the same pad, and a male who holds none can't call.
 4. **Every call costs one unit of his reserve.** A male's reserve is always what he has eaten less the calls that he has made, and is never below zero. He can call just when he has a pad and a unit, and there's no other way to make a male's call.
