@@ -1,9 +1,8 @@
 import shading { vec2 }
-
-fn open_water() -> Habitat { Habitat { ..Habitat(1), pads: [] } }
+import ./helpers { empty_water }
 
 test "a frog crosses the pond in several leaps, and splashes at each" {
-  var habitat = open_water(), body = Body { at: vec2(-20, 5), heading: 3, footing: :water }
+  var habitat = empty_water(), body = Body { at: vec2(-20, 5), heading: 3, footing: :water }
   goal = vec2(20, 5)
   for _ in 0..300 {
     if (body.at - goal).length() > 0.01 { body.hop_toward(goal) }
@@ -15,7 +14,7 @@ test "a frog crosses the pond in several leaps, and splashes at each" {
 }
 
 test "a swimmer turns, goes around a pad that's in the way, and stops at the goal" {
-  var habitat = open_water(), body = Body { at: vec2(-20, 0), heading: 3, footing: :water }
+  var habitat = empty_water(), body = Body { at: vec2(-20, 0), heading: 3, footing: :water }
   habitat.pads.push(pads.Pad { at: Vec2.zero(), root: Vec2.zero(), radius: 4.5, angle: 0 })
   for _ in 0..1500 {
     body.swim_toward(vec2(20, 0), 2, 0.13, edit habitat)

@@ -4,7 +4,7 @@ test "eggs lie still, hatch, swim about inside the pond, and are gone in the end
   while not brood.is_empty() {
     expect brood.size == clutch_size and (brood == eggs) == (habitat.now < hatching_ticks)
     expect brood.all(young => shore.depth(young.at) > 1 and young.phase == 40)
-    habitat.now += 1
+    habitat.step()
     step(edit brood, habitat)
   }
 

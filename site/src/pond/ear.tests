@@ -1,6 +1,9 @@
+import ./helpers { empty_water }
+
 // Plays the calls to an ear in the middle of an empty pond, up to a tick.
 fn hear(edit ear: Ear, calls: [Call], from: Size, to: Size) {
-  var habitat = Habitat { ..Habitat(1), pads: [], now: from }
+  var habitat = empty_water()
+  for _ in 0..from { habitat.step() }
   while habitat.now < to {
     habitat.step()
     for call in calls {
@@ -54,4 +57,11 @@ test "she ignores a caller whom she has turned down, though he can still drown a
   ear.pass_over()
   hear(edit ear, [call_from(100, 130), call_from(200, 135), call_from(-300, 170)], 100, 200)
   expect ear.bearing?.call.voice == Voice.decoy(-300)
+}
+
+test "she keeps her bearing while she waits for a call that's as late as it can be" {
+  for ticks in 26..=158 {
+    calls = [call_from(100, 10), call_from(100, 142)]
+    expect followed_after(calls, ticks: ticks) == Voice.decoy(100)
+  }
 }

@@ -1,12 +1,12 @@
 import shading { vec2 }
 import ../rules/beat { call_ticks, period }
 import ../rules/roster { Call }
-import ./helpers { run_for, run_until }
+import ./helpers { empty_water, run_for, run_until }
 import ./pond { Pond }
 
 // Where a female ends up after ten seconds between two callers, with this lag between their calls.
 fn swim_between_callers(lag: Size) -> Vec2 {
-  var habitat = Habitat { ..Habitat(1), pads: [] }
+  var habitat = empty_water()
   var female = Female { body: Body { at: Vec2.zero(), heading: 1.5, footing: :water }, arrived: 0 }
   var males = List<Male>(), young = List<Young>()
   for _ in 0..600 {

@@ -19,19 +19,24 @@ pub type Attention = Int where 1 <= it <= 4
 // `fooled` counts their visits to decoys.
 pub data Tally { singers: Size = 0, silent_males: Size = 0, fooled: Size = 0 }
 
-// `air` has the latest call of each voice that has called in the last round. `swimmers` is
+// `air` has the latest call of each voice, for as long as its next may yet come. `swimmers` is
 // where the decoys, and the frogs who are in the water, were at the start of this tick.
-pub data Habitat {
-  now: Size = 0,
-  pads: List<Pad>,
-  roster: Roster = Roster(),
-  air: List<Call> = [],
-  ripples: List<Ripple> = [],
-  swimmers: List<Vec2> = [],
-  attention: Attention = 2,
-  tally: Tally = Tally {},
-  rng: Rng,
+pub type Habitat {
+  pub readonly now: Size = 0,
+  pub pads: List<Pad>,
+  pub roster: Roster = Roster(),
+  pub readonly air: List<Call> = [],
+  pub readonly ripples: List<Ripple> = [],
+  pub swimmers: List<Vec2> = [],
+  pub attention: Attention = 2,
+  pub tally: Tally = Tally {},
+  pub rng: Rng,
 }
+  // Nobody is heard once he has missed his turn, and nobody counts as two neighbors.
+  claim every call in @air { 0 <= @now - call.start <= period + max_shift }
+  claim every a in 0..@air.size {
+    every b in 0..a { @air[a].voice != @air[b].voice }
+  }
 
 pub fn Habitat.new(seed: Int) -> Habitat {
   var rng = random.new(seed)
@@ -52,14 +57,21 @@ pub fn Habitat.open_water_near(self, at: Vec2) -> Vec2 {
 }
 
 pub fn Habitat.step(edit self) {
+  claim @now == old @now + 1
+  claim @air == (old @air).filter(call => @now <= call.start + period + max_shift)
+
   @now += 1
   now = @now
-  pads.step(edit @pads, @time())
   @air.retain(call => now - call.start <= period + max_shift)
   @ripples.retain(ripple => now - ripple.born < ripple_ticks)
+  pads.step(edit @pads, @time())
 }
 
 pub fn Habitat.sound(edit self, call: Call) {
+  // A call that was paid for once can't be kept and sounded again later.
+  proved require call.start == @now
+  claim @air == (old @air).filter(other => other.voice != call.voice) + [call]
+
   @air.retain(other => other.voice != call.voice)
   @air.push(call)
   @ripples.push(Ripple {

@@ -1,0 +1,21 @@
+fn toy_call(id: Int, now: Size) -> Call { Call.of_decoy(id, now, Spot { x: 0, y: 0 }, 100) }
+
+// A round is 120 ticks, and a frog may put his next call off by 12.
+test "a call stays in the air until the next is overdue, and no longer" {
+  var habitat = Habitat(1)
+  call = toy_call(0, 0)
+  habitat.sound(call)
+  for _ in 0..132 { habitat.step() }
+  expect habitat.air == [call]
+  habitat.step()
+  expect habitat.air.is_empty()
+}
+
+test "a call takes the place of that voice's last, and of nobody else's" {
+  var habitat = Habitat(1)
+  habitat.sound(toy_call(0, 0))
+  habitat.sound(toy_call(1, 0))
+  for _ in 0..108 { habitat.step() }
+  habitat.sound(toy_call(0, 108))
+  expect habitat.air == [toy_call(1, 0), toy_call(0, 108)]
+}
