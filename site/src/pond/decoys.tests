@@ -1,5 +1,5 @@
 import shading { vec2 }
-import ../rules/beat { call_ticks, distance }
+import ../rules/beat { call_ticks, distance, period }
 import ./helpers { run_for, run_until }
 import ./males { Male }
 import ./pads { room_at }
@@ -34,6 +34,29 @@ test "a decoy takes its neighbor's moment and keeps it, so he gives way" {
     call = pond.habitat.air.first_where(call => call.voice == :decoy(0))
     expect call.map(it => beat.phase_of(it.start)) == phase
   }
+}
+
+// In a whole pond he could get clear of it by hopping away, or by dodging someone else. Here it's
+// all that he hears, and it's too far off to drive him from his pad.
+test "a caller tracks a decoy, and moves to the far side of the round without leaving his pad" {
+  var habitat = Habitat(each(1..=3)), male = Male(0, edit habitat)
+  for _ in 0..period {
+    habitat.step()
+    male.step([], edit habitat)
+  }
+
+  habitat.roster.feed(0, roster.full_reserve)
+  var decoy = Decoy(0, male.body.at - male.body.at.normalize_or_zero() * 20, edit habitat)
+  expect decoy.phase == male.song.phase()
+  for _ in 0..11 * period {
+    habitat.step()
+    decoy.step([], edit habitat)
+    male.step([], edit habitat)
+  }
+
+  expect male.song.neighbors(male.body.at, habitat).tracked.map(call => call.voice) == [:decoy(0)]
+  expect distance(decoy.phase, male.song.phase()) == 60
+  expect male.role is :calling and habitat.roster.pad_of(0) == 0
 }
 
 test "a caller who can't bear the din hops to another pad" {

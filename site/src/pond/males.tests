@@ -1,4 +1,6 @@
 import shading { vec2 }
+import ../rules/roster { Call }
+import ./habitat { spot_of }
 import ./helpers { run_for, run_until }
 import ./pond { Pond }
 
@@ -49,4 +51,36 @@ test "a rested male hops to a free pad, and calls from it" {
 
   expect male.role is :calling and habitat.air.size == 1
   expect (habitat.pads[male.pad(habitat)].at - male.body.at).length() < 0.1
+}
+
+// The two calls that he'll track leave gaps of 40 and 80 ticks. The two that are loudest where he
+// sets off, and in the middle of the pond, would send him to the short one.
+test "a newcomer's first call falls in the longest gap among the neighbors of his new pad" {
+  var habitat = Habitat(1), male = Male(25, edit habitat)
+  pad = habitat.pads.find_where(pad => pad.at.x > 50) else panic("the pads fill the pond")
+  habitat.roster.feed(25, 1)
+  expect habitat.roster.take_pad(25, pad)
+  (male.role, male.body.at) = (:moving, vec2(-30, 0))
+
+  first = each(0..12) * 10
+  perch = copy habitat.pads[pad].at
+  neighbors = [
+    (first, perch + vec2(0, 15)),
+    (first + 40, perch - vec2(0, 15)),
+    (first + 60, vec2(-15, 0)),
+    (first + 100, vec2(-15, 5)),
+  ]
+  while male.song.last_call is none {
+    habitat.step()
+    for id, (moment, at) in neighbors {
+      if habitat.now % period == moment % period {
+        habitat.sound(Call.of_decoy(id, habitat.now, spot_of(at), 100))
+      }
+    }
+
+    male.step([], edit habitat)
+  }
+
+  // That's the middle third of the gap from 40 to 120.
+  expect 66 <= (habitat.now - first) % period <= 94
 }

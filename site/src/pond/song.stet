@@ -1,7 +1,7 @@
 // A caller's timing: he listens just before each call, and moves it toward the longest gap.
 import shading { Vec2, mix, saturate }
-import ../rules/beat { Phase, call_ticks, max_shift, period }
-import ../rules/hearing { Neighbors }
+import ../rules/beat { Phase, call_ticks, distance, max_shift, period }
+import ../rules/hearing { Neighbors, loudness }
 import ../rules/roster { Call, MaleId, Power }
 import ./habitat { Habitat, spot_of }
 
@@ -32,30 +32,61 @@ pub fn Song.is_between_calls(self, now: Size) -> Bool {
 
 pub fn Song.din_at(self, at: Vec2, habitat: Habitat) -> Int {
   ear = spot_of(at)
-  habitat.air.filter(call => call.voice != :male(@singer)).sum(call => hearing.loudness(call, ear))
+  habitat.air.filter(call => call.voice != :male(@singer)).sum(call => loudness(call, ear))
 }
 
 pub fn Song.phase(self) -> Phase { beat.phase_of(@due) }
 
 pub fn Song.neighbors(self, at: Vec2, habitat: Habitat) -> Neighbors {
+  // Every other voice in the air counts, whether it's a frog's or a decoy's.
+  spec others = habitat.air.filter(call => call.voice != :male(@singer))
+  claim is_permutation(result.tracked + result.distant, others)
+  claim result.tracked.size == min(habitat.attention, others.size)
+  claim every near in result.tracked {
+    every far in result.distant { loudness(near, spot_of(at)) >= loudness(far, spot_of(at)) }
+  }
+
   hearing.neighbors(habitat.air, :male(@singer), spot_of(at), habitat.attention)
 }
 
-pub fn phases(calls: [Call]) -> List<Phase> { calls.map(call => beat.phase_of(call.start)) }
+pub fn phases(calls: [Call]) -> List<Phase> {
+  claim result.size == calls.size
+  claim every k, call in calls { result[k] == call.start % period }
+
+  calls.map(call => beat.phase_of(call.start))
+}
 
 pub fn Song.aim(self, at: Vec2, habitat: Habitat) -> Phase {
+  spec tracked = phases(@neighbors(at, habitat).tracked)
+  claim beat.is_well_aimed(result, @phase(), tracked)
+  claim beat.is_clear_if_possible(result, tracked)
+
   heard = @neighbors(at, habitat)
   beat.aim(@phase(), phases(heard.tracked), phases(heard.distant))
 }
 
 // A newcomer to a pad has been listening on his way, so his first call is already in the gap.
 pub fn Song.begin(edit self, at: Vec2, habitat: Habitat) {
+  claim @phase() == old @aim(at, habitat)
+  claim period / 2 <= @due - habitat.now < period / 2 + period
+
   earliest = habitat.now + period / 2
   @due = earliest + beat.ticks_until(beat.phase_of(earliest), @aim(at, habitat))
   (@last_call, @clarity, @annoyance) = (none, 0.5, 0)
 }
 
 pub fn Song.step(edit self, at: Vec2, edit habitat: Habitat) {
+  // He changes his timing just once before each call. He then reaches his aim, or gets more than
+  // half of `max_shift` nearer to it.
+  spec goal = old @aim(at, habitat)
+  claim if old @due >= habitat.now {
+    if old @last_call == habitat.now - period + max_shift and old @due == habitat.now + max_shift {
+      @phase() == goal or distance(old @phase(), goal) - distance(@phase(), goal) > max_shift / 2
+    } else if old @last_call != habitat.now - period + max_shift {
+      @phase() == old @phase()
+    }
+  }
+
   if @last_call == habitat.now - call_ticks { @judge_last_call(at, habitat) }
 
   // This is the last moment at which he could still call as early as he's able to.

@@ -1,5 +1,5 @@
 import ../rules/beat { call_ticks, distance, ticks_per_second }
-import ../rules/roster { full_reserve, male_count }
+import ../rules/roster { Spot, full_reserve, male_count }
 import ./teams
 
 // Callers who stay where they are. Swaying pads would keep changing who's loudest, so that somebody
@@ -57,6 +57,21 @@ test "frogs who track one neighbor make two teams, and those who track four make
   choir.habitat.attention = 4
   choir.sing_for(40)
   expect choir.team_count() > 3
+}
+
+// The decoy is the farthest of the three, but it's louder than the second frog.
+test "a decoy is tracked as any neighbor is, by how loud it is" {
+  var choir = Choir(1)
+  for (id, x) in [(1, 100), (2, -120)] {
+    choir.habitat.sound(
+      choir.habitat.roster.call(id, 0, Spot { x, y: 0 }, 100) else panic("he's fed and seated")
+    )
+  }
+
+  choir.habitat.sound(Call.of_decoy(0, 0, Spot { x: 0, y: 170 }, 240))
+  heard = choir.songs[0].neighbors(Vec2.zero(), choir.habitat)
+  expect heard.tracked.map(call => call.voice) == [:male(1), :decoy(0)]
+  expect heard.distant.map(call => call.voice) == [:male(2)]
 }
 
 // How many ticks lie between the calls on either side of a phase, counted one by one.

@@ -66,19 +66,25 @@ pub fn longest_gap(tracked: [Phase], own: Phase) -> Gap? {
     .max_by(gap => (gap.length, -distance(own, gap.middle())))
 }
 
+// The goal is in the middle third of the longest gap. A frog who tracks nobody keeps his own phase.
+pub spec fn is_well_aimed(goal: Phase, own: Phase, tracked: [Phase]) -> Bool {
+  gap = longest_gap(tracked, own) else return goal == own
+  gap.length / 3 <= ticks_until(gap.start, goal) <= gap.length - gap.length / 3
+}
+
+// He never aims to call over a tracked neighbor if there's any moment when he wouldn't have to.
+pub spec fn is_clear_if_possible(goal: Phase, tracked: [Phase]) -> Bool {
+  every phase: Phase {
+    if is_clear(phase, tracked) { is_clear(goal, tracked) }
+  }
+}
+
 // The phase that a frog aims for, which is in the middle third of the longest gap among the
 // neighbors that he tracks. Within that third he falls in with the `distant` callers, and that's
 // what gathers the pond into a few teams.
 pub fn aim(own: Phase, tracked: [Phase], distant: [Phase]) -> Phase {
-  claim if tracked.is_empty() { result == own }
-  claim if longest_gap(tracked, own) is some(gap) {
-    gap.length / 3 <= ticks_until(gap.start, result) <= gap.length - gap.length / 3
-  }
-
-  // He never aims to call over a tracked neighbor if there's any moment when he wouldn't have to.
-  claim every phase: Phase {
-    if is_clear(phase, tracked) { is_clear(result, tracked) }
-  }
+  claim is_well_aimed(result, own, tracked)
+  claim is_clear_if_possible(result, tracked)
 
   gap = longest_gap(tracked, own) else return own
   margin = max(gap.length / 3, min(call_ticks, gap.length / 2))
