@@ -4,7 +4,13 @@ import ./page/census { Census }
 import ./page/controls { Controls }
 import ./page/dial { Dial }
 import ./page/stage
+import ./pond/fireflies { Firefly }
+import ./pond/males { Male }
 import ./rules/beat
+import ./rules/roster { Roster }
+
+// Whatever the page does, a male is only fed as the night begins, or by a firefly.
+claim never uses Roster.feed except [Male.new, Firefly.reel_in]
 
 const invitation = "Tap the water to drop a decoy. Drag a pad, or hold the water to gather them."
 

@@ -1,7 +1,7 @@
 // Fireflies, which wander over the water and are what the silent males live on.
 import math { tau }
 import shading { Vec2, direction, noise, vec2 }
-import ../rules/roster { MaleId, full_reserve }
+import ../rules/roster { MaleId, full_reserve, male_count }
 import ./body { angle_of }
 import ./habitat { Habitat }
 import ./males { Male }
@@ -30,7 +30,22 @@ pub fn swarm(edit habitat: Habitat) -> List<Firefly> {
   List.filled_by(count, _ => Firefly(edit habitat))
 }
 
+// What a male gets at the tick `now` from the fireflies that he has caught.
+pub spec fn food_for(id: MaleId, flies: [Firefly], now: Int) -> Int {
+  meal * flies.count(
+    fly => fly.caught is some(caught) and caught.by == id and now - caught.tick >= ticks_to_swallow
+  )
+}
+
 pub fn step(edit flies: [Firefly], edit males: [Male], edit habitat: Habitat) {
+  claim every id in 0..male_count {
+    habitat.roster.reserve_of(id)
+      == min(old habitat.roster.reserve_of(id) + food_for(id, old flies, habitat.now), full_reserve)
+  }
+
+  // No catch is swallowed twice, and only a silent male makes one.
+  claim every k, fly in flies { is_fair(fly.caught, old flies[k], old males, habitat.now) }
+
   for edit fly in flies {
     if copy fly.caught is some(caught) {
       fly.reel_in(caught, males[caught.by], edit habitat)
@@ -40,8 +55,21 @@ pub fn step(edit flies: [Firefly], edit males: [Male], edit habitat: Habitat) {
   }
 
   for edit male in males {
+    invariant every k, fly in flies { is_fair(fly.caught, old flies[k], old males, habitat.now) }
+
     if is_hungry(male, habitat) { snap(edit male, edit flies, habitat.now) }
   }
+}
+
+// A catch has either just been made, or is the same as before and not yet swallowed.
+spec fn is_fair(held: Catch?, before: Firefly, males: [Male], now: Int) -> Bool {
+  caught = held else return true
+  if caught.tick == now
+      and any male in males { male.id == caught.by and male.role is :waiting(_) } {
+    return true
+  }
+
+  caught == before.caught and now - caught.tick < ticks_to_swallow
 }
 
 fn Firefly.wander(edit self, time: F32) {

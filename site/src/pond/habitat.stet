@@ -3,7 +3,7 @@ import math { tau }
 import random { Rng }
 import shading { Vec2, direction }
 import ../rules/beat { Phase, max_shift, period }
-import ../rules/roster { Call, Roster, Spot }
+import ../rules/roster { Call, MaleId, Roster, Spot, Voice, male_count }
 import ./pads { Pad }
 import ./shore
 
@@ -46,6 +46,27 @@ pub fn Habitat.new(seed: Int) -> Habitat {
 // In seconds. It starts over after a few hours, before an F32 is too coarse to animate by.
 pub fn Habitat.time(self) -> F32 { F32(@now % 1_000_000) / F32(beat.ticks_per_second) }
 
+// The tick at which a voice last called, if that call is still in the air.
+pub spec fn last_heard(air: [Call], voice: Voice) -> Int? {
+  air.first_where(call => call.voice == voice)?.start
+}
+
+// What a male has spent at this tick, to judge by what can be heard.
+pub spec fn Habitat.spent_by(self, id: MaleId) -> Int {
+  if last_heard(@air, :male(id)) == @now { 1 } else { 0 }
+}
+
+// No time has passed, and nobody but this voice has called, paid, eaten or changed pads.
+pub spec fn only_affects(voice: Voice, before: Habitat, after: Habitat) -> Bool {
+  after.now == before.now
+    and every other: Voice {
+      other == voice or last_heard(after.air, other) == last_heard(before.air, other)
+    }
+    and every id in 0..male_count {
+      voice == :male(id) or after.roster.accounts[id] == before.roster.accounts[id]
+    }
+}
+
 pub fn Habitat.between(edit self, low: F32, high: F32) -> F32 {
   shore.between(edit @rng, low, high)
 }
@@ -71,6 +92,7 @@ pub fn Habitat.sound(edit self, call: Call) {
   // A call that was paid for once can't be kept and sounded again later.
   proved require call.start == @now
   claim @air == (old @air).filter(other => other.voice != call.voice) + [call]
+  claim last_heard(@air, call.voice) == @now and only_affects(call.voice, old self, self)
 
   @air.retain(other => other.voice != call.voice)
   @air.push(call)

@@ -3,9 +3,9 @@
 import math { tau }
 import shading { Vec2, direction }
 import ../rules/beat { period }
-import ../rules/roster { MaleId, PadId, full_reserve }
+import ../rules/roster { MaleId, PadId, full_reserve, male_count }
 import ./body { Body }
-import ./habitat { Habitat }
+import ./habitat { Habitat, only_affects }
 import ./shore
 import ./song { Song }
 
@@ -46,7 +46,36 @@ pub fn Male.new(id: MaleId, edit habitat: Habitat) -> Male {
   Male { id, body: Body { at, heading, footing: :water }, song, role: :waiting(none) }
 }
 
+// Each male is at the place in the list that his id gives.
+pub spec fn are_numbered(males: [Male]) -> Bool {
+  males.size == male_count and every id, male in males { male.id == id and male.song.singer == id }
+}
+
+pub fn step(edit males: [Male], edit habitat: Habitat) {
+  proved require are_numbered(males) and every id in 0..male_count { habitat.spent_by(id) == 0 }
+  claim are_numbered(males) and habitat.now == old habitat.now
+  claim every id in 0..male_count {
+    habitat.roster.reserve_of(id) == old habitat.roster.reserve_of(id) - habitat.spent_by(id)
+  }
+
+  heard = singers(males)
+  for done, edit male in males {
+    invariant are_numbered(males) and habitat.now == old habitat.now
+    invariant every id in done..male_count { habitat.spent_by(id) == 0 }
+    invariant every id in 0..male_count {
+      habitat.roster.reserve_of(id) == old habitat.roster.reserve_of(id) - habitat.spent_by(id)
+    }
+
+    male.step(heard, edit habitat)
+  }
+}
+
 pub fn Male.step(edit self, singers: [Singer], edit habitat: Habitat) {
+  proved require @song.singer == @id and habitat.spent_by(@id) == 0
+  claim @id == old @id and @song.singer == @id
+  claim only_affects(:male(@id), old habitat, habitat)
+  claim habitat.roster.reserve_of(@id) == old habitat.roster.reserve_of(@id) - habitat.spent_by(@id)
+
   @body.fly(edit habitat)
   match copy @role {
     :moving => @approach(habitat.pads[@pad(habitat)].at, habitat)

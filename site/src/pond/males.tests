@@ -53,6 +53,18 @@ test "a rested male hops to a free pad, and calls from it" {
   expect (habitat.pads[male.pad(habitat)].at - male.body.at).length() < 0.1
 }
 
+test "going to a pad neither feeds him nor costs him anything" {
+  var habitat = Habitat(1), male = Male(25, edit habitat)
+  habitat.roster.feed(25, rested_reserve - habitat.roster.reserve_of(25))
+  while male.song.last_call is none {
+    expect habitat.roster.reserve_of(25) == rested_reserve
+    habitat.step()
+    male.step([], edit habitat)
+  }
+
+  expect habitat.roster.reserve_of(25) == rested_reserve - 1
+}
+
 // The two calls that he'll track leave gaps of 40 and 80 ticks. The two that are loudest where he
 // sets off, and in the middle of the pond, would send him to the short one.
 test "a newcomer's first call falls in the longest gap among the neighbors of his new pad" {

@@ -1,7 +1,7 @@
 // Everything that lives in the pond, moved on a tick at a time. Nothing here draws.
 import shading { Vec2 }
 import ../rules/beat { period }
-import ../rules/roster { male_count }
+import ../rules/roster { full_reserve, male_count }
 import ./brood { Young }
 import ./decoys { Decoy }
 import ./females { Female }
@@ -25,6 +25,12 @@ pub type Pond {
   pub readonly hand: Hand? = none,
   next_decoy_id: Int = 0,
 }
+  claim males.are_numbered(@males)
+
+  // Nothing that the viewer does feeds a male, unseats him or silences a call.
+  claim every method except [step, step_females] {
+    identical(@habitat.roster, old @habitat.roster) and @habitat.air == old @habitat.air
+  }
 
 // The same seed always gives the same night.
 pub fn Pond.new(seed: Int) -> Pond {
@@ -79,6 +85,15 @@ pub fn Pond.cancel_press(edit self) { @hand = none }
 // ## Time passing
 
 pub fn Pond.step(edit self) {
+  claim @habitat.now == old @habitat.now + 1
+
+  // A reserve goes down only by a call that's heard, and up only by a firefly that's swallowed.
+  claim every id in 0..male_count {
+    left = old @habitat.roster.reserve_of(id) - @habitat.spent_by(id)
+    food = fireflies.food_for(id, old @fireflies, @habitat.now)
+    @habitat.roster.reserve_of(id) == min(left + food, full_reserve)
+  }
+
   if edit @hand is some(hand) { hand.step(edit @habitat.pads, edit @decoys) }
   @habitat.step()
   floats = @decoys.map(decoy => decoy.at)
@@ -86,14 +101,18 @@ pub fn Pond.step(edit self) {
   @habitat.swimmers = bodies.filter(body => body.footing is :water).map(body => body.at) + floats
   for edit decoy in @decoys { decoy.step(floats, edit @habitat) }
 
-  singers = males.singers(@males)
-  for edit male in @males { male.step(singers, edit @habitat) }
+  males.step(edit @males, edit @habitat)
   fireflies.step(edit @fireflies, edit @males, edit @habitat)
   @step_females()
   brood.step(edit @young, @habitat)
 }
 
 fn Pond.step_females(edit self) {
+  claim @habitat.now == old @habitat.now and @habitat.air == old @habitat.air
+  claim every id in 0..male_count {
+    @habitat.roster.reserve_of(id) == old @habitat.roster.reserve_of(id)
+  }
+
   if @habitat.now % ticks_between_females == 1 and @females.size < most_females {
     @females.push(Female(edit @habitat))
   }

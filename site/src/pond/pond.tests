@@ -27,9 +27,9 @@ fn make(edit pond: Pond, gesture: Gesture) {
 
 fn run_and_check(edit pond: Pond, ticks: Int) {
   for _ in 0..ticks {
-    before = copy pond.habitat.roster
+    (before, flies) = (copy pond.habitat.roster, copy pond.fireflies)
     pond.step()
-    check_calls(pond, before)
+    check_calls(pond, before, meals(flies, pond))
   }
 
   expect pond.habitat.pads.all(pad => shore.depth(pad.at) > 3)
@@ -38,8 +38,26 @@ fn run_and_check(edit pond: Pond, ticks: Int) {
   expect pond.females.all(female => female.body.at.is_finite())
 }
 
+// Who has swallowed a firefly at this tick. It was on his tongue, and a new one has its place.
+fn meals(before: [Firefly], pond: Pond) -> List<roster.MaleId> {
+  var eaters = List<roster.MaleId>()
+  for k, fly in pond.fireflies {
+    if fly.born == pond.habitat.now {
+      eaters.push(before[k].caught?.by else panic("a firefly vanished"))
+    } else if before[k].caught is not none {
+      expect fly.caught == before[k].caught
+    } else if fly.caught is some(caught) {
+      hunter = pond.males[caught.by]
+      expect (hunter.body.at - fly.at).length() < 8 and hunter.role is :waiting(_) | :clasping
+    }
+  }
+
+  eaters
+}
+
 // Each colored ripple is from a decoy, or from a male who sits on his own pad and has paid for it.
-fn check_calls(pond: Pond, before: roster.Roster) {
+// A reserve changes in no other way, except by a meal.
+fn check_calls(pond: Pond, before: roster.Roster, eaters: [roster.MaleId]) {
   habitat = pond.habitat
   calls = habitat.air.filter(call => call.start == habitat.now)
   expect habitat.ripples.count(ripple => ripple.born == habitat.now and ripple.phase is not none)
@@ -52,8 +70,10 @@ fn check_calls(pond: Pond, before: roster.Roster) {
       // A female may have taken him off it since, later in the same tick.
       perch = before.pad_of(male.id) else panic("he called without a pad")
       expect spent == 1 and (place_of(call.at) - habitat.pads[perch].at).length() < 1.1
+    } else if eaters.has(male.id) {
+      expect -spent == min(12, 60 - before.reserve_of(male.id))
     } else {
-      expect spent <= 0
+      expect spent == 0
     }
   }
 }
