@@ -6,7 +6,7 @@ import ../rules/beat { Phase }
 import ../rules/hearing
 import ../rules/roster { Call }
 import ./body { nudge }
-import ./habitat { Habitat, spot_of }
+import ./habitat { Habitat, only_affects, spot_of }
 import ./shore
 
 pub const decoy_radius: F32 = 4.2
@@ -31,6 +31,8 @@ pub fn Decoy.new(id: Int, at: Vec2, edit habitat: Habitat) -> Decoy {
 
 // `floats` is where all the decoys are. A nudge from its own place is nothing.
 pub fn Decoy.step(edit self, floats: [Vec2], edit habitat: Habitat) {
+  claim only_affects(:decoy(@id), old habitat, habitat)
+
   here = @at
   for other in floats { @at += nudge(here, other, 2 * decoy_radius) }
   for pad in habitat.pads { @at += nudge(@at, pad.at, pad.radius + decoy_radius) }

@@ -80,6 +80,12 @@ pub fn Habitat.open_water_near(self, at: Vec2) -> Vec2 {
 pub fn Habitat.step(edit self) {
   claim @now == old @now + 1
   claim @air == (old @air).filter(call => @now <= call.start + period + max_shift)
+  claim every voice: Voice {
+    last_heard(@air, voice) == match last_heard(old @air, voice) {
+      some(start) if @now <= start + period + max_shift => start
+      else => none
+    }
+  }
 
   @now += 1
   now = @now

@@ -33,6 +33,9 @@ pub fn singers(males: [Male]) -> List<Singer> {
 
 // The callers begin at random phases, so the teams form while the viewer watches.
 pub fn Male.new(id: MaleId, edit habitat: Habitat) -> Male {
+  proved require habitat.now == 0 and habitat.roster.pad_of(id) is none
+  claim result.is_in_order(id, habitat, 1) and only_affects(:male(id), old habitat, habitat)
+
   song = Song { singer: id, power: 70 + habitat.rng.below(70), due: 1 + habitat.rng.below(period) }
   heading = habitat.between(0, tau)
   if id < first_callers and habitat.roster.take_pad(id, id) {
@@ -46,21 +49,37 @@ pub fn Male.new(id: MaleId, edit habitat: Habitat) -> Male {
   Male { id, body: Body { at, heading, footing: :water }, song, role: :waiting(none) }
 }
 
-// Each male is at the place in the list that his id gives.
-pub spec fn are_numbered(males: [Male]) -> Bool {
-  males.size == male_count and every id, male in males { male.id == id and male.song.singer == id }
+// What the roster and the air say of a male agrees with what he's doing. `next` is the first tick
+// at which he hasn't yet had his turn.
+pub spec fn Male.is_in_order(self, id: Int, habitat: Habitat, next: Int) -> Bool {
+  has_pad = habitat.roster.pad_of(@id) is not none
+  @id == id and @song.singer == id and match @role {
+    :calling => has_pad and @song.is_on_time(habitat, next)
+    :moving => has_pad and habitat.roster.reserve_of(@id) > 0
+    :waiting(_) | :clasping => not has_pad
+  }
+}
+
+pub spec fn are_in_order(males: [Male], habitat: Habitat, next: Int) -> Bool {
+  males.size == male_count and every id, male in males { male.is_in_order(id, habitat, next) }
 }
 
 pub fn step(edit males: [Male], edit habitat: Habitat) {
-  proved require are_numbered(males) and every id in 0..male_count { habitat.spent_by(id) == 0 }
-  claim are_numbered(males) and habitat.now == old habitat.now
+  spec now = old habitat.now
+  proved require are_in_order(males, habitat, habitat.now)
+  proved require every id in 0..male_count { habitat.spent_by(id) == 0 }
+  claim habitat.now == now and are_in_order(males, habitat, now + 1)
   claim every id in 0..male_count {
     habitat.roster.reserve_of(id) == old habitat.roster.reserve_of(id) - habitat.spent_by(id)
   }
 
   heard = singers(males)
   for done, edit male in males {
-    invariant are_numbered(males) and habitat.now == old habitat.now
+    invariant habitat.now == now
+    invariant every id in 0..male_count {
+      males[id].is_in_order(id, habitat, if id < done { now + 1 } else { now })
+    }
+
     invariant every id in done..male_count { habitat.spent_by(id) == 0 }
     invariant every id in 0..male_count {
       habitat.roster.reserve_of(id) == old habitat.roster.reserve_of(id) - habitat.spent_by(id)
@@ -71,8 +90,8 @@ pub fn step(edit males: [Male], edit habitat: Habitat) {
 }
 
 pub fn Male.step(edit self, singers: [Singer], edit habitat: Habitat) {
-  proved require @song.singer == @id and habitat.spent_by(@id) == 0
-  claim @id == old @id and @song.singer == @id
+  proved require @is_in_order(@id, habitat, habitat.now) and habitat.spent_by(@id) == 0
+  claim @is_in_order(old @id, habitat, habitat.now + 1)
   claim only_affects(:male(@id), old habitat, habitat)
   claim habitat.roster.reserve_of(@id) == old habitat.roster.reserve_of(@id) - habitat.spent_by(@id)
 
@@ -102,6 +121,8 @@ fn Male.approach(edit self, perch: Vec2, habitat: Habitat) {
 }
 
 fn Male.call(edit self, edit habitat: Habitat) {
+  proved require @role is :calling and @is_in_order(@id, habitat, habitat.now)
+
   pad = copy habitat.pads[@pad(habitat)]
 
   // He sways a little when the pad moves, but he can't be shaken off it.
@@ -150,7 +171,11 @@ pub fn Male.ride(edit self, female: Body) {
   @body = Body { ..female, at: @body.at.mix(female.at - direction(female.heading) * 0.9, 0.5) }
 }
 
-pub fn Male.let_go(edit self) { @role = :waiting(none) }
+pub fn Male.let_go(edit self) {
+  require @role is :clasping
+
+  @role = :waiting(none)
+}
 
 // ## Waiting
 

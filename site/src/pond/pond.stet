@@ -25,7 +25,20 @@ pub type Pond {
   pub readonly hand: Hand? = none,
   next_decoy_id: Int = 0,
 }
-  claim males.are_numbered(@males)
+  // A male holds a pad just while he's calling from it or on his way to it.
+  claim every male in @males {
+    (@habitat.roster.pad_of(male.id) is not none) == (male.role is :calling | :moving)
+  }
+
+  // A caller never drops out of hearing between two calls, however late the second is.
+  claim every male in @males {
+    if male.role is :calling and male.song.last_call is some(start) {
+      @habitat.air.any(call => call.voice == :male(male.id) and call.start == start)
+    }
+  }
+
+  // Those two follow from this.
+  claim males.are_in_order(@males, @habitat, @habitat.now + 1)
 
   // Nothing that the viewer does feeds a male, unseats him or silences a call.
   claim every method except [step, step_females] {
@@ -35,7 +48,13 @@ pub type Pond {
 // The same seed always gives the same night.
 pub fn Pond.new(seed: Int) -> Pond {
   var habitat = Habitat(seed), males = List<Male>()
-  for id in 0..male_count { males.push(Male(id, edit habitat)) }
+  for id in 0..male_count {
+    invariant habitat.now == 0 and males.size == id
+    invariant every earlier, male in males { male.is_in_order(earlier, habitat, 1) }
+    invariant every later in id..male_count { habitat.roster.pad_of(later) is none }
+
+    males.push(Male(id, edit habitat))
+  }
 
   // One round is played at once, so that the first picture has ripples in it.
   var pond = Pond { fireflies: fireflies.swarm(edit habitat), habitat, males }

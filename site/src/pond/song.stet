@@ -3,7 +3,7 @@ import shading { Vec2, mix, saturate }
 import ../rules/beat { Phase, call_ticks, distance, max_shift, period }
 import ../rules/hearing { Neighbors, loudness }
 import ../rules/roster { Call, MaleId, Power }
-import ./habitat { Habitat, spot_of }
+import ./habitat { Habitat, last_heard, only_affects, spot_of }
 
 // A male won't settle where his neighbors' calls add up to this loudness.
 pub const unbearable_din = 27_000
@@ -28,6 +28,18 @@ pub fn Song.quality(self) -> F32 { F32(@power) * @clarity }
 
 pub fn Song.is_between_calls(self, now: Size) -> Bool {
   @last_call is some(start) and now - start == period / 2
+}
+
+// A caller will be ready for his next call, and his last is in the air until he makes it. `next` is
+// the first tick at which he hasn't yet had his turn.
+pub spec fn Song.is_on_time(self, habitat: Habitat, next: Int) -> Bool {
+  can_pay = habitat.roster.reserve_of(@singer) > 0
+  start = @last_call else return next <= @due and can_pay
+  has_listened = next > start + period - max_shift
+  last_heard(habitat.air, :male(@singer)) == start
+    and next <= @due
+    and (@due - start - period).abs() <= (if has_listened { max_shift } else { 0 })
+    and (can_pay or next <= start + period / 2)
 }
 
 pub fn Song.din_at(self, at: Vec2, habitat: Habitat) -> Int {
@@ -76,15 +88,15 @@ pub fn Song.begin(edit self, at: Vec2, habitat: Habitat) {
 }
 
 pub fn Song.step(edit self, at: Vec2, edit habitat: Habitat) {
+  proved require @is_on_time(habitat, habitat.now) and habitat.roster.pad_of(@singer) is not none
+
   // He changes his timing just once before each call. He then reaches his aim, or gets more than
   // half of `max_shift` nearer to it.
   spec goal = old @aim(at, habitat)
-  claim if old @due >= habitat.now {
-    if old @last_call == habitat.now - period + max_shift and old @due == habitat.now + max_shift {
-      @phase() == goal or distance(old @phase(), goal) - distance(@phase(), goal) > max_shift / 2
-    } else if old @last_call != habitat.now - period + max_shift {
-      @phase() == old @phase()
-    }
+  claim if old @last_call == habitat.now - period + max_shift {
+    @phase() == goal or distance(old @phase(), goal) - distance(@phase(), goal) > max_shift / 2
+  } else {
+    @phase() == old @phase()
   }
 
   if @last_call == habitat.now - call_ticks { @judge_last_call(at, habitat) }
