@@ -2,11 +2,11 @@
 // and then keeps to that moment whatever anyone else does.
 import math { tau }
 import shading { Vec2, direction }
-import ../rules/beat { Phase }
+import ../rules/beat { Phase, period }
 import ../rules/hearing
-import ../rules/roster { Call }
+import ../rules/roster { Call, Voice }
 import ./body { nudge }
-import ./habitat { Habitat, only_affects, spot_of }
+import ./habitat { Habitat, last_heard, only_affects, spot_of }
 import ./shore
 
 pub const decoy_radius: F32 = 4.2
@@ -29,8 +29,49 @@ pub fn Decoy.new(id: Int, at: Vec2, edit habitat: Habitat) -> Decoy {
   Decoy { id, at, heading: habitat.between(0, tau), phase }
 }
 
+// If a decoy has called, that was at its own moment in the latest round, and it's still in the air.
+// `next` is the first tick at which it hasn't yet had its turn.
+spec fn Decoy.is_on_time(self, habitat: Habitat, next: Int) -> Bool {
+  heard = last_heard(habitat.air, :decoy(@id))
+  start = @last_call else return heard is none
+  heard == start and start % period == @phase and start < next <= start + period
+}
+
+// Each is on time, and has a voice of its own.
+pub spec fn are_in_order(decoys: [Decoy], habitat: Habitat, next: Int) -> Bool {
+  every k, decoy in decoys {
+    decoy.is_on_time(habitat, next) and every earlier in 0..k { decoys[earlier].id < decoy.id }
+  }
+}
+
+pub fn step(edit decoys: [Decoy], floats: [Vec2], edit habitat: Habitat) {
+  spec now = old habitat.now
+  proved require are_in_order(decoys, habitat, habitat.now)
+  claim habitat.now == now and are_in_order(decoys, habitat, now + 1)
+  claim every k, decoy in decoys {
+    decoy.id == old decoys[k].id and decoy.phase == old decoys[k].phase
+  }
+
+  claim identical(habitat.roster, old habitat.roster)
+  claim every voice: Voice {
+    decoys.any(decoy => voice == :decoy(decoy.id))
+      or last_heard(habitat.air, voice) == last_heard(old habitat.air, voice)
+  }
+
+  for done, edit decoy in decoys {
+    invariant every k in 0..decoys.size {
+      decoys[k].is_on_time(habitat, if k < done { now + 1 } else { now })
+    }
+
+    decoy.step(floats, edit habitat)
+  }
+}
+
 // `floats` is where all the decoys are. A nudge from its own place is nothing.
 pub fn Decoy.step(edit self, floats: [Vec2], edit habitat: Habitat) {
+  proved require @is_on_time(habitat, habitat.now)
+  claim @is_on_time(habitat, habitat.now + 1) and @id == old @id and @phase == old @phase
+  claim (@last_call == habitat.now) == (habitat.now % period == @phase)
   claim only_affects(:decoy(@id), old habitat, habitat)
 
   here = @at

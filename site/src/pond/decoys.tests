@@ -68,6 +68,17 @@ test "a caller who can't bear the din hops to another pad" {
   expect pond.habitat.roster.pad_of(id) != pad
 }
 
+test "a call is still heard after its decoy is taken out, and after another is dropped" {
+  var pond = Pond(1)
+  pond.drop_decoy(vec2(-24, 0))
+  expect run_until(edit pond, 2, now => now.decoys[0].last_call is not none)
+  call = copy pond.habitat.air.first_where(call => call.voice == :decoy(0)) else panic("it called")
+  pond.clear_decoys()
+  pond.drop_decoy(vec2(24, 0))
+  run_for(edit pond, 2)
+  expect pond.habitat.air.has(call) and pond.decoys[0].last_call is not none
+}
+
 test "a sixth decoy replaces the oldest" {
   var pond = Pond(1)
   for k in 0..6 { pond.drop_decoy(vec2(F32(k) * 10, 0)) }

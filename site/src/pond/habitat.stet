@@ -2,7 +2,7 @@
 import math { tau }
 import random { Rng }
 import shading { Vec2, direction }
-import ../rules/beat { Phase, max_shift, period }
+import ../rules/beat { Phase, call_ticks, max_shift, period }
 import ../rules/roster { Call, MaleId, Roster, Spot, Voice, male_count }
 import ./pads { Pad }
 import ./shore
@@ -38,6 +38,11 @@ pub type Habitat {
     every b in 0..a { @air[a].voice != @air[b].voice }
   }
 
+  // A call stays in the air until each call that overlaps it has ended, and been judged against it.
+  claim every method {
+    every call in old @air { @air.has(call) or @now - call.start >= 2 * call_ticks }
+  }
+
 pub fn Habitat.new(seed: Int) -> Habitat {
   var rng = random.new(seed)
   Habitat { pads: pads.plant(edit rng), rng }
@@ -49,6 +54,11 @@ pub fn Habitat.time(self) -> F32 { F32(@now % 1_000_000) / F32(beat.ticks_per_se
 // The tick at which a voice last called, if that call is still in the air.
 pub spec fn last_heard(air: [Call], voice: Voice) -> Int? {
   air.first_where(call => call.voice == voice)?.start
+}
+
+// By this tick, a voice's last call can no longer drown out one that's still to be judged.
+pub spec fn Habitat.has_rested(self, voice: Voice, tick: Int) -> Bool {
+  if last_heard(@air, voice) is some(start) { tick - start >= 2 * call_ticks } else { true }
 }
 
 // What a male has spent at this tick, to judge by what can be heard.
@@ -97,6 +107,7 @@ pub fn Habitat.step(edit self) {
 pub fn Habitat.sound(edit self, call: Call) {
   // A call that was paid for once can't be kept and sounded again later.
   proved require call.start == @now
+  proved require @has_rested(call.voice, @now)
   claim @air == (old @air).filter(other => other.voice != call.voice) + [call]
   claim last_heard(@air, call.voice) == @now and only_affects(call.voice, old self, self)
 

@@ -52,6 +52,12 @@ pub fn Hand.eddy(self) -> F32 {
 }
 
 pub fn Hand.step(edit self, edit pads: [Pad], edit decoys: [Decoy]) {
+  // A decoy that's dragged keeps its timing.
+  claim every k, decoy in decoys {
+    before = old decoys[k]
+    decoy.id == before.id and decoy.phase == before.phase and decoy.last_call == before.last_call
+  }
+
   @ticks += 1
   match @grip {
     :pad(id) => @replant(edit pads[id])

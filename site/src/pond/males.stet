@@ -5,7 +5,7 @@ import shading { Vec2, direction }
 import ../rules/beat { period }
 import ../rules/roster { MaleId, PadId, full_reserve, male_count }
 import ./body { Body }
-import ./habitat { Habitat, only_affects }
+import ./habitat { Habitat, last_heard, only_affects }
 import ./shore
 import ./song { Song }
 
@@ -33,8 +33,9 @@ pub fn singers(males: [Male]) -> List<Singer> {
 
 // The callers begin at random phases, so the teams form while the viewer watches.
 pub fn Male.new(id: MaleId, edit habitat: Habitat) -> Male {
-  proved require habitat.now == 0 and habitat.roster.pad_of(id) is none
+  proved require habitat.now == 0 and habitat.roster.pad_of(id) is none and habitat.air.is_empty()
   claim result.is_in_order(id, habitat, 1) and only_affects(:male(id), old habitat, habitat)
+  claim habitat.air.is_empty()
 
   song = Song { singer: id, power: 70 + habitat.rng.below(70), due: 1 + habitat.rng.below(period) }
   heading = habitat.between(0, tau)
@@ -71,6 +72,10 @@ pub fn step(edit males: [Male], edit habitat: Habitat) {
   claim habitat.now == now and are_in_order(males, habitat, now + 1)
   claim every id in 0..male_count {
     habitat.roster.reserve_of(id) == old habitat.roster.reserve_of(id) - habitat.spent_by(id)
+  }
+
+  claim every id: Int {
+    last_heard(habitat.air, :decoy(id)) == last_heard(old habitat.air, :decoy(id))
   }
 
   heard = singers(males)

@@ -6,7 +6,7 @@ import ./brood { Young }
 import ./decoys { Decoy }
 import ./females { Female }
 import ./fireflies { Firefly }
-import ./habitat { Attention, Habitat }
+import ./habitat { Attention, Habitat, last_heard }
 import ./hand { Hand }
 import ./males { Male }
 import ./shore
@@ -33,12 +33,19 @@ pub type Pond {
   // A caller never drops out of hearing between two calls, however late the second is.
   claim every male in @males {
     if male.role is :calling and male.song.last_call is some(start) {
-      @habitat.air.any(call => call.voice == :male(male.id) and call.start == start)
+      last_heard(@habitat.air, :male(male.id)) == start
     }
   }
 
   // Those two follow from this.
   claim males.are_in_order(@males, @habitat, @habitat.now + 1)
+
+  // A decoy calls at its own moment in every round, and its voice is one that nobody else has had.
+  claim decoys.are_in_order(@decoys, @habitat, @habitat.now + 1)
+  claim every decoy in @decoys { decoy.id < @next_decoy_id }
+  claim every id: Int {
+    id < @next_decoy_id or last_heard(@habitat.air, :decoy(id)) is none
+  }
 
   // Nothing that the viewer does feeds a male, unseats him or silences a call.
   claim every method except [step, step_females] {
@@ -49,7 +56,7 @@ pub type Pond {
 pub fn Pond.new(seed: Int) -> Pond {
   var habitat = Habitat(seed), males = List<Male>()
   for id in 0..male_count {
-    invariant habitat.now == 0 and males.size == id
+    invariant habitat.now == 0 and habitat.air.is_empty() and males.size == id
     invariant every earlier, male in males { male.is_in_order(earlier, habitat, 1) }
     invariant every later in id..male_count { habitat.roster.pad_of(later) is none }
 
@@ -118,8 +125,7 @@ pub fn Pond.step(edit self) {
   floats = @decoys.map(decoy => decoy.at)
   bodies = @males.map(male => male.body) + @females.map(female => female.body)
   @habitat.swimmers = bodies.filter(body => body.footing is :water).map(body => body.at) + floats
-  for edit decoy in @decoys { decoy.step(floats, edit @habitat) }
-
+  decoys.step(edit @decoys, floats, edit @habitat)
   males.step(edit @males, edit @habitat)
   fireflies.step(edit @fireflies, edit @males, edit @habitat)
   @step_females()

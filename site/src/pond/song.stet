@@ -34,7 +34,8 @@ pub fn Song.is_between_calls(self, now: Size) -> Bool {
 // the first tick at which he hasn't yet had his turn.
 pub spec fn Song.is_on_time(self, habitat: Habitat, next: Int) -> Bool {
   can_pay = habitat.roster.reserve_of(@singer) > 0
-  start = @last_call else return next <= @due and can_pay
+  start =
+    @last_call else return next <= @due and can_pay and habitat.has_rested(:male(@singer), @due)
   has_listened = next > start + period - max_shift
   last_heard(habitat.air, :male(@singer)) == start
     and next <= @due
