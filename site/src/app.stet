@@ -4,6 +4,8 @@ import ./page/census { Census }
 import ./page/controls { Controls }
 import ./page/dial { Dial }
 import ./page/stage
+import ./pond/ear { Ear }
+import ./pond/females { Female }
 import ./pond/fireflies { Firefly }
 import ./pond/males { Male }
 import ./rules/beat
@@ -11,6 +13,9 @@ import ./rules/roster { Roster }
 
 // Whatever the page does, a male is only fed as the night begins, or by a firefly.
 claim never uses Roster.feed except [Male.new, Firefly.reel_in]
+
+// A female only listens where `seek` has her listen, which is where she is.
+claim never uses Ear.listen except [Female.seek]
 
 const invitation = "Tap the water to drop a decoy. Drag a pad, or hold the water to gather them."
 

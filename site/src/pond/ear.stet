@@ -15,12 +15,22 @@ pub type Ear {
   pub readonly muddled_at: Size? = none,
   pub readonly passed_over: List<Voice> = [],
 }
+  // Only listening gives her a bearing.
+  claim every method except [listen, judge] { @bearing is none or @bearing == old @bearing }
 
 pub fn Ear.new() -> Ear { Ear {} }
 
 pub fn Ear.listen(edit self, at: Spot, habitat: Habitat) {
-  // She keeps her bearing, or loses it, or takes one from a call that has just ended and was clear.
-  claim @bearing is none or @bearing == old @bearing or is_fresh(@bearing, at, habitat)
+  claim is_honest(@bearing, old @bearing, at, habitat)
+
+  // If she has no bearing, she doesn't let a clear call go by.
+  claim every call in habitat.air {
+    is_clear = hearing.take_bearing(call, habitat.air, at) is not none
+    is_wanted = hearing.loudness(call, at) >= faintest and not @passed_over.has(call.voice)
+    if old @bearing is none and call.start + call_ticks == habitat.now and is_clear and is_wanted {
+      @bearing is not none
+    }
+  }
 
   // A caller who has missed his turn has fallen silent.
   if @bearing is some(old_one)
@@ -31,6 +41,11 @@ pub fn Ear.listen(edit self, at: Spot, habitat: Habitat) {
   for call in habitat.air {
     if call.start + call_ticks == habitat.now { @judge(call, habitat.air, at) }
   }
+}
+
+// She keeps her bearing, or loses it, or takes one from a call that has just ended and was clear.
+pub spec fn is_honest(bearing: Bearing?, before: Bearing?, at: Spot, habitat: Habitat) -> Bool {
+  bearing is none or bearing == before or is_fresh(bearing, at, habitat)
 }
 
 spec fn is_fresh(bearing: Bearing?, at: Spot, habitat: Habitat) -> Bool {

@@ -35,6 +35,15 @@ test "she follows a far call that's clear, and not two near ones that collide" {
   expect followed_after(calls) == Voice.decoy(300)
 }
 
+test "a decoy can drown a frog's call, and a frog a decoy's" {
+  var males = roster.Roster()
+  males.feed(0, 1)
+  expect males.take_pad(0, 0)
+  frog = males.call(0, 10, Spot { x: -100, y: 0 }, 100) else panic("he's fed and seated")
+  expect followed_after([frog]) == Voice.male(0)
+  expect followed_after([frog, call_from(100, each(1, 10, 25))]) is none
+}
+
 test "she takes no bearing until a call is over, since another may yet drown it" {
   expect followed_after([call_from(100, 10)], ticks: 25) is none
   expect followed_after([call_from(100, 10)], ticks: 26) is not none

@@ -49,6 +49,8 @@ pub fn Female.step(edit self, edit males: [Male], edit young: List<Young>, edit 
 
 // Without a bearing she only drifts.
 fn Female.seek(edit self, edit habitat: Habitat) {
+  claim ear.is_honest(@ear.bearing, old @ear.bearing, spot_of(old @body.at), old habitat)
+
   @ear.listen(spot_of(@body.at), habitat)
   if @ear.bearing.map(bearing => place_of(bearing.call.at)) is some(goal) {
     @body.swim_toward(goal, 0, 0.15, edit habitat)

@@ -23,7 +23,11 @@ pub fn ticks_until(from: Phase, to: Phase) -> Phase {
 }
 
 // How far apart two phases are, by the shorter way around.
-pub fn distance(a: Phase, b: Phase) -> Phase { min(ticks_until(a, b), ticks_until(b, a)) }
+pub fn distance(a: Phase, b: Phase) -> Phase {
+  claim result == min((a - b).abs(), period - (a - b).abs())
+
+  min(ticks_until(a, b), ticks_until(b, a))
+}
 
 // None of the calls begins inside the gap.
 spec fn is_silent(gap: Gap, calls: [Phase]) -> Bool {

@@ -14,6 +14,28 @@ pub fn loudness(call: Call, ear: Spot) -> Int {
   1 + call.power * 1_000_000 / (across * across + down * down + 900)
 }
 
+spec fn distance_squared(a: Spot, b: Spot) -> Int {
+  (a.x - b.x) * (a.x - b.x) + (a.y - b.y) * (a.y - b.y)
+}
+
+// The other claims here all go by `loudness`, so they'd still hold if it ranked calls backward.
+pub proof fn nearer_and_stronger_is_never_quieter(a: Call, b: Call, ear: Spot) {
+  claim if a.power >= b.power and distance_squared(a.at, ear) <= distance_squared(b.at, ear) {
+    loudness(a, ear) >= loudness(b, ear)
+  }
+
+  quotient_grows(
+    a.power * 1_000_000,
+    distance_squared(a.at, ear) + 900,
+    b.power * 1_000_000,
+    distance_squared(b.at, ear) + 900,
+  )
+}
+
+proof fn quotient_grows(more: Int, by_less: Int, less: Int, by_more: Int) {
+  claim if more >= less >= 0 and 0 < by_less <= by_more { more / by_less >= less / by_more }
+}
+
 // A frog tracks his loudest few neighbors, and the rest are a distant chorus to him.
 pub data Neighbors { tracked: List<Call>, distant: List<Call> }
 
@@ -50,9 +72,10 @@ pub fn interference(call: Call, calls: [Call], ear: Spot) -> Int {
   calls.filter(other => overlap(call, other)).map(other => loudness(other, ear)).max() else 0
 }
 
+// This has a 2 of its own, so that a slip in `clear_ratio` would be noticed.
 spec fn is_drowned(call: Call, calls: [Call], ear: Spot) -> Bool {
   any other in calls {
-    overlap(call, other) and loudness(other, ear) * clear_ratio > loudness(call, ear)
+    overlap(call, other) and loudness(other, ear) * 2 > loudness(call, ear)
   }
 }
 
