@@ -20,7 +20,8 @@ pub type Decoy {
   pub readonly last_call: Size? = none,
 }
 
-pub fn Decoy.new(id: Int, at: Vec2, edit habitat: Habitat) -> Decoy {
+pub fn Decoy.new(id: Int, dropped_at: Vec2, edit habitat: Habitat) -> Decoy {
+  at = shore.keep_afloat(dropped_at, decoy_radius)
   victim = habitat.air
     .filter(call => call.voice is :male(_))
     .max_by(call => hearing.loudness(call, spot_of(at)))

@@ -30,6 +30,26 @@ test "she swims to the nearer of two callers who take turns" {
   expect (swim_between_callers(60) - vec2(-25, 0)).length() < visiting_distance
 }
 
+test "she swims straight at the place that the call came from" {
+  var habitat = empty_water(), males = List<Male>(), young = List<Young>()
+  var female = Female {
+    body: Body { at: vec2(45, -20), heading: 1.5, footing: :water },
+    arrived: 0,
+  }
+
+  for _ in 0..1200 {
+    habitat.step()
+    if habitat.now % period == 10 {
+      habitat.sound(Call.of_decoy(0, habitat.now, spot_of(vec2(45, 20)), 100))
+    }
+
+    female.step(edit males, edit young, edit habitat)
+    expect (female.body.at.x - 45).abs() < 0.5
+  }
+
+  expect female.body.at.y > 20 - visiting_distance
+}
+
 test "she goes nowhere while they call over each other" {
   expect swim_between_callers(5) == Vec2.zero()
 }

@@ -28,6 +28,12 @@ test "a tap on the water drops a decoy, and a tap on the decoy takes it out" {
   expect pond.decoys.is_empty()
 }
 
+test "a decoy that's dropped at the water's edge is afloat at once" {
+  var pond = Pond(0)
+  tap(edit pond, vec2(69, 5))
+  expect shore.depth(vec2(69, 5)) < 3 and shore.depth(pond.decoys[0].at) > 4
+}
+
 test "a tap on a pad or on the bank, a long press and a canceled touch drop nothing" {
   var pond = Pond(1)
   tap(edit pond, copy pond.habitat.pads[3].at)

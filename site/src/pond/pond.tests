@@ -1,7 +1,8 @@
-// The rules are proved of the roster. These check that the whole pond really goes by it, whatever
-// the viewer does.
+// These check that the whole pond goes by the rules, whatever the viewer does. They cover what the
+// claims can't, such as where each frog is when he calls or listens.
 import shading { vec2 }
 import ./habitat { place_of }
+import ./referee { Referee }
 
 // A place is in units, so some are far up the bank.
 type Gesture =
@@ -9,6 +10,7 @@ type Gesture =
   | press_pad(roster.PadId)
   | move(x: i8, y: i8)
   | release
+  | tap(x: i8, y: i8)
   | pester
   | clear
   | track(Attention)
@@ -19,16 +21,20 @@ fn make(edit pond: Pond, gesture: Gesture) {
     :press_pad(id) => pond.press(copy pond.habitat.pads[id].at)
     :move(x, y) => pond.move_hand(vec2(F32(x), F32(y)))
     :release => pond.release()
+    :tap(x, y) => {
+      pond.press(vec2(F32(x), F32(y)))
+      pond.release()
+    }
     :pester => pond.pester_best_singer()
     :clear => pond.clear_decoys()
     :track(count) => pond.set_attention(count)
   }
 }
 
-fn run_and_check(edit pond: Pond, ticks: Int) {
+fn run_and_check(edit pond: Pond, edit referee: Referee, ticks: Int) {
   for _ in 0..ticks {
     (before, flies) = (copy pond.habitat.roster, copy pond.fireflies)
-    pond.step()
+    referee.step(edit pond)
     check_calls(pond, before, meals(flies, pond))
   }
 
@@ -78,27 +84,45 @@ fn check_calls(pond: Pond, before: roster.Roster, eaters: [roster.MaleId]) {
   }
 }
 
-test "any gestures leave the pond in order" (steps: List<(Gesture, u8)>) {
+test "any gestures leave the pond in order" (seed: u8, steps: List<(Gesture, u8)>) {
   set_time_limit(4m)
-  var pond = Pond(1)
+  var pond = Pond(seed), referee = Referee(pond)
   for (gesture, ticks) in steps[..min(steps.size, 8)] {
     make(edit pond, gesture)
-    run_and_check(edit pond, ticks)
+    run_and_check(edit pond, edit referee, ticks)
   }
 }
 
 test "the chorus survives five minutes of heaped pads and decoys, and then recovers" {
   set_time_limit(4m)
-  var pond = Pond(each(1, 2))
+  var pond = Pond(each(1, 2)), referee = Referee(pond)
   for k in 0..30 {
     pond.pester_best_singer()
     pond.press(vec2(F32(k % 5) * 30 - 60, F32(k % 3) * 25 - 25))
-    run_and_check(edit pond, 600)
+    run_and_check(edit pond, edit referee, 600)
     pond.release()
     expect pond.males.any(male => male.role is :calling)
   }
 
   pond.clear_decoys()
-  run_and_check(edit pond, 90 * 60)
+  run_and_check(edit pond, edit referee, 90 * 60)
   expect pond.males.count(male => male.role is :calling) >= 10
+}
+
+// Generated gestures are soon over, so this makes sure that the referee has plenty to judge.
+test "in a changing pond, frogs aim by their loudest neighbors, late ones and decoys included" {
+  set_time_limit(4m)
+  attention = each(1..=4)
+  var pond = Pond(attention + 2), referee = Referee(pond)
+  pond.set_attention(attention)
+  for k in 0..60 {
+    make(edit pond, if k % 7 == 6 { :clear } else { :pester })
+    make(edit pond, :press_pad(k % roster.pad_count))
+    make(edit pond, :move(i8(k % 20 * 6 - 60), i8(k % 3 * 20 - 20)))
+    run_and_check(edit pond, edit referee, 307)
+  }
+
+  seen = referee.seen
+  expect seen.aims > 400 and seen.newcomers > 20 and seen.bearings > 40
+  expect seen.tracked_decoys > 100 and seen.late_neighbors > 5
 }

@@ -1,0 +1,126 @@
+// A referee, who watches a whole pond and keeps his own record of the calls. He works out who's
+// loudest and where the gaps are for himself, so he shares no sums with the code that he checks.
+import shading { Vec2 }
+import ../rules/roster { Call, Spot }
+import ./females { Female }
+import ./habitat { spot_of }
+import ./males { Male }
+import ./pond { Pond }
+
+// How often he has seen each thing, so that a test can tell that it came up.
+pub data Seen {
+  aims: Int = 0,
+  newcomers: Int = 0,
+  tracked_decoys: Int = 0,
+  late_neighbors: Int = 0,
+  bearings: Int = 0,
+}
+
+pub data Referee { log: List<Call>, seen: Seen = Seen {} }
+
+pub fn Referee.new(pond: Pond) -> Referee { Referee { log: pond.habitat.air } }
+
+// Moves the pond on by a tick, and checks what everyone did.
+pub fn Referee.step(edit self, edit pond: Pond) {
+  (males, females) = (copy pond.males, copy pond.females)
+  pond.step()
+  now = pond.habitat.now
+  calls = pond.habitat.air.filter(call => call.start == now)
+  @log.retain(call => now - call.start <= 132)
+
+  // The decoys take their turns first, and then the males in order. Each hears those before him.
+  for decoy in pond.decoys {
+    call = calls.first_where(call => call.voice == :decoy(decoy.id))
+    expect call?.at == (if now % 120 == decoy.phase { spot_of(decoy.at) } else { none })
+    if call is some(made) { @log.push(made) }
+  }
+
+  for id, male in pond.males {
+    call = calls.first_where(call => call.voice == :male(id))
+    @check_timing(males[id], male, call is not none, pond)
+    if call is some(made) {
+      expect made.at == spot_of(male.body.at) and made.power == male.song.power
+      @log.push(made)
+    }
+  }
+
+  expect @log.count(call => call.start == now) == calls.size
+  for female in pond.females {
+    before = females.first_where(other => other.arrived == female.arrived) else continue
+    @check_bearing(before, female, now)
+  }
+}
+
+fn strength(call: Call, ear: Spot) -> Int {
+  1 + 1_000_000 * call.power / ((call.at.x - ear.x).pow(2) + (call.at.y - ear.y).pow(2) + 900)
+}
+
+// ## Males
+
+fn Referee.check_timing(edit self, before: Male, male: Male, has_called: Bool, pond: Pond) {
+  now = pond.habitat.now
+  (was, phase) = (before.song.due % 120, male.song.due % 120)
+  if before.role is :moving and male.role is :calling {
+    perch = pond.habitat.roster.pad_of(male.id) else panic("a caller holds a pad")
+    @seen.newcomers += 1
+    expect @fair_aims(male, pond.habitat.pads[perch].at, pond).has(phase)
+  } else if before.role is :calling and before.song.last_call == now - 108 {
+    @seen.aims += 1
+    expect @fair_aims(male, male.body.at, pond)
+      .any(aim => apart(phase, aim) <= max(apart(was, aim) - 7, 0))
+  } else if before.role is :calling {
+    expect phase == was
+  }
+
+  // A call comes at the moment that he chose, and within twelve ticks of a round after his last.
+  if before.role is :calling and before.song.last_call is some(start) {
+    expect has_called == (now - start >= 108 and now % 120 == phase) and now - start <= 132
+  } else if has_called {
+    expect before.role is :calling and now % 120 == phase
+  }
+}
+
+fn apart(a: Int, b: Int) -> Int { min((a - b).floor_mod(120), (b - a).floor_mod(120)) }
+
+// Every moment in the middle third of a longest gap among his loudest neighbors.
+fn Referee.fair_aims(edit self, male: Male, at: Vec2, pond: Pond) -> List<Int> {
+  var latest = List<Call>()
+  for call in @log {
+    latest.retain(other => other.voice != call.voice)
+    if call.voice != :male(male.id) { latest.push(call) }
+  }
+
+  latest.sort_by(call => -strength(call, spot_of(at)))
+  tracked = latest[..min(latest.size, pond.habitat.attention)]
+  @seen.tracked_decoys += tracked.count(call => call.voice is :decoy(_))
+  @seen.late_neighbors += tracked.count(call => pond.habitat.now - call.start > 120)
+
+  moments = tracked.map(call => call.start % 120).sorted()
+  ends = moments[min(moments.size, 1)..] + moments[..min(moments.size, 1)].map(first => first + 120)
+  gaps = List.filled_by(moments.size, k => (moments[k], ends[k] - moments[k]))
+  longest = gaps.map(((_, length)) => length).max() else return [male.song.due % 120]
+  var aims = List<Int>()
+  for (start, length) in gaps {
+    if length < longest { continue }
+    for offset in length / 3..=length - length / 3 { aims.push((start + offset) % 120) }
+  }
+
+  aims
+}
+
+// ## Females
+
+fn Referee.check_bearing(edit self, before: Female, female: Female, now: Size) {
+  call = female.ear.bearing?.call else return
+  if before.ear.bearing?.call == call { return }
+  @seen.bearings += 1
+  expect @log.has(call) and now == call.start + 16
+
+  // She may have come down from her first leap at this very tick.
+  ear = spot_of(if before.body.footing is :air(leap) { leap.to } else { before.body.at })
+  for other in @log {
+    if other != call and (other.start - call.start).abs() < 16 {
+      expect strength(call, ear) >= 2 * strength(other, ear)
+    }
+  }
+}
