@@ -22,15 +22,7 @@ pub fn Ear.new() -> Ear { Ear {} }
 
 pub fn Ear.listen(edit self, at: Spot, habitat: Habitat) {
   claim is_honest(@bearing, old @bearing, at, habitat)
-
-  // If she has no bearing, she doesn't let a clear call go by.
-  claim every call in habitat.air {
-    is_clear = hearing.take_bearing(call, habitat.air, at) is not none
-    is_wanted = hearing.loudness(call, at) >= faintest and not @passed_over.has(call.voice)
-    if old @bearing is none and call.start + call_ticks == habitat.now and is_clear and is_wanted {
-      @bearing is not none
-    }
-  }
+  claim if (old self).is_offered_bearing(at, habitat) { @bearing is not none }
 
   // A caller who has missed his turn has fallen silent.
   if @bearing is some(old_one)
@@ -52,6 +44,16 @@ spec fn is_fresh(bearing: Bearing?, at: Spot, habitat: Habitat) -> Bool {
   any call in habitat.air {
     call.start + call_ticks == habitat.now
       and bearing == hearing.take_bearing(call, habitat.air, at)
+  }
+}
+
+// She has no bearing, and a clear call has just ended that she has no reason to ignore.
+pub spec fn Ear.is_offered_bearing(self, at: Spot, habitat: Habitat) -> Bool {
+  @bearing is none and any call in habitat.air {
+    call.start + call_ticks == habitat.now
+      and hearing.take_bearing(call, habitat.air, at) is not none
+      and hearing.loudness(call, at) >= faintest
+      and not @passed_over.has(call.voice)
   }
 }
 

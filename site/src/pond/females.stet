@@ -49,7 +49,9 @@ pub fn Female.step(edit self, edit males: [Male], edit young: List<Young>, edit 
 
 // Without a bearing she only drifts.
 fn Female.seek(edit self, edit habitat: Habitat) {
-  claim ear.is_honest(@ear.bearing, old @ear.bearing, spot_of(old @body.at), old habitat)
+  spec here = spot_of(old @body.at)
+  claim ear.is_honest(@ear.bearing, old @ear.bearing, here, old habitat)
+  claim if (old @ear).is_offered_bearing(here, old habitat) { @ear.bearing is not none }
 
   @ear.listen(spot_of(@body.at), habitat)
   if @ear.bearing.map(bearing => place_of(bearing.call.at)) is some(goal) {

@@ -116,6 +116,8 @@ fn Male.pad(self, habitat: Habitat) -> PadId {
 // ## Calling
 
 fn Male.approach(edit self, perch: Vec2, habitat: Habitat) {
+  claim @role == old @role or @song.phase() == (old @song).aim(perch, habitat)
+
   if @body.footing is :air(_) or (perch - @body.at).length() > 2 {
     @body.hop_toward(perch)
     return

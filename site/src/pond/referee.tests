@@ -111,16 +111,25 @@ fn Referee.fair_aims(edit self, male: Male, at: Vec2, pond: Pond) -> List<Int> {
 // ## Females
 
 fn Referee.check_bearing(edit self, before: Female, female: Female, now: Size) {
-  call = female.ear.bearing?.call else return
-  if before.ear.bearing?.call == call { return }
-  @seen.bearings += 1
-  expect @log.has(call) and now == call.start + 16
-
   // She may have come down from her first leap at this very tick.
   ear = spot_of(if before.body.footing is :air(leap) { leap.to } else { before.body.at })
-  for other in @log {
-    if other != call and (other.start - call.start).abs() < 16 {
-      expect strength(call, ear) >= 2 * strength(other, ear)
-    }
+  ended = @log.filter(call => call.start + 16 == now)
+  clear = ended.filter(call => @stands_clear(call, ear))
+  if female.ear.bearing?.call is some(call) and before.ear.bearing?.call != call {
+    @seen.bearings += 1
+    expect clear.has(call)
   }
+
+  is_lost = before.errand is :seeking and before.ear.bearing is none
+  if is_lost and female.body.footing is :water {
+    wanted = clear.filter(
+      call => strength(call, ear) >= 400 and not before.ear.passed_over.has(call.voice)
+    )
+    expect female.ear.bearing?.call == wanted.first()
+  }
+}
+
+fn Referee.stands_clear(self, call: Call, ear: Spot) -> Bool {
+  rivals = @log.filter(other => other != call and (other.start - call.start).abs() < 16)
+  rivals.all(other => strength(call, ear) >= 2 * strength(other, ear))
 }
