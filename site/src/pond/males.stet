@@ -80,15 +80,11 @@ pub fn step(edit males: [Male], edit habitat: Habitat) {
 
   heard = singers(males)
   for done, edit male in males {
-    invariant habitat.now == now
     invariant every id in 0..male_count {
       males[id].is_in_order(id, habitat, if id < done { now + 1 } else { now })
     }
 
     invariant every id in done..male_count { habitat.spent_by(id) == 0 }
-    invariant every id in 0..male_count {
-      habitat.roster.reserve_of(id) == old habitat.roster.reserve_of(id) - habitat.spent_by(id)
-    }
 
     male.step(heard, edit habitat)
   }
