@@ -37,6 +37,8 @@ pub fn Female.new(edit habitat: Habitat) -> Female {
 pub fn Female.is_gone(self) -> Bool { @errand is :leaving and shore.depth(@body.at) < -4 }
 
 pub fn Female.step(edit self, edit males: [Male], edit young: List<Young>, edit habitat: Habitat) {
+  claim old @errand is :seeking or @ear.bearing is none or @ear.bearing == old @ear.bearing
+
   @body.fly(edit habitat)
   if @body.footing is :air(_) { return }
   match copy @errand {
