@@ -16,16 +16,34 @@ stet test     # runs the tests, which take a few minutes, since some draw on a G
 
 ## The rules, and what's proved
 
-These are proved for every input, of the functions in site/src/rules and of a female's listening in site/src/pond/ear.stet. A proof says nothing about a call that panics.
+These are proved for every input. Those that say "always" are proved of the whole pond, after any ticks and gestures. Each of the others is proved of the function that does that job. A proof says nothing about a call that panics.
 
-1. **A frog aims for the longest gap among the neighbors that he tracks.** Those that he tracks are the loudest where he sits, and never include himself. No gap between their calls is longer than the one that he picks, and his aim is in its middle third, give or take a sixtieth of a second. If there's any moment when he could call without overlapping one of them, he aims for such a moment.
-2. **A female never takes a bearing from a call that's drowned out.** A call gives a bearing just when it's at least twice as loud, where she is, as each call that overlaps it. So two calls that collide never both give one, and the quieter never does. Listening only gives her a new bearing from such a call, as it ends.
-3. **Each pad holds one caller.** No two males ever hold the same pad, and a male who holds none can't call.
-4. **Every call costs one unit of his reserve.** A male's reserve is always what he has eaten less the calls that he has made, and is never below zero. He can call just when he has a pad and a unit, and there's no other way to make a male's call.
+1. **A frog aims for the longest gap among the neighbors that he tracks.**
+   - Those that he tracks are the loudest voices in the air, frog or decoy, and never include himself. A call that's nearer and stronger than another is never the quieter.
+   - No gap between their calls is longer than the one that he picks, and his aim is in its middle third, give or take a sixtieth of a second. If there's any moment when he could call without overlapping one of them, he aims for such a moment.
+   - As he lands on a pad, his first call is set for that aim. Before each later call, he reaches his aim or gets at least seven sixtieths of a second nearer.
+   - The air always holds the latest call of each decoy in the pond, and of each caller who has called since he landed, however late his next is. It never holds two calls of one voice, or a call whose next is overdue.
+   - *Where it stops:* that he listens from where he sits, and that nothing else changes his timing, are only tested.
+2. **A female never takes a bearing from a call that's drowned out.**
+   - A call gives a bearing just when it's at least twice as loud as each call that overlaps it. So two calls that collide never both give one, and the quieter never does.
+   - Only listening gives her a new bearing, and only from such a call, as it ends, judged from where she is. No call leaves the air until all that overlap it have ended.
+   - If she listens with no bearing, she gets one when such a call ends, unless it's faint or she has turned its caller down.
+   - *Where it stops:* that she listens at each tick of her search, prefers the louder of two clear calls, and swims by her bearing are only tested.
+3. **Each pad holds one caller.**
+   - No two males ever hold the same pad, and a male who holds none can't call.
+   - A male always holds one just while he's calling or on his way to it.
+   - *Where it stops:* that his body is on the pad that he holds is only tested.
+4. **Every call costs one unit of his reserve.**
+   - At each tick, a reserve always falls by one if a call of his begins, rises by a meal for each firefly that he swallows until it's full, and changes in no other way. It's never below zero, and the viewer can't touch it.
+   - He can call just when he has a pad and a unit, and a call can't be kept and sounded again.
+   - Only a silent male catches a firefly, and no catch is swallowed twice.
+   - *Where it stops:* that a meal is twelve units, that the firefly was within reach, and that it's gone afterward are only tested. A male's first reserve is random.
+
+Two things are only checked as it runs, and would panic: that a male whom a female lets go was clasping her, and that a female on a visit has a bearing.
 
 ## What's only tested
 
-- **That the pond feeds those rules the right things.** That covers the formula for loudness, the list of calls in the air, a caller moving toward his aim before each call, and a female swimming by her bearing. One test keeps its own record of every call, and checks each bearing against it. Another makes random gestures, and checks on each tick that a caller sits on his own pad and has paid.
+- **Where each proof stops,** as above, and the exact formula for loudness. A referee, in site/src/pond/referee.tests, watches whole ponds under random gestures. He keeps his own record of the calls, and checks each aim, call and bearing against it. The same tests check on each tick that a caller sits on his own pad, and that each reserve is exactly right.
 - **That teams form.** In about one layout in twelve, a few frogs chase each other around and never settle, since listening isn't always mutual. And in a whole pond someone is always arriving or leaving.
 - **The frogs' lives:** giving way to a decoy, hopping from a crowd, waiting beside a singer, eating, pairing and hatching. The chorus lasts through ten minutes left alone, and through five of heaped pads and decoys.
 - **The picture and the page.** site/src/app.tests opens it on a GPU, looks for each kind of thing in the picture, and reads the figures, the dial and a caption.
@@ -35,6 +53,7 @@ The tests check the notes' pitches and that the page runs with its sound on, but
 ## Where the brief was silent
 
 - Within the middle third of his gap, a frog falls in with the distant callers. Without that, neighbors still take turns, but the pond seldom forms teams.
+- A newcomer aims as he lands, and doesn't listen again until after his first call. A neighbor who falls silent is still tracked until his next call is overdue, at 2.2 seconds.
 - Sound arrives at once, and the ripples only show it. A female judges a call from where she is when it ends.
 - A decoy is a toy, so it has no reserve and holds no pad. It's louder than any frog, and a sixth replaces the oldest.
 - A male holds a pad from the moment that he sets off for it. He may touch down on someone else's as he passes, but he can't call there.
@@ -44,8 +63,8 @@ The tests check the notes' pitches and that the page runs with its sound on, but
 
 | In site/src | |
 |-|-|
-| rules/ | The proved rules, in whole numbers: timing, hearing, and who holds which pad |
-| pond/ | The creatures, which move 60 times a second on the CPU. Start with pond.stet |
+| rules/ | The rules, in whole numbers: timing, hearing, and who holds which pad |
+| pond/ | The creatures, which move 60 times a second on the CPU. Start with pond.stet, which has the claims about the whole pond |
 | draw/ | The shaders. There are no images or meshes. Start with scene.stet |
 | page/ and app.stet | The pointer, the dial, the controls and the sound |
 
