@@ -101,6 +101,26 @@ test "a singer who's chosen leaves his pad, rides with her, and fathers eggs of 
     == 11
 }
 
+test "eggs have the color that their father has changed to while she made up her mind" {
+  var habitat = Habitat(1), males = [Male(0, edit habitat)], young = List<Young>()
+  (males[0].song.due, males[0].song.power, males[0].song.clarity) = (1, 250, 1)
+  var female = Female { body: Body { ..males[0].body, footing: :water }, arrived: 0 }
+  while female.errand is :seeking {
+    habitat.step()
+    males[0].step([], edit habitat)
+    female.step(edit males, edit young, edit habitat)
+  }
+
+  males[0].song.due = 145
+  while young.is_empty() {
+    habitat.step()
+    males[0].body.fly(edit habitat)
+    female.step(edit males, edit young, edit habitat)
+  }
+
+  expect young.all(egg => egg.phase == 25)
+}
+
 test "singers win most of the females, and silent males some" {
   set_time_limit(2m)
   var pond = Pond(each(1, 2))
