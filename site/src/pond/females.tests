@@ -91,7 +91,7 @@ test "a singer who's chosen leaves his pad, rides with her, and fathers eggs of 
     else panic("she has just chosen")
   mate = pairing.mate
   expect pond.males[mate].role is :clasping and pond.habitat.roster.pad_of(mate) is none
-  expect beat.distance(pairing.phase else 0, pond.males[mate].song.phase()) <= 2 * beat.max_shift
+  expect pairing.phase == pond.males[mate].song.phase()
 
   run_for(edit pond, 5)
   expect pond.females.any(female => (female.body.at - pond.males[mate].body.at).length() < 1.5)

@@ -14,9 +14,11 @@ pub data Seen {
   tracked_decoys: Int = 0,
   late_neighbors: Int = 0,
   bearings: Int = 0,
+  clutches: Int = 0,
 }
 
-pub data Referee { log: List<Call>, seen: Seen = Seen {} }
+// `colors` has the color that each male wore when a female last took him. A silent one wears none.
+pub data Referee { log: List<Call>, colors: Map<Int, Int?> = Map(), seen: Seen = Seen {} }
 
 pub fn Referee.new(pond: Pond) -> Referee { Referee { log: pond.habitat.air } }
 
@@ -38,6 +40,7 @@ pub fn Referee.step(edit self, edit pond: Pond) {
   for id, male in pond.males {
     call = calls.first_where(call => call.voice == :male(id))
     @check_timing(males[id], male, call is not none, pond)
+    @check_fatherhood(males[id], male, pond)
     if call is some(made) {
       expect made.at == spot_of(male.body.at) and made.power == male.song.power
       @log.push(made)
@@ -106,6 +109,17 @@ fn Referee.fair_aims(edit self, male: Male, at: Vec2, pond: Pond) -> List<Int> {
   }
 
   aims
+}
+
+// When a female lets him go, she has just laid eggs of the color that he wore when she took him.
+fn Referee.check_fatherhood(edit self, before: Male, male: Male, pond: Pond) {
+  if before.role is not :clasping and male.role is :clasping {
+    @colors[male.id] = if before.role is :waiting(_) { none } else { male.song.due % 120 }
+  } else if before.role is :clasping and male.role is not :clasping {
+    color = copy @colors.get(male.id) else panic("he was seen to be taken")
+    @seen.clutches += 1
+    expect pond.young.count(egg => egg.laid == pond.habitat.now and egg.phase == color) >= 11
+  }
 }
 
 // ## Females
