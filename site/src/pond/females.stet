@@ -78,10 +78,10 @@ fn Female.visit(edit self, until: Size, edit males: [Male], edit habitat: Habita
 
   if @ambusher(call.voice, males) is some(id) and habitat.rng.chance(ambush_chance) {
     habitat.tally.silent_males += 1
-    @pair_with(edit males[id], none, edit habitat)
+    @pair_with(edit males[id], edit habitat)
   } else if @choice(call.voice, males, edit habitat) is some(id) {
     habitat.tally.singers += 1
-    @pair_with(edit males[id], beat.phase_of(call.start), edit habitat)
+    @pair_with(edit males[id], edit habitat)
   } else {
     if call.voice is :decoy(_) { habitat.tally.fooled += 1 }
     @ear.pass_over()
@@ -106,7 +106,8 @@ fn Female.choice(self, voice: Voice, males: [Male], edit habitat: Habitat) -> Ma
   if male.song.quality() > standard { id } else { none }
 }
 
-fn Female.pair_with(edit self, edit male: Male, phase: Phase?, edit habitat: Habitat) {
+fn Female.pair_with(edit self, edit male: Male, edit habitat: Habitat) {
+  phase = if male.role is :calling { male.song.phase() } else { none }
   male.clasp(@body, edit habitat)
   nest = habitat.open_water_near(@body.at)
   @errand = :spawning(Pairing { mate: male.id, phase, nest, until: habitat.now + spawning_ticks })
