@@ -96,3 +96,21 @@ test "a newcomer's first call falls in the longest gap among the neighbors of hi
   // That's the middle third of the gap from 40 to 120.
   expect 66 <= (habitat.now - first) % period <= 94
 }
+
+// He lands with nobody to dodge, and a neighbor then takes the very moment that he has chosen.
+test "a newcomer listens again before his first call" {
+  var habitat = Habitat(1), male = Male(25, edit habitat)
+  habitat.roster.feed(25, 1)
+  expect habitat.roster.take_pad(25, 0)
+  (male.role, male.body.at, male.song.due) = (:moving, copy habitat.pads[0].at, 30)
+  while male.song.last_call is none {
+    habitat.step()
+    if habitat.now % period == 30 {
+      habitat.sound(Call.of_decoy(0, habitat.now, spot_of(male.body.at + vec2(0, 15)), 100))
+    }
+
+    male.step([], edit habitat)
+  }
+
+  expect 7 <= beat.distance(beat.phase_of(habitat.now), 30) <= 12
+}
