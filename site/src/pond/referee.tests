@@ -17,10 +17,21 @@ pub data Seen {
   clutches: Int = 0,
 }
 
+// `plans` has the tick that each caller chose for his next call, as he landed or made his last.
 // `colors` has the color that each male wore when a female last took him. A silent one wears none.
-pub data Referee { log: List<Call>, colors: Map<Int, Int?> = Map(), seen: Seen = Seen {} }
+pub data Referee {
+  log: List<Call>,
+  plans: List<Int>,
+  colors: Map<Int, Int?> = Map(),
+  seen: Seen = Seen {},
+}
 
-pub fn Referee.new(pond: Pond) -> Referee { Referee { log: pond.habitat.air } }
+pub fn Referee.new(pond: Pond) -> Referee {
+  Referee {
+    log: pond.habitat.air,
+    plans: pond.males.map(male => male.song.last_call.map(start => start + 120) else male.song.due),
+  }
+}
 
 // Moves the pond on by a tick, and checks what everyone did.
 pub fn Referee.step(edit self, edit pond: Pond) {
@@ -62,12 +73,13 @@ fn strength(call: Call, ear: Spot) -> Int {
 
 fn Referee.check_timing(edit self, before: Male, male: Male, has_called: Bool, pond: Pond) {
   now = pond.habitat.now
-  (was, phase) = (before.song.due % 120, male.song.due % 120)
+  (was, phase, plan) = (before.song.due % 120, male.song.due % 120, copy @plans[male.id])
   if before.role is :moving and male.role is :calling {
     perch = pond.habitat.roster.pad_of(male.id) else panic("a caller holds a pad")
     @seen.newcomers += 1
     expect @fair_aims(male, pond.habitat.pads[perch].at, pond).has(phase)
-  } else if before.role is :calling and before.song.last_call == now - 108 {
+    @plans[male.id] = male.song.due
+  } else if before.role is :calling and now == plan - 12 {
     @seen.aims += 1
     expect @fair_aims(male, male.body.at, pond)
       .any(aim => apart(phase, aim) <= max(apart(was, aim) - 7, 0))
@@ -75,12 +87,10 @@ fn Referee.check_timing(edit self, before: Male, male: Male, has_called: Bool, p
     expect phase == was
   }
 
-  // A call comes at the moment that he chose, and within twelve ticks of a round after his last.
-  if before.role is :calling and before.song.last_call is some(start) {
-    expect has_called == (now - start >= 108 and now % 120 == phase) and now - start <= 132
-  } else if has_called {
-    expect before.role is :calling and now % 120 == phase
-  }
+  // Every call comes at the moment that he chose, at most 24 ticks after he listened.
+  expect has_called == (before.role is :calling and now >= plan - 12 and now % 120 == phase)
+  if before.role is :calling { expect now <= plan + 12 }
+  if has_called { @plans[male.id] = now + 120 }
 }
 
 fn apart(a: Int, b: Int) -> Int { min((a - b).floor_mod(120), (b - a).floor_mod(120)) }
