@@ -21,9 +21,9 @@ These are proved for every input. Those that say "always" are proved of the whol
 1. **A frog aims for the longest gap among the neighbors that he tracks.**
    - Those that he tracks are the loudest voices in the air, frog or decoy, and never include himself. A call that's nearer and stronger than another is never the quieter.
    - No gap between their calls is longer than the one that he picks, and his aim is in its middle third, give or take a sixtieth of a second. If there's any moment when he could call without overlapping one of them, he aims for such a moment.
-   - As he lands on a pad, his first call is set for that aim. Before each later call, he reaches his aim or gets at least seven sixtieths of a second nearer.
+   - As he lands on a pad, his first call is set for that aim. Just before every call, he listens again from where he sits, and reaches his aim or gets at least seven sixtieths of a second nearer. The exception is the calls that open the night, which are at random.
    - The air always holds the latest call of each decoy in the pond, and of each caller who has called since he landed, however late his next is. It never holds two calls of one voice, or a call whose next is overdue.
-   - *Where it stops:* that he listens from where he sits, and that nothing else changes his timing, are only tested.
+   - *Where it stops:* his own turn changes his timing in no other way. That no other creature or gesture changes it is only tested.
 2. **A female never takes a bearing from a call that's drowned out.**
    - A call gives a bearing just when it's at least twice as loud as each call that overlaps it. So two calls that collide never both give one, and the quieter never does.
    - Only listening gives her a new bearing, and only from such a call, as it ends, judged from where she is. No call leaves the air until all that overlap it have ended.
@@ -53,7 +53,7 @@ The tests check the notes' pitches and that the page runs with its sound on, but
 ## Where the brief was silent
 
 - Within the middle third of his gap, a frog falls in with the distant callers. Without that, neighbors still take turns, but the pond seldom forms teams.
-- A newcomer aims as he lands, and doesn't listen again until after his first call. A neighbor who falls silent is still tracked until his next call is overdue, at 2.2 seconds.
+- A frog can only move a call by a fifth of a second, so he may need a few rounds to reach a gap that has moved. A neighbor who falls silent is still tracked until his next call is overdue, at 2.2 seconds.
 - Sound arrives at once, and the ripples only show it. A female judges a call from where she is when it ends.
 - A decoy is a toy, so it has no reserve and holds no pad. It's louder than any frog, and a sixth replaces the oldest.
 - A male holds a pad from the moment that he sets off for it. He may touch down on someone else's as he passes, but he can't call there.

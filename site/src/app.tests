@@ -222,12 +222,19 @@ test "lilies bloom in the shallows, and sedges hang over the water" {
   expect tips.count(at => outing.color_at(at).g > outing.color_at(at).b) * 2 > tips.size
 }
 
+// Only then would it show if two of them were swapped.
+fn tallies_differ(pond: Pond) -> Bool {
+  tally = pond.habitat.tally
+  Set.of([tally.singers, tally.silent_males, tally.fooled]).size == 3
+}
+
 test "the figures and the dial say what's in the pond" {
   set_time_limit(8m)
   var outing = Outing()
   outing.press(open_water)
   outing.release()
   outing.pass_frames(360)
+  outing.look_when(tallies_differ)
   (tab, twin) = (outing.tab, outing.twin)
   callers = twin.males.filter(male => male.role is :calling).map(male => male.song.phase())
   tally = twin.habitat.tally
@@ -239,7 +246,7 @@ test "the figures and the dial say what's in the pond" {
     "By stealth {tally.silent_males}",
     "Fooled {tally.fooled}",
   ]
-  expect Set.of([tally.singers, tally.silent_males, tally.fooled]).size == 3
+  expect tallies_differ(twin)
   expect tab.texts(css(".dial text")) == ["{teams.find(callers).size}", "teams"]
   expect tab.count(css(".dial .caller")) == callers.size + 1
 

@@ -96,6 +96,9 @@ pub fn Male.step(edit self, singers: [Singer], edit habitat: Habitat) {
   claim only_affects(:male(@id), old habitat, habitat)
   claim habitat.roster.reserve_of(@id) == old habitat.roster.reserve_of(@id) - habitat.spent_by(@id)
 
+  // A caller listens before each call, from where he sits.
+  claim if old @role is :calling { @song.has_heeded_neighbors(old @song, @body.at, old habitat) }
+
   @body.fly(edit habitat)
   match copy @role {
     :moving => @approach(habitat.pads[@pad(habitat)].at, habitat)

@@ -29,7 +29,7 @@ pub data Referee {
 pub fn Referee.new(pond: Pond) -> Referee {
   Referee {
     log: pond.habitat.air,
-    plans: pond.males.map(male => male.song.last_call.map(start => start + 120) else male.song.due),
+    plans: pond.males.map(male => (male.song.listens_at else 0) + 12),
   }
 }
 

@@ -11,13 +11,15 @@ pub const unbearable_din = 27_000
 // A call that's overlapped by one this loud, where he sits, doesn't stand clear at all.
 const ruinous_interference: F32 = 6000
 
-// `due` is the tick of his next call, and `last_call` that of the one before. `clarity` is how well
-// his recent calls have stood clear, from 0.0 to 1.0. `annoyance` counts the calls in a row that
-// he has made in an unbearable din.
+// `due` is the tick of his next call, and `last_call` that of the one before. `listens_at` is when
+// he makes his last change to `due`, and is none for the calls that open the night. `clarity` is
+// how well his recent calls have stood clear, from 0.0 to 1.0. `annoyance` counts the calls in a
+// row that he has made in an unbearable din.
 pub data Song {
   singer: MaleId,
   power: Power,
   due: Size = 0,
+  listens_at: Size? = none,
   last_call: Size? = none,
   clarity: F32 = 0.5,
   annoyance: Int = 0,
@@ -34,13 +36,21 @@ pub fn Song.is_between_calls(self, now: Size) -> Bool {
 // the first tick at which he hasn't yet had his turn.
 pub spec fn Song.is_on_time(self, habitat: Habitat, next: Int) -> Bool {
   can_pay = habitat.roster.reserve_of(@singer) > 0
-  start =
-    @last_call else return next <= @due and can_pay and habitat.has_rested(:male(@singer), @due)
-  has_listened = next > start + period - max_shift
-  last_heard(habitat.air, :male(@singer)) == start
-    and next <= @due
-    and (@due - start - period).abs() <= (if has_listened { max_shift } else { 0 })
-    and (can_pay or next <= start + period / 2)
+  is_ready = if @last_call is some(start) {
+    last_heard(habitat.air, :male(@singer)) == start
+      and @listens_at == start + period - max_shift
+      and (can_pay or next <= start + period / 2)
+  } else {
+    can_pay and habitat.has_rested(:male(@singer), @listens_at else @due)
+  }
+
+  is_ready and next <= @due and @is_due_after_listening(next)
+}
+
+// After the first round, no call is made by an aim that's more than two shifts old.
+spec fn Song.is_due_after_listening(self, next: Int) -> Bool {
+  tick = @listens_at else return @due <= period
+  if next <= tick { @due == tick + max_shift } else { tick <= @due <= tick + 2 * max_shift }
 }
 
 pub fn Song.din_at(self, at: Vec2, habitat: Habitat) -> Int {
@@ -82,28 +92,31 @@ pub fn Song.aim(self, at: Vec2, habitat: Habitat) -> Phase {
 pub fn Song.begin(edit self, at: Vec2, habitat: Habitat) {
   claim @phase() == old @aim(at, habitat)
   claim period / 2 <= @due - habitat.now < period / 2 + period
+  claim @listens_at == @due - max_shift
 
   earliest = habitat.now + period / 2
-  @due = earliest + beat.ticks_until(beat.phase_of(earliest), @aim(at, habitat))
+  @plan_call(earliest + beat.ticks_until(beat.phase_of(earliest), @aim(at, habitat)))
   (@last_call, @clarity, @annoyance) = (none, 0.5, 0)
+}
+
+// He'll listen at the last moment when he could still call as early as he's able to.
+fn Song.plan_call(edit self, due: Size) { (@due, @listens_at) = (due, due - max_shift) }
+
+// He changes his timing only as he listens. He then reaches his aim, or gets at least seven ticks
+// nearer to it. The 7 is this claim's own, so that a slip in `max_shift` would be noticed.
+pub spec fn Song.has_heeded_neighbors(self, before: Song, at: Vec2, habitat: Habitat) -> Bool {
+  if before.listens_at != habitat.now { return @phase() == before.phase() }
+  goal = before.aim(at, habitat)
+  @phase() == goal or distance(before.phase(), goal) - distance(@phase(), goal) >= 7
 }
 
 pub fn Song.step(edit self, at: Vec2, edit habitat: Habitat) {
   proved require @is_on_time(habitat, habitat.now) and habitat.roster.pad_of(@singer) is not none
-
-  // He changes his timing just once before each call. He then reaches his aim, or gets more than
-  // half of `max_shift` nearer to it.
-  spec goal = old @aim(at, habitat)
-  claim if old @last_call == habitat.now - period + max_shift {
-    @phase() == goal or distance(old @phase(), goal) - distance(@phase(), goal) > max_shift / 2
-  } else {
-    @phase() == old @phase()
-  }
+  claim @has_heeded_neighbors(old self, at, old habitat)
 
   if @last_call == habitat.now - call_ticks { @judge_last_call(at, habitat) }
 
-  // This is the last moment at which he could still call as early as he's able to.
-  if @last_call == habitat.now - period + max_shift {
+  if @listens_at == habitat.now {
     // With equal strides, two neighbors who dodge each other at once could swap places forever.
     stride = max_shift - habitat.rng.below(max_shift / 2)
     @due += beat.shift_toward(@phase(), @aim(at, habitat)).clamp(-stride, stride)
@@ -112,7 +125,8 @@ pub fn Song.step(edit self, at: Vec2, edit habitat: Habitat) {
   if habitat.now < @due { return }
   call = habitat.roster.call(@singer, habitat.now, spot_of(at), @power) else return
   habitat.sound(call)
-  (@last_call, @due) = (habitat.now, habitat.now + period)
+  @last_call = habitat.now
+  @plan_call(habitat.now + period)
 }
 
 fn Song.judge_last_call(edit self, at: Vec2, habitat: Habitat) {
