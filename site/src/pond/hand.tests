@@ -75,3 +75,20 @@ test "an eddy crowds the pads so that callers hop away, and the pads drift home 
   run_for(edit pond, 120)
   expect pond.habitat.pads.all(pad => (pad.at - pad.root).length() < 2)
 }
+
+test "a pad that's tapped on its way home from an eddy still gets there" {
+  var pond = Pond(1)
+  pond.press(open_water)
+  run_for(edit pond, 6)
+  pond.release()
+
+  pad = copy pond.habitat.pads.max_by(pad => (pad.at - pad.root).length()) else panic("it has pads")
+  expect (pad.at - pad.root).length() > 10
+  pond.press(pad.at)
+  for _ in 0..6 { pond.step() }
+  pond.release()
+  run_for(edit pond, 120)
+  expect pond.habitat.pads.any(
+    later => later.root == pad.root and (later.at - pad.root).length() < 2
+  )
+}
