@@ -58,6 +58,11 @@ pub fn Hand.step(edit self, edit pads: [Pad], edit decoys: [Decoy]) {
     decoy.id == before.id and decoy.phase == before.phase and decoy.last_call == before.last_call
   }
 
+  // Only a drag gives a pad a new home.
+  claim every k, pad in pads {
+    identical(pad.root, old pads[k].root) or (@grip is :pad(id) and id == k and @has_strayed)
+  }
+
   @ticks += 1
   match @grip {
     :pad(id) => @replant(edit pads[id])
