@@ -77,10 +77,10 @@ fn Hand.pull(self, held: Vec2, radius: F32) -> Vec2 {
   held.mix(shore.keep_afloat(@at + @offset, radius), 0.25)
 }
 
-// A pad that's dragged stays where it's put.
+// A pad that's dragged stays where it's put, and one that's only touched keeps its home.
 fn Hand.replant(self, edit pad: Pad) {
   pad.at = @pull(pad.at, pad.radius)
-  pad.root = pad.at
+  if @has_strayed { pad.root = pad.at }
 }
 
 // The eddy leaves the roots alone, so the pads drift home afterward.
