@@ -321,6 +321,15 @@ test "the buttons and their keys drop and clear decoys, pause, and go to another
   expect tab.count(role(:dialog)) == 0
 }
 
+test "holding P down pauses the pond once" {
+  set_time_limit(8m)
+  tab = Outing().tab
+  tab.key_down("p")
+  tab.key_repeat("p")
+  tab.key_up("p")
+  expect tab.is_visible("Play")
+}
+
 test "the sound is off until it's asked for, and the pond plays on with it" {
   set_time_limit(8m)
   tab = Outing().tab
