@@ -330,6 +330,23 @@ test "holding P down pauses the pond once" {
   expect tab.is_visible("Play")
 }
 
+// The keys for the commands. The help's is left out, since its dialog takes the keys that follow.
+fn command_keys() -> List<Text> { ["d", "c", "m", "p", "n", "1", "2", "3", "4"] }
+
+test "holding any command's key does no more than pressing it" {
+  set_time_limit(8m)
+  tab = Outing().tab
+  for key in command_keys() {
+    tab.key_down(key)
+    wait(1s)
+    before = (tab.screen(), tab.count(css(".dial .decoy")), tick(tab))
+    tab.key_repeat(key)
+    expect (tab.screen(), tab.count(css(".dial .decoy")), tick(tab)) == before
+    tab.key_up(key)
+    if tab.is_visible("Play") { tab.click("Play") }
+  }
+}
+
 test "the sound is off until it's asked for, and the pond plays on with it" {
   set_time_limit(8m)
   tab = Outing().tab
