@@ -343,7 +343,7 @@ test "holding any command's key does no more than pressing it" {
     tab.key_repeat(key)
     expect (tab.screen(), tab.count(css(".dial .decoy")), tick(tab)) == before
     tab.key_up(key)
-    if tab.is_visible("Play") { tab.click("Play") }
+    if tab.is_visible("Play") { tab.press("p") }
   }
 }
 

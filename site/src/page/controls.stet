@@ -38,7 +38,8 @@ fn run(chosen: Action) {
 }
 
 pub fn press_key(event: KeyEvent) {
-  if @listener.press(event, @commands) is some(chosen) { run(chosen) }
+  chosen = @listener.press(event, @commands) else return
+  if not event.repeat { run(chosen) }
 }
 
 pub view Controls() {
