@@ -347,6 +347,16 @@ test "holding any command's key does no more than pressing it" {
   }
 }
 
+test "a long press isn't taken for a tap because the pond was paused" {
+  set_time_limit(8m)
+  var outing = Outing()
+  outing.press(open_water)
+  outing.tab.press("p")
+  wait(2s)
+  outing.release()
+  expect outing.tab.count(css(".dial .decoy")) == 0
+}
+
 test "the sound is off until it's asked for, and the pond plays on with it" {
   set_time_limit(8m)
   tab = Outing().tab
