@@ -357,6 +357,28 @@ test "a long press isn't taken for a tap because the pond was paused" {
   expect outing.tab.count(css(".dial .decoy")) == 0
 }
 
+test "whatever key is pressed during a long press, letting go drops no decoy and takes none out" {
+  set_time_limit(8m)
+  var outing = Outing()
+  tab = outing.tab
+  for key in command_keys() {
+    for is_on_decoy in [false, true] {
+      tab.press("c")
+      if is_on_decoy {
+        outing.press(open_water)
+        outing.release()
+      }
+
+      outing.press(open_water)
+      tab.press(key)
+      wait(500ms)
+      before = tab.count(css(".dial .decoy"))
+      outing.release()
+      expect tab.count(css(".dial .decoy")) == before
+    }
+  }
+}
+
 test "the sound is off until it's asked for, and the pond plays on with it" {
   set_time_limit(8m)
   tab = Outing().tab
