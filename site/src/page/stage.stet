@@ -88,7 +88,11 @@ pub fn pester_best_singer() { @pond.pester_best_singer() }
 
 pub fn clear_decoys() { @pond.clear_decoys() }
 
-pub fn toggle_pause() { @is_paused = not @is_paused }
+// A press is timed by the pond's ticks, so one that lasted through a pause would pass for a tap.
+pub fn toggle_pause() {
+  @is_paused = not @is_paused
+  @pond.cancel_press()
+}
 
 pub fn go_to_another_pond() {
   attention = @pond.habitat.attention
