@@ -446,6 +446,17 @@ test "on the narrowest phone, the buttons don't cover the dial" {
   expect not tab.bounding_box(css(".controls")).overlaps(tab.bounding_box(css(".dial")))
 }
 
+test "the panels stay on the screen and off each other, from a small phone to a desktop" {
+  set_time_limit(8m)
+  tab = Outing().tab
+  for (short, long) in [(320, 568), (344, 882), (360, 640), (390, 844), (600, 641), (768, 1024)] {
+    for (width, height) in [(short, long), (long, short)] {
+      tab.resize(width, height)
+      expect_panels_fit(tab, width)
+    }
+  }
+}
+
 test "the same pond is drawn again after the GPU is lost" {
   set_time_limit(8m)
   var outing = Outing()
