@@ -100,3 +100,9 @@ dialog p { color: var(--ink); }
   .figures { gap: 0.1rem 0.7rem; }
   .figures dd { font-size: 0.9rem; }
 }
+
+/* The narrowest phones have only just room for two panels side by side. */
+@media (max-width: 21rem) {
+  :root { --dial: 5.75rem; }
+  main > header { max-width: 6.5rem; }
+}
