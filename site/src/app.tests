@@ -5,7 +5,7 @@ import ./draw/eddy
 import ./draw/hues
 import ./draw/plants
 import ./draw/rings { Ring }
-import ./outing { Outing, brightness, glows_like }
+import ./outing { Outing, brightness, glows_like, is_leaf }
 import ./pond/brood { Young }
 import ./pond/females { Female }
 import ./pond/fireflies { Firefly }
@@ -18,8 +18,6 @@ import ./pond/teams
 import ./rules/beat
 
 with test_tabs
-
-fn is_leaf(color: Rgb) -> Bool { 0.1 < color.g < 0.4 and color.g > max(color.r, color.b) }
 
 test "the pond is dark blue water, with a moon in it and a leaf at each free pad" {
   set_time_limit(8m)

@@ -81,6 +81,8 @@ pub fn Outing.color_at(self, at: Vec2) -> Rgb {
 
 pub fn brightness(color: Rgb) -> F32 { max(color.r, max(color.g, color.b)) }
 
+pub fn is_leaf(color: Rgb) -> Bool { 0.1 < color.g < 0.4 and color.g > max(color.r, color.b) }
+
 // Whether a color on the screen is bright, and has about the hue of this light.
 pub fn glows_like(color: Rgb, light: Rgb) -> Bool {
   brightness(color) > 0.4 and tint(color).dot(tint(light.to_srgb())) > 0.85
