@@ -6,6 +6,7 @@ A pond at night, drawn in the browser by WebGPU. Each male frog listens to his l
 - **Drag a pad,** or **hold the water** to stir an eddy that gathers the pads. Crowded frogs change teams, or hop away.
 - **Point at a frog** to see whom he tracks, and on the dial, the gap that he aims for.
 - **Choose how many neighbors** each frog tracks. One usually makes two teams, two make three, and four make about four.
+- **Or use the keys.** The arrows point with a marker, and the space bar taps, drags or holds there.
 - **Turn on the sound,** in which each team has its own note. `?` lists the keys.
 
 ```sh

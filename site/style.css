@@ -12,6 +12,7 @@
 html, body { margin: 0; height: 100%; overflow: hidden; background: #02060a; }
 main { color: var(--ink); }
 canvas { position: fixed; inset: 0; width: 100%; height: 100%; touch-action: none; cursor: crosshair; }
+canvas:focus-visible { outline: 2px solid var(--primary); outline-offset: -2px; }
 canvas.can-grab { cursor: grab; }
 canvas.can-grab:active { cursor: grabbing; }
 .notice { position: fixed; inset: 45% 1rem auto; text-align: center; }

@@ -24,7 +24,9 @@ live latest = Census.of(stage.pond)
 view Page() {
   <main class="dark" on.keydown={controls.press_key(event)}>
     <canvas
-      role="img"
+      id="pond"
+      role="application"
+      tabindex="0"
       aria-label="A pond at night, where frogs on lily pads call in turn and send out colored ripples"
       data-tick={stage.pond.habitat.now}
       on.mount={stage.show_on(element)}
@@ -33,6 +35,9 @@ view Page() {
       on.pointerup={stage.release(event)}
       on.pointercancel={stage.cancel(event)}
       on.pointerleave={stage.leave(event)}
+      on.keydown={stage.key_down(event)}
+      on.keyup={stage.key_up(event)}
+      on.blur={stage.lose_focus()}
       class.can-grab={stage.can_grab}
     ></canvas>
     <header>

@@ -1,7 +1,7 @@
 // Whatever a mouse can do to the pond or find out about it, a keyboard can too.
-import shading { Vec2, direction, vec2 }
+import shading { Rgb, Vec2, direction, vec2 }
 import test_tabs { css }
-import ./outing { Outing, brightness, is_leaf }
+import ./outing { Outing, is_leaf }
 import ./page/subject { Subject }
 
 with test_tabs
@@ -99,16 +99,21 @@ test "holding the space bar stirs one eddy, however often the key repeats" {
   expect moved >= 2 and typist.outing.tab.count(css(".dial .decoy")) == 0
 }
 
+// A passing ripple is bright too, but not in every channel.
+fn whiteness(color: Rgb) -> F32 { min(color.r, min(color.g, color.b)) }
+
 test "the marker shows where the keys point, stays in sight, and goes when the mouse moves" {
   set_time_limit(8m)
   var outing = Outing()
-  for _ in 0..45 { outing.tab.press("left") }
+  outing.tab.key_down("left")
+  for _ in 0..45 { outing.tab.key_repeat("left") }
+  outing.tab.key_up("left")
   outing.look()
   arm = vec2(-75, 2.5)
-  expect brightness(outing.color_at(arm)) > 0.7
+  expect whiteness(outing.color_at(arm)) > 0.7
   outing.point_at(open_water)
   outing.look()
-  expect brightness(outing.color_at(arm)) < 0.5
+  expect whiteness(outing.color_at(arm)) < 0.5
 }
 
 test "in a tall window, up is still up" {

@@ -51,6 +51,14 @@ pub fn attention(listener: Vec2, tracked: [Call], now: Size) -> List<Streak> {
   })
 }
 
+// A cross with an open middle shows where the keys are pointing.
+pub fn marker(at: Vec2) -> List<Streak> {
+  List.filled_by(4, k => {
+    way = direction(F32(k) * tau / 4)
+    Streak { from: at + way * 1.6, to: at + way * 3.4, radius: 0.2, color: white * 1.5 }
+  })
+}
+
 // Gray sparks circle her head after a call that she couldn't make out.
 fn add_muddle(edit streaks: List<Streak>, female: Female, now: Size) {
   muddled_at = female.ear.muddled_at else return

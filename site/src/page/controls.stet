@@ -1,5 +1,6 @@
 // The buttons, their keys, and the help that lists them.
 import icons { Icon }
+import shading { Vec2, vec2 }
 import widgets/dialog
 import widgets/shortcuts { Command }
 import widgets/tooltips
@@ -7,7 +8,15 @@ import ../pond/habitat { Attention }
 import ./sound
 import ./stage
 
-type Action = track(Attention) | drop_decoy | clear_decoys | sound | pause | new_pond | help
+type Action =
+  | track(Attention)
+  | point(Vec2)
+  | drop_decoy
+  | clear_decoys
+  | sound
+  | pause
+  | new_pond
+  | help
 
 var listener = shortcuts.Listener()
 var shows_help = false
@@ -23,11 +32,16 @@ live commands: List<Command<Action>> = [
   Command { id: :track(2), label: "Track 2 neighbors", keys: "2" },
   Command { id: :track(3), label: "Track 3 neighbors", keys: "3" },
   Command { id: :track(4), label: "Track 4 neighbors", keys: "4" },
+  Command { id: :point(vec2(-1, 0)), label: "Move the marker left", keys: "left" },
+  Command { id: :point(vec2(1, 0)), label: "Move the marker right", keys: "right" },
+  Command { id: :point(vec2(0, -1)), label: "Move the marker up", keys: "up" },
+  Command { id: :point(vec2(0, 1)), label: "Move the marker down", keys: "down" },
 ]
 
 fn run(chosen: Action) {
   match chosen {
     :track(count) => stage.set_attention(count)
+    :point(way) => stage.move_marker(way)
     :drop_decoy => stage.pester_best_singer()
     :clear_decoys => stage.clear_decoys()
     :sound => sound.toggle()
@@ -39,7 +53,7 @@ fn run(chosen: Action) {
 
 pub fn press_key(event: KeyEvent) {
   chosen = @listener.press(event, @commands) else return
-  if not event.repeat { run(chosen) }
+  if not event.repeat or chosen is :point(_) { run(chosen) }
 }
 
 pub view Controls() {
@@ -103,6 +117,10 @@ view Help() {
     <p>
       "A decoy steals its neighbor's moment and never gives way. Crowd the pads, and frogs will "
       "hop off in search of quiet. Point at any frog to see what it's doing."
+    </p>
+    <p>
+      "The arrow keys point with a marker, and the space bar presses there. Hold it down to drag a "
+      "pad or a decoy, or to stir the water."
     </p>
     <shortcuts.Sheet commands={@commands}/>
     <footer>

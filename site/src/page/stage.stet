@@ -10,11 +10,18 @@ import ../draw/scene
 import ../pond/habitat { Attention, place_of }
 import ../pond/hand { Hand }
 import ../pond/pond { Pond }
+import ../pond/shore
 import ../rules/beat
 import ./sound
 import ./subject { Subject }
 
 const tick_ms = 1000.0 / F64(beat.ticks_per_second)
+
+// How far an arrow key moves the marker. It's less than a frog's length, so that it misses nothing.
+const marker_step: F32 = 2
+
+// The mouse and each finger have their own number. The keys stand in for them by moving a marker.
+type Device = pointer(Int) | keys
 
 var seed = 1
 pub var pond = Pond(@seed)
@@ -23,9 +30,10 @@ pub var was_touched = false
 pub var has_gpu: Bool? = none
 var screen: HTMLCanvasElement? = none
 
-// The pointer that's pressed. Other fingers are ignored until it lets go.
-var pressing: Int? = none
+// The device that's pressed. The others are ignored until it lets go.
+var pressing: Device? = none
 var pointer: Vec2? = none
+var shows_marker = false
 
 pub live pointed_at: Subject? = if @pointer is some(at) { Subject.at(at, @pond) } else { none }
 pub live listening = @pointed_at?.listening(@pond)
@@ -69,7 +77,8 @@ task play {
 
     graphics.resize_to_display(canvas, most_pixels: 3_000_000)
     lines = @listening.map(caller => lights.attention(caller.at, caller.tracked, @pond.habitat.now))
-    scene.draw(@pond, plants, lines else [], canvas)
+    marker = if @shows_marker and @pointer is some(at) { lights.marker(at) } else { [] }
+    scene.draw(@pond, plants, (lines else []) + marker, canvas)
   }
 }
 
@@ -101,40 +110,78 @@ pub fn go_to_another_pond() {
   @pond.set_attention(attention)
 }
 
-// ## The pointer
+// ## Pointing and pressing
+
+fn is_ignored(device: Device) -> Bool { @pressing is some(other) and other != device }
+
+fn point_with(device: Device, at: Vec2) {
+  if is_ignored(device) { return }
+  (@pointer, @shows_marker) = (at, device is :keys)
+  @pond.move_hand(at)
+}
+
+// Nothing can be dragged while time stands still, so a press ends a pause.
+fn press_with(device: Device, at: Vec2) {
+  if is_ignored(device) { return }
+  point_with(device, at)
+  (@pressing, @is_paused, @was_touched) = (device, false, true)
+  @pond.press(at)
+}
+
+fn release_with(device: Device) {
+  if @pressing != device { return }
+  @pressing = none
+  @pond.release()
+}
+
+fn cancel_with(device: Device) {
+  if @pressing != device { return }
+  @pressing = none
+  @pond.cancel_press()
+}
+
+// ## The mouse and fingers
 
 fn place_under(event: PointerEvent) -> Vec2 {
   size = vec2(F32(max(event.width, 1.0)), F32(max(event.height, 1.0)))
   Lens(size.x, size.y).place_under(vec2(F32(event.x), F32(event.y)) / size)
 }
 
-// Nothing can be dragged while time stands still, so a press ends a pause.
 pub fn press(event: PointerEvent) {
-  if event.button != 0 or (@pressing is some(id) and id != event.id) { return }
-  (@pressing, @pointer) = (event.id, place_under(event))
-  (@is_paused, @was_touched) = (false, true)
-  @pond.press(place_under(event))
+  if event.button == 0 { press_with(:pointer(event.id), place_under(event)) }
 }
 
-pub fn move(event: PointerEvent) {
-  if @pressing is some(id) and id != event.id { return }
-  @pointer = place_under(event)
-  @pond.move_hand(place_under(event))
-}
+pub fn move(event: PointerEvent) { point_with(:pointer(event.id), place_under(event)) }
 
-// A finger leaves whenever it lifts, so what it touched last stays the subject.
+// A finger leaves whenever it lifts, so the place that it touched last is still pointed at.
 pub fn leave(event: PointerEvent) {
-  if not event.touch { @pointer = none }
+  if not event.touch and not @shows_marker { @pointer = none }
 }
 
-pub fn release(event: PointerEvent) {
-  if @pressing != event.id { return }
-  @pressing = none
-  @pond.release()
+pub fn release(event: PointerEvent) { release_with(:pointer(event.id)) }
+
+pub fn cancel(event: PointerEvent) { cancel_with(:pointer(event.id)) }
+
+// ## The keys
+
+// `way` is as the viewer sees it. The pond takes the focus, so that it gets the space bar next.
+pub fn move_marker(way: Vec2) {
+  (width, height) = Window.size()
+  at = (@pointer else Vec2.zero()) + Lens(F32(width), F32(height)).turn(way) * marker_step
+  point_with(:keys, at.max(shore.half_size * -1).min(shore.half_size))
+  Window.focus("pond")
 }
 
-pub fn cancel(event: PointerEvent) {
-  if @pressing != event.id { return }
-  @pressing = none
-  @pond.cancel_press()
+pub fn key_down(event: KeyEvent) {
+  if event.key == " " and not event.repeat { press_with(:keys, @pointer else Vec2.zero()) }
+}
+
+pub fn key_up(event: KeyEvent) {
+  if event.key == " " { release_with(:keys) }
+}
+
+// A key that's let go somewhere else is never reported.
+pub fn lose_focus() {
+  cancel_with(:keys)
+  if @shows_marker { (@pointer, @shows_marker) = (none, false) }
 }
