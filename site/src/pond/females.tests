@@ -121,6 +121,21 @@ test "eggs have the color that their father has changed to while she made up her
   expect young.all(egg => egg.phase == 25)
 }
 
+test "she takes a good singer more often than a poor one" {
+  var habitat = Habitat(1), males = [Male(0, edit habitat), Male(1, edit habitat)]
+  (males[0].song.power, males[0].song.clarity) = (139, 1)
+  (males[1].song.power, males[1].song.clarity) = (90, 1)
+  var wins = [0, 0]
+  for id, male in males {
+    female = Female { body: male.body, arrived: 0 }
+    for _ in 0..200 {
+      if female.choice(:male(id), males, edit habitat) == id { wins[id] += 1 }
+    }
+  }
+
+  expect wins[0] > 2 * wins[1] > 0
+}
+
 test "singers win most of the females, and silent males some" {
   set_time_limit(2m)
   var pond = Pond(each(1, 2))

@@ -74,6 +74,24 @@ test "a decoy is tracked as any neighbor is, by how loud it is" {
   expect heard.distant.map(call => call.voice) == [:male(2)]
 }
 
+// A caller's quality after one call, which a near neighbor's follows by `lag` ticks.
+fn quality_after_call(power: Power, lag: Size) -> F32 {
+  var habitat = Choir(1).habitat, song = Song { singer: 0, power, due: 1 }
+  for _ in 0..period / 2 {
+    habitat.step()
+    song.step(Vec2.zero(), edit habitat)
+    if habitat.now == 1 + lag {
+      habitat.sound(Call.of_decoy(0, habitat.now, Spot { x: 100, y: 0 }, 100))
+    }
+  }
+
+  song.quality()
+}
+
+test "a singer is better for being strong, and worse for being called over" {
+  expect quality_after_call(130, 16) > quality_after_call(100, 16) > quality_after_call(100, 15)
+}
+
 // How many ticks lie between the calls on either side of a phase, counted one by one.
 fn silence_around(phase: Phase, calls: [Phase]) -> Int {
   var before = 0, after = 1
