@@ -7,13 +7,23 @@ A pond at night, drawn in the browser by WebGPU. Each male frog listens to his l
 - **Point at a frog** to see whom he tracks, and on the dial, the gap that he aims for.
 - **Choose how many neighbors** each frog tracks. One usually makes two teams, two make three, and four make about four.
 - **Or use the keys.** The arrows point with a marker, and the space bar taps, drags or holds there.
-- **Turn on the sound,** in which each team has its own note. `?` lists the keys.
+- **Turn on the sound,** in which each part of the round has its own note, so teammates mostly sing in unison. `?` lists the keys.
 
 ```sh
 stet run      # serves it at http://127.0.0.1:8080, to a browser that has WebGPU
 stet prove    # proves the claims
 stet test     # runs the tests, which take a few minutes, since some draw on a GPU in software
 ```
+
+## Open questions
+
+The brief doesn't settle these. The figures are from an hour of undisturbed ponds.
+
+- **Can several calls together drown one out?** She compares a call with each rival alone, since the brief says "by another". About one bearing in twelve comes from a call that's quieter than its rivals added up. Adding them would leave females lost more often.
+- **Must a call be clear from start to end?** She judges it from where she is as it ends. One bearing in a hundred wasn't quite twice as loud as a rival where she was as it began, though it was still the louder.
+- **May a passing male land on a caller?** He does about once a minute, and more often among decoys. He can't call there and soon hops on, but the pad briefly shows two frogs. He could aim his hops at open water instead.
+- **Should every pond settle into teams?** In some, a few frogs chase each other around for good. Stopping that would take a frog who sometimes doesn't aim for the longest gap.
+- **Should tapping a swimming frog describe it?** It drops a decoy, as any tap on the water does. So on a touch screen it takes a long press to read about a female or a silent male, and that stirs an eddy.
 
 ## The rules, and what's proved
 
@@ -29,7 +39,7 @@ These are proved for every input. Those that say "always" are proved of the whol
    - A call gives a bearing just when it's at least twice as loud as each call that overlaps it. So two calls that collide never both give one, and the quieter never does.
    - Only listening gives her a new bearing, and only from such a call, as it ends, judged from where she is. No call leaves the air until all that overlap it have ended.
    - If she listens with no bearing, she gets one when such a call ends, unless it's faint or she has turned its caller down.
-   - *Where it stops:* that she listens at each tick of her search, prefers the louder of two clear calls, and swims by her bearing are only tested.
+   - *Where it stops:* that she listens at each tick of her search, prefers the louder of two clear calls, and swims by her bearing are only tested. So are how long a call lasts and how faint is too faint, which the claims take from the code.
 3. **Each pad holds one caller.**
    - No two males ever hold the same pad, and a male who holds none can't call.
    - A male always holds one just while he's calling or on his way to it.
@@ -40,14 +50,16 @@ These are proved for every input. Those that say "always" are proved of the whol
    - Only a silent male catches a firefly, and no catch is swallowed twice.
    - *Where it stops:* that a meal is twelve units, that the firefly was within reach, and that it's gone afterward are only tested. A male's first reserve is random.
 
+It's also proved that the viewer's hand gives a pad a new home only by dragging it.
+
 Two things are only checked as it runs, and would panic: that a male whom a female lets go was clasping her, and that a female on a visit has a bearing.
 
 ## What's only tested
 
-- **Where each proof stops,** as above, and the exact formula for loudness. A referee, in site/src/pond/referee.tests, watches whole ponds under random gestures. He keeps his own record of the calls, and checks each aim, call and bearing against it. The same tests check on each tick that a caller sits on his own pad, and that each reserve is exactly right.
-- **That teams form.** In about one layout in twelve, a few frogs chase each other around and never settle, since listening isn't always mutual. And in a whole pond someone is always arriving or leaving.
+- **Where each proof stops,** as above, and the exact formula for loudness. A referee, in site/src/pond/referee.tests, watches whole ponds under random gestures. He keeps his own record of the calls, and checks each aim, call and bearing against it, and the color of each clutch. The same tests check on each tick that a caller sits on his own pad, and that each reserve is exactly right.
+- **That teams form.** In one layout in ten or twenty, a few frogs chase each other around and never settle, since listening isn't always mutual. And in a whole pond someone is always arriving or leaving.
 - **The frogs' lives:** giving way to a decoy, hopping from a crowd, waiting beside a singer, eating, pairing and hatching. The chorus lasts through ten minutes left alone, and through five of heaped pads and decoys.
-- **The picture and the page.** site/src/app.tests opens it on a GPU, looks for each kind of thing in the picture, and reads the figures, the dial and a caption.
+- **The picture and the page.** site/src/app.tests opens it on a GPU, looks for each kind of thing in the picture, and reads the figures, the dial and a caption. site/src/keyboard.tests makes each gesture by the keys.
 
 The tests check the notes' pitches and that the page runs with its sound on, but nobody has listened to it. It has only been drawn on Chromium's software GPU, so its frame rate on a real one is unmeasured.
 
@@ -55,9 +67,11 @@ The tests check the notes' pitches and that the page runs with its sound on, but
 
 - Within the middle third of his gap, a frog falls in with the distant callers. Without that, neighbors still take turns, but the pond seldom forms teams.
 - A frog can only move a call by a fifth of a second, so he may need a few rounds to reach a gap that has moved. A neighbor who falls silent is still tracked until his next call is overdue, at 2.2 seconds.
-- Sound arrives at once, and the ripples only show it. A female judges a call from where she is when it ends.
+- Sound arrives at once, and the ripples only show it.
 - A decoy is a toy, so it has no reserve and holds no pad. It's louder than any frog, and a sixth replaces the oldest.
-- A male holds a pad from the moment that he sets off for it. He may touch down on someone else's as he passes, but he can't call there.
+- A male holds a pad from the moment that he sets off for it.
+- Eggs have the color that their father wore when he was chosen.
+- A press ends a pause, and a pause ends a press. Holding a key runs its command once, and only the arrows repeat.
 - Every visit begins with the same pond, and `N` goes to another. A tall window shows it on its side.
 
 ## The code
@@ -67,6 +81,6 @@ The tests check the notes' pitches and that the page runs with its sound on, but
 | rules/ | The rules, in whole numbers: timing, hearing, and who holds which pad |
 | pond/ | The creatures, which move 60 times a second on the CPU. Start with pond.stet, which has the claims about the whole pond |
 | draw/ | The shaders. There are no images or meshes. Start with scene.stet |
-| page/ and app.stet | The pointer, the dial, the controls and the sound |
+| page/ and app.stet | The pointer and the keys, the dial, the controls and the sound |
 
 The page uses Stet's look, its icons, and its dialog, tooltips and shortcuts. It leaves out extra/zoomable, since the whole pond always fits the window and a drag moves a pad, and extra/gestures, which has no long press. It has no toasts, because the caption says what's under the pointer and nothing else needs announcing.
