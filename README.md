@@ -19,10 +19,7 @@ stet test     # runs the tests, which take a few minutes, since some draw on a G
 
 The brief doesn't settle these. The figures are from an hour of undisturbed ponds.
 
-- **Can several calls together drown one out?** She compares a call with each rival alone, since the brief says "by another". About one bearing in twelve comes from a call that's quieter than its rivals added up. Adding them would leave females lost more often.
-- **Must a call be clear from start to end?** She judges it from where she is as it ends. One bearing in a hundred wasn't quite twice as loud as a rival where she was as it began, though it was still the louder.
 - **May a passing male land on a caller?** He does about once a minute, and more often among decoys. He can't call there and soon hops on, but the pad briefly shows two frogs. He could aim his hops at open water instead.
-- **Should every pond settle into teams?** In some, a few frogs chase each other around for good. Stopping that would take a frog who sometimes doesn't aim for the longest gap.
 - **Should tapping a swimming frog describe it?** It drops a decoy, as any tap on the water does. So on a touch screen it takes a long press to read about a female or a silent male, and that stirs an eddy.
 
 ## The rules, and what's proved
@@ -66,7 +63,10 @@ The tests check the notes' pitches and that the page runs with its sound on, but
 ## Where the brief was silent
 
 - Within the middle third of his gap, a frog falls in with the distant callers. Without that, neighbors still take turns, but the pond seldom forms teams.
-- A frog can only move a call by a fifth of a second, so he may need a few rounds to reach a gap that has moved. A neighbor who falls silent is still tracked until his next call is overdue, at 2.2 seconds.
+- A frog can only move a call by a fifth of a second, so he may need a few rounds to reach a gap that has moved.
+- A neighbor who has left or fallen silent is tracked until his next call is overdue, at 2.2 seconds.
+- The longest gap comes first, so some ponds never settle into teams.
+- A female compares a call with each rival alone, and not with their sum. She judges it from where she is as it ends.
 - Sound arrives at once, and the ripples only show it.
 - A decoy is a toy, so it has no reserve and holds no pad. It's louder than any frog, and a sixth replaces the oldest.
 - A male holds a pad from the moment that he sets off for it.
