@@ -11,9 +11,10 @@ const height = 600
 pub data Outing { tab: BrowserTab, twin: Pond }
 
 // It runs at four frames a second, and only draws when it's asked to look.
-pub fn Outing.new() -> Outing {
+pub fn Outing.new(has_touch_screen: Bool = false) -> Outing {
   tab = open_blank_tab()
   tab.add_gpu()
+  if has_touch_screen { tab.add_touch_screen() }
   tab.resize(width, height)
   tab.set_frame_rate(4)
   tab.set_gpu_drawing(false)
