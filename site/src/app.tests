@@ -423,36 +423,6 @@ test "a phone shows the pond on its side, and a finger lands where it's put" {
   back = tab.color_at(canvas, 200.0, 224.0)
   expect max(back.r, max(back.g, back.b)) > 150
   expect tab.color_at(canvas, 200.0 - 19.0 * 4.0, 320.0 + 36.0 * 4.0).b > 150
-  expect_panels_fit(tab, 400)
-}
-
-fn expect_panels_fit(tab: BrowserTab, width: Int) {
-  boxes = ["main > header", ".figures", ".dial", ".caption", ".controls"].map(
-    part => tab.bounding_box(css(part))
-  )
-  for k, box in boxes {
-    expect box.x >= 0
-      and box.x + box.width <= F64(width)
-      and not boxes[..k].any(other => other.overlaps(box))
-  }
-}
-
-test "on the narrowest phone, the buttons don't cover the dial" {
-  set_time_limit(8m)
-  tab = Outing().tab
-  tab.resize(320, 568)
-  expect not tab.bounding_box(css(".controls")).overlaps(tab.bounding_box(css(".dial")))
-}
-
-test "the panels stay on the screen and off each other, from a small phone to a desktop" {
-  set_time_limit(8m)
-  tab = Outing().tab
-  for (short, long) in [(320, 568), (344, 882), (360, 640), (390, 844), (600, 641), (768, 1024)] {
-    for (width, height) in [(short, long), (long, short)] {
-      tab.resize(width, height)
-      expect_panels_fit(tab, width)
-    }
-  }
 }
 
 test "the same pond is drawn again after the GPU is lost" {

@@ -73,6 +73,12 @@ pub fn Outing.release(edit self) {
   @twin.release()
 }
 
+pub fn Outing.touch(edit self, at: Vec2) {
+  (x, y) = pixel_of(at)
+  @tab.finger_down(css("canvas"), x, y)
+  @twin.press(at)
+}
+
 // Each channel is from 0.0 to 1.0, as the screen shows it.
 pub fn Outing.color_at(self, at: Vec2) -> Rgb {
   (x, y) = pixel_of(at)
