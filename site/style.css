@@ -88,8 +88,15 @@ dialog { width: 38rem; background: #07141a; }
 dialog h2 { outline: none; }
 dialog p { color: var(--ink); }
 
+/* Buttons are larger on a touch screen. */
+@media (pointer: coarse) {
+  .attention .segmented { padding: 0; }
+  .attention button { min-width: 2.75rem; min-height: 2.75rem; }
+  .caption { max-width: calc(100vw - 39rem); }
+}
+
 /* Without room between the dial and the buttons, the caption goes above them. */
-@media (max-width: 50rem) and (orientation: portrait), (max-width: 40rem) {
+@media (max-width: 50rem) and (orientation: portrait), (max-width: 40rem), (max-width: 60rem) and (pointer: coarse) {
   .caption { bottom: calc(var(--dial) + var(--edge) + 0.4rem); max-width: calc(100vw - 1.5rem); }
 }
 
@@ -102,8 +109,49 @@ dialog p { color: var(--ink); }
   .figures dd { font-size: 0.9rem; }
 }
 
-/* The narrowest phones have only just room for two panels side by side. */
+/* The narrowest phones have only just room for the title beside the figures. */
 @media (max-width: 21rem) {
-  :root { --dial: 5.75rem; }
   main > header { max-width: 6.5rem; }
+}
+
+/* A phone gathers the dial, the caption and the buttons in a dock. The caption has a slot of its
+   own there, so nothing moves when it changes. */
+@media (width <= 430px), (height <= 430px) {
+  :root { --dial: 5.75rem; }
+  main { position: fixed; inset: 0; display: flex; flex-direction: column; justify-content: end; }
+  .dock {
+    display: grid;
+    grid-template: "caption caption" 2.75rem "dial controls" auto / var(--dial) minmax(0, 1fr);
+    gap: 0.25rem;
+    place-items: end;
+    padding: 0 0.375rem 0.375rem;
+  }
+  .dial, .caption, .controls { position: relative; inset: auto; }
+  .dial { grid-area: dial; }
+  .controls { grid-area: controls; gap: 0; padding: 0.125rem; }
+  .caption {
+    grid-area: caption;
+    place-self: center;
+    translate: none;
+    max-width: 100%;
+    max-height: 100%;
+    overflow: hidden;
+    padding-inline: 0.5rem;
+  }
+}
+
+/* Where the dial won't fit beside the buttons, it goes above them, beside the caption. */
+@media (width < 23.5rem) and (pointer: coarse), (height <= 430px) and (aspect-ratio >= 2) {
+  .dock { grid-template: "dial caption" var(--dial) "controls controls" auto / var(--dial) minmax(0, 1fr); }
+  .controls { justify-self: stretch; }
+}
+
+/* A phone on its side has the dock along the bottom, or down the right if it's wide enough. */
+@media (height <= 430px) and (1 < aspect-ratio < 2) {
+  .dock { grid-template: "dial caption controls" var(--dial) / var(--dial) minmax(0, 1fr) auto; }
+}
+
+@media (height <= 430px) and (aspect-ratio >= 2) {
+  main { flex-direction: row; }
+  .dock { align-self: end; width: 17.5rem; }
 }

@@ -48,13 +48,15 @@ view Page() {
       <p class="notice" role="alert">"This pond needs a browser with WebGPU."</p>
     } else {
       <Figures/>
-      <Dial
-        census={@latest}
-        now={beat.phase_of(stage.pond.habitat.now)}
-        gap={stage.listening?.gap}
-      />
-      <Caption/>
-      <Controls/>
+      <div class="dock">
+        <Dial
+          census={@latest}
+          now={beat.phase_of(stage.pond.habitat.now)}
+          gap={stage.listening?.gap}
+        />
+        <Caption/>
+        <Controls/>
+      </div>
     }
   </main>
 }
