@@ -1,5 +1,5 @@
 // Where the panels and the pond are, in windows of every size.
-import test_tabs { BrowserTab, css }
+import test_tabs { BoundingBox, BrowserTab, css }
 import ./outing { Outing }
 
 with test_tabs
@@ -85,5 +85,20 @@ test "the panels stay on the screen and off each other, from a small phone to a 
       if has_touch_screen { expect min(button.width, button.height) >= 44 }
       expect panel.x <= button.x and button.x + button.width <= panel.x + panel.width
     }
+  }
+}
+
+fn covers(box: BoundingBox, pixel: (F64, F64)) -> Bool {
+  box.x <= pixel.0 <= box.x + box.width and box.y <= pixel.1 <= box.y + box.height
+}
+
+test "on a phone on its side, no caller is under the buttons" {
+  set_time_limit(8m)
+  var outing = Outing(has_touch_screen: true)
+  outing.resize(780, 360)
+  outing.pass_frames(160)
+  buttons = outing.tab.bounding_box(css(".controls"))
+  for male in outing.twin.males.filter(male => male.role is :calling) {
+    expect not covers(buttons, outing.fit.pixel_of(male.body.at))
   }
 }

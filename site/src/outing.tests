@@ -1,6 +1,6 @@
 // Helpers for tests that open the page on a GPU, and look in its picture. The same seed always
 // gives the same night, so a twin of the page's pond, kept in step with it, says where to look.
-import shading { Rgb, Vec2, rgb, vec3 }
+import shading { Rgb, Vec2, rgb, vec2, vec3 }
 import test_tabs { BrowserTab, css, open_blank_tab, wait }
 import ./pond/pond { Pond }
 
@@ -8,7 +8,20 @@ import ./pond/pond { Pond }
 const width = 960
 const height = 600
 
-pub data Outing { tab: BrowserTab, twin: Pond }
+// Where the pond should be in the window. `middle` is in pixels, and `scale` in pixels to a unit.
+pub data Fit { middle: Vec2, scale: F32, is_turned: Bool }
+
+pub fn Fit.pixel_of(self, at: Vec2) -> (F64, F64) {
+  pixel = @middle + (if @is_turned { vec2(at.y, at.x) } else { at }) * @scale
+  (F64(pixel.x), F64(pixel.y))
+}
+
+pub fn whole_window(across: Int, down: Int) -> Fit {
+  scale = min(F32(max(across, down)) / 160, F32(min(across, down)) / 100)
+  Fit { middle: vec2(F32(across), F32(down)) / 2, scale, is_turned: down > across }
+}
+
+pub data Outing { tab: BrowserTab, twin: Pond, fit: Fit }
 
 // It runs at four frames a second, and only draws when it's asked to look.
 pub fn Outing.new(has_touch_screen: Bool = false) -> Outing {
@@ -19,7 +32,7 @@ pub fn Outing.new(has_touch_screen: Bool = false) -> Outing {
   tab.set_frame_rate(4)
   tab.set_gpu_drawing(false)
   tab.visit("/")
-  var outing = Outing { tab, twin: Pond(1) }
+  var outing = Outing { tab, twin: Pond(1), fit: whole_window(width, height) }
   outing.pass_frames(1)
   outing
 }
@@ -52,12 +65,13 @@ pub fn Outing.look_when(edit self, is_ready: fn(Pond) -> Bool) {
   panic("the pond never came to that")
 }
 
-fn pixel_of(at: Vec2) -> (F64, F64) {
-  (F64(at.x) * 6 + F64(width / 2), F64(at.y) * 6 + F64(height / 2))
+pub fn Outing.resize(edit self, across: Int, down: Int) {
+  @tab.resize(across, down)
+  @fit = whole_window(across, down)
 }
 
 pub fn Outing.point_at(edit self, at: Vec2) {
-  (x, y) = pixel_of(at)
+  (x, y) = @fit.pixel_of(at)
   @tab.point_at(css("canvas"), x, y)
   @twin.move_hand(at)
 }
@@ -74,14 +88,14 @@ pub fn Outing.release(edit self) {
 }
 
 pub fn Outing.touch(edit self, at: Vec2) {
-  (x, y) = pixel_of(at)
+  (x, y) = @fit.pixel_of(at)
   @tab.finger_down(css("canvas"), x, y)
   @twin.press(at)
 }
 
 // Each channel is from 0.0 to 1.0, as the screen shows it.
 pub fn Outing.color_at(self, at: Vec2) -> Rgb {
-  (x, y) = pixel_of(at)
+  (x, y) = @fit.pixel_of(at)
   color = @tab.color_at(css("canvas"), x, y)
   rgb(F32(color.r), F32(color.g), F32(color.b)) / 255
 }
