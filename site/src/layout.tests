@@ -1,6 +1,9 @@
 // Where the panels and the pond are, in windows of every size.
+import shading { Vec2, vec2 }
 import test_tabs { BoundingBox, BrowserTab, css }
-import ./outing { Outing }
+import ./outing { Outing, whole_window }
+import ./page/subject { Subject }
+import ./pond/shore
 
 with test_tabs
 
@@ -100,5 +103,58 @@ test "on a phone on its side, no caller is under the buttons" {
   buttons = outing.tab.bounding_box(css(".controls"))
   for male in outing.twin.males.filter(male => male.role is :calling) {
     expect not covers(buttons, outing.fit.pixel_of(male.body.at))
+  }
+}
+
+// Places all around the water's edge, which is drawn up to 1.05 units beyond the shore.
+fn waterline() -> List<Vec2> {
+  grid = List.filled_by(360 * 220, k => vec2(F32(k % 360), F32(k / 360)) / 2 - vec2(90, 55))
+  grid.filter(at => -1.05 < shore.depth(at) < -0.5)
+}
+
+// Points just within reach of a caller at each end, so it fails if the pond isn't where `fit` says.
+// The first caption is none at all, and the last is a caller's.
+fn expect_pond_in_place(edit outing: Outing) {
+  twin = copy outing.twin
+  callers = twin.males.filter(male => male.role is :calling).map(male => male.body.at)
+  [left, .., right] = callers.sorted_by(at => at.x) else panic("the night begins with callers")
+  for at in [vec2(-24, 0), left - vec2(4, 0), right + vec2(4, 0), left + 2.8, right - 2.8, left] {
+    outing.point_at(at)
+    expected = Subject.at(at, twin)?.caption(twin)
+    expect outing.tab.texts(css(".caption:not(.spare)")).first() == expected
+  }
+}
+
+test "on a phone, the pond is as large as it can be with no water under a panel" {
+  set_time_limit(8m)
+  var outing = Outing(has_touch_screen: each(false, true))
+  (tab, edge) = (outing.tab, waterline())
+  show_long_caption(edit outing, true)
+  for (width, height) in windows().filter(((across, down)) => min(across, down) <= 430) {
+    outing.resize(width, height)
+    expect_pond_in_place(edit outing)
+    panels = [".dial", ".caption", ".controls"].map(part => tab.bounding_box(css(part)))
+    screen = BoundingBox { x: 0, y: 0, width: F64(width), height: F64(height) }
+    pixels = edge.map(at => outing.fit.pixel_of(at))
+    expect pixels.all(pixel => covers(screen, pixel) and not panels.any(box => covers(box, pixel)))
+    expect outing.fit.scale * 3 >= whole_window(width, height).scale * 2
+
+    // A little larger, and it would fit neither above the panels nor to their left.
+    (across, down) = (span(pixels.map(pixel => pixel.0)), span(pixels.map(pixel => pixel.1)))
+    expect across * 1.04 > screen.width or panels.any(box => down * 1.04 > box.y)
+    expect down * 1.04 > screen.height or panels.any(box => across * 1.04 > box.x)
+  }
+}
+
+fn span(numbers: [F64]) -> F64 { (numbers.max() else 0) - (numbers.min() else 0) }
+
+test "in any larger window, the pond fills the window" {
+  set_time_limit(8m)
+  var outing = Outing()
+  show_long_caption(edit outing, true)
+  for (width, height) in [(431, 932), (932, 431), (1280, 800)] {
+    outing.resize(width, height)
+    expect outing.fit == whole_window(width, height)
+    expect_pond_in_place(edit outing)
   }
 }
