@@ -114,11 +114,12 @@ dialog p { color: var(--ink); }
   main > header { max-width: 6.5rem; }
 }
 
-/* A phone gathers the dial, the caption and the buttons in a dock. The caption has a slot of its
-   own there, so nothing moves when it changes. */
+/* A phone gathers the dial, the caption and the buttons in a dock, and the pond is fitted to the
+   room that's left. The caption has a slot of its own, so nothing moves when it changes. */
 @media (width <= 430px), (height <= 430px) {
   :root { --dial: 5.75rem; }
-  main { position: fixed; inset: 0; display: flex; flex-direction: column; justify-content: end; }
+  main { position: fixed; inset: 0; display: flex; flex-direction: column; }
+  .room { flex: 1; }
   .dock {
     display: grid;
     grid-template: "caption caption" 2.75rem "dial controls" auto / var(--dial) minmax(0, 1fr);
@@ -144,6 +145,11 @@ dialog p { color: var(--ink); }
 @media (width < 23.5rem) and (pointer: coarse), (height <= 430px) and (aspect-ratio >= 2) {
   .dock { grid-template: "dial caption" var(--dial) "controls controls" auto / var(--dial) minmax(0, 1fr); }
   .controls { justify-self: stretch; }
+}
+
+/* In a stubby window, that would leave the pond less than two thirds of its length. */
+@media (21rem < width < 23.5rem) and (height <= 37.5rem) and (pointer: coarse) {
+  :root { --dial: 5rem; }
 }
 
 /* A phone on its side has the dock along the bottom, or down the right if it's wide enough. */

@@ -48,6 +48,7 @@ view Page() {
       <p class="notice" role="alert">"This pond needs a browser with WebGPU."</p>
     } else {
       <Figures/>
+      <div class="room"></div>
       <div class="dock">
         <Dial
           census={@latest}

@@ -412,17 +412,13 @@ test "a leaping frog shows in the air, with his legs stretched out behind" {
 test "a phone shows the pond on its side, and a finger lands where it's put" {
   set_time_limit(8m)
   var outing = Outing()
-  (tab, canvas) = (outing.tab, css("canvas"))
-
-  // This has four pixels to a unit, so the open water at (-24, 0) is at (200, 224).
-  tab.resize(400, 640)
-  tab.finger_down(canvas, 200.0, 224.0)
-  tab.finger_up()
+  outing.resize(400, 640)
+  outing.touch(open_water)
+  outing.lift()
   outing.look()
-  expect tab.has_text(css(".caption"), "A decoy")
-  back = tab.color_at(canvas, 200.0, 224.0)
-  expect max(back.r, max(back.g, back.b)) > 150
-  expect tab.color_at(canvas, 200.0 - 19.0 * 4.0, 320.0 + 36.0 * 4.0).b > 150
+  expect outing.fit.is_turned and outing.tab.has_text(css(".caption"), "A decoy")
+  expect brightness(outing.color_at(open_water)) > 0.59
+  expect outing.color_at(vec2(36, -19)).b > 0.59
 }
 
 test "the same pond is drawn again after the GPU is lost" {

@@ -118,11 +118,12 @@ test "the marker shows where the keys point, stays in sight, and goes when the m
 
 test "in a tall window, up is still up" {
   set_time_limit(8m)
-  tab = Outing().tab
-  tab.resize(400, 640)
+  var outing = Outing()
+  tab = outing.tab
+  outing.resize(400, 640)
   for _ in 0..12 { tab.press("up") }
   tab.press("space")
-  tab.point_at(css("canvas"), 200.0, 224.0)
+  outing.point_at(open_water)
   expect tab.has_text(css(".caption"), "A decoy")
 }
 

@@ -1,8 +1,10 @@
 // Where the panels and the pond are, in windows of every size.
-import shading { Vec2, vec2 }
+import math { tau }
+import shading { Vec2, direction, vec2 }
 import test_tabs { BoundingBox, BrowserTab, css }
 import ./outing { Outing, whole_window }
 import ./page/subject { Subject }
+import ./pond/helpers { open_water_in }
 import ./pond/shore
 
 with test_tabs
@@ -83,6 +85,10 @@ test "the panels stay on the screen and off each other, from a small phone to a 
     expect tab.texts(css(".caption"))[0].size == 80
     expect_panels_fit(tab, width, height)
 
+    // A phone's caption isn't cut short by its slot, since it's still a whole number of lines.
+    lines = (tab.bounding_box(css(".caption")).height - 9.6) / 16.2
+    if min(width, height) <= 430 { expect (lines - lines.round()).abs() < 0.02 }
+
     panel = tab.bounding_box(css(".controls"))
     for button in tab.bounding_boxes(css(".controls button")) {
       if has_touch_screen { expect min(button.width, button.height) >= 44 }
@@ -157,4 +163,35 @@ test "in any larger window, the pond fills the window" {
     expect outing.fit == whole_window(width, height)
     expect_pond_in_place(edit outing)
   }
+}
+
+test "on a phone, a finger can take a caller to each end of the pond, and put a decoy anywhere" {
+  set_time_limit(8m)
+  var outing = Outing(has_touch_screen: true)
+  tab = outing.tab
+  (width, height) = each((390, 664), (780, 360))
+  outing.resize(width, height)
+  id = outing.twin.males.max_by(male => outing.twin.habitat.roster.reserve_of(male.id))?.id else 0
+  for end in [vec2(-79, 0), vec2(79, 0)] {
+    outing.touch(copy outing.twin.males[id].body.at)
+    outing.slide_to(end)
+    outing.pass_frames(2)
+    outing.lift()
+    at = copy outing.twin.males[id].body.at
+    expect at.x / end.x > 0.8 and shore.depth(at) < 5.5
+
+    outing.touch(at)
+    outing.lift()
+    expect tab.texts(css(".caption")) == [Subject.male(outing.twin.males[id]).caption(outing.twin)]
+    expect tab.count(css(".gap")) == 1 and tab.count(css(".dial .decoy")) == 0
+  }
+
+  // A decoy's ring is only a unit wide, and is red or white all the way around.
+  place = open_water_in(outing.twin)
+  outing.touch(place)
+  outing.lift()
+  outing.look()
+  decoy = outing.twin.decoys[0]
+  ring = List.filled_by(8, k => decoy.at + direction(decoy.heading + F32(k) * tau / 8) * 3.65)
+  expect (decoy.at - place).length() < 0.1 and ring.all(at => outing.color_at(at).r > 0.4)
 }

@@ -68,6 +68,13 @@ pub fn Outing.look_when(edit self, is_ready: fn(Pond) -> Bool) {
 pub fn Outing.resize(edit self, across: Int, down: Int) {
   @tab.resize(across, down)
   @fit = whole_window(across, down)
+  if min(across, down) > 430 { return }
+
+  // On a phone, the water is 161.4 by 95.4 units, and just fills its room.
+  box = @tab.bounding_box(css(".room"))
+  room = vec2(F32(box.width), F32(box.height))
+  scales = room / (if @fit.is_turned { vec2(95.4, 161.4) } else { vec2(161.4, 95.4) })
+  (@fit.middle, @fit.scale) = (room / 2, min(scales.x, scales.y))
 }
 
 pub fn Outing.point_at(edit self, at: Vec2) {
@@ -91,6 +98,17 @@ pub fn Outing.touch(edit self, at: Vec2) {
   (x, y) = @fit.pixel_of(at)
   @tab.finger_down(css("canvas"), x, y)
   @twin.press(at)
+}
+
+pub fn Outing.slide_to(edit self, at: Vec2) {
+  (x, y) = @fit.pixel_of(at)
+  @tab.finger_move(css("canvas"), x, y)
+  @twin.move_hand(at)
+}
+
+pub fn Outing.lift(edit self) {
+  @tab.finger_up()
+  @twin.release()
 }
 
 // Each channel is from 0.0 to 1.0, as the screen shows it.

@@ -22,9 +22,8 @@ import ./water
 const blurrable = Sampler { repeats: false, srgb: false, most_mipmaps: 5 }
 
 // `overlay` is drawn over everything else.
-pub fn draw(pond: Pond, scenery: Plants, overlay: [Streak], canvas: HTMLCanvasElement) {
+pub fn draw(pond: Pond, scenery: Plants, overlay: [Streak], lens: Lens, canvas: HTMLCanvasElement) {
   var frame = Frame.new(canvas)
-  lens = Lens(F32(frame.width), F32(frame.height))
   (width, height) = (max(frame.width, frame.height), min(frame.width, frame.height))
   ripples = frame.render_to_texture(width, height, transparent, sampler: blurrable, (edit pass) => {
     pass.camera = lens.camera

@@ -2,6 +2,7 @@
 import browser
 import gpu
 import graphics
+import page
 import shading { Vec2, vec2 }
 import ../draw/lens { Lens }
 import ../draw/lights
@@ -43,6 +44,18 @@ pub live can_grab =
 
 pub fn show_on(canvas: HTMLCanvasElement) { @screen = canvas }
 
+// The styles only show the room on a phone, where it's what the dock leaves for the pond.
+fn current_lens() -> Lens {
+  window = size_of("#pond") else Vec2.zero()
+  Lens(window.x, window.y, room: size_of(".room"))
+}
+
+// It's none for an element that doesn't show.
+fn size_of(selector: Str) -> Vec2? {
+  box = try page.rect(selector)
+  if box.width > 0 and box.height > 0 { vec2(F32(box.width), F32(box.height)) } else { none }
+}
+
 // A browser may take its GPU away, as after a long sleep, and then have none for a while.
 task find_gpu {
   loop {
@@ -65,20 +78,21 @@ task play {
   var last_frame = await Window.next_frame(), unspent_ms = tick_ms / 2.0
   loop {
     now = await Window.next_frame()
+    lens = current_lens()
 
     // A hidden tab gets no frames, so the gap is limited.
     if not @is_paused { unspent_ms += min(now - last_frame, 15.0 * tick_ms) }
     last_frame = now
     while unspent_ms >= tick_ms {
       @pond.step()
-      play_new_calls(Lens(F32(canvas.width), F32(canvas.height)))
+      play_new_calls(lens)
       unspent_ms -= tick_ms
     }
 
     graphics.resize_to_display(canvas, most_pixels: 3_000_000)
     lines = @listening.map(caller => lights.attention(caller.at, caller.tracked, @pond.habitat.now))
     marker = if @shows_marker and @pointer is some(at) { lights.marker(at) } else { [] }
-    scene.draw(@pond, plants, (lines else []) + marker, canvas)
+    scene.draw(@pond, plants, (lines else []) + marker, lens, canvas)
   }
 }
 
@@ -144,7 +158,7 @@ fn cancel_with(device: Device) {
 
 fn place_under(event: PointerEvent) -> Vec2 {
   size = vec2(F32(max(event.width, 1.0)), F32(max(event.height, 1.0)))
-  Lens(size.x, size.y).place_under(vec2(F32(event.x), F32(event.y)) / size)
+  current_lens().place_under(vec2(F32(event.x), F32(event.y)) / size)
 }
 
 pub fn press(event: PointerEvent) {
@@ -166,8 +180,7 @@ pub fn cancel(event: PointerEvent) { cancel_with(:pointer(event.id)) }
 
 // `way` is as the viewer sees it. The pond takes the focus, so that it gets the space bar next.
 pub fn move_marker(way: Vec2) {
-  (width, height) = Window.size()
-  at = (@pointer else Vec2.zero()) + Lens(F32(width), F32(height)).turn(way) * marker_step
+  at = (@pointer else Vec2.zero()) + current_lens().turn(way) * marker_step
   point_with(:keys, at.max(shore.half_size * -1).min(shore.half_size))
   Window.focus("pond")
 }

@@ -1,6 +1,9 @@
+import shading { Vec2, vec2 }
 import ../rules/beat { ticks_per_second }
 import ./habitat { Habitat }
+import ./pads
 import ./pond { Pond }
+import ./shore
 
 // A habitat with no pads and nobody in it.
 pub fn empty_water() -> Habitat {
@@ -21,4 +24,14 @@ pub fn run_until(edit pond: Pond, seconds: Int, is_done: fn(Pond) -> Bool) -> Bo
   }
 
   false
+}
+
+// The place that's farthest from any pad, frog or bank.
+pub fn open_water_in(pond: Pond) -> Vec2 {
+  frogs = pond.males.map(male => male.body.at) + pond.females.map(female => female.body.at)
+  grid = List.filled_by(70 * 40, k => vec2(F32(k % 70 - 35), F32(k / 70 - 20)) * 2)
+  grid.max_by(at => {
+    from_frogs = frogs.map(frog => (frog - at).length()).min() else 100
+    min(min(pads.room_at(at, pond.habitat.pads), shore.depth(at)), from_frogs)
+  }) else panic("the grid isn't empty")
 }
