@@ -92,3 +92,10 @@ test "a pad that's tapped on its way home from an eddy still gets there" {
     later => later.root == pad.root and (later.at - pad.root).length() < 2
   )
 }
+
+test "a tap on a swimming female drops no decoy" {
+  var pond = Pond(1)
+  expect run_until(edit pond, 20, now => pads.room_at(now.females[0].body.at, now.habitat.pads) > 2)
+  tap(edit pond, copy pond.females[0].body.at)
+  expect pond.decoys.is_empty()
+}
