@@ -1,5 +1,7 @@
 import shading { vec2 }
 import ../pond/helpers { run_until }
+import ../pond/pads
+import ../pond/shore
 
 fn caption_at(place: Vec2, pond: Pond) -> Text { Subject.at(place, pond)?.caption(pond) else "" }
 
@@ -34,4 +36,33 @@ test "a female's caption says whether she has a bearing" {
     now => now.females[0].errand is :seeking and now.females[0].ear.bearing is not none,
   )
   expect caption_at(pond.females[0].body.at, pond).starts_with("She's swimming")
+}
+
+// The press is up to eight units from some frog, and the frogs move on while it lasts.
+test "a tap drops a decoy just where pointing finds no frog" (
+  seed: u8,
+  taps: List<(u8, i8, i8, u8)>,
+) {
+  set_time_limit(2m)
+  var pond = Pond(seed)
+  for (which, x, y, ticks) in taps[..min(taps.size, 12)] {
+    for _ in 0..ticks / 4 { pond.step() }
+    bodies = pond.females.map(female => female.body) + pond.males.map(male => male.body)
+    swimmers = bodies.filter(body => body.footing is not :leaf)
+    at = swimmers[Int(which) % swimmers.size].at + vec2(F32(x % 32), F32(y % 32)) * 0.18
+    is_on_frog = Subject.at(at, pond) is some(:male(_) | :female(_))
+    is_in_water = shore.depth(at) > 0 and pads.room_at(at, pond.habitat.pads) >= 0.5
+    touched = pond.decoys.last_where(decoy => (decoy.at - at).length() < 4.2)?.id
+    before = pond.decoys.map(decoy => decoy.id)
+
+    pond.press(at)
+    for _ in 0..ticks % 20 { pond.step() }
+    pond.release()
+    after = pond.decoys.map(decoy => decoy.id)
+    if touched is none and is_in_water and not is_on_frog {
+      expect after.count(id => not before.has(id)) == 1
+    } else {
+      expect after == before.filter(id => id != touched)
+    }
+  }
 }
