@@ -2,9 +2,9 @@
 
 A pond at night, drawn in the browser by WebGPU. Each male frog listens to his loudest neighbors and aims his call for the longest gap between theirs. A call is a ripple whose color is its moment in a two-second round, so you can watch a jumble of colors sort itself into a few interlocking teams. Females swim toward the calls that they can make out. A male who has spent his reserve waits beside a good singer, eats fireflies, and now and then wins a female by stealth. Tadpoles keep their father's color.
 
-- **Tap the water** to drop a clockwork decoy, which steals its neighbor's moment and never gives way. Drag it, or tap it to take it out.
+- **Tap open water** to drop a clockwork decoy, which steals its neighbor's moment and never gives way. Drag it, or tap it to take it out.
 - **Drag a pad,** or **hold the water** to stir an eddy that gathers the pads. Crowded frogs change teams, or hop away.
-- **Point at a frog** to see whom he tracks, and on the dial, the gap that he aims for.
+- **Point at a frog, or tap it,** to read what it's doing. A caller shows whom he tracks, and on the dial, the gap that he aims for.
 - **Choose how many neighbors** each frog tracks. One usually makes two teams, two make three, and four make about four.
 - **Or use the keys.** The arrows point with a marker, and the space bar taps, drags or holds there.
 - **Turn on the sound,** in which each part of the round has its own note, so teammates mostly sing in unison. `?` lists the keys.
@@ -20,7 +20,6 @@ stet test     # runs the tests, which take a few minutes, since some draw on a G
 The brief doesn't settle these. The figures are from an hour of undisturbed ponds.
 
 - **May a passing male land on a caller?** He does about once a minute, and more often among decoys. He can't call there and soon hops on, but the pad briefly shows two frogs. He could aim his hops at open water instead.
-- **Should tapping a swimming frog describe it?** It drops a decoy, as any tap on the water does. So on a touch screen it takes a long press to read about a female or a silent male, and that stirs an eddy.
 
 ## The rules, and what's proved
 
@@ -47,7 +46,7 @@ These are proved for every input. Those that say "always" are proved of the whol
    - Only a silent male catches a firefly, and no catch is swallowed twice.
    - *Where it stops:* that a meal is twelve units, that the firefly was within reach, and that it's gone afterward are only tested. A male's first reserve is random.
 
-It's also proved that the viewer's hand gives a pad a new home only by dragging it.
+It's also proved that the viewer's hand gives a pad a new home only by dragging it, and that **a tap on a frog never drops a decoy,** however the frog or the hand moves during the press. Finding which frog is there is only tested.
 
 Two things are only checked as it runs, and would panic: that a male whom a female lets go was clasping her, and that a female on a visit has a bearing.
 
@@ -71,6 +70,7 @@ The tests check the notes' pitches and that the page runs with its sound on, but
 - A decoy is a toy, so it has no reserve and holds no pad. It's louder than any frog, and a sixth replaces the oldest.
 - A male holds a pad from the moment that he sets off for it.
 - Eggs have the color that their father wore when he was chosen.
+- A press is on a frog if pointing there would describe that frog as the press begins. A tap on a decoy takes it out even then, and dragging and holding work wherever they begin.
 - A press ends a pause, and a pause ends a press. Holding a key runs its command once, and only the arrows repeat.
 - Every visit begins with the same pond, and `N` goes to another. A tall window shows it on its side.
 - The title, figures, dial, caption and buttons stay on the screen and off each other in any window from 320 by 568 up, either way round. On a touch screen, each button is at least 44 pixels each way.

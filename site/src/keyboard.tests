@@ -3,6 +3,7 @@ import shading { Rgb, Vec2, direction, vec2 }
 import test_tabs { css }
 import ./outing { Outing, is_leaf }
 import ./page/subject { Subject }
+import ./pond/helpers { swimmers_in_the_open }
 
 with test_tabs
 
@@ -74,6 +75,16 @@ test "the keys can point at a caller, and drag his pad" {
   twin = typist.outing.twin
   expect (twin.males[0].body.at - open_water).length() < 2
   expect typist.sees(Subject.male(twin.males[0]).caption(twin))
+}
+
+test "the space bar on a swimming frog describes him, and drops no decoy" {
+  set_time_limit(8m)
+  var typist = Typist { outing: Outing() }
+  typist.outing.look_when(pond => not swimmers_in_the_open(pond).is_empty())
+  typist.point_near(copy swimmers_in_the_open(typist.outing.twin)[0].body.at)
+  typist.press()
+  typist.release()
+  expect typist.sees("He keeps silent") and typist.outing.tab.count(css(".dial .decoy")) == 0
 }
 
 test "holding the space bar stirs one eddy, however often the key repeats" {

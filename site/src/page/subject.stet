@@ -1,23 +1,26 @@
 // Whatever the pointer is on, and a sentence about what it's doing.
 import shading { Vec2 }
 import ../pond/females { Female }
+import ../pond/hand { Frog }
 import ../pond/males { Male }
-import ../pond/pond { Pond }
+import ../pond/pond { Pond, reach }
 import ../pond/song { phases }
 import ../rules/beat { Gap }
 import ../rules/roster { Call }
 
-const reach: F32 = 4.2
-
 pub type Subject = male(Male) | female(Female) | decoy
 
 pub fn Subject.at(place: Vec2, pond: Pond) -> Subject? {
-  var all = List<(Vec2, Subject)>()
-  for male in pond.males { all.push((male.body.at, :male(male))) }
-  for female in pond.females { all.push((female.body.at, :female(female))) }
-  for decoy in pond.decoys { all.push((decoy.at, :decoy)) }
-  (at, nearest) = try all.min_by(((at, _)) => (at - place).length())
-  if (at - place).length() < reach { nearest } else { none }
+  if pond.frog_at(place) is some(frog) { return Subject.of(frog, pond) }
+  if pond.decoys.any(decoy => (decoy.at - place).length() < reach) { :decoy } else { none }
+}
+
+// It's none for a female who has left.
+pub fn Subject.of(frog: Frog, pond: Pond) -> Subject? {
+  match frog {
+    :male(id) => :male(pond.males[id])
+    :female(arrived) => :female(try pond.females.first_where(female => female.arrived == arrived))
+  }
 }
 
 // What a caller is listening to, and the gap that he hears in it.

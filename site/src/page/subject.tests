@@ -54,6 +54,9 @@ test "a tap drops a decoy just where pointing finds no frog" (
     is_in_water = shore.depth(at) > 0 and pads.room_at(at, pond.habitat.pads) >= 0.5
     touched = pond.decoys.last_where(decoy => (decoy.at - at).length() < 4.2)?.id
     before = pond.decoys.map(decoy => decoy.id)
+    if touched is none {
+      expect is_on_frog == bodies.any(body => (body.at - at).length() < 4.2)
+    }
 
     pond.press(at)
     for _ in 0..ticks % 20 { pond.step() }

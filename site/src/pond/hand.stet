@@ -1,7 +1,7 @@
 // The viewer's hand, from a press until it lets go. It drags a pad or a decoy, and if it's held in
 // open water it stirs up an eddy that draws the pads together.
 import shading { Vec2, saturate, smoothstep }
-import ../rules/roster { PadId }
+import ../rules/roster { MaleId, PadId }
 import ./decoys { Decoy, decoy_radius }
 import ./pads { Pad }
 import ./shore
@@ -13,30 +13,36 @@ pub const eddy_reach: F32 = 38
 
 pub type Grip = pad(PadId) | decoy(Int) | water
 
-// `offset` goes from the hand to the middle of what it holds.
+// No two females arrive at the same tick.
+pub type Frog = male(MaleId) | female(arrived: Size)
+
+// `frog` is the one that the press began on. `offset` goes from the hand to the middle of what it
+// holds.
 pub type Hand {
   pub readonly grip: Grip,
   pub readonly at: Vec2,
+  pub readonly frog: Frog?,
   pressed_at: Vec2,
   offset: Vec2 = Vec2.zero(),
   ticks: Size = 0,
   has_strayed: Bool = false,
 }
 
-pub fn Hand.new(at: Vec2, pads: [Pad], decoys: [Decoy]) -> Hand {
+pub fn Hand.new(at: Vec2, pads: [Pad], decoys: [Decoy], frog: Frog? = none) -> Hand {
+  empty = Hand { grip: :water, at, frog, pressed_at: at }
   for decoy in reverse decoys {
     if (decoy.at - at).length() < decoy_radius {
-      return Hand { grip: :decoy(decoy.id), at, pressed_at: at, offset: decoy.at - at }
+      return Hand { ..empty, grip: :decoy(decoy.id), offset: decoy.at - at }
     }
   }
 
   for id, pad in pads {
     if (pad.at - at).length() < pad.radius + 0.5 {
-      return Hand { grip: :pad(id), at, pressed_at: at, offset: pad.at - at }
+      return Hand { ..empty, grip: :pad(id), offset: pad.at - at }
     }
   }
 
-  Hand { grip: :water, at, pressed_at: at }
+  empty
 }
 
 pub fn Hand.move_to(edit self, at: Vec2) {

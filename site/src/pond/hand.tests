@@ -30,8 +30,8 @@ test "a tap on the water drops a decoy, and a tap on the decoy takes it out" {
 
 test "a decoy that's dropped at the water's edge is afloat at once" {
   var pond = Pond(0)
-  tap(edit pond, vec2(69, 5))
-  expect shore.depth(vec2(69, 5)) < 3 and shore.depth(pond.decoys[0].at) > 4
+  tap(edit pond, vec2(69, 12))
+  expect shore.depth(vec2(69, 12)) < 3 and shore.depth(pond.decoys[0].at) > 4
 }
 
 test "a tap on a pad or on the bank, a long press and a canceled touch drop nothing" {
@@ -97,5 +97,23 @@ test "a tap on a swimming female drops no decoy" {
   var pond = Pond(1)
   expect run_until(edit pond, 20, now => pads.room_at(now.females[0].body.at, now.habitat.pads) > 2)
   tap(edit pond, copy pond.females[0].body.at)
+  expect pond.decoys.is_empty()
+}
+
+// Where a female is who's visiting the first decoy.
+fn visitor(pond: Pond) -> Vec2? {
+  pond.females.first_where(
+    female => female.errand is :visiting(_) and female.ear.bearing?.call.voice == :decoy(0)
+  )?.body.at
+}
+
+test "a tap takes out a decoy that a female is visiting, even where she's the nearer" {
+  var pond = Pond(1)
+  pond.drop_decoy(open_water)
+  expect run_until(edit pond, 300, now => visitor(now) is not none)
+  her = visitor(pond) else panic("one was found")
+  between = her.mix(pond.decoys[0].at, 0.49)
+  expect pond.frog_at(between) is some(:female(_))
+  tap(edit pond, between)
   expect pond.decoys.is_empty()
 }

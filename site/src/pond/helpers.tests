@@ -1,6 +1,7 @@
 import shading { Vec2, vec2 }
 import ../rules/beat { ticks_per_second }
 import ./habitat { Habitat }
+import ./males { Male }
 import ./pads
 import ./pond { Pond }
 import ./shore
@@ -34,4 +35,11 @@ pub fn open_water_in(pond: Pond) -> Vec2 {
     from_frogs = frogs.map(frog => (frog - at).length()).min() else 100
     min(min(pads.room_at(at, pond.habitat.pads), shore.depth(at)), from_frogs)
   }) else panic("the grid isn't empty")
+}
+
+// The silent males who are far enough from any pad that a press near one isn't on the pad.
+pub fn swimmers_in_the_open(pond: Pond) -> List<Male> {
+  pond.males.filter(
+    male => male.role is :waiting(_) and pads.room_at(male.body.at, pond.habitat.pads) > 2
+  )
 }

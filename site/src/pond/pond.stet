@@ -7,13 +7,16 @@ import ./decoys { Decoy }
 import ./females { Female }
 import ./fireflies { Firefly }
 import ./habitat { Attention, Habitat, last_heard }
-import ./hand { Hand }
+import ./hand { Frog, Hand }
 import ./males { Male }
 import ./shore
 
 const most_decoys = 5
 const most_females = 6
 const ticks_between_females = 330
+
+// How near the viewer has to point to a frog or a decoy.
+pub const reach: F32 = 4.2
 
 pub type Pond {
   pub readonly habitat: Habitat,
@@ -52,6 +55,9 @@ pub type Pond {
     identical(@habitat.roster, old @habitat.roster) and @habitat.air == old @habitat.air
   }
 
+  // A press stays on the frog that it began on, wherever the frog or the hand goes.
+  claim every method except [press] { @hand is none or @hand?.frog == old @hand?.frog }
+
 // The same seed always gives the same night.
 pub fn Pond.new(seed: Int) -> Pond {
   var habitat = Habitat(seed), males = List<Male>()
@@ -89,7 +95,21 @@ pub fn Pond.pester_best_singer(edit self) {
 
 pub fn Pond.clear_decoys(edit self) { @decoys.clear() }
 
-pub fn Pond.press(edit self, at: Vec2) { @hand = Hand(at, @habitat.pads, @decoys) }
+// The nearest frog that's within reach, unless a decoy is nearer.
+pub fn Pond.frog_at(self, place: Vec2) -> Frog? {
+  var all = List<(Vec2, Frog?)>()
+  for male in @males { all.push((male.body.at, Frog.male(male.id))) }
+  for female in @females { all.push((female.body.at, Frog.female(female.arrived))) }
+  for decoy in @decoys { all.push((decoy.at, none)) }
+  (at, nearest) = try all.min_by(((at, _)) => (at - place).length())
+  if (at - place).length() < reach { nearest } else { none }
+}
+
+pub fn Pond.press(edit self, at: Vec2) {
+  claim @hand is some(hand) and hand.frog == old @frog_at(at)
+
+  @hand = Hand(at, @habitat.pads, @decoys, frog: @frog_at(at))
+}
 
 pub fn Pond.move_hand(edit self, at: Vec2) {
   if edit @hand is some(hand) { hand.move_to(at) }
@@ -97,10 +117,15 @@ pub fn Pond.move_hand(edit self, at: Vec2) {
 
 // A tap on open water drops a decoy, and a tap on a decoy takes it out.
 pub fn Pond.release(edit self) {
+  // A tap on a frog never drops a decoy.
+  claim if old @hand?.frog is not none {
+    every decoy in @decoys { (old @decoys).any(earlier => earlier.id == decoy.id) }
+  }
+
   hand = @hand.take() else return
   if not hand.is_tap() { return }
   match hand.grip {
-    :water => if shore.depth(hand.at) > 0 { @drop_decoy(hand.at) }
+    :water => if hand.frog is none and shore.depth(hand.at) > 0 { @drop_decoy(hand.at) }
     :decoy(id) => @decoys.retain(decoy => decoy.id != id)
     :pad(_) => {}
   }
