@@ -55,7 +55,7 @@ Two things are only checked as it runs, and would panic: that a male whom a fema
 - **Where each proof stops,** as above, and the exact formula for loudness. A referee, in site/src/pond/referee.tests, watches whole ponds under random gestures. He keeps his own record of the calls, and checks each aim, call and bearing against it, and the color of each clutch. The same tests check on each tick that a caller sits on his own pad, and that each reserve is exactly right.
 - **That teams form.** In one layout in ten or twenty, a few frogs chase each other around and never settle, since listening isn't always mutual. And in a whole pond someone is always arriving or leaving.
 - **The frogs' lives:** giving way to a decoy, hopping from a crowd, waiting beside a singer, eating, pairing and hatching. The chorus lasts through ten minutes left alone, and through five of heaped pads and decoys.
-- **The picture and the page.** site/src/app.tests opens it on a GPU, looks for each kind of thing in the picture, and reads the figures, the dial and a caption. site/src/keyboard.tests makes each gesture by the keys. site/src/layout.tests measures the panels and the pond in 52 windows, with a mouse and on a touch screen.
+- **The picture and the page.** site/src/app.tests opens it on a GPU, looks for each kind of thing in the picture, and reads the figures, the dial and a caption. site/src/keyboard.tests makes each gesture by the keys, and site/src/tapping.tests follows tapped frogs. site/src/layout.tests measures the panels and the pond in 52 windows, with a mouse and on a touch screen.
 
 The tests check the notes' pitches and that the page runs with its sound on, but nobody has listened to it. It has only been drawn on Chromium's software GPU, so its frame rate on a real one is unmeasured.
 
@@ -71,6 +71,7 @@ The tests check the notes' pitches and that the page runs with its sound on, but
 - A male holds a pad from the moment that he sets off for it.
 - Eggs have the color that their father wore when he was chosen.
 - A press is on a frog if pointing there would describe that frog as the press begins. A tap on a decoy takes it out even then, and dragging and holding work wherever they begin.
+- After a finger's tap on a frog, the caption and a faint ring stay with that frog, and so do the lines and the dial's gap while he's calling. That lasts until the viewer next points at or presses the pond, goes to another pond, or the frog leaves. A pen counts as a mouse.
 - A press ends a pause, and a pause ends a press. Holding a key runs its command once, and only the arrows repeat.
 - Every visit begins with the same pond, and `N` goes to another. A tall window shows it on its side.
 - The title, figures, dial, caption and buttons stay on the screen and off each other in any window from 320 by 568 up, either way round. On a touch screen, each button is at least 44 pixels each way.

@@ -1,7 +1,7 @@
 // Whatever a mouse can do to the pond or find out about it, a keyboard can too.
-import shading { Rgb, Vec2, direction, vec2 }
+import shading { Vec2, direction, vec2 }
 import test_tabs { css }
-import ./outing { Outing, is_leaf }
+import ./outing { Outing, is_leaf, whiteness }
 import ./page/subject { Subject }
 import ./pond/helpers { swimmers_in_the_open }
 
@@ -109,9 +109,6 @@ test "holding the space bar stirs one eddy, however often the key repeats" {
 
   expect moved >= 2 and typist.outing.tab.count(css(".dial .decoy")) == 0
 }
-
-// A passing ripple is bright too, but not in every channel.
-fn whiteness(color: Rgb) -> F32 { min(color.r, min(color.g, color.b)) }
 
 test "the marker shows where the keys point, stays in sight, and goes when the mouse moves" {
   set_time_limit(8m)

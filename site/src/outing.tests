@@ -120,6 +120,9 @@ pub fn Outing.color_at(self, at: Vec2) -> Rgb {
 
 pub fn brightness(color: Rgb) -> F32 { max(color.r, max(color.g, color.b)) }
 
+// A passing ripple is bright too, but not in every channel.
+pub fn whiteness(color: Rgb) -> F32 { min(color.r, min(color.g, color.b)) }
+
 pub fn is_leaf(color: Rgb) -> Bool { 0.1 < color.g < 0.4 and color.g > max(color.r, color.b) }
 
 // Whether a color on the screen is bright, and has about the hue of this light.

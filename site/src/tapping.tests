@@ -1,23 +1,55 @@
 // What the page does when a frog is tapped.
+import math { tau }
+import shading { Vec2, direction, vec2 }
 import test_tabs { css }
 import ./draw/eddy
-import ./outing { Outing }
-import ./pond/helpers { swimmers_in_the_open }
+import ./outing { Outing, brightness, whiteness }
+import ./page/subject { Subject }
+import ./pond/females { Female }
+import ./pond/habitat { place_of }
+import ./pond/helpers { open_water_in, run_for, swimmers_in_the_open }
 import ./pond/pads { room_at }
+import ./pond/pond { Pond }
 
 with test_tabs
+
+fn on_a_phone() -> Outing {
+  var outing = Outing(has_touch_screen: true)
+  outing.resize(430, 932)
+  outing
+}
+
+fn tap(edit outing: Outing, at: Vec2) {
+  outing.touch(at)
+  outing.lift()
+}
+
+// The caption, unless it has gone back to the invitation.
+fn caption(outing: Outing) -> Text? { copy outing.tab.texts(css(".caption:not(.spare)")).first() }
+
+// A ripple or a petal may be as pale in places, but not all the way around.
+fn has_ring(outing: Outing, middle: Vec2) -> Bool {
+  List
+    .filled_by(8, k => middle + direction(F32(k) * tau / 8) * 5.4)
+    .all(at => whiteness(outing.color_at(at)) > 0.3)
+}
 
 test "a click on a swimming frog describes him and drops nothing, and holding there stirs an eddy" {
   set_time_limit(8m)
   var outing = Outing()
   tab = outing.tab
   outing.look_when(pond => not swimmers_in_the_open(pond).is_empty())
-  at = copy swimmers_in_the_open(outing.twin)[0].body.at
+  id = swimmers_in_the_open(outing.twin)[0].id
+  at = copy outing.twin.males[id].body.at
   outing.press(at)
   outing.release()
   expect tab.has_text(css(".caption"), "He keeps silent") and tab.count(css(".dial .decoy")) == 0
 
-  outing.press(at)
+  // A mouse can follow him for itself.
+  outing.look()
+  expect not has_ring(outing, outing.twin.males[id].body.at)
+
+  outing.press(copy outing.twin.males[id].body.at)
   outing.pass_frames(3)
   outing.look()
   hand = outing.twin.hand else panic("it's pressed")
@@ -25,4 +57,114 @@ test "a click on a swimming frog describes him and drops nothing, and holding th
     .filter(fleck => fleck.color.b > 0.35 and room_at(fleck.from, outing.twin.habitat.pads) > 2)
   expect hand.frog is not none and flecks.size >= 8
   expect flecks[..8].count(fleck => outing.color_at(fleck.from.mix(fleck.to, 0.5)).g > 0.35) >= 6
+}
+
+// A female who's out in the open with a bearing, and will be well away from there in three seconds.
+fn setting_out(pond: Pond) -> Female? {
+  pond.females.first_where(female => {
+    is_swimming = female.errand is :seeking and female.ear.bearing is not none
+    if not is_swimming or room_at(female.body.at, pond.habitat.pads) < 1 { return false }
+    var later = copy pond
+    run_for(edit later, 3)
+    later.females.any(
+      her => her.arrived == female.arrived and (her.body.at - female.body.at).length() > 7
+    )
+  })
+}
+
+test "after a finger's tap, the caption and a ring stay with a female until she has left" {
+  set_time_limit(8m)
+  var outing = on_a_phone()
+  outing.look_when(pond => setting_out(pond) is not none)
+  tapped = copy setting_out(outing.twin) else panic("one was found")
+  tap(edit outing, tapped.body.at)
+  expect outing.tab.count(css(".dial .decoy")) == 0
+  expect caption(outing) == "She's swimming toward the loudest call that stood clear."
+
+  outing.pass_frames(11)
+  outing.look()
+  var her = copy outing.twin.females.first_where(female => female.arrived == tapped.arrived)
+    else panic("she's still searching")
+  expect (her.body.at - tapped.body.at).length() > 4.2
+  expect has_ring(outing, her.body.at) and not has_ring(outing, tapped.body.at)
+
+  var captions = Set<Text>()
+  while outing.twin.females.first_where(female => female.arrived == tapped.arrived) is some(later) {
+    her = later
+    expect caption(outing) == Subject.female(her).caption(outing.twin)
+    captions.add(caption(outing) else "")
+    outing.pass_frames(3)
+  }
+
+  outing.look()
+  expect captions.size >= 4 and caption(outing) is none and not has_ring(outing, her.body.at)
+}
+
+test "a finger's tap on a silent male gives his reserve, and one on open water ends that" {
+  set_time_limit(8m)
+  var outing = on_a_phone()
+  outing.look_when(pond => not swimmers_in_the_open(pond).is_empty())
+  id = swimmers_in_the_open(outing.twin)[0].id
+  tap(edit outing, copy outing.twin.males[id].body.at)
+  outing.look()
+  reserve = outing.twin.habitat.roster.reserve_of(id)
+  expect outing.tab.has_text(css(".caption"), "He has saved up {reserve} calls.")
+  expect has_ring(outing, outing.twin.males[id].body.at)
+
+  tap(edit outing, open_water_in(outing.twin))
+  outing.look()
+  expect outing.tab.count(css(".dial .decoy")) == 1
+  expect not has_ring(outing, outing.twin.males[id].body.at)
+}
+
+test "the lines and the gap follow a tapped male to his next pad, and show only while he calls" {
+  set_time_limit(8m)
+  var outing = on_a_phone()
+  tab = outing.tab
+  id = 0
+  start = copy outing.twin.males[id].body.at
+  tap(edit outing, start)
+  expect tab.count(css(".gap")) == 1
+
+  // A decoy that's dropped by its button doesn't end it.
+  tab.tap("Drop a decoy by the best singer")
+  outing.twin.pester_best_singer()
+  outing.look_when(pond => pond.males[id].role is not :calling)
+  expect caption(outing) == Subject.male(outing.twin.males[id]).caption(outing.twin)
+  expect tab.count(css(".gap")) == 0
+
+  outing.look_when(pond => pond.males[id].role is :calling)
+  male = outing.twin.males[id]
+  expect (male.body.at - start).length() > 8 and has_ring(outing, male.body.at)
+  expect tab.count(css(".gap")) == 1
+  for call in male.song.neighbors(male.body.at, outing.twin.habitat).tracked {
+    expect brightness(outing.color_at(male.body.at.mix(place_of(call.at), 0.5))) > 0.6
+  }
+}
+
+test "pointing with the mouse or the keys, a press, and another pond each let the frog go" {
+  set_time_limit(8m)
+  var outing = on_a_phone()
+  tab = outing.tab
+  for ending in ["mouse", "arrow", "hold", "pond"] {
+    tap(edit outing, copy outing.twin.males[0].body.at)
+    outing.look()
+    expect has_ring(outing, outing.twin.males[0].body.at)
+    match ending {
+      "mouse" => outing.point_at(vec2(-24, 0))
+      "arrow" => tab.press("left")
+      "hold" => {
+        outing.touch(copy outing.twin.males[0].body.at)
+        outing.pass_frames(2)
+        outing.lift()
+      }
+      else => {
+        tab.press("n")
+        outing.twin = Pond(2)
+      }
+    }
+
+    outing.look()
+    expect not has_ring(outing, outing.twin.males[0].body.at)
+  }
 }

@@ -59,6 +59,11 @@ pub fn marker(at: Vec2) -> List<Streak> {
   })
 }
 
+// A faint ring shows which frog the caption is following.
+pub fn ring(at: Vec2) -> Streak {
+  Streak { from: at, to: at, radius: 0.16, color: white * 0.25, orbit: 5.4 }
+}
+
 // Gray sparks circle her head after a call that she couldn't make out.
 fn add_muddle(edit streaks: List<Streak>, female: Female, now: Size) {
   muddled_at = female.ear.muddled_at else return

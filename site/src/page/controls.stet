@@ -116,7 +116,7 @@ view Help() {
     </p>
     <p>
       "A decoy steals its neighbor's moment and never gives way. Crowd the pads, and frogs will "
-      "hop off in search of quiet. Point at any frog to see what it's doing."
+      "hop off in search of quiet. Point at any frog, or tap it, to see what it's doing."
     </p>
     <p>
       "The arrow keys point with a marker, and the space bar presses there. Hold it down to drag a "

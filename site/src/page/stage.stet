@@ -8,8 +8,9 @@ import ../draw/lens { Lens }
 import ../draw/lights
 import ../draw/plants { Plants }
 import ../draw/scene
+import ../draw/streak { Streak }
 import ../pond/habitat { Attention, place_of }
-import ../pond/hand { Hand }
+import ../pond/hand { Frog, Hand }
 import ../pond/pond { Pond }
 import ../pond/shore
 import ../rules/beat
@@ -36,7 +37,14 @@ var pressing: Device? = none
 var pointer: Vec2? = none
 var shows_marker = false
 
-pub live pointed_at: Subject? = if @pointer is some(at) { Subject.at(at, @pond) } else { none }
+// A finger can't follow a swimmer, so the frog that it taps stands in for what it points at.
+var followed: Frog? = none
+
+pub live pointed_at: Subject? = match (@followed, @pointer) {
+  (some(frog), _) => Subject.of(frog, @pond)
+  (none, some(at)) => Subject.at(at, @pond)
+  (none, none) => none
+}
 pub live listening = @pointed_at?.listening(@pond)
 
 pub live can_grab =
@@ -90,10 +98,20 @@ task play {
     }
 
     graphics.resize_to_display(canvas, most_pixels: 3_000_000)
-    lines = @listening.map(caller => lights.attention(caller.at, caller.tracked, @pond.habitat.now))
-    marker = if @shows_marker and @pointer is some(at) { lights.marker(at) } else { [] }
-    scene.draw(@pond, plants, (lines else []) + marker, lens, canvas)
+    scene.draw(@pond, plants, overlay(), lens, canvas)
   }
+}
+
+// What shows where the viewer is pointing.
+fn overlay() -> List<Streak> {
+  now = @pond.habitat.now
+  var streaks = @listening.map(caller => lights.attention(caller.at, caller.tracked, now)) else []
+  if @shows_marker and @pointer is some(at) { streaks.append(lights.marker(at)) }
+  if @followed is not none and @pointed_at?.frog_place() is some(at) {
+    streaks.push(lights.ring(at))
+  }
+
+  streaks
 }
 
 fn play_new_calls(lens: Lens) {
@@ -120,7 +138,7 @@ pub fn toggle_pause() {
 pub fn go_to_another_pond() {
   attention = @pond.habitat.attention
   @seed += 1
-  @pond = Pond(@seed)
+  (@pond, @followed) = (Pond(@seed), none)
   @pond.set_attention(attention)
 }
 
@@ -130,7 +148,7 @@ fn is_ignored(device: Device) -> Bool { @pressing is some(other) and other != de
 
 fn point_with(device: Device, at: Vec2) {
   if is_ignored(device) { return }
-  (@pointer, @shows_marker) = (at, device is :keys)
+  (@pointer, @shows_marker, @followed) = (at, device is :keys, none)
   @pond.move_hand(at)
 }
 
@@ -142,9 +160,10 @@ fn press_with(device: Device, at: Vec2) {
   @pond.press(at)
 }
 
-fn release_with(device: Device) {
+fn release_with(device: Device, is_finger: Bool = false) {
   if @pressing != device { return }
   @pressing = none
+  if is_finger and @pond.hand is some(hand) and hand.is_tap() { @followed = hand.frog }
   @pond.release()
 }
 
@@ -172,7 +191,7 @@ pub fn leave(event: PointerEvent) {
   if not event.touch and not @shows_marker { @pointer = none }
 }
 
-pub fn release(event: PointerEvent) { release_with(:pointer(event.id)) }
+pub fn release(event: PointerEvent) { release_with(:pointer(event.id), is_finger: event.touch) }
 
 pub fn cancel(event: PointerEvent) { cancel_with(:pointer(event.id)) }
 

@@ -23,6 +23,14 @@ pub fn Subject.of(frog: Frog, pond: Pond) -> Subject? {
   }
 }
 
+pub fn Subject.frog_place(self) -> Vec2? {
+  match self {
+    :male(male) => male.body.at
+    :female(female) => female.body.at
+    :decoy => none
+  }
+}
+
 // What a caller is listening to, and the gap that he hears in it.
 pub data Listening { at: Vec2, tracked: List<Call>, gap: Gap? }
 
