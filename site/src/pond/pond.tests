@@ -126,3 +126,22 @@ test "in a changing pond, frogs aim by their loudest neighbors, late ones and de
   expect seen.aims > 400 and seen.newcomers > 20 and seen.bearings > 40
   expect seen.tracked_decoys > 100 and seen.late_neighbors > 5 and seen.clutches > 5
 }
+
+test "in ten minutes of the first pond, no frog sits on a pad where another is calling" {
+  set_time_limit(4m)
+  var pond = Pond(1), sightings = 0
+  is_pestered = each(false, true)
+  for tick in 0..600 * 60 {
+    if is_pestered and tick % 600 == 0 { pond.pester_best_singer() }
+    pond.step()
+    sitters = pond.males.filter(male => male.body.footing is :leaf)
+    for caller in pond.males.filter(male => male.role is :calling) {
+      pad = pond.habitat.pads[pond.habitat.roster.pad_of(caller.id) else panic("he holds one")]
+      sightings += sitters.count(
+        male => male.id != caller.id and (male.body.at - pad.at).length() < pad.radius
+      )
+    }
+  }
+
+  expect sightings == 0
+}
