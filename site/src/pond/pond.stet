@@ -2,6 +2,7 @@
 import shading { Vec2 }
 import ../rules/beat { period }
 import ../rules/roster { full_reserve, male_count }
+import ./body { Body }
 import ./brood { Young }
 import ./decoys { Decoy }
 import ./females { Female }
@@ -43,6 +44,12 @@ pub type Pond {
   // Those two follow from this.
   claim males.are_in_order(@males, @habitat, @habitat.now + 1)
 
+  // Nobody sits on a pad where another is calling. A caller only ever sits on his own.
+  claim every male in @males {
+    male.role is :calling or not intrudes(male.body, @males, @habitat)
+  }
+  claim every female in @females { not intrudes(female.body, @males, @habitat) }
+
   // A decoy calls at its own moment in every round, and its voice is one that nobody else has had.
   claim decoys.are_in_order(@decoys, @habitat, @habitat.now + 1)
   claim every decoy in @decoys { decoy.id < @next_decoy_id }
@@ -57,6 +64,15 @@ pub type Pond {
 
   // A press stays on the frog that it began on, wherever the frog or the hand goes.
   claim every method except [press] { @hand is none or @hand?.frog == old @hand?.frog }
+
+spec fn intrudes(body: Body, frogs: [Male], habitat: Habitat) -> Bool {
+  body.footing is :leaf and any male in frogs {
+    male.role is :calling
+      and habitat.roster.pad_of(male.id) is some(id)
+      and habitat.pads.get(id) is some(pad)
+      and (pad.at - body.at).length() < pad.radius
+  }
+}
 
 // The same seed always gives the same night.
 pub fn Pond.new(seed: Int) -> Pond {

@@ -123,7 +123,7 @@ test "in a changing pond, frogs aim by their loudest neighbors, late ones and de
   }
 
   seen = referee.seen
-  expect seen.aims > 400 and seen.newcomers > 20 and seen.bearings > 40
+  expect seen.aims > 400 and seen.newcomers > 20 and seen.bearings > 40 and seen.hops > 40
   expect seen.tracked_decoys > 100 and seen.late_neighbors > 5 and seen.clutches > 5
 }
 

@@ -6,6 +6,7 @@ import ./females { Female }
 import ./habitat { spot_of }
 import ./males { Male }
 import ./pond { Pond }
+import ./shore
 
 // How often he has seen each thing, so that a test can tell that it came up.
 pub data Seen {
@@ -15,6 +16,7 @@ pub data Seen {
   late_neighbors: Int = 0,
   bearings: Int = 0,
   clutches: Int = 0,
+  hops: Int = 0,
 }
 
 // `plans` has the tick that each caller chose for his next call, as he landed or made his last.
@@ -52,6 +54,11 @@ pub fn Referee.step(edit self, edit pond: Pond) {
     call = calls.first_where(call => call.voice == :male(id))
     @check_timing(males[id], male, call is not none, pond)
     @check_fatherhood(males[id], male, pond)
+    @check_hop(males, male, pond)
+    if male.body.footing is :leaf {
+      expect callers_under(male.body.at, pond).all(other => other == id)
+    }
+
     if call is some(made) {
       expect made.at == spot_of(male.body.at) and made.power == male.song.power
       @log.push(made)
@@ -60,6 +67,7 @@ pub fn Referee.step(edit self, edit pond: Pond) {
 
   expect @log.count(call => call.start == now) == calls.size
   for female in pond.females {
+    if female.body.footing is :leaf { expect callers_under(female.body.at, pond).is_empty() }
     before = females.first_where(other => other.arrived == female.arrived) else continue
     @check_bearing(before, female, now)
   }
@@ -119,6 +127,23 @@ fn Referee.fair_aims(edit self, male: Male, at: Vec2, pond: Pond) -> List<Int> {
   }
 
   aims
+}
+
+// Who's calling from a pad that covers this place.
+fn callers_under(at: Vec2, pond: Pond) -> List<Int> {
+  pond.males.filter_map(male => {
+    pad = pond.habitat.pads[try pond.habitat.roster.pad_of(male.id)]
+    if male.role is :calling and (pad.at - at).length() < pad.radius { Int(male.id) } else { none }
+  })
+}
+
+// A male on his way aims neither at the bank nor at a pad where somebody was already calling.
+fn Referee.check_hop(edit self, before: [Male], male: Male, pond: Pond) {
+  :air(leap) = male.body.footing else return
+  if male.role is not :moving or leap.ticks > 0 { return }
+  @seen.hops += 1
+  expect shore.depth(leap.to) > 0
+  expect callers_under(leap.to, pond).all(id => before[id].role is not :calling)
 }
 
 // When a female lets him go, she has just laid eggs of the color that he wore when she took him.
