@@ -15,12 +15,6 @@ stet prove    # proves the claims
 stet test     # runs the tests, which take a few minutes, since some draw on a GPU in software
 ```
 
-## Open questions
-
-The brief doesn't settle these. The figures are from an hour of undisturbed ponds.
-
-- **May a passing male land on a caller?** He does about once a minute, and more often among decoys. He can't call there and soon hops on, but the pad briefly shows two frogs. He could aim his hops at open water instead.
-
 ## The rules, and what's proved
 
 These are proved for every input. Those that say "always" are proved of the whole pond, after any ticks and gestures. Each of the others is proved of the function that does that job. A proof says nothing about a call that panics.
@@ -39,7 +33,8 @@ These are proved for every input. Those that say "always" are proved of the whol
 3. **Each pad holds one caller.**
    - No two males ever hold the same pad, and a male who holds none can't call.
    - A male always holds one just while he's calling or on his way to it.
-   - *Where it stops:* that his body is on the pad that he holds is only tested.
+   - It always holds that no frog but a caller sits on a pad where someone is calling. Slipping off one changes nothing about any caller.
+   - *Where it stops:* that a caller's body is on the pad that he holds, and on no other caller's, is only tested. So are how a passing male aims his hops, and that he gets there.
 4. **Every call costs one unit of his reserve.**
    - At each tick, a reserve always falls by one if a call of his begins, rises by a meal for each firefly that he swallows until it's full, and changes in no other way. It's never below zero, and the viewer can't touch it.
    - He can call just when he has a pad and a unit, and a call can't be kept and sounded again.
@@ -52,7 +47,7 @@ Two things are only checked as it runs, and would panic: that a male whom a fema
 
 ## What's only tested
 
-- **Where each proof stops,** as above, and the exact formula for loudness. A referee, in site/src/pond/referee.tests, watches whole ponds under random gestures. He keeps his own record of the calls, and checks each aim, call and bearing against it, and the color of each clutch. The same tests check on each tick that a caller sits on his own pad, and that each reserve is exactly right.
+- **Where each proof stops,** as above, and the exact formula for loudness. A referee, in site/src/pond/referee.tests, watches whole ponds under random gestures. He keeps his own record of the calls, and checks each aim, call and bearing against it. He also checks each hop, where each frog sits, and the color of each clutch. The same tests check on each tick that a caller sits on his own pad, and that each reserve is exactly right.
 - **That teams form.** In one layout in ten or twenty, a few frogs chase each other around and never settle, since listening isn't always mutual. And in a whole pond someone is always arriving or leaving.
 - **The frogs' lives:** giving way to a decoy, hopping from a crowd, waiting beside a singer, eating, pairing and hatching. The chorus lasts through ten minutes left alone, and through five of heaped pads and decoys.
 - **The picture and the page.** site/src/app.tests opens it on a GPU, looks for each kind of thing in the picture, and reads the figures, the dial and a caption. site/src/keyboard.tests makes each gesture by the keys, and site/src/tapping.tests follows tapped frogs. site/src/layout.tests measures the panels and the pond in 52 windows, with a mouse and on a touch screen.
@@ -69,6 +64,7 @@ The tests check the notes' pitches and that the page runs with its sound on, but
 - Sound arrives at once, and the ripples only show it.
 - A decoy is a toy, so it has no reserve and holds no pad. It's louder than any frog, and a sixth replaces the oldest.
 - A male holds a pad from the moment that he sets off for it.
+- On his way, he aims each hop at open water or at a pad where nobody's calling, and swims under the callers' pads where he can't. If he'd end up on one anyway, because it moved or its holder arrived, he slips into the water at once.
 - Eggs have the color that their father wore when he was chosen.
 - A press is on a frog if pointing there would describe that frog as the press begins. A tap on a decoy takes it out even then, and dragging and holding work wherever they begin.
 - After a finger's tap on a frog, the caption and a faint ring stay with that frog, and so do the lines and the dial's gap while he's calling. That lasts until the viewer next points at or presses the pond, goes to another pond, or the frog leaves. A pen counts as a mouse.

@@ -14,7 +14,9 @@ pub data Streak {
   orbit: F32 = 0,
 }
 
-pub fn Streak.quad(self) -> Quad { Quad.stroke(@from, @to + 0.001, @orbit + @radius + @halo + 0.3) }
+pub fn Streak.quad(self) -> Quad {
+  Quad.stroke(@from, @to + 0.001, @orbit + @radius + @halo + 0.3)
+}
 
 pub fn Streak.color_at(self, at: Vec2, night: Night) -> Rgba {
   span = @to - @from

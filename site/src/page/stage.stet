@@ -45,6 +45,7 @@ pub live pointed_at: Subject? = match (@followed, @pointer) {
   (none, some(at)) => Subject.at(at, @pond)
   (none, none) => none
 }
+
 pub live listening = @pointed_at?.listening(@pond)
 
 pub live can_grab =

@@ -54,6 +54,7 @@ fn of_male(male: Male, pond: Pond) -> Text {
   match male.role {
     :calling if male.song.annoyance > 0 => "It's too loud here for him. He has {calls} left."
     :calling => "He aims for the longest gap among the neighbors he tracks. He has {calls} left."
+    :moving if male.body.footing is :water and male.body.speed > 0 => "He's swimming to a free pad."
     :moving => "He's hopping to a free pad."
     :waiting(_) => "He keeps silent near a good singer and eats fireflies. He has saved up {calls}."
     :clasping => "He has found a mate."

@@ -22,6 +22,15 @@ test "a male's caption gives his own reserve, and only a caller listens" {
   expect Subject.male(silent).listening(pond) is none
 }
 
+test "a passing male's caption says whether he's hopping or swimming" {
+  pond = Pond(1)
+  var habitat = copy pond.habitat, male = copy pond.males[0]
+  male.role = :moving
+  expect of_male(male, pond) == "He's hopping to a free pad."
+  male.body.swim_toward(male.body.mouth(), 0, 0.15, edit habitat)
+  expect of_male(male, pond) == "He's swimming to a free pad."
+}
+
 test "a female's caption says whether she has a bearing" {
   var pond = Pond(1)
   expect run_until(

@@ -2,12 +2,16 @@
 import math { pi, tau }
 import shading { Vec2, clamp, direction, modulo, sin }
 import ./habitat { Habitat }
-import ./pads
+import ./pads { Pad }
 import ./shore
 
 const leap_ticks = 30
 const longest_leap: F32 = 15
+const shortest_leap: F32 = 4
 const crouch_ticks = 16
+
+// How far from the edge of a caller's pad it aims to land, so that its body doesn't overhang.
+const elbow_room: F32 = 1.5
 
 // `ticks` counts from the takeoff.
 pub data Leap { from: Vec2, to: Vec2, ticks: Int = 0 }
@@ -42,14 +46,32 @@ pub fn Body.leap_to(edit self, goal: Vec2) {
   (@speed, @stroke) = (0, 0)
 }
 
-// Skitters toward a place, in as many leaps as it takes.
-pub fn Body.hop_toward(edit self, goal: Vec2) {
+// Skitters toward a place, in as many leaps as it takes. Where it can't leap clear of the
+// `occupied` pads, it swims straight under them.
+pub fn Body.hop_toward(edit self, goal: Vec2, occupied: [Pad], edit habitat: Habitat) {
   if @footing is :air(_) { return }
   @crouch = max(@crouch - 1, 0)
   if @face(goal, rate: 0.2) > 0.2 or @crouch > 0 { return }
 
-  leaps = max(((goal - @at).length() / longest_leap).ceil(), 1)
-  @leap_to(@at.mix(goal, 1 / leaps))
+  match @landing(goal, occupied) {
+    some(place) => @leap_to(place)
+    none => @swim_toward(goal, 0, 0.15, edit habitat)
+  }
+}
+
+// It takes an even share of the way if it can, and otherwise the longest leap that lands clear.
+fn Body.landing(self, goal: Vec2, occupied: [Pad]) -> Vec2? {
+  if occupied.any(pad => pad.covers(@at)) { return none }
+
+  distance = (goal - @at).length()
+  var places: List<Vec2> = [@at.mix(goal, 1 / max((distance / longest_leap).ceil(), 1))]
+  var length = min(distance, longest_leap)
+  while length >= shortest_leap {
+    places.push(@at.mix(goal, length / distance))
+    length -= 1
+  }
+
+  places.first_where(place => pads.room_at(place, occupied) > elbow_room)
 }
 
 // Carries on with a leap, if it's in one.

@@ -5,7 +5,7 @@ test "a frog crosses the pond in several leaps, and splashes at each" {
   var habitat = empty_water(), body = Body { at: vec2(-20, 5), heading: 3, footing: :water }
   goal = vec2(20, 5)
   for _ in 0..300 {
-    if (body.at - goal).length() > 0.01 { body.hop_toward(goal) }
+    if (body.at - goal).length() > 0.01 { body.hop_toward(goal, [], edit habitat) }
     body.fly(edit habitat)
   }
 

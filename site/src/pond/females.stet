@@ -8,7 +8,7 @@ import ./body { Body }
 import ./brood { Young }
 import ./ear { Ear }
 import ./habitat { Habitat, place_of, spot_of }
-import ./males { Male }
+import ./males { Male, keep_off_callers }
 import ./shore
 
 const visiting_distance: F32 = 8
@@ -36,7 +36,17 @@ pub fn Female.new(edit habitat: Habitat) -> Female {
 
 pub fn Female.is_gone(self) -> Bool { @errand is :leaving and shore.depth(@body.at) < -4 }
 
+// She only leaps as she arrives, and swims from then on.
+pub spec fn Female.is_off_the_pads(self) -> Bool {
+  @body.footing is :water or (@body.footing is :air(_) and @errand is :seeking)
+}
+
 pub fn Female.step(edit self, edit males: [Male], edit young: List<Young>, edit habitat: Habitat) {
+  claim if (old self).is_off_the_pads() { @is_off_the_pads() }
+  claim if (old self).is_off_the_pads() and keep_off_callers(old males, old habitat) {
+    keep_off_callers(males, habitat)
+  }
+
   claim old @errand is :seeking or @ear.bearing is none or @ear.bearing == old @ear.bearing
 
   @body.fly(edit habitat)

@@ -6,6 +6,7 @@ import ../rules/beat { period }
 import ../rules/roster { MaleId, PadId, full_reserve, male_count }
 import ./body { Body }
 import ./habitat { Habitat, last_heard, only_affects }
+import ./pads { Pad }
 import ./shore
 import ./song { Song }
 
@@ -35,7 +36,7 @@ pub fn singers(males: [Male]) -> List<Singer> {
 pub fn Male.new(id: MaleId, edit habitat: Habitat) -> Male {
   proved require habitat.now == 0 and habitat.roster.pad_of(id) is none and habitat.air.is_empty()
   claim result.is_in_order(id, habitat, 1) and only_affects(:male(id), old habitat, habitat)
-  claim habitat.air.is_empty()
+  claim habitat.air.is_empty() and (result.role is :calling or result.body.footing is :water)
 
   song = Song { singer: id, power: 70 + habitat.rng.below(70), due: 1 + habitat.rng.below(period) }
   heading = habitat.between(0, tau)
@@ -101,7 +102,7 @@ pub fn Male.step(edit self, singers: [Singer], edit habitat: Habitat) {
 
   @body.fly(edit habitat)
   match copy @role {
-    :moving => @approach(habitat.pads[@pad(habitat)].at, habitat)
+    :moving => @approach(copy habitat.pads[@pad(habitat)].at, singers, edit habitat)
     :calling => @call(edit habitat)
     :waiting(host) => @wait(host, singers, edit habitat)
     :clasping => {}
@@ -112,13 +113,51 @@ fn Male.pad(self, habitat: Habitat) -> PadId {
   habitat.roster.pad_of(@id) else panic("he holds a pad while he's moving or calling")
 }
 
+// ## Keeping off the callers' pads
+
+pub spec fn keep_off_callers(males: [Male], habitat: Habitat) -> Bool {
+  every male in males {
+    male.role is :calling or male.body.footing is not :leaf or every other in males {
+      other.role is not :calling or not holds_pad_at(other.id, male.body.at, habitat)
+    }
+  }
+}
+
+spec fn holds_pad_at(id: MaleId, place: Vec2, habitat: Habitat) -> Bool {
+  habitat.roster.pad_of(id) is some(held)
+    and habitat.pads.get(held) is some(pad)
+    and (pad.at - place).length() < pad.radius
+}
+
+fn pads_of(holders: [MaleId], habitat: Habitat) -> List<Pad> {
+  holders.filter_map(id => habitat.pads[try habitat.roster.pad_of(id)])
+}
+
+// However well he aimed, a caller's pad may have moved under him, or its holder may have arrived.
+pub fn slip_off_callers(edit males: [Male], habitat: Habitat) {
+  claim keep_off_callers(males, habitat)
+
+  // A caller isn't disturbed, and nobody's errand or timing changes.
+  claim every k, male in males {
+    before = old males[k]
+    identical(male, before)
+      or (before.role is not :calling and identical(male, Male { ..before, body: male.body }))
+  }
+
+  occupied = pads_of(males.filter(male => male.role is :calling).map(male => male.id), habitat)
+  for edit male in males {
+    is_passing = male.role is not :calling and male.body.footing is :leaf
+    if is_passing and occupied.any(pad => pad.covers(male.body.at)) { male.body.footing = :water }
+  }
+}
+
 // ## Calling
 
-fn Male.approach(edit self, perch: Vec2, habitat: Habitat) {
-  claim @role == old @role or @song.phase() == (old @song).aim(perch, habitat)
+fn Male.approach(edit self, perch: Vec2, singers: [Singer], edit habitat: Habitat) {
+  claim @role == old @role or @song.phase() == (old @song).aim(perch, old habitat)
 
   if @body.footing is :air(_) or (perch - @body.at).length() > 2 {
-    @body.hop_toward(perch)
+    @body.hop_toward(perch, pads_of(singers.map(singer => singer.id), habitat), edit habitat)
     return
   }
 

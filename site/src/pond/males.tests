@@ -114,3 +114,56 @@ test "a newcomer listens again before his first call" {
 
   expect 7 <= beat.distance(beat.phase_of(habitat.now), 30) <= 12
 }
+
+test "a male who's resting on a pad slips into the water as its holder arrives" {
+  var habitat = Habitat(1), frogs = [Male(25, edit habitat), Male(26, edit habitat)]
+  (at, first) = (copy habitat.pads[0].at, each(0, 1))
+  for k, edit male in frogs {
+    habitat.roster.feed(male.id, 1)
+    expect habitat.roster.take_pad(male.id, if k == first { 0 } else { 1 })
+    (male.role, male.body) = (:moving, Body { at, heading: 0, footing: :leaf, crouch: 16 })
+  }
+
+  slip_off_callers(edit frogs, habitat)
+  expect frogs.all(male => male.body.footing is :leaf)
+  for edit male in frogs { male.step([], edit habitat) }
+  slip_off_callers(edit frogs, habitat)
+  expect frogs[first].role is :calling and frogs[first].body.footing is :leaf
+  expect frogs[1 - first].role is :moving and frogs[1 - first].body.footing is :water
+}
+
+// His pad is in the middle of one or two rings of callers' pads, all touching. They stay for good.
+test "a male gets through any heap of callers to his own pad, at no cost" (
+  has_two_rings: Bool,
+  size: u8,
+  bearing: u8,
+  distance: u8,
+) {
+  var habitat = Habitat(1), male = Male(25, edit habitat), ring = List<Singer>()
+  radius = 3.9 + F32(size) / 255 * 1.1
+  var places = List.filled_by(6, k => direction(F32(k) * tau / 6) * (2 * radius))
+  if has_two_rings {
+    places += List.filled_by(6, k => places[k] * 2)
+    places += List.filled_by(6, k => places[k] + places[(k + 1) % 6])
+  }
+
+  heap = (places + [Vec2.zero()]).map(at => Pad { at, root: at, radius, angle: 0 })
+  for id, at in places {
+    expect habitat.roster.take_pad(id, id)
+    ring.push(Singer { id, at, quality: 100, followers: 0 })
+  }
+
+  habitat.roster.feed(25, rested_reserve - habitat.roster.reserve_of(25))
+  expect habitat.roster.take_pad(25, places.size)
+  start = direction(F32(bearing) / 256 * tau) * (5 + F32(distance) / 3)
+  (male.role, male.body.at) = (:moving, shore.keep_afloat(start, 3))
+  while male.song.last_call is none {
+    expect habitat.now < 30 * 60 and habitat.roster.reserve_of(25) == rested_reserve
+    habitat.step()
+    habitat.pads = heap
+    male.step(ring, edit habitat)
+    if male.body.footing is :leaf { expect pads.room_at(male.body.at, heap[..places.size]) > 0 }
+  }
+
+  expect male.body.at.length() < 0.1 and habitat.roster.reserve_of(25) == rested_reserve - 1
+}

@@ -8,6 +8,8 @@ import ./shore { between }
 // `root` is the place that the stem draws the pad back to.
 pub data Pad { at: Vec2, root: Vec2, radius: F32, angle: F32 }
 
+pub fn Pad.covers(self, place: Vec2) -> Bool { (@at - place).length() < @radius }
+
 // Each pad goes in the roomiest of a few random places, which spreads them without making a grid.
 pub fn plant(edit rng: Rng) -> List<Pad> {
   var pads = List<Pad>()

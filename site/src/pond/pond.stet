@@ -2,7 +2,6 @@
 import shading { Vec2 }
 import ../rules/beat { period }
 import ../rules/roster { full_reserve, male_count }
-import ./body { Body }
 import ./brood { Young }
 import ./decoys { Decoy }
 import ./females { Female }
@@ -44,11 +43,9 @@ pub type Pond {
   // Those two follow from this.
   claim males.are_in_order(@males, @habitat, @habitat.now + 1)
 
-  // Nobody sits on a pad where another is calling. A caller only ever sits on his own.
-  claim every male in @males {
-    male.role is :calling or not intrudes(male.body, @males, @habitat)
-  }
-  claim every female in @females { not intrudes(female.body, @males, @habitat) }
+  // No passing male sits on a pad where another is calling, and no female sits on any pad.
+  claim males.keep_off_callers(@males, @habitat)
+  claim every female in @females { female.is_off_the_pads() }
 
   // A decoy calls at its own moment in every round, and its voice is one that nobody else has had.
   claim decoys.are_in_order(@decoys, @habitat, @habitat.now + 1)
@@ -65,21 +62,13 @@ pub type Pond {
   // A press stays on the frog that it began on, wherever the frog or the hand goes.
   claim every method except [press] { @hand is none or @hand?.frog == old @hand?.frog }
 
-spec fn intrudes(body: Body, frogs: [Male], habitat: Habitat) -> Bool {
-  body.footing is :leaf and any male in frogs {
-    male.role is :calling
-      and habitat.roster.pad_of(male.id) is some(id)
-      and habitat.pads.get(id) is some(pad)
-      and (pad.at - body.at).length() < pad.radius
-  }
-}
-
 // The same seed always gives the same night.
 pub fn Pond.new(seed: Int) -> Pond {
   var habitat = Habitat(seed), males = List<Male>()
   for id in 0..male_count {
     invariant habitat.now == 0 and habitat.air.is_empty() and males.size == id
     invariant every earlier, male in males { male.is_in_order(earlier, habitat, 1) }
+    invariant every male in males { male.role is :calling or male.body.footing is :water }
     invariant every later in id..male_count { habitat.roster.pad_of(later) is none }
 
     males.push(Male(id, edit habitat))
@@ -169,6 +158,7 @@ pub fn Pond.step(edit self) {
   decoys.step(edit @decoys, floats, edit @habitat)
   males.step(edit @males, edit @habitat)
   fireflies.step(edit @fireflies, edit @males, edit @habitat)
+  males.slip_off_callers(edit @males, @habitat)
   @step_females()
   brood.step(edit @young, @habitat)
 }

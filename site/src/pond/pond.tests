@@ -2,7 +2,10 @@
 // claims can't, such as where each frog is when he calls or listens.
 import shading { vec2 }
 import ./habitat { place_of }
+import ./helpers { run_until }
 import ./referee { Referee }
+import ./teams
+import ./pads
 
 // A place is in units, so some are far up the bank.
 type Gesture =
@@ -127,13 +130,23 @@ test "in a changing pond, frogs aim by their loudest neighbors, late ones and de
   expect seen.tracked_decoys > 100 and seen.late_neighbors > 5 and seen.clutches > 5
 }
 
+// Four callers in five belong to one of a few teams.
+fn has_teams(pond: Pond) -> Bool {
+  phases = pond.males.filter(male => male.role is :calling).map(male => male.song.phase())
+  found = teams.find(phases)
+  2 <= found.size <= 4 and found.sum(team => team.size) * 5 >= phases.size * 4
+}
+
 test "in ten minutes of the first pond, no frog sits on a pad where another is calling" {
   set_time_limit(4m)
-  var pond = Pond(1), sightings = 0
+  var pond = Pond(1), sightings = 0, departures = 0, in_teams = 0
   is_pestered = each(false, true)
   for tick in 0..600 * 60 {
     if is_pestered and tick % 600 == 0 { pond.pester_best_singer() }
+    callers = pond.males.filter(male => male.role is :calling).map(male => male.id)
     pond.step()
+    departures += callers.count(id => pond.males[id].role is :moving)
+    if tick % 600 == 599 and has_teams(pond) { in_teams += 1 }
     sitters = pond.males.filter(male => male.body.footing is :leaf)
     for caller in pond.males.filter(male => male.role is :calling) {
       pad = pond.habitat.pads[pond.habitat.roster.pad_of(caller.id) else panic("he holds one")]
@@ -144,4 +157,44 @@ test "in ten minutes of the first pond, no frog sits on a pad where another is c
   }
 
   expect sightings == 0
+
+  // Males still hop away from a din, and there are teams at two looks in three.
+  if is_pestered { expect departures >= 60 }
+  expect in_teams >= 40
+}
+
+// Where a passing male who has just taken off will come down, if that's in open water.
+fn open_landing(male: Male, pond: Pond) -> Vec2? {
+  :air(leap) = male.body.footing else return none
+  is_open = pads.room_at(leap.to, pond.habitat.pads) > 1 and shore.depth(leap.to) > 5
+  if male.role is :moving and leap.ticks == 0 and is_open { leap.to } else { none }
+}
+
+test "a male who comes down on a caller's dragged pad slips into the water, and goes on" {
+  var pond = Pond(each(1..=5))
+  expect run_until(
+    edit pond,
+    120,
+    now => now.males.any(male => open_landing(male, now) is not none),
+  )
+  passer = copy pond.males.first_where(male => open_landing(male, pond) is not none)
+    else panic("one was found")
+  landing = open_landing(passer, pond) else panic("he's in the air")
+  caller = copy pond.males
+      .filter(male => male.role is :calling and pond.habitat.roster.reserve_of(male.id) > 20)
+      .min_by(male => (male.body.at - landing).length())
+    else panic("someone is calling")
+  (perch, goal) = (pond.habitat.roster.pad_of(caller.id), pond.habitat.roster.pad_of(passer.id))
+
+  var referee = Referee(pond)
+  pond.press(caller.body.at)
+  pond.move_hand(landing)
+  run_and_check(edit pond, edit referee, 30)
+  pond.release()
+  expect (pond.males[caller.id].body.at - pond.males[passer.id].body.at).length() < 3
+  expect pond.males[passer.id].body.footing is :water
+  expect pond.males[caller.id].role is :calling and pond.habitat.roster.pad_of(caller.id) == perch
+
+  expect run_until(edit pond, 15, now => now.males[passer.id].role is :calling)
+  expect pond.habitat.roster.pad_of(passer.id) == goal
 }
