@@ -198,3 +198,11 @@ test "a male who comes down on a caller's dragged pad slips into the water, and 
   expect run_until(edit pond, 15, now => now.males[passer.id].role is :calling)
   expect pond.habitat.roster.pad_of(passer.id) == goal
 }
+
+test "a pad that's jerked into another doesn't slide under its caller" {
+  var pond = Pond(229), referee = Referee(pond)
+  for (gesture, ticks) in [(Gesture.press_pad(12), 0), (:move(1, -41), 23), (:move(-29, -35), 1)] {
+    make(edit pond, gesture)
+    run_and_check(edit pond, edit referee, ticks)
+  }
+}
