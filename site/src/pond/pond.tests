@@ -206,3 +206,19 @@ test "a pad that's jerked into another doesn't slide under its caller" {
     run_and_check(edit pond, edit referee, ticks)
   }
 }
+
+// Each pad is aimed a little beyond another, so that it also pins some against the bank.
+test "however pads are rammed into each other, no two frogs share a caller's pad" (
+  seed: u8,
+  rams: List<(roster.PadId, roster.PadId, roster.PadId)>,
+) {
+  set_time_limit(4m)
+  var pond = Pond(seed), referee = Referee(pond)
+  for (held, first, second) in rams[..min(rams.size, 8)] {
+    make(edit pond, :press_pad(held))
+    for target in [first, second] {
+      pond.move_hand(pond.habitat.pads[target].at * 1.1)
+      run_and_check(edit pond, edit referee, 12)
+    }
+  }
+}
