@@ -5,6 +5,11 @@ import shading { Vec2, direction }
 import ../rules/roster { pad_count }
 import ./shore { between }
 
+// A pad that's dragged hard into another could slide under its caller, so pads that overlap by this
+// much are shoved apart again within the same tick.
+const deepest_overlap: F32 = 1.5
+const most_shoves = 20
+
 // `root` is the place that the stem draws the pad back to.
 pub data Pad { at: Vec2, root: Vec2, radius: F32, angle: F32 }
 
@@ -39,11 +44,16 @@ pub fn step(edit pads: [Pad], time: F32) {
     pad.angle += sway.x * 0.0002
   }
 
-  separate(edit pads)
-  for edit pad in pads { pad.at = shore.keep_afloat(pad.at, pad.radius) }
+  for _ in 0..most_shoves {
+    overlap = separate(edit pads)
+    for edit pad in pads { pad.at = shore.keep_afloat(pad.at, pad.radius) }
+    if overlap < deepest_overlap { break }
+  }
 }
 
-fn separate(edit pads: [Pad]) {
+// Returns the deepest overlap that it found.
+fn separate(edit pads: [Pad]) -> F32 {
+  var deepest: F32 = 0
   for a in 0..pads.size {
     for b in 0..a {
       apart = pads[a].at - pads[b].at
@@ -54,6 +64,9 @@ fn separate(edit pads: [Pad]) {
       push = (apart.normalize() else direction(F32(a))) * ((reach - apart.length()) * 0.35)
       pads[a].at += push
       pads[b].at -= push
+      deepest = max(deepest, reach - apart.length())
     }
   }
+
+  deepest
 }
