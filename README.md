@@ -52,7 +52,7 @@ Two things are only checked as it runs, and would panic: that a male whom a fema
 - **The frogs' lives:** giving way to a decoy, hopping from a crowd, waiting beside a singer, eating, pairing and hatching. The chorus lasts through ten minutes left alone, and through five of heaped pads and decoys.
 - **The picture and the page.** site/src/app.tests opens it on a GPU, looks for each kind of thing in the picture, and reads the figures, the dial and a caption. site/src/keyboard.tests makes each gesture by the keys, and site/src/tapping.tests follows tapped frogs. site/src/layout.tests measures the panels and the pond in 52 windows, with a mouse and on a touch screen.
 
-The tests check the notes' pitches and that the page runs with its sound on, but nobody has listened to it. It has only been drawn on Chromium's software GPU, so its frame rate on a real one is unmeasured.
+The tests check the notes' pitches and that the page runs with its sound on, but nobody has listened to it. It has only been drawn on Chromium's software GPU, so its frame rate on a real one is unmeasured, and it has only been touched on Chromium's simulated phones.
 
 ## Where the brief was silent
 
@@ -71,7 +71,7 @@ The tests check the notes' pitches and that the page runs with its sound on, but
 - A press ends a pause, and a pause ends a press. Holding a key runs its command once, and only the arrows repeat.
 - Every visit begins with the same pond, and `N` goes to another. A tall window shows it on its side.
 - The title, figures, dial, caption and buttons stay on the screen and off each other in any window from 320 by 568 up, either way round. On a touch screen, each button is at least 44 pixels each way.
-- Where the window's shorter side is 430 pixels or less, no water lies under the dial, the caption or the buttons. The pond fills the room that they leave, which is at least two thirds of the length that the whole window would give it, and it stays put as the caption changes. The title and the figures may lie over the water, and a finger goes through them.
+- Where such a window's shorter side is 430 pixels or less, no water lies under the dial, the caption or the buttons. The pond fills the room that they leave, which is at least two thirds of the length that the whole window would give it, and it stays put as the caption changes. The title and the figures may lie over the water, and a finger goes through them.
 
 ## The code
 

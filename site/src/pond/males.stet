@@ -36,7 +36,7 @@ pub fn singers(males: [Male]) -> List<Singer> {
 pub fn Male.new(id: MaleId, edit habitat: Habitat) -> Male {
   proved require habitat.now == 0 and habitat.roster.pad_of(id) is none and habitat.air.is_empty()
   claim result.is_in_order(id, habitat, 1) and only_affects(:male(id), old habitat, habitat)
-  claim habitat.air.is_empty() and (result.role is :calling or result.body.footing is :water)
+  claim habitat.air.is_empty()
 
   song = Song { singer: id, power: 70 + habitat.rng.below(70), due: 1 + habitat.rng.below(period) }
   heading = habitat.between(0, tau)

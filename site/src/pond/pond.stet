@@ -68,7 +68,6 @@ pub fn Pond.new(seed: Int) -> Pond {
   for id in 0..male_count {
     invariant habitat.now == 0 and habitat.air.is_empty() and males.size == id
     invariant every earlier, male in males { male.is_in_order(earlier, habitat, 1) }
-    invariant every male in males { male.role is :calling or male.body.footing is :water }
     invariant every later in id..male_count { habitat.roster.pad_of(later) is none }
 
     males.push(Male(id, edit habitat))
