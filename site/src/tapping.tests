@@ -168,3 +168,60 @@ test "pointing with the mouse or the keys, a press, and another pond each let th
     expect not has_ring(outing, outing.twin.males[0].body.at)
   }
 }
+
+// Touches a place, and slips this many pixels to the right. The twin's hand stays where it landed.
+fn slip(edit outing: Outing, at: Vec2, pixels: F64) {
+  (x, y) = outing.fit.pixel_of(at)
+  outing.touch(at)
+  outing.tab.finger_move(css("canvas"), x + pixels, y)
+}
+
+test "a finger may slip ten pixels and still drop a decoy, whatever the pond's size" {
+  set_time_limit(8m)
+  var outing = Outing(has_touch_screen: true)
+  (tab, place) = (outing.tab, open_water_in(outing.twin))
+  for (width, height) in [(390, 664), (568, 320), (1920, 1080)] {
+    outing.resize(width, height)
+    for (pixels, decoys) in [(5.0, 1), (8.0, 1), (10.0, 1), (11.0, 0)] {
+      slip(edit outing, place, pixels)
+      tab.finger_up()
+      expect tab.count(css(".dial .decoy")) == decoys
+      tab.press("c")
+    }
+  }
+}
+
+test "a mouse still loses its tap at a unit and a half, which is five pixels on a phone" {
+  set_time_limit(8m)
+  var outing = Outing()
+  place = open_water_in(outing.twin)
+  outing.resize(390, 664)
+  for (way, decoys) in [(vec2(1.7, 0), 0), (vec2(1.2, 0), 1)] {
+    outing.press(place)
+    outing.point_at(place + way)
+    outing.release()
+    expect outing.tab.count(css(".dial .decoy")) == decoys
+  }
+}
+
+test "a finger that slips on a caller leaves his pad alone, and one that moves 20 pixels drags it" {
+  set_time_limit(8m)
+  var outing = Outing(has_touch_screen: true)
+  outing.resize(390, 664)
+  start = copy outing.twin.males[0].body.at
+  slip(edit outing, start, 10)
+  outing.pass_frames(1)
+  outing.lift()
+  outing.look()
+  expect has_ring(outing, outing.twin.males[0].body.at)
+
+  goal = start + vec2(0, 20 / outing.fit.scale)
+  outing.touch(start)
+  outing.slide_to(goal)
+  outing.pass_frames(1)
+  outing.lift()
+  tap(edit outing, goal)
+  outing.look()
+  at = outing.twin.males[0].body.at
+  expect (at - goal).length() < 1 and has_ring(outing, at)
+}

@@ -22,6 +22,9 @@ const tick_ms = 1000.0 / F64(beat.ticks_per_second)
 // How far an arrow key moves the marker. It's less than a frog's length, so that it misses nothing.
 const marker_step: F32 = 2
 
+// How many pixels a finger may slip and still tap, whatever the pond's size.
+const finger_slack: F32 = 10
+
 // The mouse and each finger have their own number. The keys stand in for them by moving a marker.
 type Device = pointer(Int) | keys
 
@@ -36,6 +39,9 @@ var screen: HTMLCanvasElement? = none
 var pressing: Device? = none
 var pointer: Vec2? = none
 var shows_marker = false
+
+// The pixel where the latest press began, until a finger has slipped too far from it for a tap.
+var landed_at: Vec2? = none
 
 // A finger can't follow a swimmer, so the frog that it taps stands in for what it points at.
 var followed: Frog? = none
@@ -147,10 +153,10 @@ pub fn go_to_another_pond() {
 
 fn is_ignored(device: Device) -> Bool { @pressing is some(other) and other != device }
 
-fn point_with(device: Device, at: Vec2) {
+fn point_with(device: Device, at: Vec2, is_drag: Bool = false) {
   if is_ignored(device) { return }
   (@pointer, @shows_marker, @followed) = (at, device is :keys, none)
-  @pond.move_hand(at)
+  @pond.move_hand(at, is_drag: is_drag)
 }
 
 // Nothing can be dragged while time stands still, so a press ends a pause.
@@ -176,16 +182,29 @@ fn cancel_with(device: Device) {
 
 // ## The mouse and fingers
 
+fn pixel_under(event: PointerEvent) -> Vec2 { vec2(F32(event.x), F32(event.y)) }
+
 fn place_under(event: PointerEvent) -> Vec2 {
   size = vec2(F32(max(event.width, 1.0)), F32(max(event.height, 1.0)))
-  current_lens().place_under(vec2(F32(event.x), F32(event.y)) / size)
+  current_lens().place_under(pixel_under(event) / size)
 }
 
 pub fn press(event: PointerEvent) {
-  if event.button == 0 { press_with(:pointer(event.id), place_under(event)) }
+  if event.button != 0 or is_ignored(:pointer(event.id)) { return }
+  @landed_at = pixel_under(event)
+  press_with(:pointer(event.id), place_under(event))
 }
 
-pub fn move(event: PointerEvent) { point_with(:pointer(event.id), place_under(event)) }
+// A finger that has only slipped counts as being where it landed, so that it nudges nothing.
+pub fn move(event: PointerEvent) {
+  if is_ignored(:pointer(event.id)) { return }
+  if event.touch and @landed_at is some(start) {
+    if (pixel_under(event) - start).length().round() <= finger_slack { return }
+    @landed_at = none
+  }
+
+  point_with(:pointer(event.id), place_under(event), is_drag: event.touch)
+}
 
 // A finger leaves whenever it lifts, so the place that it touched last is still pointed at.
 pub fn leave(event: PointerEvent) {

@@ -45,9 +45,10 @@ pub fn Hand.new(at: Vec2, pads: [Pad], decoys: [Decoy], frog: Frog? = none) -> H
   empty
 }
 
-pub fn Hand.move_to(edit self, at: Vec2) {
+// `is_drag` is for a move that's already known to be too far for a tap.
+pub fn Hand.move_to(edit self, at: Vec2, is_drag: Bool) {
   @at = at
-  if (at - @pressed_at).length() > tap_slack { @has_strayed = true }
+  if is_drag or (at - @pressed_at).length() > tap_slack { @has_strayed = true }
 }
 
 pub fn Hand.is_tap(self) -> Bool { @ticks < tap_ticks and not @has_strayed }

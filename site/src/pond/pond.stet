@@ -115,8 +115,8 @@ pub fn Pond.press(edit self, at: Vec2) {
   @hand = Hand(at, @habitat.pads, @decoys, frog: @frog_at(at))
 }
 
-pub fn Pond.move_hand(edit self, at: Vec2) {
-  if edit @hand is some(hand) { hand.move_to(at) }
+pub fn Pond.move_hand(edit self, at: Vec2, is_drag: Bool = false) {
+  if edit @hand is some(hand) { hand.move_to(at, is_drag) }
 }
 
 // A tap on open water drops a decoy, and a tap on a decoy takes it out.
