@@ -1,0 +1,79 @@
+// The score: a record of the latest rounds. Rounds are numbered from the night's first tick.
+import ../rules/beat { call_ticks, period }
+import ../rules/roster { Call }
+import ./room
+
+pub const most_rounds = 60
+
+// How many frog calls began in a round, and how many of them had room.
+pub data Share { round: Size, frog_calls: Size, with_room: Size }
+
+// `oldest` is the first round that's left, and `now` the last tick that was recorded. `calls` also
+// has the few from just before the oldest round, since they may have crowded its first.
+pub type Score { pub readonly oldest: Size, pub readonly now: Size, pub readonly calls: List<Call> }
+  claim @oldest <= @now / period < @oldest + 60
+
+  // No call is there twice, and none is from a time that hasn't come.
+  claim are_distinct(@calls)
+  claim every call in @calls { @oldest * period - call_ticks < call.start <= @now }
+
+  // A round that has dropped off never returns.
+  claim every method { @oldest >= old @oldest }
+
+pub spec fn are_distinct(calls: [Call]) -> Bool {
+  every a in 0..calls.size {
+    every b in 0..a {
+      calls[a].voice != calls[b].voice or calls[a].start != calls[b].start
+    }
+  }
+}
+
+// `air` is what can be heard at `now`, which is the first tick of a round.
+pub fn Score.new(now: Size, air: [Call]) -> Score {
+  proved require are_distinct(air) and every call in air { call.start <= now }
+
+  oldest = now / period
+  Score { oldest, now, calls: air.filter(call => call.start > oldest * period - call_ticks) }
+}
+
+// The round that's under way.
+pub fn Score.latest(self) -> Size { @now / period }
+
+pub fn Score.calls_in(self, round: Size) -> List<Call> {
+  claim result == @calls.filter(call => round * 120 <= call.start < round * 120 + 120)
+
+  @calls.filter(call => call.start / period == round)
+}
+
+pub fn Score.share(self, round: Size) -> Share {
+  spec counted = @calls_in(round).filter(call => call.voice is :male(_))
+  claim result.round == round and result.frog_calls == counted.size
+  claim result.with_room == counted.count(call => not room.is_crowded(call, @calls))
+
+  frogs = @calls_in(round).filter(call => call.voice is :male(_))
+  around = @calls.filter(call => (call.start / period - round).abs() <= 1)
+  Share {
+    round,
+    frog_calls: frogs.size,
+    with_room: frogs.count(call => room.has_room(call, around)),
+  }
+}
+
+// Moves on by a tick. `air` is what can be heard at the new one.
+pub fn Score.record(edit self, air: [Call]) {
+  proved require are_distinct(air)
+  claim @now == old @now + 1 and @oldest == max(old @oldest, @now / 120 - 59)
+  claim @calls
+    == (old @calls).filter(call => call.start > @oldest * period - call_ticks)
+      + air.filter(call => call.start == @now)
+
+  now = @now + 1
+  if now / period == @oldest + most_rounds {
+    oldest = @oldest + 1
+    @calls.retain(call => call.start > oldest * period - call_ticks)
+    @oldest = oldest
+  }
+
+  @calls.append(air.filter(call => call.start == now))
+  @now = now
+}
