@@ -1,21 +1,39 @@
 // The score: a record of the latest rounds. Rounds are numbered from the night's first tick.
+import ../pond/habitat { Attention }
 import ../rules/beat { call_ticks, period }
 import ../rules/roster { Call }
 import ./room
 
 pub const most_rounds = 60
 
+// Something that the viewer did.
+pub type Deed =
+  | dropped(decoy: Int)
+  | took_out(decoy: Int)
+  | dragged_pad
+  | dragged_decoy
+  | stirred
+  | tracked(Attention)
+
+pub data Flag { round: Size, deed: Deed }
+
 // How many frog calls began in a round, and how many of them had room.
 pub data Share { round: Size, frog_calls: Size, with_room: Size }
 
 // `oldest` is the first round that's left, and `now` the last tick that was recorded. `calls` also
 // has the few from just before the oldest round, since they may have crowded its first.
-pub type Score { pub readonly oldest: Size, pub readonly now: Size, pub readonly calls: List<Call> }
+pub type Score {
+  pub readonly oldest: Size,
+  pub readonly now: Size,
+  pub readonly calls: List<Call>,
+  pub readonly flags: List<Flag> = [],
+}
   claim @oldest <= @now / period < @oldest + 60
 
   // No call is there twice, and none is from a time that hasn't come.
   claim are_distinct(@calls)
   claim every call in @calls { @oldest * period - call_ticks < call.start <= @now }
+  claim every flag in @flags { @oldest <= flag.round <= @now / period }
 
   // A round that has dropped off never returns.
   claim every method { @oldest >= old @oldest }
@@ -45,6 +63,10 @@ pub fn Score.calls_in(self, round: Size) -> List<Call> {
   @calls.filter(call => call.start / period == round)
 }
 
+pub fn Score.deeds_in(self, round: Size) -> List<Deed> {
+  @flags.filter(flag => flag.round == round).map(flag => flag.deed)
+}
+
 pub fn Score.share(self, round: Size) -> Share {
   spec counted = @calls_in(round).filter(call => call.voice is :male(_))
   claim result.round == round and result.frog_calls == counted.size
@@ -71,9 +93,17 @@ pub fn Score.record(edit self, air: [Call]) {
   if now / period == @oldest + most_rounds {
     oldest = @oldest + 1
     @calls.retain(call => call.start > oldest * period - call_ticks)
+    @flags.retain(flag => flag.round >= oldest)
     @oldest = oldest
   }
 
   @calls.append(air.filter(call => call.start == now))
   @now = now
+}
+
+// A deed that's repeated within a round, as a drag is at each tick, keeps only its latest flag.
+pub fn Score.flag(edit self, deed: Deed) {
+  flag = Flag { round: @latest(), deed }
+  @flags.retain(other => other != flag)
+  @flags.push(flag)
 }

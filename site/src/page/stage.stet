@@ -9,6 +9,7 @@ import ../draw/lights
 import ../draw/plants { Plants }
 import ../draw/scene
 import ../draw/streak { Streak }
+import ../history/timeline { Timeline }
 import ../pond/habitat { Attention, place_of }
 import ../pond/hand { Frog, Hand }
 import ../pond/pond { Pond }
@@ -29,7 +30,8 @@ const finger_slack: F32 = 10
 type Device = pointer(Int) | keys
 
 var seed = 1
-pub var pond = Pond(@seed)
+pub var timeline = Timeline(Pond(@seed))
+pub live pond = @timeline.present
 pub var is_paused = false
 pub var was_touched = false
 pub var has_gpu: Bool? = none
@@ -99,7 +101,7 @@ task play {
     if not @is_paused { unspent_ms += min(now - last_frame, 15.0 * tick_ms) }
     last_frame = now
     while unspent_ms >= tick_ms {
-      @pond.step()
+      @timeline.step()
       play_new_calls(lens)
       unspent_ms -= tick_ms
     }
@@ -130,23 +132,23 @@ fn play_new_calls(lens: Lens) {
 
 // ## The controls
 
-pub fn set_attention(count: Attention) { @pond.set_attention(count) }
+pub fn set_attention(count: Attention) { @timeline.set_attention(count) }
 
-pub fn pester_best_singer() { @pond.pester_best_singer() }
+pub fn pester_best_singer() { @timeline.pester_best_singer() }
 
-pub fn clear_decoys() { @pond.clear_decoys() }
+pub fn clear_decoys() { @timeline.clear_decoys() }
 
 // A press is timed by the pond's ticks, so one that lasted through a pause would pass for a tap.
 pub fn toggle_pause() {
   @is_paused = not @is_paused
-  @pond.cancel_press()
+  @timeline.cancel_press()
 }
 
 pub fn go_to_another_pond() {
-  attention = @pond.habitat.attention
   @seed += 1
-  (@pond, @followed) = (Pond(@seed), none)
-  @pond.set_attention(attention)
+  var next = Pond(@seed)
+  next.set_attention(@pond.habitat.attention)
+  (@timeline, @followed) = (Timeline(next), none)
 }
 
 // ## Pointing and pressing
@@ -156,7 +158,7 @@ fn is_ignored(device: Device) -> Bool { @pressing is some(other) and other != de
 fn point_with(device: Device, at: Vec2, is_drag: Bool = false) {
   if is_ignored(device) { return }
   (@pointer, @shows_marker, @followed) = (at, device is :keys, none)
-  @pond.move_hand(at, is_drag: is_drag)
+  @timeline.move_hand(at, is_drag: is_drag)
 }
 
 // Nothing can be dragged while time stands still, so a press ends a pause.
@@ -164,20 +166,20 @@ fn press_with(device: Device, at: Vec2) {
   if is_ignored(device) { return }
   point_with(device, at)
   (@pressing, @is_paused, @was_touched) = (device, false, true)
-  @pond.press(at)
+  @timeline.press(at)
 }
 
 fn release_with(device: Device, is_finger: Bool = false) {
   if @pressing != device { return }
   @pressing = none
   if is_finger and @pond.hand is some(hand) and hand.is_tap() { @followed = hand.frog }
-  @pond.release()
+  @timeline.release()
 }
 
 fn cancel_with(device: Device) {
   if @pressing != device { return }
   @pressing = none
-  @pond.cancel_press()
+  @timeline.cancel_press()
 }
 
 // ## The mouse and fingers

@@ -25,7 +25,7 @@ pub type Hand {
   pressed_at: Vec2,
   offset: Vec2 = Vec2.zero(),
   ticks: Size = 0,
-  has_strayed: Bool = false,
+  pub readonly has_strayed: Bool = false,
 }
 
 pub fn Hand.new(at: Vec2, pads: [Pad], decoys: [Decoy], frog: Frog? = none) -> Hand {
