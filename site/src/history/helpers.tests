@@ -1,3 +1,4 @@
+import ../pond/pond { Pond }
 import ../rules/roster { Call, MaleId, Roster, Spot }
 import ./score { Score }
 
@@ -18,4 +19,17 @@ pub fn score_of(calls: [Call], now: Size) -> Score {
   var score = Score(120, calls.filter(call => call.start <= 120))
   for tick in 121..=now { score.record(calls.filter(call => call.start <= tick)) }
   score
+}
+
+// A pond has no `==`, since its random numbers have none. So this compares the next that each
+// draws.
+pub fn are_alike(a: Pond, b: Pond) -> Bool {
+  var one = copy a.habitat, other = copy b.habitat
+  (a.males, a.females, a.young, a.fireflies) == (b.males, b.females, b.young, b.fireflies)
+    and (a.decoys, a.hand) == (b.decoys, b.hand)
+    and (one.now, one.pads, one.air, one.ripples)
+      == (other.now, other.pads, other.air, other.ripples)
+    and (one.swimmers, one.attention, one.tally) == (other.swimmers, other.attention, other.tally)
+    and one.roster.accounts == other.roster.accounts
+    and one.rng.float() == other.rng.float()
 }

@@ -22,11 +22,13 @@ pub data Share { round: Size, frog_calls: Size, with_room: Size }
 
 // `oldest` is the first round that's left, and `now` the last tick that was recorded. `calls` also
 // has the few from just before the oldest round, since they may have crowded its first.
+// `abandoned` is the line of the night that was last left behind.
 pub type Score {
   pub readonly oldest: Size,
   pub readonly now: Size,
   pub readonly calls: List<Call>,
   pub readonly flags: List<Flag> = [],
+  pub readonly abandoned: List<Share> = [],
 }
   claim @oldest <= @now / period < @oldest + 60
 
@@ -34,9 +36,12 @@ pub type Score {
   claim are_distinct(@calls)
   claim every call in @calls { @oldest * period - call_ticks < call.start <= @now }
   claim every flag in @flags { @oldest <= flag.round <= @now / period }
+  claim every share in @abandoned { @oldest <= share.round < @oldest + 60 }
 
   // A round that has dropped off never returns.
   claim every method { @oldest >= old @oldest }
+
+Score is Equal
 
 pub spec fn are_distinct(calls: [Call]) -> Bool {
   every a in 0..calls.size {
@@ -94,6 +99,7 @@ pub fn Score.record(edit self, air: [Call]) {
     oldest = @oldest + 1
     @calls.retain(call => call.start > oldest * period - call_ticks)
     @flags.retain(flag => flag.round >= oldest)
+    @abandoned.retain(share => share.round >= oldest)
     @oldest = oldest
   }
 
@@ -106,4 +112,19 @@ pub fn Score.flag(edit self, deed: Deed) {
   flag = Flag { round: @latest(), deed }
   @flags.retain(other => other != flag)
   @flags.push(flag)
+}
+
+// Goes back to a round's first tick. The calls that began at that very tick have been made by then.
+pub fn Score.rewind(edit self, round: Size) {
+  proved require @oldest <= round <= @latest()
+  claim @now == round * 120 and @oldest == old @oldest
+  claim @calls == (old @calls).filter(call => call.start <= @now)
+  claim @flags == (old @flags).filter(flag => flag.round < round)
+  claim @abandoned.size == old @latest() - round + 1
+  claim every k, share in @abandoned { share == (old self).share(round + k) }
+
+  @abandoned = List.filled_by(@latest() - round + 1, k => @share(round + k))
+  @calls.retain(call => call.start <= round * period)
+  @flags.retain(flag => flag.round < round)
+  @now = round * period
 }

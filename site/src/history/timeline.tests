@@ -1,4 +1,5 @@
 import shading { vec2 }
+import ./helpers { are_alike }
 
 const open_water: Vec2 = vec2(-24, 0)
 
@@ -84,4 +85,150 @@ test "a tap takes a decoy out, but a sixth decoy only counts as dropped" {
   tap(edit timeline, copy timeline.present.decoys[4].at)
   expect timeline.score.deeds_in(1)
     == List.filled_by(6, id => Deed.dropped(id)) + [Deed.took_out(5)]
+}
+
+// ## Going back
+
+fn faint_counts(timeline: Timeline, tick: Size) -> (Int, Int)? {
+  share = try timeline.score.abandoned.first_where(share => share.round == tick / 120)
+  (share.frog_calls, share.with_room)
+}
+
+test "five decoys can be tried, compared and taken back" {
+  var timeline = first_pond_at(4320)
+  untouched = copy timeline.present
+  timeline.look_at(30)
+  for _ in 0..5 { timeline.pester_best_singer() }
+  expect timeline.mode is :paused and timeline.present.habitat.now == 3600
+  timeline.toggle_pause()
+  play_to(edit timeline, 4000)
+  expect flags(timeline).map(flag => flag.0) == [30; 5]
+  expect timeline.score.calls_in(31).count(call => call.voice is :decoy(_)) == 5
+  expect counts(timeline, 3720) == (18, 8) and faint_counts(timeline, 3720) == (20, 14)
+  expect timeline.score.abandoned.map(share => share.round) == [30, 31, 32, 33, 34, 35, 36]
+
+  timeline.look_at(29)
+  timeline.toggle_pause()
+  play_to(edit timeline, 4320)
+  expect are_alike(timeline.present, untouched) and flags(timeline).is_empty()
+  expect counts(timeline, 3720) == (20, 14) and faint_counts(timeline, 3720) == (18, 8)
+  expect timeline.score.abandoned.map(share => share.round) == [29, 30, 31, 32, 33]
+}
+
+test "after a look at the past, the night goes on as one that never looked back" {
+  var timeline = first_pond_at(600)
+  tap(edit timeline, open_water)
+  timeline.press(copy timeline.present.habitat.pads[0].at)
+  timeline.move_hand(vec2(-12, 21))
+  play_to(edit timeline, 800)
+  timeline.release()
+  play_to(edit timeline, 3170)
+  var unbroken = copy timeline
+
+  timeline.toggle_pause()
+  for _ in 0..10 { timeline.look_by(-1) }
+  expect timeline.shown().habitat.now == 2040
+  timeline.move_hand(open_water)
+  expect not timeline.step()
+  for _ in 0..11 { timeline.look_by(1) }
+  expect timeline.mode is :paused and are_alike(timeline.shown(), unbroken.present)
+
+  timeline.toggle_pause()
+  play_to(edit timeline, 4000)
+  play_to(edit unbroken, 4000)
+  expect are_alike(timeline.present, unbroken.present) and timeline.score == unbroken.score
+}
+
+test "a round comes back with its decoy, its neighbors tracked, its reserves and its figures" {
+  var timeline = first_pond_at(1320)
+  tap(edit timeline, open_water)
+  play_to(edit timeline, 1560)
+  then = copy timeline.present
+  play_to(edit timeline, 1920)
+  timeline.clear_decoys()
+  timeline.set_attention(4)
+  play_to(edit timeline, 2520)
+  timeline.look_at(13)
+  expect are_alike(timeline.shown(), then) and then.decoys.size == 1 and then.habitat.attention == 2
+}
+
+test "an eddy that was under way is let go, drops nothing, and the pads drift home" {
+  var timeline = first_pond_at(200)
+  timeline.press(open_water)
+  play_to(edit timeline, 500)
+  timeline.release()
+  timeline.look_at(3)
+  expect timeline.shown().hand?.eddy() == 1
+  expect timeline.shown().habitat.pads.any(pad => (pad.at - pad.root).length() > 6)
+
+  timeline.toggle_pause()
+  expect timeline.present.hand is none
+  timeline.release()
+  play_to(edit timeline, 7000)
+  expect timeline.present.decoys.is_empty() and flags(timeline) == [(1, :stirred), (2, :stirred)]
+  expect timeline.present.habitat.pads.all(pad => (pad.at - pad.root).length() < 2)
+}
+
+test "a tap that was under way as the round began drops nothing either" {
+  var timeline = first_pond_at(235)
+  timeline.press(open_water)
+  play_to(edit timeline, 245)
+  timeline.release()
+  expect timeline.present.decoys.size == 1
+  timeline.look_at(2)
+  timeline.release()
+  timeline.set_attention(1)
+  timeline.release()
+  expect timeline.present.decoys.is_empty()
+}
+
+test "a call has its room again once the call that crowded it is abandoned" {
+  var timeline = first_pond_at(120), restored = 0
+  for round in 2..12 {
+    play_to(edit timeline, round * 120)
+    at_first = timeline.score.share(round - 1)
+    play_to(edit timeline, round * 120 + 20)
+    restored += at_first.with_room - timeline.score.share(round - 1).with_room
+    timeline.look_at(round)
+    timeline.toggle_pause()
+    expect timeline.score.share(round - 1) == at_first
+  }
+
+  expect restored > 0
+}
+
+test "in the past, what would change nothing there doesn't leave it" {
+  var timeline = first_pond_at(400)
+  timeline.pester_best_singer()
+  timeline.set_attention(4)
+  timeline.look_at(2)
+  before = copy timeline
+  timeline.clear_decoys()
+  timeline.set_attention(2)
+  expect timeline.chosen() == 2 and timeline.score == before.score
+  expect are_alike(timeline.present, before.present)
+  timeline.set_attention(4)
+  expect timeline.present.habitat.now == 240 and flags(timeline) == [(2, :tracked(4))]
+}
+
+test "after ten minutes there are sixty rounds, and those that dropped off never return" {
+  set_time_limit(4m)
+  var timeline = first_pond_at(130)
+  timeline.set_attention(3)
+  play_to(edit timeline, 36_150)
+  expect (timeline.score.oldest, timeline.score.latest()) == (242, 301)
+  for _ in 0..70 { timeline.look_by(-1) }
+  expect timeline.chosen() == 242 and flags(timeline).is_empty()
+
+  timeline.look_at(281)
+  timeline.toggle_pause()
+  play_to(edit timeline, 282 * 120)
+  timeline.look_at(0)
+  expect timeline.chosen() == 242 and timeline.score.latest() == 282
+
+  // The faint line drops off with its rounds.
+  timeline.look_at(283)
+  timeline.toggle_pause()
+  play_to(edit timeline, 359 * 120)
+  expect timeline.score.abandoned.map(share => share.round) == [300, 301]
 }

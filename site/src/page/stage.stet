@@ -31,8 +31,8 @@ type Device = pointer(Int) | keys
 
 var seed = 1
 pub var timeline = Timeline(Pond(@seed))
-pub live pond = @timeline.present
-pub var is_paused = false
+pub live pond = @timeline.shown()
+pub live is_paused = @timeline.mode is not :playing
 pub var was_touched = false
 pub var has_gpu: Bool? = none
 var screen: HTMLCanvasElement? = none
@@ -98,11 +98,10 @@ task play {
     lens = current_lens()
 
     // A hidden tab gets no frames, so the gap is limited.
-    if not @is_paused { unspent_ms += min(now - last_frame, 15.0 * tick_ms) }
+    unspent_ms += min(now - last_frame, 15.0 * tick_ms)
     last_frame = now
     while unspent_ms >= tick_ms {
-      @timeline.step()
-      play_new_calls(lens)
+      if @timeline.step() { play_new_calls(lens) }
       unspent_ms -= tick_ms
     }
 
@@ -138,17 +137,15 @@ pub fn pester_best_singer() { @timeline.pester_best_singer() }
 
 pub fn clear_decoys() { @timeline.clear_decoys() }
 
-// A press is timed by the pond's ticks, so one that lasted through a pause would pass for a tap.
-pub fn toggle_pause() {
-  @is_paused = not @is_paused
-  @timeline.cancel_press()
-}
+pub fn toggle_pause() { @timeline.toggle_pause() }
 
 pub fn go_to_another_pond() {
   @seed += 1
   var next = Pond(@seed)
   next.set_attention(@pond.habitat.attention)
+  was_paused = @is_paused
   (@timeline, @followed) = (Timeline(next), none)
+  if was_paused { @timeline.toggle_pause() }
 }
 
 // ## Pointing and pressing
@@ -161,11 +158,10 @@ fn point_with(device: Device, at: Vec2, is_drag: Bool = false) {
   @timeline.move_hand(at, is_drag: is_drag)
 }
 
-// Nothing can be dragged while time stands still, so a press ends a pause.
 fn press_with(device: Device, at: Vec2) {
   if is_ignored(device) { return }
   point_with(device, at)
-  (@pressing, @is_paused, @was_touched) = (device, false, true)
+  (@pressing, @was_touched) = (device, true)
   @timeline.press(at)
 }
 

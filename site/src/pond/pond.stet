@@ -137,6 +137,9 @@ pub fn Pond.release(edit self) {
 
 pub fn Pond.cancel_press(edit self) { @hand = none }
 
+// The same pond, with no press under way.
+pub spec fn Pond.let_go(self) -> Pond { Pond { ..self, hand: none } }
+
 // ## Time passing
 
 pub fn Pond.step(edit self) {
