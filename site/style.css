@@ -5,6 +5,7 @@
   --ink: #dbe9e6;
   --faint: #93aaa8;
   --glass: rgb(3 10 14 / 0.72);
+  --amber: #ffc978;
   --edge: clamp(0.6rem, 1.6vmin, 1.4rem);
   --dial: clamp(6.5rem, 20vmin, 12rem);
 }
@@ -18,7 +19,7 @@ canvas.can-grab:active { cursor: grabbing; }
 .notice { position: fixed; inset: 45% 1rem auto; text-align: center; }
 
 /* What's only there to be read lets the pointer through to the pond. */
-main > header, .figures, .dial, .caption {
+main > header, .figures, .caption {
   position: fixed;
   pointer-events: none;
   user-select: none;
@@ -43,7 +44,32 @@ h1 { margin: 0; font: italic 400 clamp(1.2rem, 3.6vmin, 2rem)/1.15 Georgia, seri
 .figures dt { font-size: 0.68rem; color: var(--faint); }
 .figures dd { margin: 0; font-size: 1.05rem; font-variant-numeric: tabular-nums; }
 
-.dial { bottom: var(--edge); left: var(--edge); width: var(--dial); height: auto; }
+.dial {
+  position: fixed;
+  bottom: var(--edge);
+  left: var(--edge);
+  width: var(--dial);
+  height: var(--dial);
+  padding: 0;
+  border-radius: 50%;
+  user-select: none;
+  cursor: pointer;
+}
+.dial .clock { display: block; width: 100%; height: 100%; }
+.dial .opener {
+  position: absolute;
+  right: 0;
+  bottom: 0;
+  display: grid;
+  place-items: center;
+  width: clamp(1.3rem, 19%, 2rem);
+  aspect-ratio: 1;
+  border-radius: 50%;
+  background: #16302f;
+  color: var(--ink);
+}
+.dial .opener svg { width: 65%; height: auto; }
+.dial:is(:focus-visible, [aria-expanded="true"]) .opener { background: var(--primary); color: var(--primary-foreground); }
 .dial .face { fill: var(--glass); }
 .dial line { stroke-width: 1.1; stroke-linecap: round; opacity: 0.6; }
 .dial .hand { stroke: var(--ink); stroke-width: 0.8; opacity: 0.7; }
@@ -83,6 +109,59 @@ h1 { margin: 0; font: italic 400 clamp(1.2rem, 3.6vmin, 2rem)/1.15 Georgia, seri
 .attention span { width: min-content; padding: 0 0.5rem; font-size: 0.68rem; line-height: 1.15; color: var(--faint); }
 .attention .segmented { background: rgb(150 220 230 / 0.08); }
 .attention [aria-pressed="true"] { background: var(--primary); color: var(--primary-foreground); }
+
+.score {
+  position: relative;
+  container-type: inline-size;
+  display: grid;
+  grid-template: "legend legend" auto "staff tools" minmax(0, 1fr) "reading reading" auto / minmax(0, 1fr) auto;
+  gap: 0.2rem 0;
+  padding: 0.35rem 0.4rem;
+  border-radius: 0.9rem;
+  background: rgb(3 10 14 / 0.92);
+  box-shadow: inset 0 0 0 1px rgb(150 220 230 / 0.1);
+  font-size: 0.68rem;
+  line-height: 1.25;
+  user-select: none;
+}
+.legend { grid-area: legend; display: flex; justify-content: space-between; margin: 0; padding: 0; list-style: none; color: var(--faint); white-space: nowrap; }
+.legend li { margin: 0; }
+.legend li::before { content: ""; display: inline-block; width: 1.1em; height: 0.3em; margin-right: 0.3em; vertical-align: middle; }
+.for-calls::before { background: linear-gradient(90deg, #ff6555 33%, #59ed59 0 66%, #389eff 0); }
+.legend .for-decoys::before { width: 0.5em; background: white; }
+.legend .for-room::before { height: 2px; background: var(--primary); }
+.legend .for-flags::before { width: 0.7em; height: 1em; background: var(--amber); clip-path: polygon(0 0, 100% 32%, 15% 62%, 15% 100%, 0 100%); }
+.reading { grid-area: reading; min-height: 2lh; margin: 0; font-variant-numeric: tabular-nums; }
+.reading.hint { color: var(--faint); }
+.tools { grid-area: tools; display: flex; flex-direction: column; justify-content: space-between; }
+.tools button { flex: none; }
+
+/* The drawing is stretched to fit, so its lines keep a width in pixels. */
+.staff { grid-area: staff; position: relative; margin-left: 1.7rem; --bead: 3px; }
+.staff svg { position: absolute; width: 100%; height: 100%; overflow: visible; touch-action: none; }
+.staff path { vector-effect: non-scaling-stroke; stroke-linecap: round; stroke-linejoin: round; }
+.staff span { position: absolute; font-size: 0.6rem; color: var(--faint); white-space: nowrap; pointer-events: none; }
+.staff .level { right: calc(100% + 0.25rem); translate: 0 -50%; }
+.staff .now { top: 38%; translate: 0 -50%; writing-mode: vertical-rl; }
+.staff .lane { fill: rgb(150 220 230 / 0.055); }
+.staff .flag { fill: var(--amber); stroke: var(--amber); }
+.staff .pole { stroke: var(--amber); opacity: 0.22; }
+.staff .has-solo .mark { fill-opacity: 0.3; }
+.staff .solo { stroke-width: var(--bead); }
+.staff .rim { stroke: white; stroke-width: calc(var(--bead) + 2px); }
+.staff .share { fill: none; stroke: var(--primary); stroke-width: 1.75; }
+.staff .pointed { fill: white; opacity: 0.13; }
+
+@container (width >= 34rem) {
+  .legend { justify-content: start; gap: 1.1rem; }
+  .legend, .reading { padding: 0.1rem 0 0.1rem 1.7rem; font-size: 0.76rem; }
+  .reading { min-height: 0; }
+  .staff { --bead: 6px; }
+}
+
+@container (width < 34rem) {
+  .legend span { display: none; }
+}
 
 dialog { width: 38rem; background: #07141a; }
 dialog h2 { outline: none; }
@@ -160,4 +239,70 @@ dialog p { color: var(--ink); }
 @media (height <= 430px) and (aspect-ratio >= 2) {
   main { flex-direction: row; }
   .dock { align-self: end; width: 17.5rem; }
+}
+
+/* With the score open, every window has a dock and a room. The score's height doesn't depend on
+   what it says, so the pond stays put. */
+main.scoring {
+  --dial: 5.75rem;
+  --score: clamp(10.5rem, 26vh, 17rem);
+  --gutter: 0.375rem;
+  position: fixed;
+  inset: 0;
+  display: grid;
+  grid-template:
+    "room room" minmax(0, 1fr) "caption caption" 2.9rem "score score" var(--score) "dial controls" auto
+    / var(--dial) minmax(0, 1fr);
+  gap: calc(var(--gutter) - 0.125rem);
+  padding: 0 var(--gutter) var(--gutter);
+}
+.scoring .room { grid-area: room; margin-left: calc(var(--gutter) * -1); }
+.scoring .dock { display: contents; }
+
+/* A press that just misses the score doesn't fall through to the pond. */
+.scoring .dock::before { content: ""; position: relative; grid-area: 2 / 1 / -1 / -1; margin: calc(var(--gutter) * -1); margin-top: 0; }
+.scoring :is(.dial, .caption, .controls) { position: relative; inset: auto; }
+.scoring .dial { grid-area: dial; align-self: end; }
+.scoring .caption { grid-area: caption; place-self: center; translate: none; max-width: 100%; padding-inline: 0.5rem; }
+.scoring .controls { grid-area: controls; place-self: end; }
+.scoring .score { grid-area: score; }
+
+/* Where the dial won't fit beside the buttons, it gives way. */
+@media (width < 23.5rem) and (pointer: coarse) {
+  .scoring .dial { display: none; }
+  .scoring .controls { grid-column: 1 / -1; justify-self: stretch; }
+}
+
+/* Where there's width enough, the caption goes between the dial and the buttons. */
+@media (width >= 40rem) {
+  main.scoring {
+    grid-template:
+      "room room room" minmax(0, 1fr) "score score score" var(--score) "dial caption controls" auto
+      / var(--dial) minmax(0, 1fr) auto;
+  }
+}
+
+/* A wide window has the score there instead. */
+@media (width >= 64rem) and (height > 32rem) {
+  main.scoring {
+    --dial: clamp(6.5rem, 20vmin, 12rem);
+    --gutter: var(--edge);
+    grid-template:
+      "room room room" minmax(0, 1fr) "dial score caption" clamp(5.5rem, 19vh, 13rem) "dial score controls" auto
+      / var(--dial) minmax(0, 1fr) min-content;
+  }
+  .scoring .caption { width: auto; }
+}
+
+/* A low one has it beside the pond, over the buttons, and the figures move out of its way. */
+@media (height <= 32rem) and (orientation: landscape) {
+  main.scoring {
+    --side: max(18.2rem, 44vw);
+    grid-template: "room room score" minmax(0, 1fr) "dial caption controls" auto / var(--dial) minmax(0, 1fr) var(--side);
+  }
+  .scoring .room { align-self: end; width: calc(100% + var(--gutter)); max-height: 100%; aspect-ratio: 1.65; }
+  .scoring .score { margin-top: var(--gutter); }
+  .scoring .controls { justify-self: stretch; }
+  .scoring .figures { right: calc(var(--side) + 0.75rem); column-gap: 0.4rem; }
+  main.scoring > header { max-width: 5.2rem; }
 }

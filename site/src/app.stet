@@ -1,8 +1,10 @@
 // The page: a canvas for the pond, with a few words and figures in its corners.
 import browser
+import icons { Icon }
 import ./page/census { Census }
 import ./page/controls { Controls }
 import ./page/dial { Dial }
+import ./page/sheet { Sheet }
 import ./page/stage
 import ./pond/ear { Ear }
 import ./pond/females { Female }
@@ -22,7 +24,7 @@ const invitation = "Tap the water to drop a decoy. Drag a pad, or hold the water
 live latest = Census.of(stage.pond)
 
 view Page() {
-  <main class="dark" on.keydown={controls.press_key(event)}>
+  <main class="dark" class.scoring={sheet.is_open} on.keydown={controls.press_key(event)}>
     <canvas
       id="pond"
       role="application"
@@ -50,16 +52,28 @@ view Page() {
       <Figures/>
       <div class="room"></div>
       <div class="dock">
-        <Dial
-          census={@latest}
-          now={beat.phase_of(stage.pond.habitat.now)}
-          gap={stage.listening?.gap}
-        />
+        <DialButton/>
+        if sheet.is_open { <Sheet/> }
         <Caption/>
         <Controls/>
       </div>
     }
   </main>
+}
+
+// The dial shows this instant, and opens the score of the rounds before it.
+view DialButton() {
+  <button
+    class="dial plain"
+    aria-label="Score of the night"
+    aria-expanded={sheet.is_open}
+    data-tip="Score of the night"
+    data-tip-keys="S"
+    on.click={sheet.toggle()}
+  >
+    <Dial census={@latest} now={beat.phase_of(stage.pond.habitat.now)} gap={stage.listening?.gap}/>
+    <span class="opener"><Icon name={icons.history}/></span>
+  </button>
 }
 
 view Caption() {

@@ -63,10 +63,9 @@ fn show_long_caption(edit outing: Outing, is_calling: Bool) {
   outing.tab.press("p")
 }
 
-fn expect_panels_fit(tab: BrowserTab, width: Int, height: Int) {
-  boxes = ["main > header", ".figures", ".dial", ".caption", ".controls"].map(
-    part => tab.bounding_box(css(part))
-  )
+fn expect_panels_fit(tab: BrowserTab, width: Int, height: Int, more: List<Text> = [".dial"]) {
+  always_there: List<Text> = ["main > header", ".figures", ".caption", ".controls"]
+  boxes = (always_there + more).map(part => tab.bounding_box(css(part)))
   for k, box in boxes {
     expect box.x >= 0 and box.x + box.width <= F64(width)
     expect box.y >= 0 and box.y + box.height <= F64(height)
@@ -194,4 +193,102 @@ test "on a phone, a finger can take a caller to each end of the pond, and put a 
   decoy = outing.twin.decoys[0]
   ring = List.filled_by(8, k => decoy.at + direction(decoy.heading + F32(k) * tau / 8) * 3.65)
   expect (decoy.at - place).length() < 0.1 and ring.all(at => outing.color_at(at).r > 0.4)
+}
+
+// Does every kind of thing within the first round, which gives the score its longest caption.
+fn do_everything(edit outing: Outing) {
+  (place, pad) = (open_water_in(outing.twin), copy outing.twin.habitat.pads[33].at)
+  outing.press(place)
+  outing.release()
+  for (from, frames) in [(place, 1), (pad, 1), (vec2(-78, -48), 2)] {
+    outing.press(from)
+    outing.point_at(from + 2)
+    outing.pass_frames(frames)
+    outing.release()
+  }
+
+  for key in ["d", "c", "4"] { outing.tab.press(key) }
+}
+
+test "the open score hides no water and no panel, and has room for its longest caption" {
+  set_time_limit(8m)
+  has_touch_screen = each(false, true)
+  var outing = Outing(has_touch_screen: has_touch_screen)
+  (tab, edge) = (outing.tab, waterline())
+  do_everything(edit outing)
+  tab.press("p")
+  tab.press("s")
+  for (width, height) in windows()
+      + [(1023, 513), (1024, 513), (1024, 512), (568, 513), (568, 568)] {
+    outing.resize(width, height)
+    outing.point_at(copy outing.twin.males[0].body.at)
+    expect tab.texts(css(".caption"))[0].size == 80
+    has_dial = tab.is_visible(css(".dial"))
+    expect has_dial or min(width, height) <= 430
+    expect_panels_fit(
+      tab,
+      width,
+      height,
+      more: if has_dial { [".score", ".dial"] } else { [".score"] },
+    )
+
+    score = tab.bounding_box(css(".score"))
+    screen = BoundingBox { x: 0, y: 0, width: F64(width), height: F64(height) }
+    pixels = edge.map(at => outing.fit.pixel_of(at))
+    expect pixels.all(pixel => covers(screen, pixel) and not covers(score, pixel))
+    expect outing.fit.scale > 1.4
+
+    outing.point_at_column(0)
+    expect tab.has_text(css(".reading"), "a decoy, dragged a pad, stirred an eddy and chose 4")
+    parts = tab.bounding_boxes(css(".legend li, .staff, .reading, .tools button"))
+    for k, part in parts {
+      expect covers(score, (part.x, part.y))
+      expect covers(score, (part.x + part.width, part.y + part.height))
+      expect not parts[..k].any(other => other.overlaps(part))
+    }
+
+    for button in tab.bounding_boxes(css(".tools button")) {
+      if has_touch_screen { expect min(button.width, button.height) >= 44 }
+    }
+  }
+}
+
+test "the dial opens the score, a tap beside it lands where it's put, and its button closes it" {
+  set_time_limit(8m)
+  has_touch_screen = each(false, true)
+  var outing = Outing(has_touch_screen: has_touch_screen)
+  (tab, place) = (outing.tab, open_water_in(outing.twin))
+  sizes: List<(Int, Int)> = if has_touch_screen {
+    [(320, 568), (568, 320), (390, 664), (664, 390), (768, 1024), (1024, 768)]
+  } else {
+    [(1280, 800)]
+  }
+
+  for (width, height) in sizes {
+    tab.resize(width, height)
+    if has_touch_screen { tab.tap("Score of the night") } else { tab.click("Score of the night") }
+    outing.resize(width, height)
+    expect tab.is_visible(css(".score"))
+    if has_touch_screen {
+      (x, y) = outing.fit.pixel_of(place)
+      outing.touch(place)
+      tab.finger_move(css("canvas"), x + 8.0, y)
+      outing.lift()
+    } else {
+      outing.press(place)
+      outing.release()
+    }
+
+    // Pointing finds a decoy within 4.2 units.
+    for way in [vec2(4, 0), vec2(-4, 0), vec2(0, 4), vec2(0, -4)] {
+      outing.point_at(place + way)
+      expect tab.has_text(css(".caption"), "A decoy never")
+    }
+
+    tab.press("c")
+    outing.twin.clear_decoys()
+    expect_pond_in_place(edit outing)
+    if has_touch_screen { tab.tap("Close the score") } else { tab.click("Close the score") }
+    expect tab.count(css(".score")) == 0 and tab.count(css(".dial .decoy")) == 0
+  }
 }

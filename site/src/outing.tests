@@ -68,13 +68,13 @@ pub fn Outing.look_when(edit self, is_ready: fn(Pond) -> Bool) {
 pub fn Outing.resize(edit self, across: Int, down: Int) {
   @tab.resize(across, down)
   @fit = whole_window(across, down)
-  if min(across, down) > 430 { return }
+  if min(across, down) > 430 and @tab.count(css(".score")) == 0 { return }
 
-  // On a phone, the water is 161.4 by 95.4 units, and just fills its room.
+  // On a phone, or beside the score, the water is 161.4 by 95.4 units, and just fills its room.
   box = @tab.bounding_box(css(".room"))
   room = vec2(F32(box.width), F32(box.height))
   scales = room / (if @fit.is_turned { vec2(95.4, 161.4) } else { vec2(161.4, 95.4) })
-  (@fit.middle, @fit.scale) = (room / 2, min(scales.x, scales.y))
+  (@fit.middle, @fit.scale) = (vec2(F32(box.x), F32(box.y)) + room / 2, min(scales.x, scales.y))
 }
 
 pub fn Outing.point_at(edit self, at: Vec2) {
@@ -109,6 +109,17 @@ pub fn Outing.slide_to(edit self, at: Vec2) {
 pub fn Outing.lift(edit self) {
   @tab.finger_up()
   @twin.release()
+}
+
+// The middle of one of the score's columns, from the top left of its drawing, which is 63 wide.
+fn Outing.pixel_of_column(self, column: Int) -> (F64, F64) {
+  box = @tab.bounding_box(css(".staff"))
+  ((F64(column) + 0.5) * box.width / 63.0, box.height / 2.0)
+}
+
+pub fn Outing.point_at_column(self, column: Int) {
+  (x, y) = @pixel_of_column(column)
+  @tab.point_at(css(".staff"), x, y)
 }
 
 // Each channel is from 0.0 to 1.0, as the screen shows it.

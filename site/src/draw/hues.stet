@@ -17,3 +17,9 @@ pub fn of_phase(phase: Phase) -> Rgb {
   before = phase * wheel.size / period
   wheel[before].mix(wheel[(before + 1) % wheel.size], fract(F32(phase * wheel.size) / F32(period)))
 }
+
+// As CSS's `rgb` takes it.
+pub fn channels(phase: Phase) -> (Int, Int, Int) {
+  color = of_phase(phase).to_srgb() * 255
+  (color.r.to_int_clamped(0, 255), color.g.to_int_clamped(0, 255), color.b.to_int_clamped(0, 255))
+}

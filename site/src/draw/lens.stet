@@ -9,15 +9,16 @@ const framed_size: Vec2 = shore.half_size * 2 + vec2(10, 12)
 // A tall window sees the pond turned on its side, so that the pond still fills it.
 pub data Lens { camera: Camera2d, is_turned: Bool }
 
-// The pond is in the middle of the window, unless it's given a `room` of that size in the window's
-// top left corner. Then the water just fills the room, and the bank runs on beyond it.
-pub fn Lens.new(width: F32, height: F32, room: Vec2? = none) -> Lens {
+// The pond is in the middle of the window, unless it's given a `room` of that size, whose top left
+// is at `corner`. Then the water just fills the room, and the bank runs on beyond it.
+pub fn Lens.new(width: F32, height: F32, room: Vec2? = none, corner: Vec2 = Vec2.zero()) -> Lens {
   (window, is_turned) = (vec2(max(width, 1), max(height, 1)), height > width)
   space = turned(room else window, is_turned)
   needed = (if room is none { framed_size } else { water_size }) / space
   pixel = max(needed.x, needed.y)
   size = turned(window, is_turned) * pixel
-  Lens { camera: Camera2d { top_left: space * pixel * -0.5, size }, is_turned }
+  top_left = (space * -0.5 - turned(corner, is_turned)) * pixel
+  Lens { camera: Camera2d { top_left, size }, is_turned }
 }
 
 fn turned(way: Vec2, is_turned: Bool) -> Vec2 {

@@ -5,6 +5,7 @@ import widgets/dialog
 import widgets/shortcuts { Command }
 import widgets/tooltips
 import ../pond/habitat { Attention }
+import ./sheet
 import ./sound
 import ./stage
 
@@ -15,6 +16,7 @@ type Action =
   | clear_decoys
   | sound
   | pause
+  | score
   | new_pond
   | help
 
@@ -26,6 +28,7 @@ live commands: List<Command<Action>> = [
   Command { id: :clear_decoys, label: "Take out the decoys", keys: "c" },
   Command { id: :sound, label: if sound.is_on { "Mute" } else { "Listen" }, keys: "m" },
   Command { id: :pause, label: if stage.is_paused { "Play" } else { "Pause" }, keys: "p" },
+  Command { id: :score, label: "Open or close the score", keys: "s" },
   Command { id: :new_pond, label: "Go to another pond", keys: "n" },
   Command { id: :help, label: "About this pond", keys: "?" },
   Command { id: :track(1), label: "Track 1 neighbor", keys: "1" },
@@ -46,6 +49,7 @@ fn run(chosen: Action) {
     :clear_decoys => stage.clear_decoys()
     :sound => sound.toggle()
     :pause => stage.toggle_pause()
+    :score => sheet.toggle()
     :new_pond => stage.go_to_another_pond()
     :help => @shows_help = true
   }

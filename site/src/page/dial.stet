@@ -14,15 +14,9 @@ fn point(phase: Int, radius: F64) -> (F64, F64) {
   (angle.sin() * radius, -angle.cos() * radius)
 }
 
-// As CSS's `rgb` takes it.
-fn channels(phase: Phase) -> (Int, Int, Int) {
-  color = hues.of_phase(phase).to_srgb() * 255
-  (color.r.to_int_clamped(0, 255), color.g.to_int_clamped(0, 255), color.b.to_int_clamped(0, 255))
-}
-
 // `gap` is the one that the caller under the pointer aims for.
 pub view Dial(census: Census, now: Phase, gap: Gap?) {
-  <svg class="dial" viewBox="-62 -62 124 124" role="img" aria-label="When each frog calls">
+  <svg class="clock" viewBox="-62 -62 124 124" role="img" aria-label="When each frog calls">
     <circle class="face" r="61"/>
     for phase in 0..period by 2 { <Tick phase={phase}/> }
     if gap is some(longest) { <Wedge gap={longest}/> }
@@ -49,7 +43,7 @@ view Wedge(gap: Gap) {
 }
 
 view Tick(phase: Phase) {
-  (r, g, b) = channels(phase)
+  (r, g, b) = hues.channels(phase)
 
   <line
     y1={-rim - 2.0}
@@ -62,7 +56,7 @@ view Tick(phase: Phase) {
 // A stack runs in from the rim, and its dots close up so that even a tall one stops at the hub.
 view Dot(mark: Mark) {
   (x, y) = point(mark.phase, hub + (rim - hub - 3.0) * (F64(mark.rank) * -0.15).exp())
-  (r, g, b) = channels(mark.phase)
+  (r, g, b) = hues.channels(mark.phase)
 
   <circle class="caller" class.decoy={mark.is_decoy} cx={x} cy={y} r="2.3" fill="rgb({r} {g} {b})"/>
 }

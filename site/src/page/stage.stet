@@ -61,10 +61,11 @@ pub live can_grab =
 
 pub fn show_on(canvas: HTMLCanvasElement) { @screen = canvas }
 
-// The styles only show the room on a phone, where it's what the dock leaves for the pond.
+// The room is what the dock leaves for the pond. It only shows on a phone, or with the score open.
 fn current_lens() -> Lens {
   window = size_of("#pond") else Vec2.zero()
-  Lens(window.x, window.y, room: size_of(".room"))
+  corner = page.rect(".room").map(box => vec2(F32(box.x), F32(box.y))) else Vec2.zero()
+  Lens(window.x, window.y, room: size_of(".room"), corner: corner)
 }
 
 // It's none for an element that doesn't show.
