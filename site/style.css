@@ -30,6 +30,13 @@ main > header { display: block; top: var(--edge); left: calc(var(--edge) * 1.3);
 main > header p { margin: 0.3rem 0 0; font-size: 0.8rem; line-height: 1.35; color: var(--faint); }
 h1 { margin: 0; font: italic 400 clamp(1.2rem, 3.6vmin, 2rem)/1.15 Georgia, serif; }
 
+/* The past has an amber frame, and a sign in place of the words under the title. */
+.in-the-past::after { content: ""; position: fixed; inset: 0; box-shadow: inset 0 0 0 2px var(--amber), inset 0 0 2.5rem rgb(255 201 120 / 0.14); pointer-events: none; }
+main.in-the-past > header p { display: none; }
+.past { display: flex; flex-wrap: wrap; align-items: baseline; gap: 0.2rem 0.5rem; max-width: 14rem; margin-top: 0.4rem; color: var(--amber); font-size: 0.85rem; line-height: 1.25; }
+.past strong { padding: 0.15rem 0.5rem; border-radius: 1rem; background: var(--amber); color: #241500; text-shadow: none; }
+.past small { font-size: 0.75rem; color: var(--ink); }
+
 .figures {
   top: var(--edge);
   right: calc(var(--edge) * 1.3);
@@ -130,15 +137,17 @@ h1 { margin: 0; font: italic 400 clamp(1.2rem, 3.6vmin, 2rem)/1.15 Georgia, seri
 .for-calls::before { background: linear-gradient(90deg, #ff6555 33%, #59ed59 0 66%, #389eff 0); }
 .legend .for-decoys::before { width: 0.5em; background: white; }
 .legend .for-room::before { height: 2px; background: var(--primary); }
+.legend .for-abandoned::before { height: 0; border-top: 2px dotted rgb(219 233 230 / 0.55); }
 .legend .for-flags::before { width: 0.7em; height: 1em; background: var(--amber); clip-path: polygon(0 0, 100% 32%, 15% 62%, 15% 100%, 0 100%); }
 .reading { grid-area: reading; min-height: 2lh; margin: 0; font-variant-numeric: tabular-nums; }
 .reading.hint { color: var(--faint); }
 .tools { grid-area: tools; display: flex; flex-direction: column; justify-content: space-between; }
 .tools button { flex: none; }
+.tools button + button { color: var(--amber); }
 
 /* The drawing is stretched to fit, so its lines keep a width in pixels. */
 .staff { grid-area: staff; position: relative; margin-left: 1.7rem; --bead: 3px; }
-.staff svg { position: absolute; width: 100%; height: 100%; overflow: visible; touch-action: none; }
+.staff svg { position: absolute; width: 100%; height: 100%; overflow: visible; touch-action: none; cursor: pointer; }
 .staff path { vector-effect: non-scaling-stroke; stroke-linecap: round; stroke-linejoin: round; }
 .staff span { position: absolute; font-size: 0.6rem; color: var(--faint); white-space: nowrap; pointer-events: none; }
 .staff .level { right: calc(100% + 0.25rem); translate: 0 -50%; }
@@ -150,6 +159,9 @@ h1 { margin: 0; font: italic 400 clamp(1.2rem, 3.6vmin, 2rem)/1.15 Georgia, seri
 .staff .solo { stroke-width: var(--bead); }
 .staff .rim { stroke: white; stroke-width: calc(var(--bead) + 2px); }
 .staff .share { fill: none; stroke: var(--primary); stroke-width: 1.75; }
+.staff .abandoned { fill: none; stroke: var(--ink); stroke-width: 1.5; stroke-dasharray: 1 3; opacity: 0.55; }
+.staff .later { fill: #030a0e; opacity: 0.62; }
+.staff .chosen { fill: rgb(255 201 120 / 0.14); stroke: var(--amber); vector-effect: non-scaling-stroke; }
 .staff .pointed { fill: white; opacity: 0.13; }
 
 @container (width >= 34rem) {
@@ -183,6 +195,8 @@ dialog p { color: var(--ink); }
 @media (max-width: 44rem), (max-height: 32rem) {
   main > header { max-width: 8rem; }
   main > header p, .caption.spare { display: none; }
+  .in-the-past h1, .past small { display: none; }
+  .past { margin: 0; font-size: 0.75rem; }
   .caption { font-size: 0.75rem; }
   .figures { gap: 0.1rem 0.7rem; }
   .figures dd { font-size: 0.9rem; }

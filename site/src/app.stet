@@ -2,6 +2,7 @@
 import browser
 import icons { Icon }
 import ./page/census { Census }
+import ./page/chart
 import ./page/controls { Controls }
 import ./page/dial { Dial }
 import ./page/sheet { Sheet }
@@ -24,7 +25,12 @@ const invitation = "Tap the water to drop a decoy. Drag a pad, or hold the water
 live latest = Census.of(stage.pond)
 
 view Page() {
-  <main class="dark" class.scoring={sheet.is_open} on.keydown={controls.press_key(event)}>
+  <main
+    class="dark"
+    class.scoring={sheet.is_open}
+    class.in-the-past={stage.chosen is not none}
+    on.keydown={controls.press_key(event)}
+  >
     <canvas
       id="pond"
       role="application"
@@ -45,6 +51,9 @@ view Page() {
     <header>
       <h1>"Room in the Chorus"</h1>
       <p>"Each frog aims for the gap between his neighbors. Frogs of one color call together."</p>
+      <div role="status">
+        if stage.chosen is some(round) { <Past round={round}/> }
+      </div>
     </header>
     if stage.has_gpu == false {
       <p class="notice" role="alert">"This pond needs a browser with WebGPU."</p>
@@ -59,6 +68,14 @@ view Page() {
       </div>
     }
   </main>
+}
+
+view Past(round: Size) {
+  <div class="past">
+    <strong>"In the past"</strong>
+    <span>{chart.how_long_ago(stage.timeline.score, round)}</span>
+    <small>"Play or change the pond, and the night goes on from here."</small>
+  </div>
 }
 
 // The dial shows this instant, and opens the score of the rounds before it.

@@ -215,14 +215,18 @@ test "the open score hides no water and no panel, and has room for its longest c
   has_touch_screen = each(false, true)
   var outing = Outing(has_touch_screen: has_touch_screen)
   (tab, edge) = (outing.tab, waterline())
+  caller = copy outing.twin.males[0].body.at
+
+  // An abandoned night adds to the caption and the legend.
+  outing.pass_frames(5)
+  for key in ["[", "p", "s"] { tab.press(key) }
   do_everything(edit outing)
-  tab.press("p")
-  tab.press("s")
+  tab.press("[")
   for (width, height) in windows()
       + [(1023, 513), (1024, 513), (1024, 512), (568, 513), (568, 568)] {
     outing.resize(width, height)
-    outing.point_at(copy outing.twin.males[0].body.at)
-    expect tab.texts(css(".caption"))[0].size == 80
+    outing.point_at(caller)
+    expect tab.texts(css(".caption"))[0].size == 80 and tab.is_visible("In the past")
     has_dial = tab.is_visible(css(".dial"))
     expect has_dial or min(width, height) <= 430
     expect_panels_fit(
@@ -238,7 +242,7 @@ test "the open score hides no water and no panel, and has room for its longest c
     expect pixels.all(pixel => covers(screen, pixel) and not covers(score, pixel))
     expect outing.fit.scale > 1.4
 
-    outing.point_at_column(0)
+    expect tab.has_text(css(".reading"), "(was ") and tab.count(css(".legend li")) == 5
     expect tab.has_text(css(".reading"), "a decoy, dragged a pad, stirred an eddy and chose 4")
     parts = tab.bounding_boxes(css(".legend li, .staff, .reading, .tools button"))
     for k, part in parts {
@@ -290,5 +294,18 @@ test "the dial opens the score, a tap beside it lands where it's put, and its bu
     expect_pond_in_place(edit outing)
     if has_touch_screen { tab.tap("Close the score") } else { tab.click("Close the score") }
     expect tab.count(css(".score")) == 0 and tab.count(css(".dial .decoy")) == 0
+  }
+}
+
+test "with the score closed, the sign that this is the past is on the screen and off the panels" {
+  set_time_limit(8m)
+  var outing = Outing(has_touch_screen: true)
+  tab = outing.tab
+  outing.pass_frames(44)
+  for key in ["[", "[", "[", "[", "[", "[", "s"] { tab.press(key) }
+  for (width, height) in windows() {
+    tab.resize(width, height)
+    expect tab.is_visible("In the past") and tab.is_visible("11 seconds ago")
+    expect_panels_fit(tab, width, height)
   }
 }

@@ -37,9 +37,13 @@ pub fn Outing.new(has_touch_screen: Bool = false) -> Outing {
   outing
 }
 
+pub fn Outing.tick(self) -> Int {
+  @tab.attribute(css("canvas"), "data-tick")?.to_int() else panic("the page has no clock")
+}
+
 pub fn Outing.pass_frames(edit self, count: Int) {
   wait(250ms * count)
-  tick = @tab.attribute(css("canvas"), "data-tick")?.to_int() else panic("the page has no clock")
+  tick = @tick()
   while @twin.habitat.now < tick { @twin.step() }
 }
 
@@ -112,7 +116,7 @@ pub fn Outing.lift(edit self) {
 }
 
 // The middle of one of the score's columns, from the top left of its drawing, which is 63 wide.
-fn Outing.pixel_of_column(self, column: Int) -> (F64, F64) {
+pub fn Outing.pixel_of_column(self, column: Int) -> (F64, F64) {
   box = @tab.bounding_box(css(".staff"))
   ((F64(column) + 0.5) * box.width / 63.0, box.height / 2.0)
 }
@@ -121,6 +125,14 @@ pub fn Outing.point_at_column(self, column: Int) {
   (x, y) = @pixel_of_column(column)
   @tab.point_at(css(".staff"), x, y)
 }
+
+pub fn Outing.click_column(self, column: Int) {
+  @point_at_column(column)
+  @tab.pointer_down()
+  @tab.pointer_up()
+}
+
+pub fn Outing.reading(self) -> Text { @tab.texts(css(".reading")).join("") }
 
 // Each channel is from 0.0 to 1.0, as the screen shows it.
 pub fn Outing.color_at(self, at: Vec2) -> Rgb {

@@ -6,8 +6,6 @@ import ./outing { Outing }
 
 with test_tabs
 
-fn reading(outing: Outing) -> Text { outing.tab.texts(css(".reading")).join("") }
-
 test "a score that's only opened after 70 seconds has the whole night so far" {
   set_time_limit(8m)
   var outing = Outing(), heard = Map<Int, Int>()
@@ -30,7 +28,7 @@ test "a score that's only opened after 70 seconds has the whole night so far" {
     (30, "10 seconds ago: 20 frog calls, 14 had room."),
   ] {
     outing.point_at_column(column)
-    expect reading(outing) == words
+    expect outing.reading() == words
   }
 
   // Each mark is in the twentieth column, as far down as its moment and as heavy as its calls.
@@ -71,6 +69,6 @@ test "a decoy earns a flag and white marks, and the calls of a male who's pointe
   expect tab.count(css(".solo[d='M{last / 120}.5 {18 + last % 120}h0']")) == 1
 
   outing.point_at_column(0)
-  expect reading(outing).ends_with("had room. You dropped a decoy.")
+  expect outing.reading().ends_with("had room. You dropped a decoy.")
     and tab.count(css(".solo")) == 0
 }

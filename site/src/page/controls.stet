@@ -17,6 +17,7 @@ type Action =
   | sound
   | pause
   | score
+  | step(rounds: Int)
   | new_pond
   | help
 
@@ -29,6 +30,8 @@ live commands: List<Command<Action>> = [
   Command { id: :sound, label: if sound.is_on { "Mute" } else { "Listen" }, keys: "m" },
   Command { id: :pause, label: if stage.is_paused { "Play" } else { "Pause" }, keys: "p" },
   Command { id: :score, label: "Open or close the score", keys: "s" },
+  Command { id: :step(-1), label: "Go back a round", keys: "[" },
+  Command { id: :step(1), label: "Go forward a round", keys: "]" },
   Command { id: :new_pond, label: "Go to another pond", keys: "n" },
   Command { id: :help, label: "About this pond", keys: "?" },
   Command { id: :track(1), label: "Track 1 neighbor", keys: "1" },
@@ -50,6 +53,7 @@ fn run(chosen: Action) {
     :sound => sound.toggle()
     :pause => stage.toggle_pause()
     :score => sheet.toggle()
+    :step(rounds) => sheet.step(rounds)
     :new_pond => stage.go_to_another_pond()
     :help => @shows_help = true
   }
@@ -121,6 +125,17 @@ view Help() {
     <p>
       "A decoy steals its neighbor's moment and never gives way. Crowd the pads, and frogs will "
       "hop off in search of quiet. Point at any frog, or tap it, to see what it's doing."
+    </p>
+    <p>
+      "The dial opens the score of the last 60 rounds. Each round is a column, and each call is a "
+      "mark as far down as its moment, so a team is a band. A decoy's are white, and a flag shows "
+      "where you did something. The line is the share of frog calls that had room, which means that "
+      "no call nearby overlapped them."
+    </p>
+    <p>
+      "Press a column, or drag along the score, to see the pond as that round began. Looking "
+      "changes nothing, and past the last column is the present. If you play on or change the pond, "
+      "the night goes on from there, and the line of the one that you abandoned stays to compare."
     </p>
     <p>
       "The arrow keys point with a marker, and the space bar presses there. Hold it down to drag a "

@@ -19,6 +19,9 @@ pub var is_open = false
 // How many columns from the left the mouse is. It stays put as the rounds slide under it.
 var pointed_slot: Int? = none
 
+// The mouse or finger that's pressed on the score.
+var dragging: Int? = none
+
 live oldest = stage.timeline.score.oldest
 
 live pointed_round: Size? = if @pointed_slot is some(slot)
@@ -28,13 +31,32 @@ live pointed_round: Size? = if @pointed_slot is some(slot)
   none
 }
 
-pub fn toggle() { (@is_open, @pointed_slot) = (not @is_open, none) }
+pub fn toggle() {
+  (@is_open, @pointed_slot, @dragging) = (not @is_open, none, none)
+}
+
+// The caption goes with the keys, even if the mouse is resting on the score.
+pub fn step(rounds: Int) {
+  (@is_open, @pointed_slot) = (true, none)
+  stage.look_by(rounds)
+}
 
 fn slot_under(event: PointerEvent) -> Int {
   (event.x * F64(width) / max(event.width, 1.0)).floor().to_int_clamped(-1, width)
 }
 
-fn move(event: PointerEvent) { @pointed_slot = slot_under(event) }
+fn press(event: PointerEvent) {
+  if event.button != 0 { return }
+  @dragging = event.id
+  @pointed_slot = slot_under(event)
+  stage.look_at(@oldest + slot_under(event))
+}
+
+fn move(event: PointerEvent) {
+  slot = slot_under(event)
+  if @dragging == event.id and @pointed_slot != slot { stage.look_at(@oldest + slot) }
+  @pointed_slot = slot
+}
 
 pub view Sheet() {
   <section class="score" aria-label="The score">
@@ -49,17 +71,16 @@ pub view Sheet() {
     </div>
     <Reading/>
     <div class="tools">
-      <button
-        class="ghost icon"
-        aria-label="Close the score"
-        data-tip="Close the score"
-        data-tip-keys="S"
-        on.click={toggle()}
-      >
-        <Icon name={icons.x}/>
-      </button>
+      <Tool label="Close the score" icon={icons.x} data-tip-keys="S" on.click={toggle()}/>
+      if stage.chosen is not none {
+        <Tool label="Return to the present" icon={icons.skip_forward} on.click={step(most_rounds)}/>
+      }
     </div>
   </section>
+}
+
+view Tool(label: Str, icon: icons.Drawing, ...button) {
+  <button class="ghost icon" aria-label={label} data-tip={label} ...><Icon name={icon}/></button>
 }
 
 // A narrow score leaves out the words in the spans.
@@ -68,6 +89,9 @@ view Legend() {
     <li class="for-calls">"calls" <span>", by moment"</span></li>
     <li class="for-decoys">"decoy"</li>
     <li class="for-room"><span>"share that "</span> "had room"</li>
+    if not stage.timeline.score.abandoned.is_empty() {
+      <li class="for-abandoned">"abandoned" <span>" night"</span></li>
+    }
     <li class="for-flags">"you" <span>" acted"</span></li>
   </ul>
 }
@@ -77,16 +101,18 @@ view Label(y: Int, words: Str) {
 }
 
 view Reading() {
-  live words = @pointed_round.map(round => chart.caption(stage.timeline.score, round))
+  live subject = if @pointed_round is none { stage.chosen } else { @pointed_round }
+  live words = @subject.map(round => chart.caption(stage.timeline.score, round))
 
   <p class="reading" class.hint={@words is none}>
-    {@words else "Each column is a two-second round."}
+    {@words else "Each column is a two-second round. Press one, or drag along them, to go back."}
   </p>
 }
 
 view Staff() {
   live columns = chart.columns(stage.timeline.score)
   live shares = chart.line(@columns.map(column => column.share), @oldest)
+  live abandoned = chart.line(stage.timeline.score.abandoned, @oldest)
   live solo: List<Size> = match stage.pointed_at {
     some(:male(male)) => chart.solo(stage.timeline.score, male.id)
     else => []
@@ -97,7 +123,10 @@ view Staff() {
     preserveAspectRatio="none"
     role="img"
     aria-label="The calls of each round, and the share of them that had room"
+    on.pointerdown={press(event)}
     on.pointermove={move(event)}
+    on.pointerup={@dragging = none}
+    on.pointercancel={@dragging = none}
     on.pointerleave={@pointed_slot = none}
   >
     <rect class="lane" y={calls_top} width={most_rounds} height={period}/>
@@ -107,8 +136,14 @@ view Staff() {
     </g>
     <g transform="translate(0 {line_top}) scale(1 {F64(line_height) / 100.0})">
       <rect class="lane" width={most_rounds} height="100"/>
+      <path class="abandoned" d={@abandoned}/>
       <path class="share" d={@shares}/>
     </g>
+    if stage.chosen is some(round) {
+      slot = round - @oldest
+      <rect class="later" x={slot + 1} width={@columns.size - slot - 1} height={height}/>
+      <rect class="chosen" x={slot} width="1" height={height}/>
+    }
     if @pointed_round is some(round) {
       <rect class="pointed" x={round - @oldest} width="1" height={height}/>
     }

@@ -33,6 +33,7 @@ var seed = 1
 pub var timeline = Timeline(Pond(@seed))
 pub live pond = @timeline.shown()
 pub live is_paused = @timeline.mode is not :playing
+pub live chosen = @timeline.chosen()
 pub var was_touched = false
 pub var has_gpu: Bool? = none
 var screen: HTMLCanvasElement? = none
@@ -139,6 +140,10 @@ pub fn pester_best_singer() { @timeline.pester_best_singer() }
 pub fn clear_decoys() { @timeline.clear_decoys() }
 
 pub fn toggle_pause() { @timeline.toggle_pause() }
+
+pub fn look_at(round: Int) { @timeline.look_at(round) }
+
+pub fn look_by(rounds: Int) { @timeline.look_by(rounds) }
 
 pub fn go_to_another_pond() {
   @seed += 1

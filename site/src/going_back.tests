@@ -1,0 +1,163 @@
+// Going back by the page's score. The first column, number 0, is the round from tick 120.
+import shading { Vec2, vec2 }
+import test_tabs { css }
+import ./draw/hues
+import ./outing { Outing, glows_like }
+import ./pond/pond { Pond }
+
+with test_tabs
+
+const open_water: Vec2 = vec2(-24, 0)
+
+fn is_in_the_past(outing: Outing) -> Bool {
+  outing.tab.is_visible("In the past") and outing.tab.is_visible("Play")
+}
+
+fn figures(outing: Outing) -> List<Text> { outing.tab.texts(css(".figures dd")) }
+
+test "five decoys can be tried from an earlier round, compared, and taken back" {
+  set_time_limit(8m)
+  var outing = Outing()
+  tab = outing.tab
+  outing.pass_frames(280)
+  tab.press("s")
+  outing.click_column(29)
+  expect outing.tick() == 3600 and is_in_the_past(outing) and tab.count(css(".round")) == 36
+  expect tab.attribute(css(".later"), "x") == "30" and tab.attribute(css(".later"), "width") == "6"
+
+  for _ in 0..5 { tab.press("d") }
+  expect tab.count(css(".past, .later")) == 0 and tab.count(css(".round")) == 30
+  tab.click("Play")
+  outing.pass_frames(24)
+  outing.point_at_column(30)
+  expect outing.reading() == "4 seconds ago: 18 frog calls, 8 had room (was 14 of 20)."
+  expect tab.count(css("[data-round='30'] .flag")) == 1
+  expect tab.count(css("[data-round='31'] [fill='rgb(255 255 255)']")) > 0
+  expect tab.attribute(css(".abandoned"), "d")?.contains("L30.5 30L") == true
+
+  outing.click_column(28)
+  tab.press("p")
+  outing.pass_frames(32)
+  outing.point_at_column(30)
+  expect outing.reading() == "4 seconds ago: 20 frog calls, 14 had room (was 8 of 18)."
+  expect tab.count(css(".flag, .dial .decoy, .mark[fill='rgb(255 255 255)']")) == 0
+  expect tab.attribute(css(".abandoned"), "d")?.contains("L30.5 56L") == true
+}
+
+test "stepping back, looking around and stepping forward returns to the tick that was left" {
+  set_time_limit(8m)
+  var outing = Outing()
+  tab = outing.tab
+  tab.press("d")
+  outing.twin.pester_best_singer()
+  outing.pass_frames(203)
+  tab.press("p")
+  left = outing.tick()
+  expect left % 120 > 0
+
+  for _ in 0..10 { tab.press("[") }
+  outing.resize(960, 600)
+  for pad in copy outing.twin.habitat.pads[..4] { outing.point_at(pad.at) }
+  tab.press("s")
+  outing.pass_frames(4)
+  expect outing.tick() == (left / 120 - 9) * 120 and is_in_the_past(outing)
+  tab.press("s")
+  for _ in 0..10 { tab.press("]") }
+  outing.pass_frames(4)
+  expect outing.tick() == left and tab.is_visible("Play") and tab.count(css(".past")) == 0
+
+  tab.press("p")
+  outing.pass_frames(80)
+  (twin, tally) = (copy outing.twin, copy outing.twin.habitat.tally)
+  expect figures(outing)[3..] == ["{tally.singers}", "{tally.silent_males}", "{tally.fooled}"]
+  expect tab.attribute(css(".abandoned"), "d") == ""
+  for male in twin.males.filter(male => male.role is :calling) {
+    outing.point_at(male.body.at)
+    expect tab.has_text(css(".caption"), "He has {twin.habitat.roster.reserve_of(male.id)} call")
+  }
+}
+
+test "a round is shown with its decoy, its figures and its neighbors tracked" {
+  set_time_limit(8m)
+  var outing = Outing()
+  tab = outing.tab
+  outing.pass_frames(80)
+  tab.press("d")
+  outing.twin.pester_best_singer()
+  var then = copy outing.twin
+  while then.habitat.now < 1560 { then.step() }
+  outing.pass_frames(40)
+  for key in ["c", "4"] { tab.press(key) }
+  outing.pass_frames(40)
+  later = figures(outing)
+
+  tab.press("s")
+  outing.resize(960, 600)
+  outing.click_column(12)
+  outing.look()
+  (calling, tally) = (then.males.count(male => male.role is :calling), then.habitat.tally)
+  counts = [
+    calling,
+    30 - calling,
+    then.females.size,
+    tally.singers,
+    tally.silent_males,
+    tally.fooled,
+  ]
+  expect figures(outing) == counts.map(count => "{count}") and figures(outing) != later
+  expect tab.texts(css("[aria-pressed=true]")) == ["2"] and tab.count(css(".dial .decoy")) == 1
+  expect glows_like(outing.color_at(then.decoys[0].at), hues.of_phase(then.decoys[0].phase))
+
+  // A press on the water makes it the present, and plays on.
+  outing.press(open_water)
+  outing.release()
+  outing.pass_frames(1)
+  expect outing.tick() == 1575 and tab.count(css(".dial .decoy")) == 2
+}
+
+test "a finger drags along the score, and past its last column to the present" {
+  set_time_limit(8m)
+  var outing = Outing(has_touch_screen: true)
+  tab = outing.tab
+  outing.pass_frames(42)
+  tab.press("]")
+  outing.resize(390, 664)
+  left = outing.tick()
+  expect tab.is_visible("Pause") and not tab.is_visible("Return to the present")
+
+  (x, y) = outing.pixel_of_column(3)
+  tab.finger_down(css(".staff"), x, y)
+  for (column, tick) in [(3, 480), (1, 240), (-4, 120), (9, left), (5, 720), (2, 360)] {
+    tab.finger_move(css(".staff"), outing.pixel_of_column(column).0, y)
+    expect outing.tick() == tick and tab.is_visible("Play")
+  }
+
+  tab.finger_up()
+  expect outing.reading().starts_with("6 seconds ago: ") and is_in_the_past(outing)
+  tab.tap("Return to the present")
+  expect outing.tick() == left and tab.is_visible("Play") and tab.count(css(".past")) == 0
+}
+
+test "the score stops at sixty rounds, and another pond starts an empty one" {
+  set_time_limit(8m)
+  var outing = Outing()
+  tab = outing.tab
+  outing.pass_frames(2400)
+  for _ in 0..62 { tab.press("[") }
+  expect tab.count(css(".round")) == 60 and outing.tick() == 242 * 120
+
+  outing.click_column(39)
+  for key in ["3", "p"] { tab.press(key) }
+  outing.pass_frames(8)
+  outing.click_column(0)
+  tab.press("[")
+  expect tab.count(css(".round")) == 41 and outing.tick() == 242 * 120
+  expect tab.count(css(".flag")) == 1 and tab.attribute(css(".abandoned"), "d") != ""
+
+  outing.click_column(40)
+  for key in ["n", "[", "["] { tab.press(key) }
+  expect tab.count(css(".round")) == 1 and outing.tick() == 120
+  expect tab.count(css(".flag")) == 0 and tab.attribute(css(".abandoned"), "d") == ""
+  expect tab.count(css(".mark")) == min(Pond(2).habitat.air.count(call => call.start == 120), 1)
+  expect tab.texts(css("[aria-pressed=true]")) == ["3"]
+}
