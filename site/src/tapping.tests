@@ -225,3 +225,63 @@ test "a finger that slips on a caller leaves his pad alone, and one that moves 2
   at = outing.twin.males[0].body.at
   expect (at - goal).length() < 1 and has_ring(outing, at)
 }
+
+// The first pond as a round began, if it was left alone.
+fn first_pond_in(round: Int) -> Pond {
+  var pond = Pond(1)
+  run_for(edit pond, round * 2 - 2)
+  pond
+}
+
+// She arrives in the round from tick 600.
+fn third_female(pond: Pond) -> Vec2 {
+  pond.females.first_where(female => female.arrived == 661)?.body.at else panic("she isn't here")
+}
+
+test "a frog is followed into the past, where a tap only looks and a drag goes on from there" {
+  set_time_limit(8m)
+  var outing = on_a_phone()
+  tab = outing.tab
+  outing.pass_frames(70)
+  tapped = third_female(outing.twin)
+  tap(edit outing, tapped)
+  tab.press("[")
+  outing.resize(430, 932)
+  outing.look()
+  then = third_female(first_pond_in(9))
+  expect outing.tick() == 1080 and has_ring(outing, then) and not has_ring(outing, tapped)
+
+  for _ in 0..4 { tab.press("[") }
+  outing.look()
+  expect caption(outing) is none and not has_ring(outing, then) and not has_ring(outing, tapped)
+  tab.press("]")
+  expect caption(outing)?.starts_with("She") == true
+  tab.press("[")
+
+  past = first_pond_in(5)
+  outing.touch(past.males[0].body.at)
+  outing.pass_frames(1)
+  outing.lift()
+  outing.pass_frames(4)
+  expect caption(outing) == Subject.male(past.males[0]).caption(past)
+  expect tab.count(css(".solo")) == outing.twin.habitat.roster.accounts[0].calls - 1
+  expect outing.tick() == 600 and tab.is_visible("In the past") and tab.count(css(".round")) == 9
+
+  outing.touch(past.males[0].body.at)
+  outing.slide_to(vec2(-24, 0))
+  outing.pass_frames(2)
+  outing.lift()
+  expect outing.tick() == 630 and not tab.is_visible("In the past")
+  expect tab.count(css(".round")) == 5 and tab.count(css("[data-round='5'] .flag")) == 1
+}
+
+test "a female isn't followed in a night that goes on from before she came" {
+  set_time_limit(8m)
+  var outing = on_a_phone()
+  outing.pass_frames(70)
+  tap(edit outing, third_female(outing.twin))
+  expect caption(outing) is not none
+  for key in ["[", "[", "[", "[", "[", "p"] { outing.tab.press(key) }
+  outing.pass_frames(16)
+  expect outing.tick() == 840 and caption(outing) is none
+}

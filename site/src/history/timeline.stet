@@ -10,12 +10,13 @@ import ./score { Deed, Score, most_rounds }
 pub type Mode = playing | paused | past(round: Size)
 
 // `openings` has the whole pond as each of the score's rounds began, from the oldest on. Looking at
-// one leaves `present` alone.
+// one leaves `present` alone. `touch` is a press on a frog in the past, while it may yet be a tap.
 pub type Timeline {
   pub readonly present: Pond,
   pub readonly score: Score,
   pub readonly mode: Mode = :playing,
   openings: List<Pond>,
+  touch: Hand? = none,
 }
   // The score ends at the present, so it has no call from a night that was abandoned.
   claim @score.now == @present.habitat.now
@@ -55,6 +56,8 @@ pub fn Timeline.shown(self) -> read Pond {
 pub fn Timeline.step(edit self) -> ignorable Bool {
   spec now = old @present.habitat.now + 1
   claim result == (old @mode is :playing)
+  claim if @mode is not :playing { @has_only_looked(old self) }
+  claim if old @touch is none { @mode == old @mode }
   claim if result and now % 120 == 0 { identical(@openings[@openings.size - 1], @present) }
 
   // The score gains just the calls that begin at this tick, and loses none of its rounds'.
@@ -64,7 +67,12 @@ pub fn Timeline.step(edit self) -> ignorable Bool {
         + @present.habitat.air.filter(call => call.start == now)
   }
 
-  if @mode is not :playing { return false }
+  if @mode is not :playing {
+    if edit @touch is some(hand) { hand.wait(1) }
+    @heed_touch()
+    return false
+  }
+
   @present.step()
 
   // What the hand has just done is part of the round that this tick may end.
@@ -130,7 +138,7 @@ fn Timeline.resume_here(edit self) {
   @present.cancel_press()
   @openings.truncate(round - @score.oldest + 1)
   @score.rewind(round)
-  @mode = :paused
+  (@mode, @touch) = (:paused, none)
 }
 
 // ## Changing the pond
@@ -157,25 +165,6 @@ pub fn Timeline.clear_decoys(edit self) {
   @flag_decoys(before)
 }
 
-// Nothing can be dragged while time stands still, so a press ends a pause.
-pub fn Timeline.press(edit self, at: Vec2) {
-  @resume_here()
-  @mode = :playing
-  @present.press(at)
-}
-
-pub fn Timeline.move_hand(edit self, at: Vec2, is_drag: Bool = false) {
-  @present.move_hand(at, is_drag: is_drag)
-}
-
-pub fn Timeline.release(edit self) {
-  before = @decoy_ids()
-  @present.release()
-  @flag_decoys(before)
-}
-
-pub fn Timeline.cancel_press(edit self) { @present.cancel_press() }
-
 fn Timeline.decoy_ids(self) -> List<Int> { @present.decoys.map(decoy => decoy.id) }
 
 // A decoy that made way for a sixth wasn't taken out by the viewer.
@@ -186,4 +175,65 @@ fn Timeline.flag_decoys(edit self, before: [Int]) {
   } else {
     for id in before.filter(id => not after.has(id)) { @score.flag(:took_out(id)) }
   }
+}
+
+// ## The hand
+
+// The same round of the same night is shown.
+spec fn Timeline.has_only_looked(self, before: Timeline) -> Bool {
+  identical(self, Timeline { ..before, touch: @touch })
+}
+
+// The press that's under way, in the past or the present.
+pub fn Timeline.hand(self) -> Hand? {
+  if @mode is :past(_) { @touch } else { @present.hand }
+}
+
+pub fn Timeline.press(edit self, at: Vec2) {
+  spec is_look = old @mode is :past(_) and (old self).shown().frog_at(at) is not none
+  claim if is_look { @has_only_looked(old self) } else { @mode is :playing }
+
+  hand = @shown().hand_at(at)
+  if @mode is :past(_) and hand.frog is not none { @touch = hand } else { @take_hold(hand) }
+}
+
+pub fn Timeline.move_hand(edit self, at: Vec2, is_drag: Bool = false) {
+  claim if @mode is :past(_) { @has_only_looked(old self) }
+  claim if old @touch is none { @mode == old @mode }
+
+  if @mode is :past(_) {
+    if edit @touch is some(hand) { hand.move_to(at, is_drag) }
+    @heed_touch()
+  } else {
+    @present.move_hand(at, is_drag: is_drag)
+  }
+}
+
+pub fn Timeline.release(edit self) {
+  claim if old @mode is :past(_) { @has_only_looked(old self) }
+
+  @touch = none
+  if @mode is :past(_) { return }
+  before = @decoy_ids()
+  @present.release()
+  @flag_decoys(before)
+}
+
+pub fn Timeline.cancel_press(edit self) {
+  @touch = none
+  @present.cancel_press()
+}
+
+// A touch that can no longer be a tap becomes a drag or a hold.
+fn Timeline.heed_touch(edit self) {
+  hand = copy @touch else return
+  if not hand.is_tap() { @take_hold(hand) }
+}
+
+// Nothing can be dragged while time stands still, so a press ends a pause.
+fn Timeline.take_hold(edit self, hand: Hand) {
+  @resume_here()
+  @mode = :playing
+  @present.press(hand.pressed_at, held_ticks: hand.ticks)
+  @present.move_hand(hand.at, is_drag: hand.has_strayed)
 }

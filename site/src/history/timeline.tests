@@ -1,4 +1,5 @@
 import shading { vec2 }
+import ../pond/helpers as pond_helpers { swimmers_in_the_open }
 import ./helpers { are_alike }
 
 const open_water: Vec2 = vec2(-24, 0)
@@ -231,4 +232,47 @@ test "after ten minutes there are sixty rounds, and those that dropped off never
   timeline.toggle_pause()
   play_to(edit timeline, 359 * 120)
   expect timeline.score.abandoned.map(share => share.round) == [300, 301]
+}
+
+test "in the past, a tap on a caller only looks, and dragging his pad goes on from there" {
+  var timeline = first_pond_at(700)
+  timeline.look_at(3)
+  at = copy timeline.shown().males[0].body.at
+  timeline.press(at)
+  timeline.move_hand(at + 1)
+  for _ in 0..19 { timeline.step() }
+  timeline.release()
+  timeline.move_hand(open_water)
+  for _ in 0..60 { timeline.step() }
+  expect timeline.chosen() == 3 and are_alike(timeline.present, first_pond_at(700).present)
+
+  var direct = first_pond_at(360)
+  timeline.press(at)
+  direct.press(at)
+  timeline.move_hand(open_water)
+  direct.move_hand(open_water)
+  play_to(edit timeline, 420)
+  play_to(edit direct, 420)
+  expect are_alike(timeline.present, direct.present) and flags(timeline) == [(3, :dragged_pad)]
+}
+
+test "in the past, holding a swimmer stirs an eddy, as soon as it would in the present" {
+  var timeline = first_pond_at(700)
+  timeline.look_at(4)
+  timeline.press(copy swimmers_in_the_open(timeline.shown())[0].body.at)
+  for _ in 0..20 { timeline.step() }
+  expect timeline.mode is :playing and timeline.present.habitat.now == 480
+  expect timeline.hand()?.is_tap() == false
+  timeline.step()
+  expect flags(timeline) == [(4, :stirred)]
+}
+
+test "choosing another round ends a press on a frog in the past" {
+  var timeline = first_pond_at(700)
+  timeline.look_at(3)
+  timeline.press(copy timeline.shown().males[0].body.at)
+  timeline.look_by(-1)
+  timeline.move_hand(open_water)
+  for _ in 0..60 { timeline.step() }
+  expect timeline.chosen() == 2
 }

@@ -103,12 +103,21 @@ task play {
     unspent_ms += min(now - last_frame, 15.0 * tick_ms)
     last_frame = now
     while unspent_ms >= tick_ms {
+      forget_absent_frog()
       if @timeline.step() { play_new_calls(lens) }
       unspent_ms -= tick_ms
     }
 
     graphics.resize_to_display(canvas, most_pixels: 3_000_000)
     scene.draw(@pond, plants, overlay(), lens, canvas)
+  }
+}
+
+// A female who has left isn't followed again in the past. Nor is one who hasn't come yet, once the
+// night goes on from there, since another may arrive at her tick.
+fn forget_absent_frog() {
+  if @followed is not none and @chosen is none and @pointed_at is none {
+    (@followed, @pointer) = (none, none)
   }
 }
 
@@ -174,7 +183,7 @@ fn press_with(device: Device, at: Vec2) {
 fn release_with(device: Device, is_finger: Bool = false) {
   if @pressing != device { return }
   @pressing = none
-  if is_finger and @pond.hand is some(hand) and hand.is_tap() { @followed = hand.frog }
+  if is_finger and @timeline.hand() is some(hand) and hand.is_tap() { @followed = hand.frog }
   @timeline.release()
 }
 

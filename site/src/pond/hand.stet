@@ -22,9 +22,9 @@ pub type Hand {
   pub readonly grip: Grip,
   pub readonly at: Vec2,
   pub readonly frog: Frog?,
-  pressed_at: Vec2,
+  pub readonly pressed_at: Vec2,
   offset: Vec2 = Vec2.zero(),
-  ticks: Size = 0,
+  pub readonly ticks: Size = 0,
   pub readonly has_strayed: Bool = false,
 }
 
@@ -50,6 +50,9 @@ pub fn Hand.move_to(edit self, at: Vec2, is_drag: Bool) {
   @at = at
   if is_drag or (at - @pressed_at).length() > tap_slack { @has_strayed = true }
 }
+
+// Time goes by while the pond stands still.
+pub fn Hand.wait(edit self, ticks: Size) { @ticks += ticks }
 
 pub fn Hand.is_tap(self) -> Bool { @ticks < tap_ticks and not @has_strayed }
 

@@ -109,10 +109,16 @@ pub fn Pond.frog_at(self, place: Vec2) -> Frog? {
   if (at - place).length() < reach { nearest } else { none }
 }
 
-pub fn Pond.press(edit self, at: Vec2) {
+// The hand of a press that begins here.
+pub fn Pond.hand_at(self, at: Vec2) -> Hand { Hand(at, @habitat.pads, @decoys, frog: @frog_at(at)) }
+
+// `held_ticks` is how long the press has lasted already.
+pub fn Pond.press(edit self, at: Vec2, held_ticks: Size = 0) {
   claim @hand is some(hand) and hand.frog == old @frog_at(at)
 
-  @hand = Hand(at, @habitat.pads, @decoys, frog: @frog_at(at))
+  var hand = @hand_at(at)
+  hand.wait(held_ticks)
+  @hand = hand
 }
 
 pub fn Pond.move_hand(edit self, at: Vec2, is_drag: Bool = false) {
