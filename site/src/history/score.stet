@@ -54,6 +54,8 @@ pub spec fn are_distinct(calls: [Call]) -> Bool {
 // `air` is what can be heard at `now`, which is the first tick of a round.
 pub fn Score.new(now: Size, air: [Call]) -> Score {
   proved require are_distinct(air) and every call in air { call.start <= now }
+  claim result.oldest == now / 120 and result.flags.is_empty() and result.abandoned.is_empty()
+  claim result.calls == air.filter(call => call.start > result.oldest * period - call_ticks)
 
   oldest = now / period
   Score { oldest, now, calls: air.filter(call => call.start > oldest * period - call_ticks) }
@@ -79,6 +81,10 @@ pub fn Score.share(self, round: Size) -> Share {
 
   frogs = @calls_in(round).filter(call => call.voice is :male(_))
   around = @calls.filter(call => (call.start / period - round).abs() <= 1)
+  prove every call in frogs {
+    room.is_crowded(call, around) == room.is_crowded(call, @calls)
+  }
+
   Share {
     round,
     frog_calls: frogs.size,

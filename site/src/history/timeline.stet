@@ -29,6 +29,16 @@ pub type Timeline {
   // Nothing alters how a round began, for as long as it's on the score.
   claim every method { @keeps_openings_of(old self) }
 
+  // Whatever the viewer does without leaving the past, the night is as it was left.
+  claim every method except [cancel_press, look_at, look_by, flag_decoys] {
+    if @mode is :past(_) { @has_only_looked(old self) }
+  }
+
+  // Nothing that the viewer does adds a call to the score, or takes one but those it abandons.
+  claim every method except [step] {
+    @score.calls == (old @score.calls).filter(call => call.start <= @present.habitat.now)
+  }
+
 spec fn Timeline.keeps_openings_of(self, before: Timeline) -> Bool {
   dropped = @score.oldest - before.score.oldest
   dropped >= 0 and every k in 0..min(@openings.size, before.openings.size - dropped) {
@@ -36,8 +46,14 @@ spec fn Timeline.keeps_openings_of(self, before: Timeline) -> Bool {
   }
 }
 
+// The same round of the same night is shown.
+spec fn Timeline.has_only_looked(self, before: Timeline) -> Bool {
+  identical(self, Timeline { ..before, touch: @touch })
+}
+
 pub fn Timeline.new(take pond: Pond) -> Timeline {
   require pond.habitat.now % period == 0
+  claim identical(result.present, pond) and identical(result.openings[0], pond)
 
   Timeline { score: Score(pond.habitat.now, pond.habitat.air), openings: [pond], present: pond }
 }
@@ -99,6 +115,8 @@ fn deed_of(hand: Hand) -> Deed? {
 
 // A press is timed by the pond's ticks, so one that lasted through a pause would pass for a tap.
 pub fn Timeline.toggle_pause(edit self) {
+  claim identical(@present, (old self).shown().let_go())
+
   @cancel_press()
   @resume_here()
   @mode = if @mode is :playing { :paused } else { :playing }
@@ -179,11 +197,6 @@ fn Timeline.flag_decoys(edit self, before: [Int]) {
 
 // ## The hand
 
-// The same round of the same night is shown.
-spec fn Timeline.has_only_looked(self, before: Timeline) -> Bool {
-  identical(self, Timeline { ..before, touch: @touch })
-}
-
 // The press that's under way, in the past or the present.
 pub fn Timeline.hand(self) -> Hand? {
   if @mode is :past(_) { @touch } else { @present.hand }
@@ -198,7 +211,6 @@ pub fn Timeline.press(edit self, at: Vec2) {
 }
 
 pub fn Timeline.move_hand(edit self, at: Vec2, is_drag: Bool = false) {
-  claim if @mode is :past(_) { @has_only_looked(old self) }
   claim if old @touch is none { @mode == old @mode }
 
   if @mode is :past(_) {
