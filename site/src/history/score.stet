@@ -64,6 +64,9 @@ pub fn Score.new(now: Size, air: [Call]) -> Score {
 // The round that's under way.
 pub fn Score.latest(self) -> Size { @now / period }
 
+// As it would be if nothing more happened in this round, which is the same from tick to tick.
+pub fn Score.at_end_of_round(self) -> Score { Score { ..self, now: (@latest() + 1) * period - 1 } }
+
 pub fn Score.calls_in(self, round: Size) -> List<Call> {
   claim result == @calls.filter(call => round * 120 <= call.start < round * 120 + 120)
 

@@ -110,11 +110,13 @@ view Reading() {
 }
 
 view Staff() {
-  live columns = chart.columns(stage.timeline.score)
+  // Most ticks add nothing to the score, and so needn't work out its columns again.
+  live steady = stage.timeline.score.at_end_of_round()
+  live columns = chart.columns(@steady)
   live shares = chart.line(@columns.map(column => column.share), @oldest)
-  live abandoned = chart.line(stage.timeline.score.abandoned, @oldest)
+  live abandoned = chart.line(@steady.abandoned, @oldest)
   live solo: List<Size> = match stage.pointed_at {
-    some(:male(male)) => chart.solo(stage.timeline.score, male.id)
+    some(:male(male)) => chart.solo(@steady, male.id)
     else => []
   }
 
