@@ -161,3 +161,37 @@ test "the score stops at sixty rounds, and another pond starts an empty one" {
   expect tab.count(css(".mark")) == min(Pond(2).habitat.air.count(call => call.start == 120), 1)
   expect tab.texts(css("[aria-pressed=true]")) == ["3"]
 }
+
+test "going back ends a press, so neither moving nor letting go leaves the past or drops a decoy" {
+  set_time_limit(8m)
+  var outing = Outing()
+  tab = outing.tab
+  outing.press(open_water)
+  outing.pass_frames(20)
+
+  // Holding the key steps once, as with any command.
+  tab.key_down("[")
+  tab.key_repeat("[")
+  tab.key_up("[")
+  outing.point_at(vec2(-20, -10))
+  outing.pass_frames(4)
+  expect outing.tick() == 360 and is_in_the_past(outing) and tab.count(css(".flag")) == 3
+  expect outing.reading().ends_with("You stirred an eddy.")
+
+  tab.press("p")
+  outing.pass_frames(4)
+  outing.release()
+  expect outing.tick() == 420 and tab.count(css(".flag")) == 2
+  expect tab.count(css(".dial .decoy")) == 0
+}
+
+test "a press that just misses the score doesn't leave the past" {
+  set_time_limit(8m)
+  var outing = Outing()
+  outing.tab.press("[")
+  score = outing.tab.bounding_box(css(".score"))
+  outing.tab.point_at(css("main"), score.x + 200.0, score.y + score.height + 2.0)
+  outing.tab.pointer_down()
+  outing.tab.pointer_up()
+  expect is_in_the_past(outing)
+}
