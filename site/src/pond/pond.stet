@@ -67,7 +67,11 @@ pub fn Pond.new(seed: Int) -> Pond {
   var habitat = Habitat(seed), males = List<Male>()
   for id in 0..male_count {
     invariant habitat.now == 0 and habitat.air.is_empty() and males.size == id
+
+    // Those who have been made are ready for the first tick.
     invariant every earlier, male in males { male.is_in_order(earlier, habitat, 1) }
+
+    // Those still to be made hold no pad.
     invariant every later in id..male_count { habitat.roster.pad_of(later) is none }
 
     males.push(Male(id, edit habitat))
