@@ -6,6 +6,7 @@ A pond at night, drawn in the browser by WebGPU. Each male frog listens to his l
 - **Drag a pad,** or **hold the water** to stir an eddy that gathers the pads. Crowded frogs change teams, or hop away.
 - **Point at a frog, or tap it,** to read what it's doing. A caller shows whom he tracks, and on the dial, the gap that he aims for.
 - **Choose how many neighbors** each frog tracks. One usually makes two teams, two make three, and four make about four.
+- **Press the dial, or `S`,** for a score of the last two minutes. Press a column, or `[` and `]`, to go back to a round. Try something else from there, and compare the two nights.
 - **Or use the keys.** The arrows point with a marker, and the space bar taps, drags or holds there.
 - **Turn on the sound,** in which each part of the round has its own note, so teammates mostly sing in unison. `?` lists the keys.
 
@@ -40,22 +41,36 @@ These are proved for every input. Those that say "always" are proved of the whol
    - He can call just when he has a pad and a unit, and a call can't be kept and sounded again.
    - Only a silent male catches a firefly, and no catch is swallowed twice.
    - *Where it stops:* that a meal is twelve units, that the firefly was within reach, and that it's gone afterward are only tested. A male's first reserve is random.
+5. **A round that you go back to is exactly as it was.**
+   - The whole pond is kept as each round begins, and nothing alters that copy while the round is on the score. Choosing a round shows a pond whose clock is at its first tick, and playing on starts from exactly what's shown, with any press let go.
+   - *Where it stops:* that the same actions at the same ticks then give the same night is only tested.
+6. **The score has each call of its rounds once, and none from an abandoned night.**
+   - Each tick adds just the calls that begin then, and loses none of the score's rounds'. No call is ever there twice, or later than the present. Going on from the past takes away just the later calls, and nothing else that the viewer does adds or takes any.
+   - There are never more than 60 rounds, and one that has dropped off never returns.
+   - A round's counts are of its frog calls, and of those that no call on record overlaps from less than 25 units. The faint line has the counts that the abandoned rounds had.
+   - *Where it stops:* turning that record into marks, a line and captions is only tested, and so is which deeds earn a flag.
+7. **Only looking never changes the night.**
+   - Choosing a round changes neither the present nor the score, except that it ends a press, as any pause does. Whatever else happens without leaving the past changes neither.
+   - Pressing on a frog there and letting go don't leave it. Nor do pointing and waiting, with nothing pressed.
+   - *Where it stops:* how far and how long a press on a frog may go and still be a tap is only tested. So is that opening, closing and pointing at the score leave the pond alone.
 
 It's also proved that the viewer's hand gives a pad a new home only by dragging it, and that **a tap on a frog never drops a decoy,** however the frog or the hand moves during the press. Finding which frog is there is only tested.
 
-Two things are only checked as it runs, and would panic: that a male whom a female lets go was clasping her, and that a female on a visit has a bearing.
+Three things are only checked as it runs, and would panic: that a male whom a female lets go was clasping her, that a female on a visit has a bearing, and that a pond's first picture is at the beginning of a round.
 
 ## What's only tested
 
 - **Where each proof stops,** as above, and the exact formula for loudness. A referee, in site/src/pond/referee.tests, watches whole ponds under random gestures. He keeps his own record of the calls, and checks each aim, call and bearing against it. He also checks each hop, where each frog sits, and the color of each clutch. The same tests check on each tick that a caller sits on his own pad, and that each reserve is exactly right.
+- **Going back, against a slow model.** site/src/history/replay.tests makes random gestures and goings back, and compares the pond and its score with a night that's played again from a diary of what was done.
 - **That teams form.** In one layout in ten or twenty, a few frogs chase each other around and never settle, since listening isn't always mutual. And in a whole pond someone is always arriving or leaving.
 - **The frogs' lives:** giving way to a decoy, hopping from a crowd, waiting beside a singer, eating, pairing and hatching. The chorus lasts through ten minutes left alone, and through five of heaped pads and decoys.
-- **The picture and the page.** site/src/app.tests opens it on a GPU, looks for each kind of thing in the picture, and reads the figures, the dial and a caption. site/src/keyboard.tests makes each gesture by the keys, and site/src/tapping.tests follows tapped frogs. site/src/layout.tests measures the panels and the pond in 52 windows, with a mouse and on a touch screen.
+- **The picture and the page.** site/src/app.tests opens it on a GPU, looks for each kind of thing in the picture, and reads the figures, the dial and a caption. site/src/keyboard.tests makes each gesture by the keys, and site/src/tapping.tests follows tapped frogs and slipping fingers. site/src/scoring.tests reads the score back, and site/src/going_back.tests goes back by it. site/src/layout.tests measures the panels and the pond in 52 windows, with the score closed and open, with a mouse and on a touch screen.
 
 The tests check the notes' pitches and that the page runs with its sound on, but nobody has listened to it. It has only been drawn on Chromium's software GPU, so its frame rate on a real one is unmeasured, and it has only been touched on Chromium's simulated phones.
 
 ## The score, and going back
 
+- The dial is the score's button, so a press on it doesn't reach the pond. Nor does one between the panels around the open score.
 - The score has the last 60 rounds, counting the one under way. It starts closed, records from the first picture on, and starts over in another pond. A round that has dropped off is gone for good.
 - A round is a column, and a call is a mark in its color, as far down as its moment. Calls that begin at the same tick make one heavier mark. A decoy's are white, and those of a male who's pointed at or followed stand out.
 - The line is the share of a round's frog calls that had room, and breaks at a round with none. A call has room unless another, made less than 25 units away, overlaps it. It counts in the round where it began, and has room until such a call comes.
@@ -94,7 +109,8 @@ The tests check the notes' pitches and that the page runs with its sound on, but
 |-|-|
 | rules/ | The rules, in whole numbers: timing, hearing, and who holds which pad |
 | pond/ | The creatures, which move 60 times a second on the CPU. Start with pond.stet, which has the claims about the whole pond |
+| history/ | The score's record, and the pond as each round began. All that the viewer does goes through timeline.stet |
 | draw/ | The shaders. There are no images or meshes. Start with scene.stet |
-| page/ and app.stet | The pointer and the keys, the dial, the controls and the sound |
+| page/ and app.stet | The pointer and the keys, the dial, the score's chart, the controls and the sound |
 
-The page uses Stet's look, its icons, and its dialog, tooltips and shortcuts. It leaves out extra/zoomable, since the whole pond always fits the window and a drag moves a pad, and extra/gestures, which has no long press. It has no toasts, because the caption says what's under the pointer and nothing else needs announcing.
+The page uses Stet's look, its icons, and its dialog, tooltips and shortcuts. It leaves out extra/zoomable, since the whole pond always fits the window and a drag moves a pad, and extra/gestures, which has no long press. It has no toasts, because the caption says what's under the pointer, and the sign that this is the past has to stay. The score is drawn in SVG, since there's no part for charts. It leaves out extra/undo, which can't show one step while the rest stay in view, widgets/range_slider, which has two thumbs, extra/panes, since the viewer doesn't size the score, and widgets/relative_time, which goes by the real clock and not the night's.
