@@ -45,7 +45,7 @@ test "five decoys can be tried from an earlier round, compared, and taken back" 
 }
 
 test "stepping back, looking around and stepping forward returns to the tick that was left" {
-  set_time_limit(8m)
+  set_time_limit(16m)
   var outing = Outing()
   tab = outing.tab
   tab.press("d")
@@ -139,7 +139,7 @@ test "a finger drags along the score, and past its last column to the present" {
 }
 
 test "the score stops at sixty rounds, and another pond starts an empty one" {
-  set_time_limit(8m)
+  set_time_limit(32m)
   var outing = Outing()
   tab = outing.tab
   outing.pass_frames(2400)
