@@ -3,6 +3,7 @@
 A pond at night, drawn in the browser by WebGPU. Each male frog listens to his loudest neighbors and aims his call for the longest gap between theirs. A call is a ripple whose color is its moment in a two-second round, so you can watch a jumble of colors sort itself into a few interlocking teams. Females swim toward the calls that they can make out. A male who has spent his reserve waits beside a good singer, eats fireflies, and now and then wins a female by stealth. Tadpoles keep their father's color.
 
 - **Tap open water** to drop a clockwork decoy, which steals its neighbor's moment and never gives way. Drag it, or tap it to take it out.
+- **Hold a decoy** to wind it. It calls as you let go, and that's its moment from then on.
 - **Drag a pad,** or **hold the water** to stir an eddy that gathers the pads. Crowded frogs change teams, or hop away.
 - **Point at a frog, or tap it,** to read what it's doing. A caller shows whom he tracks, and on the dial, the gap that he aims for.
 - **Choose how many neighbors** each frog tracks. One usually makes two teams, two make three, and four make about four.
@@ -74,7 +75,7 @@ The tests check the notes' pitches and that the page runs with its sound on, but
 - The score has the last 60 rounds, counting the one under way. It starts closed, records from the first picture on, and starts over in another pond. A round that has dropped off is gone for good.
 - A round is a column, and a call is a mark in its color, as far down as its moment. Calls that begin at the same tick make one heavier mark. A decoy's are white, and those of a male who's pointed at or followed stand out.
 - The line is the share of a round's frog calls that had room, and breaks at a round with none. A call has room unless another, made less than 25 units away, overlaps it. It counts in the round where it began, and has room until such a call comes.
-- A flag marks each round in which the viewer dropped or took out a decoy, dragged something, stirred an eddy or changed the neighbors tracked. A long drag or eddy flags every round that it acts in.
+- A flag marks each round in which the viewer dropped, wound or took out a decoy, dragged something, stirred an eddy or changed the neighbors tracked. A long drag or eddy flags every round that it acts in.
 - Pointing at a column or choosing it gives the score's own caption, so a frog's can show beside it. "How long ago" is in the night's time, from the round's beginning to the present.
 - Choosing a round pauses the pond, which ends a press as any pause does. It shows the round's first tick, before anything that the viewer did at that tick. The page says that it's the past, even with the score closed.
 - From the present, `[` goes to the beginning of the round under way, and `]` only opens the score. Going past the last column returns to the tick that was left, still paused.
@@ -82,7 +83,18 @@ The tests check the notes' pitches and that the page runs with its sound on, but
 - In the past, a tap on a frog only looks, even if a decoy is under it too. A press on a frog leaves the past once it has moved too far or lasted too long for a tap. A key or button that would change nothing, such as `C` with no decoys, neither leaves the past nor earns a flag.
 - A followed female has no ring in the rounds before she came. She's followed again in later ones, unless the night goes on from before she came.
 - The open score lies over no water and no panel, in any window from 320 by 568 up. The pond shrinks to make room, and on the narrowest phones the dial gives way.
+- In an upright window with the score open, the figures keep off the water. They stand in a column on the bank to its right, unless that's too narrow for them.
 - A finger may slip 10 pixels and still tap, and until it goes farther it counts as being where it landed. A mouse or the marker may stray 1.5 of the pond's units.
+
+## Winding a decoy
+
+- A hold is a press on a decoy that lasts 20 ticks or more, which is a third of a second, and never strays as far as a drag. One that has strayed is a drag, even if it comes back. It works by mouse, finger or space bar.
+- The decoy goes on calling while it's held. A spring turns around it, in the color that it would take, and the caption says to let go, even if a frog is nearer to the pointer.
+- It calls at the tick after it's let go, and every two seconds from then on. Nothing else changes a decoy's moment, and winding never takes one out or drops one.
+- It does so however lately it has called. Callers then track it by the new call alone, and females judge both. If the two overlap, they collide as any two calls do.
+- A hold that ends by a pause, by going back or by a lost touch winds nothing. Nor does one whose decoy has gone, by `C` or to make way for a sixth.
+- Only the round in which it's let go gets a flag, and does even if the moment is the one that it had.
+- A round that began during a hold shows the spring, as one shows an eddy's foam. But its caption doesn't say to let go, and playing on from there winds nothing.
 
 ## Where the brief was silent
 
