@@ -27,8 +27,8 @@ pub fn are_alike(a: Pond, b: Pond) -> Bool {
   var one = copy a.habitat, other = copy b.habitat
   (a.males, a.females, a.young, a.fireflies) == (b.males, b.females, b.young, b.fireflies)
     and (a.decoys, a.hand) == (b.decoys, b.hand)
-    and (one.now, one.pads, one.air, one.ripples)
-      == (other.now, other.pads, other.air, other.ripples)
+    and (one.now, one.pads, one.air, one.recent, one.ripples)
+      == (other.now, other.pads, other.air, other.recent, other.ripples)
     and (one.swimmers, one.attention, one.tally) == (other.swimmers, other.attention, other.tally)
     and one.roster.accounts == other.roster.accounts
     and one.rng.float() == other.rng.float()

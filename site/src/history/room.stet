@@ -9,7 +9,7 @@ const elbow_room = 250
 pub spec fn is_crowded(call: Call, calls: [Call]) -> Bool {
   any other in calls {
     (across, down) = (other.at.x - call.at.x, other.at.y - call.at.y)
-    other.voice != call.voice
+    other != call
       and -15 <= other.start - call.start <= 15
       and across * across + down * down < 250 * 250
   }

@@ -30,8 +30,8 @@ pub fn Ear.listen(edit self, at: Spot, habitat: Habitat) {
     @bearing = none
   }
 
-  for call in habitat.air {
-    if call.start + call_ticks == habitat.now { @judge(call, habitat.air, at) }
+  for call in habitat.recent {
+    if call.start + call_ticks == habitat.now { @judge(call, habitat.recent, at) }
   }
 }
 
@@ -41,25 +41,25 @@ pub spec fn is_honest(bearing: Bearing?, before: Bearing?, at: Spot, habitat: Ha
 }
 
 spec fn is_fresh(bearing: Bearing?, at: Spot, habitat: Habitat) -> Bool {
-  any call in habitat.air {
+  any call in habitat.recent {
     call.start + call_ticks == habitat.now
-      and bearing == hearing.take_bearing(call, habitat.air, at)
+      and bearing == hearing.take_bearing(call, habitat.recent, at)
   }
 }
 
 // She has no bearing, and a clear call has just ended that she has no reason to ignore.
 pub spec fn Ear.is_offered_bearing(self, at: Spot, habitat: Habitat) -> Bool {
-  @bearing is none and any call in habitat.air {
+  @bearing is none and any call in habitat.recent {
     call.start + call_ticks == habitat.now
-      and hearing.take_bearing(call, habitat.air, at) is not none
+      and hearing.take_bearing(call, habitat.recent, at) is not none
       and hearing.loudness(call, at) >= faintest
       and not @passed_over.has(call.voice)
   }
 }
 
-fn Ear.judge(edit self, call: Call, air: [Call], at: Spot) {
+fn Ear.judge(edit self, call: Call, calls: [Call], at: Spot) {
   if not @is_drawn_to(call, at) { return }
-  if hearing.take_bearing(call, air, at) is some(bearing) {
+  if hearing.take_bearing(call, calls, at) is some(bearing) {
     (@bearing, @muddled_at) = (bearing, none)
     return
   }

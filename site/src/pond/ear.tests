@@ -74,3 +74,21 @@ test "she keeps her bearing while she waits for a call that's as late as it can 
     expect followed_after(calls, ticks: ticks) == Voice.decoy(100)
   }
 }
+
+// She has turned down the near voice, whose next call begins just as she judges the far one.
+test "a call still drowns another after its own voice has called again" {
+  calls = [call_from(100, 10), call_from(-200, 25), call_from(100, 41)]
+  var ear = Ear()
+  hear(edit ear, calls[..1], 0, 26)
+  ear.pass_over()
+  hear(edit ear, calls, 0, 41)
+  expect ear.bearing is none and ear.muddled_at == 41
+}
+
+test "two calls of one voice are each judged, and collide if they overlap" {
+  for start in 11..=42 {
+    calls = [call_from(100, 10), call_from(100, start)]
+    expect (followed_after(calls, ticks: 26) is not none) == (start >= 26)
+    expect (followed_after(calls) is not none) == (start >= 26)
+  }
+}

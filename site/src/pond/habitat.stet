@@ -19,13 +19,16 @@ pub type Attention = Int where 1 <= it <= 4
 // `fooled` counts their visits to decoys.
 pub data Tally { singers: Size = 0, silent_males: Size = 0, fooled: Size = 0 }
 
-// `air` has the latest call of each voice, for as long as its next may yet come. `swimmers` is
-// where the decoys, and the frogs who are in the water, were at the start of this tick.
+// `air` has the latest call of each voice, for as long as its next may yet come, and frogs time
+// theirs by it. `recent` has every call that may yet be judged or drown one that is, even if its
+// voice has called again. `swimmers` is where the decoys, and the frogs who are in the water, were
+// at the start of this tick.
 pub type Habitat {
   pub readonly now: Size = 0,
   pub pads: List<Pad>,
   pub roster: Roster = Roster(),
   pub readonly air: List<Call> = [],
+  pub readonly recent: List<Call> = [],
   pub readonly ripples: List<Ripple> = [],
   pub swimmers: List<Vec2> = [],
   pub attention: Attention = 2,
@@ -38,9 +41,10 @@ pub type Habitat {
     every b in 0..a { @air[a].voice != @air[b].voice }
   }
 
-  // A call stays in the air until each call that overlaps it has ended, and been judged against it.
+  // A call is recent until each call that overlaps it has ended, and been judged against it.
+  claim every call in @air { @recent.has(call) or @now - call.start >= 2 * call_ticks }
   claim every method {
-    every call in old @air { @air.has(call) or @now - call.start >= 2 * call_ticks }
+    every call in old @recent { @recent.has(call) or @now - call.start >= 2 * call_ticks }
   }
 
 pub fn Habitat.new(seed: Int) -> Habitat {
@@ -56,7 +60,7 @@ pub spec fn last_heard(air: [Call], voice: Voice) -> Int? {
   air.first_where(call => call.voice == voice)?.start
 }
 
-// By this tick, a voice's last call can no longer drown out one that's still to be judged.
+// By this tick, a voice's last call is well over, so another can't collide with it.
 pub spec fn Habitat.has_rested(self, voice: Voice, tick: Int) -> Bool {
   if last_heard(@air, voice) is some(start) { tick - start >= 2 * call_ticks } else { true }
 }
@@ -100,6 +104,7 @@ pub fn Habitat.step(edit self) {
   @now += 1
   now = @now
   @air.retain(call => now - call.start <= period + max_shift)
+  @recent.retain(call => now - call.start < 2 * call_ticks)
   @ripples.retain(ripple => now - ripple.born < ripple_ticks)
   pads.step(edit @pads, @time())
 }
@@ -107,12 +112,17 @@ pub fn Habitat.step(edit self) {
 pub fn Habitat.sound(edit self, call: Call) {
   // A call that was paid for once can't be kept and sounded again later.
   proved require call.start == @now
-  proved require @has_rested(call.voice, @now)
+
+  // A frog rests between his calls. A decoy needn't, but it can't make two at one tick.
+  proved require call.voice is :decoy(_) or @has_rested(call.voice, @now)
+  proved require last_heard(@air, call.voice) != @now
+  claim @recent == old @recent + [call]
   claim @air == (old @air).filter(other => other.voice != call.voice) + [call]
   claim last_heard(@air, call.voice) == @now and only_affects(call.voice, old self, self)
 
   @air.retain(other => other.voice != call.voice)
   @air.push(call)
+  @recent.push(call)
   @ripples.push(Ripple {
     at: place_of(call.at),
     born: call.start,

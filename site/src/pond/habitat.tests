@@ -19,3 +19,15 @@ test "a call takes the place of that voice's last, and of nobody else's" {
   habitat.sound(toy_call(0, 108))
   expect habitat.air == [toy_call(1, 0), toy_call(0, 108)]
 }
+
+// One that began 15 ticks after it is judged 16 ticks after that.
+test "a call is recent for 31 ticks, even if its voice calls again" {
+  var habitat = Habitat(1)
+  habitat.sound(toy_call(0, 0))
+  habitat.step()
+  habitat.sound(toy_call(0, 1))
+  for _ in 1..31 { habitat.step() }
+  expect habitat.air == [toy_call(0, 1)] and habitat.recent == [toy_call(0, 0), toy_call(0, 1)]
+  habitat.step()
+  expect habitat.recent == [toy_call(0, 1)]
+}

@@ -56,7 +56,9 @@ pub type Pond {
 
   // Nothing that the viewer does feeds a male, unseats him or silences a call.
   claim every method except [step, step_females] {
-    identical(@habitat.roster, old @habitat.roster) and @habitat.air == old @habitat.air
+    identical(@habitat.roster, old @habitat.roster)
+      and @habitat.air == old @habitat.air
+      and @habitat.recent == old @habitat.recent
   }
 
   // A press stays on the frog that it began on, wherever the frog or the hand goes.

@@ -131,7 +131,7 @@ pub fn Song.step(edit self, at: Vec2, edit habitat: Habitat) {
 
 fn Song.judge_last_call(edit self, at: Vec2, habitat: Habitat) {
   call = habitat.air.first_where(call => call.voice == :male(@singer)) else return
-  interference = F32(hearing.interference(call, habitat.air, call.at))
+  interference = F32(hearing.interference(call, habitat.recent, call.at))
   @clarity = mix(@clarity, saturate(1 - interference / ruinous_interference), 0.3)
   @annoyance = if @din_at(at, habitat) >= unbearable_din { @annoyance + 1 } else { 0 }
 }

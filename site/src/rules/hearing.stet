@@ -52,12 +52,11 @@ pub fn neighbors(calls: [Call], listener: Voice, ear: Spot, most_tracked: Size) 
   Neighbors { tracked: heard[..count], distant: heard[count..] }
 }
 
-// Whether two different voices are sounding at some moment together.
+// Whether two different calls are sounding at some moment together.
 pub fn overlap(a: Call, b: Call) -> Bool {
-  claim result
-    == (a.voice != b.voice and max(a.start, b.start) < min(a.start, b.start) + call_ticks)
+  claim result == (a != b and max(a.start, b.start) < min(a.start, b.start) + call_ticks)
 
-  a.voice != b.voice and (a.start - b.start).abs() < call_ticks
+  (a.start - b.start).abs() < call_ticks and a != b
 }
 
 // The loudness of the loudest call that overlaps this one, or 0 if there's none.
