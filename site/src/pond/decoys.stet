@@ -1,5 +1,5 @@
 // Decoys, which are clockwork toys. One takes over the moment of the loudest caller who's near it,
-// and then keeps to that moment whatever anyone else does.
+// and then keeps to that moment whatever the frogs do, until the viewer winds it.
 import math { tau }
 import shading { Vec2, direction }
 import ../rules/beat { Phase, period }
@@ -30,12 +30,17 @@ pub fn Decoy.new(id: Int, dropped_at: Vec2, edit habitat: Habitat) -> Decoy {
   Decoy { id, at, heading: habitat.between(0, tau), phase }
 }
 
-// If a decoy has called, that was at its own moment in the latest round, and it's still in the air.
-// `next` is the first tick at which it hasn't yet had its turn.
+// Its moment becomes that of the next tick, so it calls at once.
+pub fn Decoy.wind(edit self, now: Size) { @phase = beat.phase_of(now + 1) }
+
+// If a decoy has called, that was in the latest round, and it's still in the air. It was at its own
+// moment, unless it has just been wound. `next` is the first tick at which it hasn't had its turn.
 spec fn Decoy.is_on_time(self, habitat: Habitat, next: Int) -> Bool {
   heard = last_heard(habitat.air, :decoy(@id))
   start = @last_call else return heard is none
-  heard == start and start % period == @phase and start < next <= start + period
+  heard == start
+    and start < next <= start + period
+    and (start % period == @phase or next % period == @phase)
 }
 
 // Each is on time, and has a voice of its own.

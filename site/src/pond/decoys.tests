@@ -109,3 +109,56 @@ test "two decoys that are dropped in the same place move apart" {
   run_for(edit pond, 5)
   expect (pond.decoys[1].at - pond.decoys[0].at).length() > 7
 }
+
+// Plays on, and returns the ticks at which the first decoy calls.
+fn calls_until(edit pond: Pond, tick: Size) -> List<Size> {
+  var ticks = List<Size>()
+  for now in pond.habitat.now + 1..=tick {
+    pond.step()
+    if pond.habitat.air.any(call => call.voice == :decoy(0) and call.start == now) {
+      ticks.push(now)
+    }
+  }
+
+  ticks
+}
+
+test "a decoy can be wound to every moment, even in the middle of its own call" {
+  var start = Pond(1)
+  start.drop_decoy(vec2(-24, 0))
+  run_for(edit start, 2)
+  start.press(copy start.decoys[0].at)
+  own = start.decoys[0].phase
+  for tick in 260..380 {
+    var pond = copy start
+    expect calls_until(edit pond, tick) == [240 + own].filter(call => call <= tick)
+    pond.release()
+    expect calls_until(edit pond, tick + 240) == [tick + 1, tick + 121]
+  }
+}
+
+test "a hold winds nothing if its decoy has made way for a sixth" {
+  var pond = Pond(1)
+  for k in 0..5 { pond.drop_decoy(vec2(F32(k) * 10, 0)) }
+  pond.press(Vec2.zero())
+  run_for(edit pond, 1)
+  expect pond.winding()?.id == 0
+  pond.drop_decoy(Vec2.zero())
+  before = copy pond.decoys
+  expect pond.winding() is none
+  pond.release()
+  expect pond.decoys == before
+}
+
+test "a press that strays is a drag even if it comes back, and one that trembles still winds" {
+  (stray, is_wound) = each((1.4, true), (1.6, false))
+  var pond = Pond(1)
+  pond.drop_decoy(vec2(-24, 0))
+  own = pond.decoys[0].phase
+  pond.press(vec2(-24, 0))
+  run_for(edit pond, 1)
+  pond.move_hand(vec2(-24, F32(stray)))
+  pond.move_hand(vec2(-24, 0))
+  pond.release()
+  expect own != 61 and pond.decoys[0].phase == (if is_wound { 61 } else { own })
+}

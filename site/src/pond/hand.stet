@@ -1,5 +1,5 @@
-// The viewer's hand, from a press until it lets go. It drags a pad or a decoy, and if it's held in
-// open water it stirs up an eddy that draws the pads together.
+// The viewer's hand, from a press until it lets go. It drags a pad or a decoy. If it's held on a
+// decoy it winds it, and in open water it stirs up an eddy that draws the pads together.
 import shading { Vec2, saturate, smoothstep }
 import ../rules/roster { MaleId, PadId }
 import ./decoys { Decoy, decoy_radius }
@@ -55,6 +55,11 @@ pub fn Hand.move_to(edit self, at: Vec2, is_drag: Bool) {
 pub fn Hand.wait(edit self, ticks: Size) { @ticks += ticks }
 
 pub fn Hand.is_tap(self) -> Bool { @ticks < tap_ticks and not @has_strayed }
+
+// The decoy that's held for too long to be tapped, and hasn't been dragged.
+pub fn Hand.winding(self) -> Int? {
+  if @grip is :decoy(id) and @ticks >= tap_ticks and not @has_strayed { id } else { none }
+}
 
 // How strong the eddy has grown, from 0.0 to 1.0.
 pub fn Hand.eddy(self) -> F32 {

@@ -131,7 +131,13 @@ pub fn Pond.move_hand(edit self, at: Vec2, is_drag: Bool = false) {
   if edit @hand is some(hand) { hand.move_to(at, is_drag) }
 }
 
-// A tap on open water drops a decoy, and a tap on a decoy takes it out.
+// The decoy that letting go would wind. It's none if the one that was held has gone.
+pub fn Pond.winding(self) -> read Decoy? {
+  id = try @hand?.winding()
+  @decoys.first_where(decoy => decoy.id == id)
+}
+
+// A tap on open water drops a decoy. A tap on a decoy takes it out, and a hold winds it.
 pub fn Pond.release(edit self) {
   // A tap on a frog never drops a decoy.
   claim if old @hand?.frog is not none {
@@ -139,6 +145,10 @@ pub fn Pond.release(edit self) {
   }
 
   hand = @hand.take() else return
+  for edit decoy in @decoys {
+    if decoy.id == hand.winding() { decoy.wind(@habitat.now) }
+  }
+
   if not hand.is_tap() { return }
   match hand.grip {
     :water => if hand.frog is none and shore.depth(hand.at) > 0 { @drop_decoy(hand.at) }

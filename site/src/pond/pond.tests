@@ -11,6 +11,7 @@ import ./pads
 type Gesture =
   | press(x: i8, y: i8)
   | press_pad(roster.PadId)
+  | press_decoy(u8)
   | move(x: i8, y: i8)
   | release
   | tap(x: i8, y: i8)
@@ -22,6 +23,9 @@ fn make(edit pond: Pond, gesture: Gesture) {
   match gesture {
     :press(x, y) => pond.press(vec2(F32(x), F32(y)))
     :press_pad(id) => pond.press(copy pond.habitat.pads[id].at)
+    :press_decoy(which) => if not pond.decoys.is_empty() {
+      pond.press(copy pond.decoys[Int(which) % pond.decoys.size].at)
+    }
     :move(x, y) => pond.move_hand(vec2(F32(x), F32(y)))
     :release => pond.release()
     :tap(x, y) => {
@@ -128,6 +132,24 @@ test "in a changing pond, frogs aim by their loudest neighbors, late ones and de
   seen = referee.seen
   expect seen.aims > 400 and seen.newcomers > 20 and seen.bearings > 40 and seen.hops > 40
   expect seen.tracked_decoys > 100 and seen.late_neighbors > 5 and seen.clutches > 5
+}
+
+// Each decoy is wound twice running, and `hurried` counts those that are let go in mid-call.
+test "however often decoys are wound, frogs aim by them and females follow no drowned call" {
+  set_time_limit(4m)
+  attention = each(1..=4)
+  var pond = Pond(attention), referee = Referee(pond), hurried = 0
+  pond.set_attention(attention)
+  for k in 0..400 {
+    if k % 20 == 0 { make(edit pond, :pester) }
+    make(edit pond, :press_decoy(u8(k / 2)))
+    run_and_check(edit pond, edit referee, 20 + k % 23)
+    if pond.winding()?.last_call is some(start) and pond.habitat.now - start < 15 { hurried += 1 }
+    make(edit pond, :release)
+  }
+
+  seen = referee.seen
+  expect hurried > 20 and seen.tracked_decoys > 100 and seen.bearings > 40
 }
 
 // Four callers in five belong to one of a few teams.
