@@ -57,10 +57,11 @@ fn expect_agreement(timeline: Timeline, diary: Diary) {
   }
 }
 
-// A drag or an eddy goes on until a later gesture ends it.
+// A drag, an eddy or a winding goes on until a later gesture ends it.
 type Gesture =
   | drag(MaleId, x: i8, y: i8)
   | hold(x: i8, y: i8)
+  | hold_decoy
   | release
   | pester
   | clear
@@ -88,6 +89,12 @@ fn make(edit timeline: Timeline, edit diary: Diary, gesture: Gesture) {
     :hold(x, y) => {
       timeline.press(vec2(F32(x), F32(y)) / 2)
       diary.note(:press(vec2(F32(x), F32(y)) / 2))
+    }
+    :hold_decoy => {
+      if timeline.present.decoys.is_empty() { make(edit timeline, edit diary, :pester) }
+      at = copy timeline.present.decoys[0].at
+      timeline.press(at)
+      diary.note(:press(at))
     }
     :release => {
       timeline.release()

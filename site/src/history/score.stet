@@ -10,6 +10,7 @@ pub const most_rounds = 60
 pub type Deed =
   | dropped(decoy: Int)
   | took_out(decoy: Int)
+  | wound(decoy: Int)
   | dragged_pad
   | dragged_decoy
   | stirred

@@ -226,6 +226,7 @@ pub fn Timeline.release(edit self) {
 
   @touch = none
   if @mode is :past(_) { return }
+  if @present.winding()?.id is some(id) { @score.flag(:wound(id)) }
   before = @decoy_ids()
   @present.release()
   @flag_decoys(before)

@@ -75,8 +75,10 @@ pub fn caption(score: Score, round: Size) -> Text {
 fn account(deeds: [Deed]) -> Text {
   var phrases = List<Text>()
   dropped = deeds.count(deed => deed is :dropped(_))
+  wound = deeds.count(deed => deed is :wound(_))
   took_out = deeds.count(deed => deed is :took_out(_))
   if dropped > 0 { phrases.push("dropped {decoys(dropped)}") }
+  if wound > 0 { phrases.push("wound {decoys(wound)}") }
   if took_out > 0 { phrases.push("took out {decoys(took_out)}") }
   if deeds.has(:dragged_decoy) { phrases.push("dragged a decoy") }
   if deeds.has(:dragged_pad) { phrases.push("dragged a pad") }

@@ -58,3 +58,11 @@ test "a caption says what the viewer did in that round, and what the abandoned n
     == "A moment ago: 1 frog call, 1 had room (was 0 of 2). You dropped 2 decoys, took out a decoy, "
       + "dragged a decoy, dragged a pad, stirred an eddy and chose 1 neighbor."
 }
+
+test "a caption counts the decoys that were wound, however often each was" {
+  var score = score_of([], 130)
+  for _ in 0..2 { score.flag(:wound(0)) }
+  expect caption(score, 1) == "A moment ago: no frog calls. You wound a decoy."
+  for deed in [Deed.wound(1), :took_out(0)] { score.flag(deed) }
+  expect caption(score, 1).ends_with(" You wound 2 decoys and took out a decoy.")
+}
