@@ -1,17 +1,19 @@
 // The small bright things that hang over the pond.
 import math { tau }
 import shading { Vec2, direction, exp, rgb, saturate, sin, smoothstep, white }
+import ../pond/decoys { decoy_radius }
 import ../pond/females { Female }
 import ../pond/fireflies { Firefly }
 import ../pond/habitat { place_of }
 import ../pond/pond { Pond }
-import ../rules/beat { call_ticks }
+import ../rules/beat { call_ticks, period }
 import ../rules/roster { Call }
 import ./hues
 import ./streak { Streak }
 
 const firefly_light = rgb(2.2, 2.3, 0.35)
 const tongue_pink = rgb(0.9, 0.22, 0.28)
+const spring_sparks = 80
 
 pub fn streaks(pond: Pond) -> List<Streak> {
   var streaks = List<Streak>()
@@ -21,7 +23,20 @@ pub fn streaks(pond: Pond) -> List<Streak> {
     add_muddle(edit streaks, female, pond.habitat.now)
   }
 
+  if pond.winding() is some(decoy) { streaks.append(spring(decoy.at, pond.habitat.now)) }
   streaks
+}
+
+// A spring of sparks turns around a decoy that's being wound, in the color that it would take. It's
+// wide enough to show around a finger.
+pub fn spring(middle: Vec2, now: Size) -> List<Streak> {
+  phase = beat.phase_of(now + 1)
+  List.filled_by(spring_sparks, k => {
+    along = F32(k) / F32(spring_sparks)
+    way = direction((F32(phase) / F32(period) - along * 2) * tau)
+    at = middle + way * (decoy_radius + 1 + along * 7)
+    Streak { from: at, to: at, radius: 0.36, color: hues.of_phase(phase) * 1.6, halo: 1 }
+  })
 }
 
 // A dotted line runs to the call that she steers by. It flares each time that she hears it clearly.

@@ -127,6 +127,10 @@ view Help() {
       "hop off in search of quiet. Point at any frog, or tap it, to see what it's doing."
     </p>
     <p>
+      "Hold a decoy still to wind it, and let go when it should call. That's its moment from then "
+      "on, so you can set it between two teams, or chase a frog who has dodged it."
+    </p>
+    <p>
       "The dial opens the score of the last 60 rounds. Each round is a column, and each call is a "
       "mark as far down as its moment, so a team is a band. A decoy's are white, and a flag shows "
       "where you did something. The line is the share of frog calls that had room, which means that "
@@ -139,7 +143,7 @@ view Help() {
     </p>
     <p>
       "The arrow keys point with a marker, and the space bar presses there. Hold it down to drag a "
-      "pad or a decoy, or to stir the water."
+      "pad or a decoy, to wind a decoy, or to stir the water."
     </p>
     <shortcuts.Sheet commands={@commands}/>
     <footer>

@@ -49,7 +49,11 @@ var landed_at: Vec2? = none
 // A finger can't follow a swimmer, so the frog that it taps stands in for what it points at.
 var followed: Frog? = none
 
+// A round of the past may have begun during a hold, but nobody is holding it now.
+live is_winding = @chosen is none and @pond.winding() is not none
+
 pub live pointed_at: Subject? = match (@followed, @pointer) {
+  _ if @is_winding => :winding
   (some(frog), _) => Subject.of(frog, @pond)
   (none, some(at)) => Subject.at(at, @pond)
   (none, none) => none

@@ -8,7 +8,8 @@ import ../pond/song { phases }
 import ../rules/beat { Gap }
 import ../rules/roster { Call }
 
-pub type Subject = male(Male) | female(Female) | decoy
+// `winding` is a decoy that the viewer is holding.
+pub type Subject = male(Male) | female(Female) | decoy | winding
 
 pub fn Subject.at(place: Vec2, pond: Pond) -> Subject? {
   if pond.frog_at(place) is some(frog) { return Subject.of(frog, pond) }
@@ -27,7 +28,7 @@ pub fn Subject.frog_place(self) -> Vec2? {
   match self {
     :male(male) => male.body.at
     :female(female) => female.body.at
-    :decoy => none
+    :decoy | :winding => none
   }
 }
 
@@ -45,7 +46,8 @@ pub fn Subject.caption(self, pond: Pond) -> Text {
   match self {
     :male(male) => of_male(male, pond)
     :female(female) => of_female(female)
-    :decoy => "A decoy never changes its timing. Drag it about, or tap it to take it out."
+    :decoy => "A decoy never gives way. Hold it to wind it, drag it, or tap to take it out."
+    :winding => "You're winding this decoy. Let go when it should call."
   }
 }
 

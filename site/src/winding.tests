@@ -1,0 +1,176 @@
+// Winding a decoy on the page. The first column, number 0, is the round from tick 120.
+import shading { Vec2, direction, vec2 }
+import test_tabs { css, role, wait }
+import ./draw/hues
+import ./draw/lights
+import ./outing { Outing, glows_like }
+import ./pond/helpers { swimmers_in_the_open }
+
+with test_tabs
+
+const let_go = "You're winding this decoy. Let go when it should call."
+
+// The last few ticks go by one to a frame.
+fn play_to(edit outing: Outing, tick: Int) {
+  outing.pass_frames((tick - outing.tick()) / 15)
+  outing.tab.set_frame_rate(60)
+  while outing.tick() < tick { wait(8ms) }
+  outing.tab.set_frame_rate(4)
+  outing.pass_frames(0)
+  expect outing.tick() == tick
+}
+
+// The score is open, and D was pressed at tick 3600. Left alone, that decoy's moment is 99.
+fn pestered_pond_at(tick: Int, has_touch_screen: Bool = false) -> Outing {
+  var outing = Outing(has_touch_screen: has_touch_screen)
+  play_to(edit outing, 3600)
+  outing.tab.press("d")
+  outing.twin.pester_best_singer()
+  play_to(edit outing, tick)
+  outing.tab.press("s")
+  if has_touch_screen { outing.resize(390, 664) } else { outing.resize(960, 600) }
+  outing
+}
+
+fn decoy_place(outing: Outing) -> Vec2 { outing.twin.decoys[0].at }
+
+fn caption(outing: Outing) -> Text { outing.tab.texts(css(".caption")).join("") }
+
+// Whether the round's only white mark is at this moment.
+fn has_white_mark(outing: Outing, round: Int, moment: Int) -> Bool {
+  mark = css("[data-round='{round}'] [fill='rgb(255 255 255)']")
+  outing.tab.count(mark) == 1 and outing.tab.attribute(mark, "y") == "{F64(18 + moment) - 1.25}"
+}
+
+fn has_spring(outing: Outing, middle: Vec2) -> Bool {
+  now = outing.tick()
+  sparks = lights.spring(middle, now)
+  List
+      .filled_by(8, k => outing.color_at(sparks[k * 9].from))
+      .count(color => glows_like(color, hues.of_phase((now + 1) % 120)))
+    >= 7
+}
+
+test "a held decoy has a spring and says to let go, and then its color, dot and marks move" {
+  set_time_limit(16m)
+  var outing = pestered_pond_at(4320)
+  tab = outing.tab
+  outing.press(decoy_place(outing))
+  outing.look()
+  expect caption(outing).contains("Hold it to wind it")
+    and not has_spring(outing, decoy_place(outing))
+  outing.look()
+  expect caption(outing) == let_go and has_spring(outing, decoy_place(outing))
+  expect glows_like(outing.color_at(decoy_place(outing)), hues.of_phase(99))
+
+  play_to(edit outing, 4358)
+  outing.release()
+  expect caption(outing).starts_with("A decoy")
+  play_to(edit outing, 4605)
+  outing.look()
+  expect not has_spring(outing, decoy_place(outing))
+  expect glows_like(outing.color_at(decoy_place(outing)), hues.of_phase(39))
+  expect has_white_mark(outing, 35, 99)
+  expect [36, 37, 38].all(round => has_white_mark(outing, round, 39))
+
+  // A moment is three degrees, clockwise from the top.
+  [some(x), some(y)] = ["cx", "cy"].map(name => tab.attribute(css(".decoy"), name)?.to_float())
+    else panic("they're numbers")
+  dot = vec2(F32(x), F32(y)).normalize_or_zero()
+  expect dot.dot(direction(F32(39 * 3 - 90).to_radians())) > 0.999
+  outing.point_at_column(35)
+  expect outing.reading().ends_with("had room. You wound a decoy.")
+  expect tab.count(css(".flag")) == 2 and tab.count(css("[data-round='36'] .flag")) == 1
+}
+
+test "the space bar winds a decoy, and going back into the hold shows it but winds nothing" {
+  set_time_limit(16m)
+  var outing = pestered_pond_at(4200)
+  (tab, at) = (outing.tab, decoy_place(outing))
+  outing.point_at(at)
+  tab.focus(css("canvas"))
+  tab.key_down("space")
+  play_to(edit outing, 4400)
+  tab.key_repeat("space")
+  expect caption(outing) == let_go
+  tab.key_up("space")
+  play_to(edit outing, 4800)
+  expect has_white_mark(outing, 35, 99) and has_white_mark(outing, 36, 81)
+  expect tab.count(css(".flag")) == 2 and tab.count(css("[data-round='36'] .flag")) == 1
+
+  outing.click_column(35)
+  outing.point_at(at)
+  outing.look()
+  expect outing.tick() == 4320 and has_spring(outing, at) and caption(outing).starts_with("A decoy")
+  tab.press("p")
+  play_to(edit outing, 4545)
+  expect has_white_mark(outing, 36, 99) and has_white_mark(outing, 37, 99)
+  expect tab.count(css(".flag")) == 1
+}
+
+test "a finger that slips eight pixels winds a decoy, and one whose touch is lost doesn't" {
+  set_time_limit(16m)
+  var outing = pestered_pond_at(4340, has_touch_screen: true)
+  (tab, at) = (outing.tab, decoy_place(outing))
+  (x, y) = outing.fit.pixel_of(at)
+  outing.touch(at)
+  tab.finger_move(css("canvas"), x + 8.0, y)
+  play_to(edit outing, 4360)
+  expect caption(outing) == let_go
+  outing.lift()
+
+  play_to(edit outing, 4440)
+  outing.touch(at)
+  outing.pass_frames(2)
+  expect caption(outing) == let_go
+  tab.cancel_touch()
+  play_to(edit outing, 4560)
+  expect has_white_mark(outing, 36, 41) and has_white_mark(outing, 37, 41)
+  expect tab.count(css(".flag")) == 2 and caption(outing).starts_with("A decoy")
+}
+
+test "a pause, a drag or C ends the winding, and its caption and its spring go" {
+  set_time_limit(8m)
+  var outing = Outing()
+  (tab, at) = (outing.tab, vec2(-24, 0))
+  for ending in ["pause", "drag", "clear"] {
+    tab.press("c")
+    outing.press(at)
+    outing.release()
+    color = tab.attribute(css(".decoy"), "fill")
+    outing.press(at)
+    outing.pass_frames(2)
+    expect caption(outing) == let_go
+    match ending {
+      "pause" => for _ in 0..2 { tab.press("p") }
+      "drag" => for place in [at + 3, at] { outing.point_at(place) }
+      else => tab.press("c")
+    }
+
+    outing.look()
+    expect caption(outing) != let_go and not has_spring(outing, at)
+    outing.release()
+    expect tab.count(css(".decoy")) == (if ending == "clear" { 0 } else { 1 })
+    if ending != "clear" { expect tab.attribute(css(".decoy"), "fill") == color }
+  }
+}
+
+test "the caption says to let go even if a frog is nearer than the decoy" {
+  set_time_limit(8m)
+  var outing = Outing()
+  outing.look_when(pond => not swimmers_in_the_open(pond).is_empty())
+  swimmer = copy swimmers_in_the_open(outing.twin)[0].body.at
+  outing.press(swimmer + vec2(5, 0))
+  outing.release()
+  at = swimmer.mix(decoy_place(outing), 0.25)
+  outing.press(at)
+  outing.pass_frames(2)
+  expect outing.twin.frog_at(at) is not none and caption(outing) == let_go
+}
+
+test "the help tells of winding" {
+  set_time_limit(8m)
+  tab = Outing().tab
+  tab.press("?")
+  expect tab.has_text(role(:dialog), "to wind it, and let go when it should call")
+}
