@@ -40,6 +40,7 @@ main.in-the-past > header p { display: none; }
 .figures {
   top: var(--edge);
   right: calc(var(--edge) * 1.3);
+  width: max-content;
   display: grid;
   grid-template-columns: repeat(3, auto);
   gap: 0.35rem 1.1rem;
@@ -285,6 +286,9 @@ main.scoring {
 @media (width < 23.5rem) and (pointer: coarse) {
   .scoring .dial { display: none; }
   .scoring .controls { grid-column: 1 / -1; justify-self: stretch; }
+
+  /* The score's longest caption takes four lines here, and has to leave room for its buttons. */
+  .reading { line-height: 1.1; }
 }
 
 /* Where there's width enough, the caption goes between the dial and the buttons. */
@@ -306,6 +310,28 @@ main.scoring {
       / var(--dial) minmax(0, 1fr) min-content;
   }
   .scoring .caption { width: auto; }
+}
+
+/* An upright one has a strip of bank beside the pond, whose water is 95.4 by 161.4 units, as in
+   lens.stet. The figures stand there in a column, unless it's too narrow for their words, or so wide
+   that they're on it already. */
+@media (aspect-ratio < 1) {
+  .scoring .room { position: relative; container-type: size; pointer-events: none; }
+  .scoring .bank {
+    position: absolute;
+    right: calc(var(--gutter) * -1);
+    width: calc(50cqw - 50cqh * 95.4 / 161.4 + var(--gutter));
+    container: bank / inline-size;
+  }
+}
+
+@container bank (3rem <= width < 16rem) {
+  .figures {
+    right: clamp(0.25rem, 100cqw - 4.5rem, var(--edge) * 1.3);
+    grid-template-columns: auto;
+    max-width: calc(100cqw - 0.25rem);
+    row-gap: 0.3rem;
+  }
 }
 
 /* A low one has it beside the pond, over the buttons, and the figures move out of its way. */

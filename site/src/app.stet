@@ -58,8 +58,9 @@ view Page() {
     if stage.has_gpu == false {
       <p class="notice" role="alert">"This pond needs a browser with WebGPU."</p>
     } else {
-      <Figures/>
-      <div class="room"></div>
+      <div class="room">
+        <div class="bank"><Figures/></div>
+      </div>
       <div class="dock">
         <DialButton/>
         if sheet.is_open { <Sheet/> }

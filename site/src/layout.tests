@@ -198,8 +198,12 @@ test "on a phone, a finger can take a caller to each end of the pond, and put a 
 // Does every kind of thing within the first round, which gives the score its longest caption.
 fn do_everything(edit outing: Outing) {
   (place, pad) = (open_water_in(outing.twin), copy outing.twin.habitat.pads[33].at)
-  outing.press(place)
-  outing.release()
+  for frames in [0, 2] {
+    outing.press(place)
+    outing.pass_frames(frames)
+    outing.release()
+  }
+
   for (from, frames) in [(place, 1), (pad, 1), (vec2(-78, -48), 2)] {
     outing.press(from)
     outing.point_at(from + 2)
@@ -244,6 +248,7 @@ test "the open score hides no water and no panel, and has room for its longest c
 
     expect tab.has_text(css(".reading"), "(was ") and tab.count(css(".legend li")) == 5
     expect tab.has_text(css(".reading"), "a decoy, dragged a pad, stirred an eddy and chose 4")
+    expect tab.has_text(css(".reading"), "wound a decoy, took out 2 decoys")
     parts = tab.bounding_boxes(css(".legend li, .staff, .reading, .tools button"))
     for k, part in parts {
       expect covers(score, (part.x, part.y))
@@ -307,5 +312,75 @@ test "with the score closed, the sign that this is the past is on the screen and
     tab.resize(width, height)
     expect tab.is_visible("In the past") and tab.is_visible("11 seconds ago")
     expect_panels_fit(tab, width, height)
+  }
+}
+
+// All six can be read, and lie over neither the water nor each other.
+fn expect_figures_on_the_bank(outing: Outing, edge: [Vec2]) {
+  (tab, panel) = (outing.tab, outing.tab.bounding_box(css(".figures")))
+  pixels = (edge + [Vec2.zero()]).map(at => outing.fit.pixel_of(at))
+  expect not pixels.any(pixel => covers(panel, pixel))
+
+  parts = tab.bounding_boxes(css(".figures dt, .figures dd"))
+  expect parts.size == 12 and not tab.overflows_horizontally(css(".figures"))
+  for k, part in parts {
+    expect part.height >= 13 and covers(panel, (part.x + 0.1, part.y + 0.1))
+    expect not parts[..k].any(other => other.overlaps(part))
+  }
+}
+
+test "with the score open on a small upright phone, the figures are off the water" {
+  set_time_limit(8m)
+  var outing = Outing(has_touch_screen: true)
+  (tab, edge) = (outing.tab, waterline())
+  for key in ["s", "["] {
+    tab.press(key)
+
+    // The scales are those that the pond had while the figures lay over it.
+    for (width, height, scale) in [(320, 568, 1.509), (390, 664, 2.075)] {
+      outing.resize(width, height)
+      outing.point_at(copy outing.twin.males[0].body.at)
+      expect tab.is_visible("In the past") == (key == "[") and F64(outing.fit.scale) >= scale
+      expect_figures_on_the_bank(outing, edge)
+      expect_panels_fit(
+        tab,
+        width,
+        height,
+        more: if width == 320 { [".score"] } else { [".score", ".dial"] },
+      )
+    }
+  }
+}
+
+test "in any upright window whose bank is 48 pixels wide beside the score, the figures are on it" {
+  set_time_limit(8m)
+  var outing = Outing(has_touch_screen: each(false, true)), narrow = 0
+  edge = waterline()
+  outing.tab.press("s")
+  for (width, height) in windows().filter(((across, down)) => across < down)
+      + [(360, 808), (1000, 1001)] {
+    outing.resize(width, height)
+    bank = F32(width) - outing.fit.middle.x - outing.fit.scale * 95.4 / 2
+    if bank < 48 { narrow += 1 } else { expect_figures_on_the_bank(outing, edge) }
+  }
+
+  expect narrow <= 2
+}
+
+test "on a phone, a decoy's captions fit in their slot" {
+  set_time_limit(8m)
+  var outing = Outing(has_touch_screen: true)
+  (tab, place) = (outing.tab, open_water_in(outing.twin))
+  outing.touch(place)
+  outing.lift()
+  outing.touch(place)
+  for words in ["Hold it to wind it", "Let go when"] {
+    for (width, height) in windows().filter(((across, down)) => min(across, down) <= 430) {
+      tab.resize(width, height)
+      lines = (tab.bounding_box(css(".caption")).height - 9.6) / 16.2
+      expect tab.has_text(css(".caption"), words) and (lines - lines.round()).abs() < 0.02
+    }
+
+    outing.pass_frames(2)
   }
 }
