@@ -34,6 +34,14 @@ pub type Timeline {
     if @mode is :past(_) { @has_only_looked(old self) }
   }
 
+  // No press outlasts a pause or a look at the past, so letting go afterward winds nothing.
+  claim @mode is :playing or @present.hand is none
+
+  // Only letting go changes a decoy's moment. Choosing a round shows the one that it had then.
+  claim every method except [release, look_at, look_by] {
+    @shown().keeps_moments_of((old self).shown())
+  }
+
   // Nothing that the viewer does adds a call to the score, or takes one but those it abandons.
   claim every method except [step] {
     @score.calls == (old @score.calls).filter(call => call.start <= @present.habitat.now)
@@ -223,6 +231,7 @@ pub fn Timeline.move_hand(edit self, at: Vec2, is_drag: Bool = false) {
 
 pub fn Timeline.release(edit self) {
   claim if old @mode is :past(_) { @has_only_looked(old self) }
+  claim if old @present.hand is none { identical(@present, old @present) }
 
   @touch = none
   if @mode is :past(_) { return }

@@ -58,6 +58,7 @@ pub fn step(edit decoys: [Decoy], floats: [Vec2], edit habitat: Habitat) {
     decoy.id == old decoys[k].id and decoy.phase == old decoys[k].phase
   }
 
+  claim every decoy in decoys { (decoy.last_call == now) == (now % period == decoy.phase) }
   claim identical(habitat.roster, old habitat.roster)
   claim every voice: Voice {
     decoys.any(decoy => voice == :decoy(decoy.id))

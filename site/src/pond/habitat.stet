@@ -41,6 +41,12 @@ pub type Habitat {
     every b in 0..a { @air[a].voice != @air[b].voice }
   }
 
+  // No voice has made two calls at one tick.
+  claim every call in @recent { call.start < @now or (call.start == @now and @air.has(call)) }
+  claim every a in @recent {
+    every b in @recent { a == b or a.voice != b.voice or a.start != b.start }
+  }
+
   // A call is recent until each call that overlaps it has ended, and been judged against it.
   claim every call in @air { @recent.has(call) or @now - call.start >= 2 * call_ticks }
   claim every method {

@@ -54,6 +54,9 @@ pub type Pond {
     id < @next_decoy_id or last_heard(@habitat.air, :decoy(id)) is none
   }
 
+  // Nothing but letting go changes a decoy's moment.
+  claim every method except [release] { @keeps_moments_of(old self) }
+
   // Nothing that the viewer does feeds a male, unseats him or silences a call.
   claim every method except [step, step_females] {
     identical(@habitat.roster, old @habitat.roster)
@@ -63,6 +66,12 @@ pub type Pond {
 
   // A press stays on the frog that it began on, wherever the frog or the hand goes.
   claim every method except [press] { @hand is none or @hand?.frog == old @hand?.frog }
+
+pub spec fn Pond.keeps_moments_of(self, before: Pond) -> Bool {
+  every decoy in @decoys {
+    every earlier in before.decoys { decoy.id != earlier.id or decoy.phase == earlier.phase }
+  }
+}
 
 // The same seed always gives the same night.
 pub fn Pond.new(seed: Int) -> Pond {
@@ -137,11 +146,37 @@ pub fn Pond.winding(self) -> read Decoy? {
   @decoys.first_where(decoy => decoy.id == id)
 }
 
+// This has a 20 of its own, so that a slip in the hand's would be noticed.
+pub spec fn Pond.is_holding(self, id: Int) -> Bool {
+  @hand is some(hand) and hand.grip == :decoy(id) and hand.ticks >= 20 and not hand.has_strayed
+}
+
 // A tap on open water drops a decoy. A tap on a decoy takes it out, and a hold winds it.
 pub fn Pond.release(edit self) {
   // A tap on a frog never drops a decoy.
   claim if old @hand?.frog is not none {
     every decoy in @decoys { (old @decoys).any(earlier => earlier.id == decoy.id) }
+  }
+
+  // The decoy that was held takes the moment of the next tick, and any other keeps its own.
+  claim every decoy in @decoys {
+    every earlier in old @decoys {
+      decoy.id != earlier.id
+        or decoy.phase
+          == (if old @is_holding(decoy.id) { (@habitat.now + 1) % 120 } else { earlier.phase })
+    }
+  }
+
+  // Winding takes no decoy out and drops none. It moves none, and leaves the others as they were.
+  claim every id: Int {
+    if old @is_holding(id) {
+      @decoys.size == old @decoys.size and every k, decoy in @decoys {
+        before = old @decoys[k]
+        decoy.id == before.id
+          and identical(decoy.at, before.at)
+          and (decoy.id == id or identical(decoy, before))
+      }
+    }
   }
 
   hand = @hand.take() else return
@@ -166,6 +201,12 @@ pub spec fn Pond.let_go(self) -> Pond { Pond { ..self, hand: none } }
 
 pub fn Pond.step(edit self) {
   claim @habitat.now == old @habitat.now + 1
+
+  // Each decoy calls just when its moment comes, whether or not it's held.
+  claim every decoy in @decoys {
+    (last_heard(@habitat.air, :decoy(decoy.id)) == @habitat.now)
+      == (@habitat.now % 120 == decoy.phase)
+  }
 
   // A reserve goes down only by a call that's heard, and up only by a firefly that's swallowed.
   claim every id in 0..male_count {
