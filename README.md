@@ -29,7 +29,7 @@ These are proved for every input. Those that say "always" are proved of the whol
    - *Where it stops:* his own turn changes his timing in no other way. That no other creature or gesture changes it is only tested.
 2. **A female never takes a bearing from a call that's drowned out.**
    - A call gives a bearing just when it's at least twice as loud as each call that overlaps it. So two calls that collide never both give one, and the quieter never does.
-   - Only listening gives her a new bearing, and only from such a call, as it ends, judged from where she is. No call leaves the air until all that overlap it have ended.
+   - Only listening gives her a new bearing, and only from such a call, as it ends, judged from where she is. Each call counts as a rival until all that overlap it have ended, even if its voice has called again.
    - If she listens with no bearing, she gets one when such a call ends, unless it's faint or she has turned its caller down.
    - *Where it stops:* that she listens at each tick of her search, prefers the louder of two clear calls, and swims by her bearing are only tested. So are how long a call lasts and how faint is too faint, which the claims take from the code.
 3. **Each pad holds one caller.**
@@ -54,6 +54,11 @@ These are proved for every input. Those that say "always" are proved of the whol
    - Choosing a round changes neither the present nor the score, except that it ends a press, as any pause does. Whatever else happens without leaving the past changes neither.
    - Pressing on a frog there and letting go don't leave it. Nor do pointing and waiting, with nothing pressed.
    - *Where it stops:* how far and how long a press on a frog may go and still be a tap is only tested. So is that opening, closing and pointing at the score leave the pond alone.
+8. **Nothing but winding changes a decoy's moment, and winding never takes one out or drops one.**
+   - A decoy always calls just when its moment comes, held or not. Nothing but letting go changes that moment, though going back shows the one that it had then.
+   - Letting go of a decoy that was pressed for 20 ticks or more, and never strayed, gives it the moment of the next tick. It moves, adds and removes no decoy, and leaves the others as they were. Letting go of any other press changes no decoy's moment.
+   - No press outlasts a pause or a look at the past, and letting go afterward changes nothing in the pond.
+   - *Where it stops:* finding which decoy is pressed, counting the press's ticks and judging that it has strayed are only tested. So are a lost touch, the flag, the spring and the captions, and that the page's mouse, finger and space bar reach this rule.
 
 It's also proved that the viewer's hand gives a pad a new home only by dragging it, and that **a tap on a frog never drops a decoy,** however the frog or the hand moves during the press. Finding which frog is there is only tested.
 
@@ -61,11 +66,11 @@ Three things are only checked as it runs, and would panic: that a male whom a fe
 
 ## What's only tested
 
-- **Where each proof stops,** as above, and the exact formula for loudness. A referee, in site/src/pond/referee.tests, watches whole ponds under random gestures. He keeps his own record of the calls, and checks each aim, call and bearing against it. He also checks each hop, where each frog sits, and the color of each clutch. The same tests check on each tick that a caller sits on his own pad, and that each reserve is exactly right.
+- **Where each proof stops,** as above, and the exact formula for loudness. A referee, in site/src/pond/referee.tests, watches whole ponds under random gestures, and while decoys are wound again and again. He keeps his own record of the calls, and checks each aim, call and bearing against it. He also checks each hop, where each frog sits, and the color of each clutch. The same tests check on each tick that a caller sits on his own pad, and that each reserve is exactly right.
 - **Going back, against a slow model.** site/src/history/replay.tests makes random gestures and goings back, and compares the pond and its score with a night that's played again from a diary of what was done.
 - **That teams form.** In one layout in ten or twenty, a few frogs chase each other around and never settle, since listening isn't always mutual. And in a whole pond someone is always arriving or leaving.
 - **The frogs' lives:** giving way to a decoy, hopping from a crowd, waiting beside a singer, eating, pairing and hatching. The chorus lasts through ten minutes left alone, and through five of heaped pads and decoys.
-- **The picture and the page.** site/src/app.tests opens it on a GPU, looks for each kind of thing in the picture, and reads the figures, the dial and a caption. site/src/keyboard.tests makes each gesture by the keys, and site/src/tapping.tests follows tapped frogs and slipping fingers. site/src/scoring.tests reads the score back, and site/src/going_back.tests goes back by it. site/src/layout.tests measures the panels and the pond in 52 windows, with the score closed and open, with a mouse and on a touch screen.
+- **The picture and the page.** site/src/app.tests opens it on a GPU, looks for each kind of thing in the picture, and reads the figures, the dial and a caption. site/src/keyboard.tests makes each gesture by the keys, and site/src/tapping.tests follows tapped frogs and slipping fingers. site/src/scoring.tests reads the score back, site/src/going_back.tests goes back by it, and site/src/winding.tests winds a decoy by mouse, finger and space bar. site/src/layout.tests measures the panels and the pond in 52 windows, with the score closed and open, with a mouse and on a touch screen.
 
 The tests check the notes' pitches and that the page runs with its sound on, but nobody has listened to it. It has only been drawn on Chromium's software GPU, so its frame rate on a real one is unmeasured, and it has only been touched on Chromium's simulated phones.
 
@@ -83,7 +88,7 @@ The tests check the notes' pitches and that the page runs with its sound on, but
 - In the past, a tap on a frog only looks, even if a decoy is under it too. A press on a frog leaves the past once it has moved too far or lasted too long for a tap. A key or button that would change nothing, such as `C` with no decoys, neither leaves the past nor earns a flag.
 - A followed female has no ring in the rounds before she came. She's followed again in later ones, unless the night goes on from before she came.
 - The open score lies over no water and no panel, in any window from 320 by 568 up. The pond shrinks to make room, and on the narrowest phones the dial gives way.
-- In an upright window with the score open, the figures keep off the water. They stand in a column on the bank to its right, unless that's too narrow for them.
+- In an upright window with the score open, the figures keep off the water. They stand in a column on the bank to its right, if that's at least 48 pixels wide. A very wide bank has room for them as they are, and on a narrower one they stay where they were.
 - A finger may slip 10 pixels and still tap, and until it goes farther it counts as being where it landed. A mouse or the marker may stray 1.5 of the pond's units.
 
 ## Winding a decoy
@@ -113,7 +118,7 @@ The tests check the notes' pitches and that the page runs with its sound on, but
 - A press ends a pause, and a pause ends a press. Holding a key runs its command once, and only the arrows repeat.
 - Every visit begins with the same pond, and `N` goes to another. A tall window shows it on its side.
 - The title, figures, dial, caption and buttons stay on the screen and off each other in any window from 320 by 568 up, either way round. On a touch screen, each button is at least 44 pixels each way.
-- Where such a window's shorter side is 430 pixels or less, no water lies under the dial, the caption or the buttons. The pond fills the room that they leave, which is at least two thirds of the length that the whole window would give it, and it stays put as the caption changes. The title and the figures may lie over the water, and a finger goes through them.
+- Where such a window's shorter side is 430 pixels or less, no water lies under the dial, the caption or the buttons. The pond fills the room that they leave, which is at least two thirds of the length that the whole window would give it, and it stays put as the caption changes. The title and the figures may lie over the water, except as said of the open score above, and a finger goes through them.
 
 ## The code
 
