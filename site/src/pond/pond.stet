@@ -238,6 +238,11 @@ fn Pond.step_females(edit self) {
     @females.push(Female(edit @habitat))
   }
 
-  for edit female in @females { female.step(edit @males, edit @young, edit @habitat) }
+  for edit female in @females {
+    invariant males.are_in_order(@males, @habitat, @habitat.now + 1)
+
+    female.step(edit @males, edit @young, edit @habitat)
+  }
+
   @females.retain(female => not female.is_gone())
 }
