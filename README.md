@@ -19,14 +19,18 @@ stet test     # runs the tests, which take a few minutes, since some draw on a G
 
 ## The rules, and what's proved
 
-These are proved for every input. Those that say "always" are proved of the whole pond, after any ticks and gestures. Each of the others is proved of the function that does that job. A proof says nothing about a call that panics.
+The pond moves in ticks, 60 to a second, and a round is 120 of them. The points under each rule are proved for every input, and *Where it stops* says what's only tested. Three limits apply to them all:
+
+- A point that says "always" is proved of the whole pond, after any ticks and gestures. Each of the others is proved of the function that does that job, and it's only tested that the pond and the page use that function when they should.
+- The proofs take each call's place and strength as given. That a call comes from where its caller is, and is as strong as his voice, is only tested.
+- A proof says nothing about code that panics.
 
 1. **A frog aims for the longest gap among the neighbors that he tracks.**
-   - Those that he tracks are the loudest voices in the air, frog or decoy, and never include himself. A call that's nearer and stronger than another is never the quieter.
-   - No gap between their calls is longer than the one that he picks, and his aim is in its middle third, give or take a sixtieth of a second. If there's any moment when he could call without overlapping one of them, he aims for such a moment.
-   - As he lands on a pad, his first call is set for that aim. Just before every call, he listens again from where he sits, and reaches his aim or gets at least seven sixtieths of a second nearer. The exception is the calls that open the night, which are at random.
-   - The air always holds the latest call of each decoy in the pond, and of each caller who has called since he landed, however late his next is. It never holds two calls of one voice, or a call whose next is overdue.
-   - *Where it stops:* his own turn changes his timing in no other way. That no other creature or gesture changes it is only tested.
+   - Those that he tracks are the loudest voices that he hears, frog or decoy, and never include himself. A call that's nearer and stronger than another is never the quieter.
+   - No gap between their calls is longer than the one that he picks, and his aim is in its middle third, give or take a tick. If there's any moment when he could call without overlapping one of them, he aims for such a moment.
+   - As he lands on a pad, his first call is set for that aim. Just before every call, he listens again from where he sits, and reaches his aim or gets at least seven ticks nearer. The exception is the calls that open the night, which are at random.
+   - The latest call of each decoy in the pond, and of each caller who has called since landing, is always there to be heard. No voice counts twice, and no call counts once it's more than 2.2 seconds old.
+   - *Where it stops:* it's proved that a caller changes his own timing in no other way, but only tested that no other creature or gesture changes it.
 2. **A female never takes a bearing from a call that's drowned out.**
    - A call gives a bearing just when it's at least twice as loud as each call that overlaps it. So two calls that collide never both give one, and the quieter never does.
    - Only listening gives her a new bearing, and only from such a call, as it ends, judged from where she is. Each call counts as a rival until all that overlap it have ended, even if its voice has called again.
@@ -34,31 +38,32 @@ These are proved for every input. Those that say "always" are proved of the whol
    - *Where it stops:* that she listens at each tick of her search, prefers the louder of two clear calls, and swims by her bearing are only tested. So are how long a call lasts and how faint is too faint, which the claims take from the code.
 3. **Each pad holds one caller.**
    - No two males ever hold the same pad, and a male who holds none can't call.
-   - A male always holds one just while he's calling or on his way to it.
-   - It always holds that no frog but a caller sits on a pad where someone is calling. Slipping off one changes nothing about any caller.
+   - A male always holds a pad while he's calling or on his way to one, and at no other time.
+   - Females and silent males always keep off a pad where someone is calling, though they may swim under it or leap over it. One who slips off it disturbs no caller.
    - *Where it stops:* that a caller's body is on the pad that he holds, and on no other caller's, is only tested. So are how a passing male aims his hops, and that he gets there.
 4. **Every call costs one unit of his reserve.**
    - At each tick, a reserve always falls by one if a call of his begins, rises by a meal for each firefly that he swallows until it's full, and changes in no other way. It's never below zero, and the viewer can't touch it.
-   - He can call just when he has a pad and a unit, and a call can't be kept and sounded again.
+   - He can call just when he has a pad and a unit, and one unit never pays for two calls.
    - Only a silent male catches a firefly, and no catch is swallowed twice.
    - *Where it stops:* that a meal is twelve units, that the firefly was within reach, and that it's gone afterward are only tested. A male's first reserve is random.
 5. **A round that you go back to is exactly as it was.**
    - The whole pond is kept as each round begins, and nothing alters that copy while the round is on the score. Choosing a round shows a pond whose clock is at its first tick, and playing on starts from exactly what's shown, with any press let go.
    - *Where it stops:* that the same actions at the same ticks then give the same night is only tested.
 6. **The score has each call of its rounds once, and none from an abandoned night.**
-   - Each tick adds just the calls that begin then, and loses none of the score's rounds'. No call is ever there twice, or later than the present. Going on from the past takes away just the later calls, and nothing else that the viewer does adds or takes any.
+   - Each tick adds just the calls that begin then, and they stay until their round drops off. No call is ever there twice, or later than the present.
+   - Going on from the past takes away just the later calls. Nothing else that the viewer does in that pond adds or takes any.
    - There are never more than 60 rounds, and one that has dropped off never returns.
-   - A round's counts are of its frog calls, and of those that no call on record overlaps from less than 25 units. The faint line has the counts that the abandoned rounds had.
-   - *Where it stops:* turning that record into marks, a line and captions is only tested, and so is which deeds earn a flag.
-7. **Only looking never changes the night.**
-   - Choosing a round changes neither the present nor the score, except that it ends a press, as any pause does. Whatever else happens without leaving the past changes neither.
-   - Pressing on a frog there and letting go don't leave it. Nor do pointing and waiting, with nothing pressed.
-   - *Where it stops:* how far and how long a press on a frog may go and still be a tap is only tested. So is that opening, closing and pointing at the score leave the pond alone.
+   - A round's two counts are right: its frog calls, and those that had room, which no call from less than 25 units away overlaps. The faint line starts with the counts that the abandoned rounds had.
+   - *Where it stops:* that the faint line keeps those counts as the night goes on is only tested. So are the flags, and turning the record into marks, lines and captions.
+7. **Only looking, at the score or the past, never changes the night.**
+   - Choosing a round by its column changes neither the present nor the score, except that it ends a press, as any pause does. Both stay as they are for as long as that round is shown.
+   - Tapping a frog there doesn't leave the past. Nor do pointing and waiting, with nothing pressed.
+   - *Where it stops:* telling a tap from a drag or a hold, which do leave the past, is only tested. So is that the night is unchanged by `[`, `]` and the button that returns to the present, and by opening, closing and pointing at the score. The rule doesn't cover the present, where a tap on a caller holds his pad for a moment and can change the night.
 8. **Nothing but winding changes a decoy's moment, and winding never takes one out or drops one.**
-   - A decoy always calls just when its moment comes, held or not. Nothing but letting go changes that moment, though going back shows the one that it had then.
-   - Letting go of a decoy that was pressed for 20 ticks or more, and never strayed, gives it the moment of the next tick. It moves, adds and removes no decoy, and leaves the others as they were. Letting go of any other press changes no decoy's moment.
+   - A decoy always calls just when its moment comes, held or not. Nothing but letting go changes that moment. Going back shows the moment that it had then.
+   - Letting go of a decoy that was pressed for 20 ticks or more, and never dragged, gives it the moment of the next tick. It moves, adds and removes no decoy, and leaves the others as they were. Letting go of any other press changes no decoy's moment.
    - No press outlasts a pause or a look at the past, and letting go afterward changes nothing in the pond.
-   - *Where it stops:* finding which decoy is pressed, counting the press's ticks and judging that it has strayed are only tested. So are a lost touch, the flag, the spring and the captions, and that the page's mouse, finger and space bar reach this rule.
+   - *Where it stops:* that a decoy stays in the pond while it's held is only tested. So are finding which decoy is pressed, timing the press, telling a hold from a drag, a lost touch, the flag, the spring and the captions.
 
 It's also proved that the viewer's hand gives a pad a new home only by dragging it, and that **a tap on a frog never drops a decoy,** however the frog or the hand moves during the press. Finding which frog is there is only tested.
 
