@@ -31,3 +31,34 @@ I saw each of these. README.md doesn't rule them out, but they could hurt a view
 2. **In the past, a click that was meant for something else abandons the later rounds for good.** A click on the "In the past" sign does it, and so does the second half of a double click on "Close the score". Both go through to the pond.
 3. **When frames stall, a hold takes the decoy out.** A press is timed in ticks, and a frame counts for at most 15. I held a decoy through one frame that took a second, and letting go removed it.
 4. **`[` does nothing if it's typed with Alt, or Ctrl and Alt,** as it is on some keyboards, such as German ones. These were simulated key events, so try a real keyboard first.
+
+## 2027-01-09, a second review, of 8fbc27a
+
+The code hasn't changed since the review above, so its two bugs are still there. This one looked elsewhere.
+
+### What I tried
+
+All of the page's checks were of the built page in Chromium, with simulated touches.
+
+- **Going back after random gestures.** In 898 looks at the past, the figures and the dial were as that round began. So was every pixel of the pond, in the 90 that I drew.
+- **The page's surroundings:** opening the score during a press, broad fingers, double taps, pinches, Caps Lock, the sound's switch, larger type, high contrast, and windows smaller than README.md promises.
+- **A long visit.** Memory stayed level through an hour of the pond's time with the score open and five decoys. Then I took the GPU away while in the past, and the same picture came back.
+- **What README.md says of the frogs,** in six ponds for ten minutes at each number of neighbors. The teams came out as it says, the chorus lasted, and no frog got stuck or stranded. `D` took the best singer's moment, to within a call's length, at all 342 ticks that I tried.
+
+### Bug
+
+**3. If the score opens or closes during a hold by the mouse, one pixel of movement throws the decoy across the pond and winds nothing.**
+
+- *Input:* at 960 by 600, click (336, 300) to drop a decoy. Press it at tick 240, and press `S` at 280, as you would to see where the teams are. At 290, move the mouse one pixel to the right. Let go at 330.
+- *Right answer:* the decoy stays where it is and is wound, as happens without the `S`, or without the pixel. README.md says that a mouse may stray 1.5 of the pond's units, which is at least five pixels here, and that opening the score leaves the night unchanged.
+- *What it did:* the decoy shot some 38 units to the bank and kept its old moment. The round says "You dragged a decoy".
+- The same happens if `]` opens the score, and at 1920 by 950 if `S` closes it. A held pad is dragged too, with its caller: try the one at (135, 369).
+
+### For the owner to decide
+
+I saw each of these, and they're numbered on from those above.
+
+5. **The last abandoned round is compared as if it had been whole, so the same night looks changed.** Play to tick 4830, press `[` eight times, and play on to 5100, touching nothing. The round from 4800 says "19 frog calls, 12 had room (was 4 of 8)". Left alone, that round has 12 of 19 too. Only a quarter of it had been played, and neither the caption nor the faint line says so. It can happen whenever the viewer goes back in the middle of a round.
+6. **One press of "Go to another pond" throws away the night and its score, with no way back.** On a phone, that button touches Play. And once it has been clicked it keeps the focus, so the space bar presses it again, even with the mouse pointing at the pond.
+7. **A pinch on the pond in the past abandons the later rounds,** as the clicks in 2 do. The pond is small beside a phone's score, so a viewer may well try to zoom. At 390 by 664 it didn't zoom, and 30 columns fell to 11.
+8. **The column of figures can run under the caption and the score.** At 320 by 454, which is lower than README.md promises but about what a 320 by 568 phone has inside its browser's bars, three of the six can't be read. With the browser's type set to 20 pixels, the caption covers "Fooled" at 360 by 640.
