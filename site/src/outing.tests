@@ -47,6 +47,16 @@ pub fn Outing.pass_frames(edit self, count: Int) {
   while @twin.habitat.now < tick { @twin.step() }
 }
 
+// The last few ticks go by one to a frame.
+pub fn Outing.play_to(edit self, tick: Int) {
+  @pass_frames((tick - @tick()) / 15)
+  @tab.set_frame_rate(60)
+  while @tick() < tick { wait(8ms) }
+  @tab.set_frame_rate(4)
+  @pass_frames(0)
+  expect @tick() == tick
+}
+
 // Draws the next frame.
 pub fn Outing.look(edit self) {
   @tab.set_gpu_drawing(true)

@@ -1,6 +1,6 @@
 // Winding a decoy on the page. The first column, number 0, is the round from tick 120.
 import shading { Vec2, direction, vec2 }
-import test_tabs { css, role, wait }
+import test_tabs { css, role }
 import ./draw/hues
 import ./draw/lights
 import ./outing { Outing, glows_like }
@@ -10,23 +10,13 @@ with test_tabs
 
 const let_go = "You're winding this decoy. Let go when it should call."
 
-// The last few ticks go by one to a frame.
-fn play_to(edit outing: Outing, tick: Int) {
-  outing.pass_frames((tick - outing.tick()) / 15)
-  outing.tab.set_frame_rate(60)
-  while outing.tick() < tick { wait(8ms) }
-  outing.tab.set_frame_rate(4)
-  outing.pass_frames(0)
-  expect outing.tick() == tick
-}
-
 // The score is open, and D was pressed at tick 3600. Left alone, that decoy's moment is 99.
 fn pestered_pond_at(tick: Int, has_touch_screen: Bool = false) -> Outing {
   var outing = Outing(has_touch_screen: has_touch_screen)
-  play_to(edit outing, 3600)
+  outing.play_to(3600)
   outing.tab.press("d")
   outing.twin.pester_best_singer()
-  play_to(edit outing, tick)
+  outing.play_to(tick)
   outing.tab.press("s")
   if has_touch_screen { outing.resize(390, 664) } else { outing.resize(960, 600) }
   outing
@@ -63,10 +53,10 @@ test "a held decoy has a spring and says to let go, and then its color, dot and 
   expect caption(outing) == let_go and has_spring(outing, decoy_place(outing))
   expect glows_like(outing.color_at(decoy_place(outing)), hues.of_phase(99))
 
-  play_to(edit outing, 4358)
+  outing.play_to(4358)
   outing.release()
   expect caption(outing).starts_with("A decoy")
-  play_to(edit outing, 4605)
+  outing.play_to(4605)
   outing.look()
   expect not has_spring(outing, decoy_place(outing))
   expect glows_like(outing.color_at(decoy_place(outing)), hues.of_phase(39))
@@ -90,11 +80,11 @@ test "the space bar winds a decoy, and going back into the hold shows it but win
   outing.point_at(at)
   tab.focus(css("canvas"))
   tab.key_down("space")
-  play_to(edit outing, 4400)
+  outing.play_to(4400)
   tab.key_repeat("space")
   expect caption(outing) == let_go
   tab.key_up("space")
-  play_to(edit outing, 4800)
+  outing.play_to(4800)
   expect has_white_mark(outing, 35, 99) and has_white_mark(outing, 36, 81)
   expect tab.count(css(".flag")) == 2 and tab.count(css("[data-round='36'] .flag")) == 1
 
@@ -103,7 +93,7 @@ test "the space bar winds a decoy, and going back into the hold shows it but win
   outing.look()
   expect outing.tick() == 4320 and has_spring(outing, at) and caption(outing).starts_with("A decoy")
   tab.press("p")
-  play_to(edit outing, 4545)
+  outing.play_to(4545)
   expect has_white_mark(outing, 36, 99) and has_white_mark(outing, 37, 99)
   expect tab.count(css(".flag")) == 1
 }
@@ -115,16 +105,16 @@ test "a finger that slips eight pixels winds a decoy, and one whose touch is los
   (x, y) = outing.fit.pixel_of(at)
   outing.touch(at)
   tab.finger_move(css("canvas"), x + 8.0, y)
-  play_to(edit outing, 4360)
+  outing.play_to(4360)
   expect caption(outing) == let_go
   outing.lift()
 
-  play_to(edit outing, 4440)
+  outing.play_to(4440)
   outing.touch(at)
   outing.pass_frames(2)
   expect caption(outing) == let_go
   tab.cancel_touch()
-  play_to(edit outing, 4560)
+  outing.play_to(4560)
   expect has_white_mark(outing, 36, 41) and has_white_mark(outing, 37, 41)
   expect tab.count(css(".flag")) == 2 and caption(outing).starts_with("A decoy")
 }
