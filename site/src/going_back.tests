@@ -195,3 +195,93 @@ test "a press that just misses the score doesn't leave the past" {
   outing.tab.pointer_up()
   expect is_in_the_past(outing)
 }
+
+// ## Presses that miss the pond
+
+fn twenty_rounds_back(width: Int, height: Int, has_touch_screen: Bool = false) -> Outing {
+  var outing = Outing(has_touch_screen: has_touch_screen)
+  outing.play_to(3600)
+  for _ in 0..20 { outing.tab.press("[") }
+  outing.resize(width, height)
+  outing
+}
+
+fn expect_still_twenty_back(edit outing: Outing) {
+  outing.pass_frames(2)
+  expect is_in_the_past(outing) and outing.tick() == 1320 and outing.tab.count(css(".round")) == 30
+}
+
+fn press_pixel(outing: Outing, x: F64, y: F64, is_finger: Bool = false) {
+  if is_finger {
+    outing.tab.finger_down(css("main"), x, y)
+  } else {
+    outing.tab.point_at(css("main"), x, y)
+    outing.tab.pointer_down()
+  }
+}
+
+fn let_go(outing: Outing, is_finger: Bool = false) {
+  if is_finger { outing.tab.finger_up() } else { outing.tab.pointer_up() }
+}
+
+test "in a low window, a press between the score and the buttons does nothing" {
+  set_time_limit(8m)
+  (width, height, is_finger) =
+    each((664, 390, true), (568, 320, true), (844, 390, true), (1000, 500, false))
+  var outing = twenty_rounds_back(width, height, has_touch_screen: is_finger)
+  (tab, score) = (outing.tab, outing.tab.bounding_box(css(".score")))
+  (x, y) = if width == 664 {
+    (541.0, 290.0)
+  } else {
+    (score.x + 99.0, score.y + score.height + 2.0)
+  }
+
+  press_pixel(outing, x, y, is_finger: is_finger)
+  let_go(outing, is_finger: is_finger)
+  expect_still_twenty_back(edit outing)
+
+  tab.click("Return to the present")
+  tab.press("p")
+  press_pixel(outing, x, y, is_finger: is_finger)
+  outing.pass_frames(4)
+  let_go(outing, is_finger: is_finger)
+  expect outing.tick() >= 3660 and tab.count(css(".flag")) == 0
+}
+
+test "in the past, a press on the sign or the bank does nothing, and one on the water goes on" {
+  set_time_limit(8m)
+  var outing = twenty_rounds_back(960, 600)
+  (tab, sign) = (outing.tab, outing.tab.bounding_box(css(".past strong")))
+  for (x, y) in [(sign.x + sign.width / 2.0, sign.y + sign.height / 2.0), (100.0, 200.0)] {
+    press_pixel(outing, x, y)
+    let_go(outing)
+    expect_still_twenty_back(edit outing)
+  }
+
+  press_pixel(outing, 100.0, 200.0)
+  outing.pass_frames(4)
+  outing.point_at(open_water)
+  outing.pass_frames(1)
+  let_go(outing)
+  expect_still_twenty_back(edit outing)
+
+  outing.press(open_water)
+  outing.release()
+  outing.pass_frames(1)
+  expect 1320 < outing.tick() <= 1335 and not is_in_the_past(outing)
+  expect tab.count(css(".round")) == 11 and tab.count(css(".dial .decoy")) == 1
+}
+
+test "in the past, a finger on the bank doesn't even let go of the frog that's followed" {
+  set_time_limit(8m)
+  var outing = Outing(has_touch_screen: true)
+  tab = outing.tab
+  tab.press("[")
+  outing.resize(390, 664)
+  outing.touch(Pond(1).males[0].body.at)
+  outing.lift()
+  outing.touch(vec2(0, 52))
+  outing.slide_to(open_water)
+  outing.lift()
+  expect is_in_the_past(outing) and tab.has_text(css(".caption"), "He aims for the longest gap")
+}
