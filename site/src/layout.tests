@@ -315,6 +315,78 @@ test "with the score closed, the sign that this is the past is on the screen and
   }
 }
 
+// A press is slow to try, so these are just the windows at the ends of each arrangement.
+const arrangements: List<(Int, Int)> = [
+  (320, 568),
+  (376, 568),
+  (639, 513),
+  (640, 513),
+  (768, 1024),
+  (1023, 513),
+  (1024, 513),
+  (1920, 1080),
+  (568, 320),
+  (932, 430),
+  (1024, 512),
+]
+
+// Pixels just inside two opposite corners of the space across which two panels face each other.
+fn between(a: BoundingBox, b: BoundingBox) -> List<(F64, F64)> {
+  across = (max(a.x, b.x), min(a.x + a.width, b.x + b.width))
+  down = (max(a.y, b.y), min(a.y + a.height, b.y + b.height))
+  if across.0 >= across.1 and down.0 >= down.1 { return [] }
+  [
+    (min(across.0, across.1) + 1.0, min(down.0, down.1) + 1.0),
+    (max(across.0, across.1) - 1.0, max(down.0, down.1) - 1.0),
+  ]
+}
+
+fn click_pixel(tab: BrowserTab, pixel: (F64, F64)) {
+  tab.point_at(css("html"), pixel.0, pixel.1)
+  tab.pointer_down()
+  tab.pointer_up()
+}
+
+// A press that reached the pond would end the pause.
+test "in any window, no press between the panels around the open score reaches the pond" {
+  set_time_limit(8m)
+  tab = Outing(has_touch_screen: each(false, true)).tab
+  var leaky = List<(Int, Int)>()
+  for key in ["s", "p"] { tab.press(key) }
+  for (width, height) in arrangements {
+    tab.resize(width, height)
+    panels = tab.bounding_boxes(css(".score, .dial, .controls")).filter(box => box.width > 0)
+    var gaps = List<(F64, F64)>()
+    for k, panel in panels {
+      for other in panels[..k] { gaps.append(between(panel, other)) }
+    }
+
+    gaps.retain(pixel => not panels.any(box => covers(box, pixel)))
+    expect gaps.size >= 2
+    for pixel in gaps { click_pixel(tab, pixel) }
+    if tab.is_visible("Pause") {
+      leaky.push((width, height))
+      tab.press("p")
+    }
+  }
+
+  expect leaky == [] and tab.is_visible("Play")
+}
+
+test "in any window, no press on the sign that this is the past reaches the water under it" {
+  set_time_limit(8m)
+  tab = Outing(has_touch_screen: true).tab
+  for key in ["[", "s"] {
+    tab.press(key)
+    for (width, height) in arrangements {
+      tab.resize(width, height)
+      sign = tab.bounding_box(css(".past"))
+      for pixel in between(sign, sign) { click_pixel(tab, pixel) }
+      expect tab.is_visible("In the past")
+    }
+  }
+}
+
 // All six can be read, and lie over neither the water nor each other.
 fn expect_figures_on_the_bank(outing: Outing, edge: [Vec2]) {
   (tab, panel) = (outing.tab, outing.tab.bounding_box(css(".figures")))

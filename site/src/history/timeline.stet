@@ -3,6 +3,7 @@ import shading { Vec2 }
 import ../pond/habitat { Attention }
 import ../pond/hand { Hand }
 import ../pond/pond { Pond }
+import ../pond/shore
 import ../rules/beat { call_ticks, period }
 import ./score { Deed, Score, most_rounds }
 
@@ -210,9 +211,17 @@ pub fn Timeline.hand(self) -> Hand? {
   if @mode is :past(_) { @touch } else { @present.hand }
 }
 
+// No tap could drop a decoy there, and there's nothing to describe or take hold of.
+spec fn is_bare_bank(at: Vec2, pond: Pond) -> Bool {
+  not (shore.depth(at) > 0) and pond.frog_at(at) is none and pond.hand_at(at).grip is :water
+}
+
 pub fn Timeline.press(edit self, at: Vec2) {
   spec is_look = old @mode is :past(_) and (old self).shown().frog_at(at) is not none
-  claim if is_look { @has_only_looked(old self) } else { @mode is :playing }
+  spec is_miss = old @mode is :past(_) and is_bare_bank(at, (old self).shown())
+  claim if is_look { @has_only_looked(old self) }
+  claim if is_miss { identical(self, old self) }
+  claim is_look or is_miss or @mode is :playing
 
   hand = @shown().hand_at(at)
   if @mode is :past(_) and hand.frog is not none { @touch = hand } else { @take_hold(hand) }

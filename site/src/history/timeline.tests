@@ -1,5 +1,6 @@
 import shading { vec2 }
 import ../pond/helpers as pond_helpers { swimmers_in_the_open }
+import ../pond/pads
 import ./helpers { are_alike }
 
 const open_water: Vec2 = vec2(-24, 0)
@@ -275,6 +276,37 @@ test "choosing another round ends a press on a frog in the past" {
   timeline.move_hand(open_water)
   for _ in 0..60 { timeline.step() }
   expect timeline.chosen() == 2
+}
+
+test "in the past, a press leaves it just if a tap would drop a decoy, or it's on a pad or a decoy" (
+  x: i8,
+  y: i8,
+  moves: List<(i8, i8, u8)>,
+) {
+  var timeline = first_pond_at(239)
+  tap(edit timeline, vec2(69, 12))
+  play_to(edit timeline, 400)
+  timeline.look_at(2)
+  (before, pond, at) = (copy timeline, copy timeline.shown(), vec2(F32(x) * 0.7, F32(y) * 0.45))
+  if pond.frog_at(at) is not none { return }
+
+  var tapped = copy pond
+  tapped.press(at)
+  tapped.release()
+  timeline.press(at)
+  if tapped.decoys != pond.decoys or pads.room_at(at, pond.habitat.pads) < 0.5 {
+    expect timeline.mode is :playing
+    return
+  }
+
+  for (across, down, ticks) in moves {
+    timeline.move_hand(vec2(F32(across), F32(down)) / 2)
+    for _ in 0..Int(ticks) { timeline.step() }
+  }
+
+  timeline.release()
+  expect timeline.chosen() == 2 and timeline.score == before.score
+  expect are_alike(timeline.present, before.present)
 }
 
 // ## Winding
