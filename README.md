@@ -81,7 +81,8 @@ The tests check the notes' pitches and that the page runs with its sound on, but
 
 ## The score, and going back
 
-- The dial is the score's button, so a press on it doesn't reach the pond. Nor does one between the panels around the open score.
+- The dial is the score's button, so a press on it doesn't reach the pond. Nor does one between the panels around the open score, or on the sign that this is the past.
+- In the past, a press that begins on the bank, and on no frog, pad or decoy, does nothing, however it goes on. The bank is wherever the shore keeps a tap from dropping a decoy.
 - The score has the last 60 rounds, counting the one under way. It starts closed, records from the first picture on, and starts over in another pond. A round that has dropped off is gone for good.
 - A round is a column, and a call is a mark in its color, as far down as its moment. Calls that begin at the same tick make one heavier mark. A decoy's are white, and those of a male who's pointed at or followed stand out.
 - The line is the share of a round's frog calls that had room, and breaks at a round with none. A call has room unless another, made less than 25 units away, overlaps it. It counts in the round where it began, and has room until such a call comes.
@@ -89,7 +90,7 @@ The tests check the notes' pitches and that the page runs with its sound on, but
 - Pointing at a column or choosing it gives the score's own caption, so a frog's can show beside it. "How long ago" is in the night's time, from the round's beginning to the present.
 - Choosing a round pauses the pond, which ends a press as any pause does. It shows the round's first tick, before anything that the viewer did at that tick. The page says that it's the past, even with the score closed.
 - From the present, `[` goes to the beginning of the round under way, and `]` only opens the score. Going past the last column returns to the tick that was left, still paused.
-- Playing, pressing the pond or changing it makes the chosen round the present. Its calls and flags go, with all later ones, and a drag or eddy that was under way is let go. The line of those rounds stays faintly, until another night is abandoned.
+- Playing, changing the pond, or pressing its water, a pad or a decoy makes the chosen round the present. Its calls and flags go, with all later ones, and a drag or eddy that was under way is let go. The line of those rounds stays faintly, until another night is abandoned.
 - In the past, a tap on a frog only looks, even if a decoy is under it too. A press on a frog leaves the past once it has moved too far or lasted too long for a tap. A key or button that would change nothing, such as `C` with no decoys, neither leaves the past nor earns a flag.
 - A followed female has no ring in the rounds before she came. She's followed again in later ones, unless the night goes on from before she came.
 - The open score lies over no water and no panel, in any window from 320 by 568 up. The pond shrinks to make room, and on the narrowest phones the dial gives way.

@@ -30,10 +30,11 @@ main > header { display: block; top: var(--edge); left: calc(var(--edge) * 1.3);
 main > header p { margin: 0.3rem 0 0; font-size: 0.8rem; line-height: 1.35; color: var(--faint); }
 h1 { margin: 0; font: italic 400 clamp(1.2rem, 3.6vmin, 2rem)/1.15 Georgia, serif; }
 
-/* The past has an amber frame, and a sign in place of the words under the title. */
+/* The past has an amber frame, and a sign in place of the words under the title. A press on the sign
+   doesn't reach the pond. */
 .in-the-past::after { content: ""; position: fixed; inset: 0; box-shadow: inset 0 0 0 2px var(--amber), inset 0 0 2.5rem rgb(255 201 120 / 0.14); pointer-events: none; }
 main.in-the-past > header p { display: none; }
-.past { display: flex; flex-wrap: wrap; align-items: baseline; gap: 0.2rem 0.5rem; max-width: 14rem; margin-top: 0.4rem; color: var(--amber); font-size: 0.85rem; line-height: 1.25; }
+.past { display: flex; flex-wrap: wrap; align-items: baseline; gap: 0.2rem 0.5rem; max-width: 14rem; margin-top: 0.4rem; color: var(--amber); font-size: 0.85rem; line-height: 1.25; pointer-events: auto; }
 .past strong { padding: 0.15rem 0.5rem; border-radius: 1rem; background: var(--amber); color: #241500; text-shadow: none; }
 .past small { font-size: 0.75rem; color: var(--ink); }
 

@@ -216,6 +216,12 @@ spec fn is_bare_bank(at: Vec2, pond: Pond) -> Bool {
   not (shore.depth(at) > 0) and pond.frog_at(at) is none and pond.hand_at(at).grip is :water
 }
 
+// In the past, a press on the bank was most likely meant for a panel.
+pub fn Timeline.ignores_press(self, at: Vec2) -> Bool {
+  hand = @shown().hand_at(at)
+  @mode is :past(_) and not shore.is_water(at) and hand.grip is :water and hand.frog is none
+}
+
 pub fn Timeline.press(edit self, at: Vec2) {
   spec is_look = old @mode is :past(_) and (old self).shown().frog_at(at) is not none
   spec is_miss = old @mode is :past(_) and is_bare_bank(at, (old self).shown())
@@ -223,6 +229,7 @@ pub fn Timeline.press(edit self, at: Vec2) {
   claim if is_miss { identical(self, old self) }
   claim is_look or is_miss or @mode is :playing
 
+  if @ignores_press(at) { return }
   hand = @shown().hand_at(at)
   if @mode is :past(_) and hand.frog is not none { @touch = hand } else { @take_hold(hand) }
 }

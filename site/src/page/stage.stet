@@ -43,6 +43,9 @@ var pressing: Device? = none
 var pointer: Vec2? = none
 var shows_marker = false
 
+// The latest press does nothing. If it's a finger's, it doesn't even point.
+var has_missed = false
+
 // The pixel where the latest press began, until a finger has slipped too far from it for a tap.
 var landed_at: Vec2? = none
 
@@ -179,8 +182,10 @@ fn point_with(device: Device, at: Vec2, is_drag: Bool = false) {
 
 fn press_with(device: Device, at: Vec2) {
   if is_ignored(device) { return }
+  (@pressing, @has_missed) = (device, @timeline.ignores_press(at))
+  if @has_missed { return }
   point_with(device, at)
-  (@pressing, @was_touched) = (device, true)
+  @was_touched = true
   @timeline.press(at)
 }
 
@@ -214,7 +219,7 @@ pub fn press(event: PointerEvent) {
 
 // A finger that has only slipped counts as being where it landed, so that it nudges nothing.
 pub fn move(event: PointerEvent) {
-  if is_ignored(:pointer(event.id)) { return }
+  if is_ignored(:pointer(event.id)) or (event.touch and @has_missed) { return }
   if event.touch and @landed_at is some(start) {
     if (pixel_under(event) - start).length().round() <= finger_slack { return }
     @landed_at = none

@@ -186,7 +186,7 @@ pub fn Pond.release(edit self) {
 
   if not hand.is_tap() { return }
   match hand.grip {
-    :water => if hand.frog is none and shore.depth(hand.at) > 0 { @drop_decoy(hand.at) }
+    :water => if hand.frog is none and shore.is_water(hand.at) { @drop_decoy(hand.at) }
     :decoy(id) => @decoys.retain(decoy => decoy.id != id)
     :pad(_) => {}
   }

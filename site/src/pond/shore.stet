@@ -13,6 +13,8 @@ pub fn depth(at: Vec2) -> F32 {
   (1 - from_middle) * half_size.y + bays
 }
 
+pub fn is_water(at: Vec2) -> Bool { depth(at) > 0 }
+
 // The same place, or one nearer the middle if it's within `margin` of the bank.
 pub fn keep_afloat(at: Vec2, margin: F32) -> Vec2 {
   if depth(at) >= margin { return at }
