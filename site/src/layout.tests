@@ -341,17 +341,25 @@ fn between(a: BoundingBox, b: BoundingBox) -> List<(F64, F64)> {
   ]
 }
 
-fn click_pixel(tab: BrowserTab, pixel: (F64, F64)) {
-  tab.point_at(css("html"), pixel.0, pixel.1)
-  tab.pointer_down()
-  tab.pointer_up()
+fn tap_pixel(tab: BrowserTab, pixel: (F64, F64), is_finger: Bool) {
+  if is_finger {
+    tab.finger_down(css("html"), pixel.0, pixel.1)
+    tab.finger_up()
+  } else {
+    tab.point_at(css("html"), pixel.0, pixel.1)
+    tab.pointer_down()
+    tab.pointer_up()
+  }
 }
 
-// A press that reached the pond would end the pause.
-test "in any window, no press between the panels around the open score reaches the pond" {
+// A press that reached the pond would end the pause. A browser may also give a finger's to a button
+// that's near it.
+test "in any window, no press between the panels around the open score does anything" {
   set_time_limit(8m)
-  tab = Outing(has_touch_screen: each(false, true)).tab
-  var leaky = List<(Int, Int)>()
+  is_finger = each(true, false)
+  var outing = Outing(has_touch_screen: is_finger)
+  tab = outing.tab
+  outing.pass_frames(8)
   for key in ["s", "p"] { tab.press(key) }
   for (width, height) in arrangements {
     tab.resize(width, height)
@@ -363,14 +371,12 @@ test "in any window, no press between the panels around the open score reaches t
 
     gaps.retain(pixel => not panels.any(box => covers(box, pixel)))
     expect gaps.size >= 2
-    for pixel in gaps { click_pixel(tab, pixel) }
-    if tab.is_visible("Pause") {
-      leaky.push((width, height))
-      tab.press("p")
+    for pixel in gaps {
+      tap_pixel(tab, pixel, is_finger)
+      expect tab.is_visible("Play") and tab.is_visible("Listen") and tab.is_visible(css(".score"))
+      expect tab.count(css(".flag, .past, dialog")) == 0 and tab.count(css(".round")) == 2
     }
   }
-
-  expect leaky == [] and tab.is_visible("Play")
 }
 
 test "in any window, no press on the sign that this is the past reaches the water under it" {
@@ -381,7 +387,7 @@ test "in any window, no press on the sign that this is the past reaches the wate
     for (width, height) in arrangements {
       tab.resize(width, height)
       sign = tab.bounding_box(css(".past"))
-      for pixel in between(sign, sign) { click_pixel(tab, pixel) }
+      for pixel in between(sign, sign) { tap_pixel(tab, pixel, false) }
       expect tab.is_visible("In the past")
     }
   }
