@@ -276,7 +276,7 @@ main.scoring {
 .scoring .dock { display: contents; }
 
 /* A press that just misses the score doesn't fall through to the pond. */
-.scoring .dock::before { content: ""; position: relative; grid-area: 2 / 1 / -1 / -1; margin: calc(var(--gutter) * -1); margin-top: 0; }
+.scoring .backing { position: relative; grid-area: 2 / 1 / -1 / -1; margin: calc(var(--gutter) * -1); margin-top: 0; }
 .scoring :is(.dial, .caption, .controls) { position: relative; inset: auto; }
 .scoring .dial { grid-area: dial; align-self: end; }
 .scoring .caption { grid-area: caption; place-self: center; translate: none; max-width: 100%; padding-inline: 0.5rem; }
@@ -343,6 +343,10 @@ main.scoring {
   }
   .scoring .room { align-self: end; width: calc(100% + var(--gutter)); max-height: 100%; aspect-ratio: 1.65; }
   .scoring .score { margin-top: var(--gutter); }
+
+  /* The backing reaches up to the score, and runs on behind it. */
+  .scoring .backing { margin-top: calc(0.125rem - var(--gutter)); }
+  .scoring .backing::before { content: ""; position: absolute; right: 0; bottom: 100%; width: calc(var(--side) + var(--gutter) * 2); height: 100vh; }
   .scoring .controls { justify-self: stretch; }
   .scoring .figures { right: calc(var(--side) + 0.75rem); column-gap: 0.4rem; }
   main.scoring > header { max-width: 5.2rem; }

@@ -62,6 +62,7 @@ view Page() {
         <div class="bank"><Figures/></div>
       </div>
       <div class="dock">
+        if sheet.is_open { <Backing/> }
         <DialButton/>
         if sheet.is_open { <Sheet/> }
         <Caption/>
@@ -77,6 +78,12 @@ view Past(round: Size) {
     <span>{chart.how_long_ago(stage.timeline.score, round)}</span>
     <small>"Play or change the pond, and the night goes on from here."</small>
   </div>
+}
+
+// It takes the presses between the panels. If it took no clicks, a browser would give a finger's
+// tap to the nearest button.
+view Backing() {
+  <div class="backing" role="presentation" on.click={}></div>
 }
 
 // The dial shows this instant, and opens the score of the rounds before it.
