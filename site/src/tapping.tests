@@ -285,3 +285,24 @@ test "a female isn't followed in a night that goes on from before she came" {
   outing.pass_frames(16)
   expect outing.tick() == 840 and caption(outing) is none
 }
+
+test "a tap on a caller describes and follows him, and the night is as it was without it" {
+  set_time_limit(16m)
+  var outing = Outing(has_touch_screen: true)
+  tab = outing.tab
+  outing.play_to(7300)
+  tab.press("s")
+  outing.resize(390, 664)
+  outing.click_column(29)
+  tab.press("p")
+  outing.touch(vec2(5.3, -36.8))
+  outing.play_to(3606)
+  outing.lift()
+  expect caption(outing)?.starts_with("He aims for the longest gap") == true
+
+  outing.play_to(7300)
+  expect caption(outing) is not none and tab.count(css(".solo")) > 0
+  outing.point_at_column(56)
+  expect outing.reading() == "7 seconds ago: 18 frog calls, 16 had room (was 16 of 18)."
+  expect tab.count(css(".flag")) == 0
+}

@@ -89,6 +89,21 @@ test "a tap takes a decoy out, but a sixth decoy only counts as dropped" {
     == List.filled_by(6, id => Deed.dropped(id)) + [Deed.took_out(5)]
 }
 
+test "a press on a caller that's short, long or trembling leaves the night alone" {
+  (ticks, stray) = each((6, 0), (100, 0), (6, 1))
+  var timeline = first_pond_at(3600), alone = copy timeline
+  caller = vec2(5.3, -36.8)
+  timeline.press(caller)
+  expect timeline.hand()?.grip is some(:pad(_)) and timeline.hand()?.frog is not none
+  timeline.move_hand(caller + vec2(F32(stray), 0))
+  play_to(edit timeline, 3600 + ticks)
+  timeline.release()
+  play_to(edit timeline, 7300)
+  play_to(edit alone, 7300)
+  expect counts(timeline, 6840) == (18, 16) and flags(timeline).is_empty()
+  expect are_alike(timeline.present, alone.present) and timeline.score == alone.score
+}
+
 // ## Going back
 
 fn faint_counts(timeline: Timeline, tick: Size) -> (Int, Int)? {
@@ -402,6 +417,19 @@ test "a hold that ends by a pause, by a look at the past or by a lost touch wind
   timeline.release()
   if timeline.mode is :paused { timeline.toggle_pause() }
   expect calls_by(edit timeline, 4500) == [4299, 4419] and flags(timeline) == [(30, :dropped(0))]
+}
+
+test "a hold that ends by a pause leaves the decoy, the pads and the frogs as if it had never been" {
+  var timeline = pestered_pond_at(4320), alone = copy timeline
+  hold(edit timeline, 4320, 4360)
+  timeline.toggle_pause()
+  timeline.release()
+  timeline.toggle_pause()
+  for tick in [4360, 4361, 5400] {
+    play_to(edit timeline, tick)
+    play_to(edit alone, tick)
+    expect are_alike(timeline.present, alone.present)
+  }
 }
 
 test "a hold whose decoy is cleared away winds nothing, and drops nothing" {
