@@ -92,6 +92,11 @@ pub fn Timeline.step(edit self) -> ignorable Bool {
         + @present.habitat.air.filter(call => call.start == now)
   }
 
+  // A hand that moves anything flags the round that it does so in.
+  claim if result and @present.hand is some(hand) and hand.is_at_work() {
+    @score.flags.any(flag => flag.round == (now - 1) / 120)
+  }
+
   if @mode is not :playing {
     if edit @touch is some(hand) { hand.wait(1) }
     @heed_touch()

@@ -1,6 +1,7 @@
 import shading { vec2 }
 import ../pond/helpers as pond_helpers { swimmers_in_the_open }
 import ../pond/pads
+import ../rules/roster { MaleId, PadId }
 import ./helpers { are_alike }
 
 const open_water: Vec2 = vec2(-24, 0)
@@ -102,6 +103,48 @@ test "a press on a caller that's short, long or trembling leaves the night alone
   play_to(edit alone, 7300)
   expect counts(timeline, 6840) == (18, 16) and flags(timeline).is_empty()
   expect are_alike(timeline.present, alone.present) and timeline.score == alone.score
+}
+
+type Target = pad(PadId) | frog(MaleId) | decoy | place(x: i8, y: i8)
+type Ending = release | lost_touch | pause | look | go_back
+
+fn place_of(target: Target, pond: Pond) -> Vec2 {
+  match target {
+    :pad(id) => pond.habitat.pads[id].at
+    :frog(id) => pond.males[id].body.at
+    :decoy => pond.decoys[0].at
+    :place(x, y) => vec2(F32(x), F32(y)) * 0.6
+  }
+}
+
+// The press begins just before a round does, so going back lands in the middle of it.
+test "whatever is pressed, and however that ends, a night without a flag is as if left alone" (
+  target: Target,
+  stray: i8,
+  ticks: u8,
+  ending: Ending,
+) {
+  var timeline = first_pond_at(130)
+  tap(edit timeline, open_water)
+  play_to(edit timeline, 350)
+  var alone = copy timeline
+
+  at = place_of(target, timeline.present)
+  timeline.press(at)
+  timeline.move_hand(at + vec2(F32(stray) / 60, 0))
+  play_to(edit timeline, 350 + Int(ticks))
+  match ending {
+    :release => timeline.release()
+    :lost_touch => timeline.cancel_press()
+    :pause => timeline.toggle_pause()
+    :look => for rounds in [-1, 1] { timeline.look_by(rounds) }
+    :go_back => timeline.look_by(-1)
+  }
+
+  if timeline.mode is not :playing { timeline.toggle_pause() }
+  play_to(edit timeline, 620)
+  play_to(edit alone, 620)
+  expect flags(timeline) != flags(alone) or are_alike(timeline.present, alone.present)
 }
 
 // ## Going back

@@ -66,6 +66,11 @@ pub fn Hand.eddy(self) -> F32 {
   if @grip is :water { saturate(F32(@ticks - tap_ticks) / 30) } else { 0 }
 }
 
+// It's dragging something, or stirring.
+pub spec fn Hand.is_at_work(self) -> Bool {
+  if @grip is :water { @eddy() > 0 } else { @has_strayed }
+}
+
 pub fn Hand.step(edit self, edit pads: [Pad], edit decoys: [Decoy]) {
   // A decoy that's dragged keeps its timing.
   claim every k, decoy in decoys {
@@ -77,6 +82,9 @@ pub fn Hand.step(edit self, edit pads: [Pad], edit decoys: [Decoy]) {
   claim every k, pad in pads {
     identical(pad.root, old pads[k].root) or (@grip is :pad(id) and id == k and @has_strayed)
   }
+
+  // Nothing but a drag or an eddy moves anything, or keeps it from moving.
+  claim @is_at_work() or (identical(pads, old pads) and identical(decoys, old decoys))
 
   @ticks += 1
   match @grip {
