@@ -58,7 +58,7 @@ The pond moves in ticks, 60 to a second, and a round is 120 of them. The points 
 7. **Only looking, at the score or the past, never changes the night.**
    - Choosing a round by its column changes neither the present nor the score, except that it ends a press, as any pause does. Both stay as they are for as long as that round is shown.
    - Tapping a frog there doesn't leave the past. Nor do pointing and waiting, with nothing pressed.
-   - *Where it stops:* telling a tap from a drag or a hold, which do leave the past, is only tested. So is that the night is unchanged by `[`, `]` and the button that returns to the present, and by opening, closing and pointing at the score. The rule doesn't cover the present, where a tap on a caller holds his pad for a moment and can change the night.
+   - *Where it stops:* telling a tap from a drag or a hold, which do leave the past, is only tested. So is that the night is unchanged by `[`, `]` and the button that returns to the present, and by opening, closing and pointing at the score.
 8. **Nothing but winding changes a decoy's moment, and winding never takes one out or drops one.**
    - A decoy always calls just when its moment comes, held or not. Nothing but letting go changes that moment. Going back shows the moment that it had then.
    - Letting go of a decoy that was pressed for 20 ticks or more, and never dragged, gives it the moment of the next tick. It moves, adds and removes no decoy, and leaves the others as they were. Letting go of any other press changes no decoy's moment.
@@ -95,6 +95,7 @@ The tests check the notes' pitches and that the page runs with its sound on, but
 - A followed female has no ring in the rounds before she came. She's followed again in later ones, unless the night goes on from before she came.
 - The open score lies over no water and no panel, in any window from 320 by 568 up. The pond shrinks to make room, and on the narrowest phones the dial gives way.
 - In an upright window with the score open, the figures keep off the water. They stand in a column on the bank to its right, if that's at least 48 pixels wide. A very wide bank has room for them as they are, and on a narrower one they stay where they were.
+- Until the viewer does something that earns a flag, the night is exactly as it would be left alone. A press neither moves a pad or a decoy nor holds it still, until it becomes a drag.
 - A finger may slip 10 pixels and still tap, and until it goes farther it counts as being where it landed. A mouse or the marker may stray 1.5 of the pond's units.
 
 ## Winding a decoy

@@ -88,11 +88,12 @@ pub fn Hand.step(edit self, edit pads: [Pad], edit decoys: [Decoy]) {
 
   @ticks += 1
   match @grip {
-    :pad(id) => @replant(edit pads[id])
-    :decoy(id) => for edit decoy in decoys {
+    :pad(id) if @has_strayed => @replant(edit pads[id])
+    :decoy(id) if @has_strayed => for edit decoy in decoys {
       if decoy.id == id { decoy.at = @pull(decoy.at, decoy_radius) }
     }
-    :water => for edit pad in pads { @swirl(edit pad) }
+    :water if @eddy() > 0 => for edit pad in pads { @swirl(edit pad) }
+    else => {}
   }
 }
 
@@ -100,10 +101,10 @@ fn Hand.pull(self, held: Vec2, radius: F32) -> Vec2 {
   held.mix(shore.keep_afloat(@at + @offset, radius), 0.25)
 }
 
-// A pad that's dragged stays where it's put, and one that's only touched keeps its home.
+// A pad that's dragged stays where it's put.
 fn Hand.replant(self, edit pad: Pad) {
   pad.at = @pull(pad.at, pad.radius)
-  if @has_strayed { pad.root = pad.at }
+  pad.root = pad.at
 }
 
 // The eddy leaves the roots alone, so the pads drift home afterward.
