@@ -285,3 +285,59 @@ test "in the past, a finger on the bank doesn't even let go of the frog that's f
   outing.lift()
   expect is_in_the_past(outing) and tab.has_text(css(".caption"), "He aims for the longest gap")
 }
+
+// ## Comparing
+
+fn reading_of(outing: Outing, tick: Int) -> Text {
+  outing.point_at_column(tick / 120 - 1)
+  outing.reading().cut_text(": ").1 else panic("it says how long ago")
+}
+
+fn played_again_from(tick: Int) -> Outing {
+  var outing = Outing()
+  outing.play_to(tick)
+  for _ in 0..8 { outing.tab.press("[") }
+  outing.tab.press("p")
+  outing
+}
+
+// The tick at which the faint line's last round began.
+fn end_of_faint_line(outing: Outing) -> Int? {
+  path = try outing.tab.attribute(css(".abandoned"), "d")
+  column = try (try path.cut_last('L').1).cut('.').0.to_int()
+  (column + 1) * 120
+}
+
+test "a round that was left part of the way through isn't compared, nor one that's under way" {
+  set_time_limit(16m)
+  var outing = played_again_from(4830)
+  outing.play_to(4810)
+  expect reading_of(outing, 4680) == "18 frog calls, 10 had room."
+  outing.play_to(4816)
+  expect reading_of(outing, 4680) == "18 frog calls, 10 had room (was 10 of 18)."
+  outing.play_to(5100)
+  expect reading_of(outing, 4800) == "19 frog calls, 12 had room."
+  expect reading_of(outing, 4680) == "18 frog calls, 10 had room (was 10 of 18)."
+  expect end_of_faint_line(outing) == 4680
+}
+
+test "an abandoned round is only compared if the next was 16 ticks old" {
+  set_time_limit(16m)
+  (left, was, end) = each((4922, "", 4680), (4936, " (was 12 of 19)", 4800))
+  var outing = played_again_from(left)
+  outing.play_to(5100)
+  expect reading_of(outing, 4800) == "19 frog calls, 12 had room{was}."
+  expect not reading_of(outing, 4920).contains("was") and end_of_faint_line(outing) == end
+}
+
+test "abandoning no whole round leaves no faint line, even if there was one" {
+  set_time_limit(8m)
+  var outing = Outing()
+  tab = outing.tab
+  outing.play_to(400)
+  for key in ["[", "[", "p"] { tab.press(key) }
+  expect tab.attribute(css(".abandoned"), "d") != "" and tab.count(css(".for-abandoned")) == 1
+  outing.play_to(375)
+  for key in ["[", "[", "p"] { tab.press(key) }
+  expect tab.attribute(css(".abandoned"), "d") == "" and tab.count(css(".for-abandoned")) == 0
+}
