@@ -117,6 +117,13 @@ pub fn Score.record(edit self, air: [Call]) {
   @now = now
 }
 
+// Once the next round is 16 ticks old, no call that's still to come changes a round's counts.
+pub proof fn final_counts_stand(before: Score, after: Score, later: [Call], round: Size) {
+  require (round + 1) * 120 + 16 <= before.now
+  require after.calls == before.calls + later and every call in later { call.start > before.now }
+  claim after.share(round) == before.share(round)
+}
+
 // A deed that's repeated within a round, as a drag is at each tick, keeps only its latest flag.
 pub fn Score.flag(edit self, deed: Deed) {
   flag = Flag { round: @latest(), deed }
@@ -130,8 +137,12 @@ pub fn Score.rewind(edit self, round: Size) {
   claim @now == round * 120 and @oldest == old @oldest
   claim @calls == (old @calls).filter(call => call.start <= @now)
   claim @flags == (old @flags).filter(flag => flag.round < round)
-  claim @abandoned.size == old @latest() - round + 1
+
+  // The faint line has just the rounds whose counts were final.
   claim every k, share in @abandoned { share == (old self).share(round + k) }
+  claim every k: Size {
+    (k < @abandoned.size) == ((round + k + 1) * 120 + 16 <= old @now)
+  }
 
   @abandoned = List.filled_by(@latest() - round + 1, k => @share(round + k))
   @calls.retain(call => call.start <= round * period)

@@ -1,4 +1,6 @@
 import ../history/helpers { decoy_call, frog_call, score_of }
+import ../history/timeline { Timeline }
+import ../pond/pond { Pond }
 
 test "calls that coincide make one heavier note, and a decoy's stays apart from them" {
   calls = [
@@ -65,4 +67,37 @@ test "a caption counts the decoys that were wound, however often each was" {
   expect caption(score, 1) == "A moment ago: no frog calls. You wound a decoy."
   for deed in [Deed.wound(1), :took_out(0)] { score.flag(deed) }
   expect caption(score, 1).ends_with(" You wound 2 decoys and took out a decoy.")
+}
+
+// D is pressed at the tick `pester`, if the night passes through it.
+fn play_tick(edit timeline: Timeline, pester: Size) {
+  if timeline.present.habitat.now == pester { timeline.pester_best_singer() }
+  timeline.step()
+}
+
+test "a night that's played again with the same actions never reads as changed" (
+  seed: u8,
+  pester: u8,
+  left: u8,
+  back: u8,
+) {
+  set_time_limit(4m)
+  var timeline = Timeline(Pond(seed))
+  for _ in 0..230 + Int(left) { play_tick(edit timeline, 120 + Int(pester)) }
+  timeline.look_by(-1 - Int(back) % 4)
+  timeline.toggle_pause()
+
+  while timeline.present.habitat.now < 750 {
+    score = timeline.score
+    for before in score.abandoned.filter(share => share.round <= score.latest()) {
+      if caption(score, before.round).contains("was") { expect score.share(before.round) == before }
+    }
+
+    play_tick(edit timeline, 120 + Int(pester))
+  }
+
+  for before in timeline.score.abandoned {
+    expect timeline.score.share(before.round) == before
+    expect caption(timeline.score, before.round).contains("(was {before.with_room} of ")
+  }
 }
