@@ -91,6 +91,7 @@ The tests check the notes' pitches and that the page runs with its sound on, but
 - Choosing a round pauses the pond, which ends a press as any pause does. It shows the round's first tick, before anything that the viewer did at that tick. The page says that it's the past, even with the score closed.
 - From the present, `[` goes to the beginning of the round under way, and `]` only opens the score. Going past the last column returns to the tick that was left, still paused.
 - Playing, changing the pond, or pressing its water, a pad or a decoy makes the chosen round the present. Its calls and flags go, with all later ones, and a drag or eddy that was under way is let go. The line of those rounds stays faintly, until another night is abandoned.
+- Only final counts are compared, and a round's are final from the 16th tick after the next round begins. An abandoned round that hadn't got that far has no "was", and no point on the faint line. If that leaves no round, there's no faint line. Nor does a caption say "was" until the new night's counts for that round are final.
 - In the past, a tap on a frog only looks, even if a decoy is under it too. A press on a frog leaves the past once it has moved too far or lasted too long for a tap. A key or button that would change nothing, such as `C` with no decoys, neither leaves the past nor earns a flag.
 - A followed female has no ring in the rounds before she came. She's followed again in later ones, unless the night goes on from before she came.
 - The open score lies over no water and no panel, in any window from 320 by 568 up. The pond shrinks to make room, and on the narrowest phones the dial gives way.

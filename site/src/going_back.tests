@@ -41,7 +41,7 @@ test "five decoys can be tried from an earlier round, compared, and taken back" 
   outing.point_at_column(30)
   expect outing.reading() == "4 seconds ago: 20 frog calls, 14 had room (was 8 of 18)."
   expect tab.count(css(".flag, .dial .decoy, .mark[fill='rgb(255 255 255)']")) == 0
-  expect tab.attribute(css(".abandoned"), "d")?.contains("L30.5 56L") == true
+  expect tab.attribute(css(".abandoned"), "d")?.ends_with("L30.5 56") == true
 }
 
 test "stepping back, looking around and stepping forward returns to the tick that was left" {

@@ -222,10 +222,11 @@ test "the open score hides no water and no panel, and has room for its longest c
   caller = copy outing.twin.males[0].body.at
 
   // An abandoned night adds to the caption and the legend.
-  outing.pass_frames(5)
-  for key in ["[", "p", "s"] { tab.press(key) }
+  outing.pass_frames(9)
+  for key in ["[", "[", "p", "s"] { tab.press(key) }
   do_everything(edit outing)
-  tab.press("[")
+  outing.play_to(270)
+  for _ in 0..2 { tab.press("[") }
   for (width, height) in windows()
       + [(1023, 513), (1024, 513), (1024, 512), (568, 513), (568, 568)] {
     outing.resize(width, height)

@@ -23,7 +23,7 @@ pub data Share { round: Size, frog_calls: Size, with_room: Size }
 
 // `oldest` is the first round that's left, and `now` the last tick that was recorded. `calls` also
 // has the few from just before the oldest round, since they may have crowded its first.
-// `abandoned` is the line of the night that was last left behind.
+// `abandoned` is the line of the night that was last left behind, as far as its counts were final.
 pub type Score {
   pub readonly oldest: Size,
   pub readonly now: Size,
@@ -64,6 +64,10 @@ pub fn Score.new(now: Size, air: [Call]) -> Score {
 
 // The round that's under way.
 pub fn Score.latest(self) -> Size { @now / period }
+
+// The first round whose counts may yet change, since a call that's still to come could crowd its
+// last.
+pub fn Score.unsettled(self) -> Size { max(@now - call_ticks, 0) / period }
 
 // As it would be if nothing more happened in this round, which is the same from tick to tick.
 pub fn Score.at_end_of_round(self) -> Score { Score { ..self, now: (@latest() + 1) * period - 1 } }
@@ -144,7 +148,7 @@ pub fn Score.rewind(edit self, round: Size) {
     (k < @abandoned.size) == ((round + k + 1) * 120 + 16 <= old @now)
   }
 
-  @abandoned = List.filled_by(@latest() - round + 1, k => @share(round + k))
+  @abandoned = List.filled_by(max(@unsettled() - round, 0), k => @share(round + k))
   @calls.retain(call => call.start <= round * period)
   @flags.retain(flag => flag.round < round)
   @now = round * period

@@ -165,14 +165,14 @@ test "five decoys can be tried, compared and taken back" {
   expect flags(timeline).map(flag => flag.0) == [30; 5]
   expect timeline.score.calls_in(31).count(call => call.voice is :decoy(_)) == 5
   expect counts(timeline, 3720) == (18, 8) and faint_counts(timeline, 3720) == (20, 14)
-  expect timeline.score.abandoned.map(share => share.round) == [30, 31, 32, 33, 34, 35, 36]
+  expect timeline.score.abandoned.map(share => share.round) == [30, 31, 32, 33, 34]
 
   timeline.look_at(29)
   timeline.toggle_pause()
   play_to(edit timeline, 4320)
   expect are_alike(timeline.present, untouched) and flags(timeline).is_empty()
   expect counts(timeline, 3720) == (20, 14) and faint_counts(timeline, 3720) == (18, 8)
-  expect timeline.score.abandoned.map(share => share.round) == [29, 30, 31, 32, 33]
+  expect timeline.score.abandoned.map(share => share.round) == [29, 30, 31, 32]
 }
 
 test "after a look at the past, the night goes on as one that never looked back" {
@@ -289,8 +289,8 @@ test "after ten minutes there are sixty rounds, and those that dropped off never
   // The faint line drops off with its rounds.
   timeline.look_at(283)
   timeline.toggle_pause()
-  play_to(edit timeline, 359 * 120)
-  expect timeline.score.abandoned.map(share => share.round) == [300, 301]
+  play_to(edit timeline, 358 * 120)
+  expect timeline.score.abandoned.map(share => share.round) == [299, 300]
 }
 
 test "in the past, a tap on a caller only looks, and dragging his pad goes on from there" {

@@ -66,7 +66,9 @@ pub fn caption(score: Score, round: Size) -> Text {
   }
 
   before = score.abandoned
-    .first_where(other => other.round == round and other.frog_calls > 0)
+    .first_where(
+      other => other.round == round and other.frog_calls > 0 and round < score.unsettled()
+    )
     .map(other => " (was {other.with_room} of {other.frog_calls})")
   "{how_long_ago(score, round)}: {calls}{before else ""}.{account(score.deeds_in(round))}"
 }

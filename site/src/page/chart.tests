@@ -51,13 +51,17 @@ test "a caption says what the viewer did in that round, and what the abandoned n
   expect caption(score, 2) == "1 second ago: 2 frog calls, 0 had room. You dropped a decoy."
   expect columns(score).map(column => column.is_flagged) == [false, true]
 
+  for _ in 300..376 { score.record([]) }
   score.rewind(2)
   deeds: List<Deed> = [
     :tracked(1), :tracked(3), :tracked(1), :dropped(0), :dropped(1), :took_out(0),
   ]
   for deed in deeds + [Deed.stirred, :dragged_pad, :dragged_decoy] { score.flag(deed) }
+  for _ in 240..375 { score.record([]) }
+  expect not caption(score, 2).contains("was")
+  score.record([])
   expect caption(score, 2)
-    == "A moment ago: 1 frog call, 1 had room (was 0 of 2). You dropped 2 decoys, took out a decoy, "
+    == "2 seconds ago: 1 frog call, 1 had room (was 0 of 2). You dropped 2 decoys, took out a decoy, "
       + "dragged a decoy, dragged a pad, stirred an eddy and chose 1 neighbor."
 }
 
