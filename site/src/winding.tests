@@ -164,3 +164,46 @@ test "the help tells of winding" {
   tab.press("?")
   expect tab.has_text(role(:dialog), "to wind it, and let go when it should call")
 }
+
+// ## When the pond shifts, or the decoy goes
+
+// At 960 by 600, a decoy was dropped at the pixel (336, 300), and has been pressed since tick 240.
+fn holding_at_280() -> Outing {
+  var outing = Outing()
+  outing.press(vec2(-24, 0))
+  outing.release()
+  outing.play_to(240)
+  outing.press(vec2(-24, 0))
+  outing.play_to(280)
+  outing
+}
+
+// What the score says that the viewer did in the round from this tick.
+fn deeds_from(outing: Outing, tick: Int) -> Text? {
+  outing.point_at_column(tick / 120 - 1)
+  copy outing.reading().cut_text(". ").1
+}
+
+test "if the score opens during a hold, a move of one pixel still winds, and one of 20 drags" {
+  set_time_limit(8m)
+  (key, pixels) = each(("s", 1.0), ("]", 1.0), ("s", 20.0))
+  var outing = holding_at_280()
+  (tab, own) = (outing.tab, outing.twin.decoys[0].phase)
+  tab.press(key)
+  outing.play_to(290)
+  tab.point_at(css("canvas"), 336.0 + pixels, 300.0)
+  outing.play_to(330)
+  tab.pointer_up()
+  outing.play_to(479)
+  outing.resize(960, 600)
+  if pixels == 1.0 {
+    expect deeds_from(outing, 240) == "You wound a decoy." and has_white_mark(outing, 3, 91)
+    expect tab.count(css("[data-round='2'] [fill='rgb(255 255 255)'][y='107.75']")) == 1
+    outing.point_at(vec2(-24, 0))
+  } else {
+    expect deeds_from(outing, 240) == "You dragged a decoy." and has_white_mark(outing, 3, own)
+    tab.point_at(css("canvas"), 336.0 + pixels, 300.0)
+  }
+
+  expect caption(outing).starts_with("A decoy")
+}
