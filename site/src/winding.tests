@@ -207,3 +207,69 @@ test "if the score opens during a hold, a move of one pixel still winds, and one
 
   expect caption(outing).starts_with("A decoy")
 }
+
+// Each is the window's size, and whether the score is open.
+const views: List<(Int, Int, Bool)> = [
+  (960, 600, false),
+  (960, 600, true),
+  (1500, 900, true),
+  (1500, 900, false),
+  (1000, 500, false),
+  (500, 1000, false),
+]
+
+fn change_view(edit outing: Outing, to: (Int, Int, Bool)) {
+  (width, height, has_score) = to
+  if outing.tab.is_visible(css(".score")) != has_score { outing.tab.press("s") }
+  outing.resize(width, height)
+}
+
+test "however the pond shifts under a press, it may stray just as many pixels as when it began" {
+  set_time_limit(16m)
+  is_finger = each(false, true)
+  var outing = Outing(has_touch_screen: is_finger)
+  (tab, at) = (outing.tab, vec2(-24, 0))
+  for k in 1..views.size {
+    for (from, to) in [(views[k - 1], views[k]), (views[k], views[k - 1])] {
+      change_view(edit outing, from)
+      tab.press("c")
+      outing.press(at)
+      outing.release()
+      (x, y) = outing.fit.pixel_of(at)
+      slack = if is_finger { 10.0 } else { F64(outing.fit.scale) * 1.5 }
+      if is_finger { outing.touch(at) } else { outing.press(at) }
+      change_view(edit outing, to)
+      outing.pass_frames(2)
+      for pixels in [slack - 0.7, slack + 0.7] {
+        if is_finger {
+          tab.finger_move(css("html"), x - pixels, y)
+        } else {
+          tab.point_at(css("html"), x - pixels, y)
+        }
+
+        expect (caption(outing) == let_go) == (pixels < slack)
+      }
+
+      if is_finger { outing.lift() } else { outing.release() }
+    }
+  }
+}
+
+test "the pond shifting under the mouse drags no pad, loses no tap and doesn't leave the past" {
+  set_time_limit(8m)
+  var outing = Outing()
+  (tab, caller) = (outing.tab, copy outing.twin.males[0].body.at)
+  for (key, at, decoys) in [("s", caller, 0), ("[", caller, 0), ("p", vec2(-24, 0), 1)] {
+    tab.press(key)
+    change_view(edit outing, (960, 600, true))
+    (x, y) = outing.fit.pixel_of(at)
+    outing.press(at)
+    tab.press("s")
+    tab.point_at(css("html"), x + 1.0, y)
+    outing.pass_frames(1)
+    outing.release()
+    tab.press("s")
+    expect tab.is_visible("In the past") == (key == "[")
+    expect tab.count(css(".flag")) == decoys and tab.count(css(".dial .decoy")) == decoys
+  }
+}
