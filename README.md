@@ -98,6 +98,7 @@ The tests check the notes' pitches and that the page runs with its sound on, but
 - In an upright window with the score open, the figures keep off the water. They stand in a column on the bank to its right, if that's at least 48 pixels wide. A very wide bank has room for them as they are, and on a narrower one they stay where they were.
 - Until the viewer does something that earns a flag, the night is exactly as it would be left alone. A press neither moves a pad or a decoy nor holds it still, until it becomes a drag.
 - A finger may slip 10 pixels and still tap, and until it goes farther it counts as being where it landed. A mouse or the marker may stray 1.5 of the pond's units.
+- Only the hand's own movement makes a drag, and never the pond shifting under it, as when the score opens or closes or the window changes size. The mouse may stray as many pixels as it could when the press began. Once it does drag, what it holds comes to the pointer.
 
 ## Winding a decoy
 

@@ -11,7 +11,7 @@ import ../draw/scene
 import ../draw/streak { Streak }
 import ../history/timeline { Timeline }
 import ../pond/habitat { Attention, place_of }
-import ../pond/hand { Frog, Hand }
+import ../pond/hand { Frog, Hand, tap_slack }
 import ../pond/pond { Pond }
 import ../pond/shore
 import ../rules/beat
@@ -28,6 +28,10 @@ const finger_slack: F32 = 10
 
 // The mouse and each finger have their own number. The keys stand in for them by moving a marker.
 type Device = pointer(Int) | keys
+
+// The pixel where a press began, and how the pond was fitted to the window then. The score or a new
+// size may shift the pond, and that's no movement of the viewer's.
+data Landing { pixel: Vec2, window: Vec2, lens: Lens }
 
 var seed = 1
 pub var timeline = Timeline(Pond(@seed))
@@ -46,8 +50,8 @@ var shows_marker = false
 // The latest press does nothing. If it's a finger's, it doesn't even point.
 var has_missed = false
 
-// The pixel where the latest press began, until a finger has slipped too far from it for a tap.
-var landed_at: Vec2? = none
+// The press of the mouse or a finger, until it has strayed too far for a tap.
+var landing: Landing? = none
 
 // A finger can't follow a swimmer, so the frog that it taps stands in for what it points at.
 var followed: Frog? = none
@@ -191,14 +195,14 @@ fn press_with(device: Device, at: Vec2) {
 
 fn release_with(device: Device, is_finger: Bool = false) {
   if @pressing != device { return }
-  @pressing = none
+  (@pressing, @landing) = (none, none)
   if is_finger and @timeline.hand() is some(hand) and hand.is_tap() { @followed = hand.frog }
   @timeline.release()
 }
 
 fn cancel_with(device: Device) {
   if @pressing != device { return }
-  @pressing = none
+  (@pressing, @landing) = (none, none)
   @timeline.cancel_press()
 }
 
@@ -206,26 +210,39 @@ fn cancel_with(device: Device) {
 
 fn pixel_under(event: PointerEvent) -> Vec2 { vec2(F32(event.x), F32(event.y)) }
 
-fn place_under(event: PointerEvent) -> Vec2 {
-  size = vec2(F32(max(event.width, 1.0)), F32(max(event.height, 1.0)))
-  current_lens().place_under(pixel_under(event) / size)
+fn Landing.new(event: PointerEvent) -> Landing {
+  window = vec2(F32(max(event.width, 1.0)), F32(max(event.height, 1.0)))
+  Landing { pixel: pixel_under(event), window, lens: current_lens() }
 }
+
+fn Landing.place_under(self, pixel: Vec2) -> Vec2 { @lens.place_under(pixel / @window) }
+
+fn place_under(event: PointerEvent) -> Vec2 { Landing(event).place_under(pixel_under(event)) }
 
 pub fn press(event: PointerEvent) {
   if event.button != 0 or is_ignored(:pointer(event.id)) { return }
-  @landed_at = pixel_under(event)
+  @landing = Landing(event)
   press_with(:pointer(event.id), place_under(event))
 }
 
-// A finger that has only slipped counts as being where it landed, so that it nudges nothing.
+// A finger that has only slipped counts as being where it landed, and a mouse that has only
+// trembled as being on the pond as it lay then.
 pub fn move(event: PointerEvent) {
-  if is_ignored(:pointer(event.id)) or (event.touch and @has_missed) { return }
-  if event.touch and @landed_at is some(start) {
-    if (pixel_under(event) - start).length().round() <= finger_slack { return }
-    @landed_at = none
+  (device, pixel) = (Device.pointer(event.id), pixel_under(event))
+  if is_ignored(device) or (event.touch and @has_missed) { return }
+  if @landing is some(start) {
+    at = start.place_under(pixel)
+    if event.touch {
+      if (pixel - start.pixel).length().round() <= finger_slack { return }
+    } else if (at - start.place_under(start.pixel)).length() <= tap_slack {
+      point_with(device, at)
+      return
+    }
+
+    @landing = none
   }
 
-  point_with(:pointer(event.id), place_under(event), is_drag: event.touch)
+  point_with(device, place_under(event), is_drag: true)
 }
 
 // A finger leaves whenever it lifts, so the place that it touched last is still pointed at.

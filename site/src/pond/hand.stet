@@ -8,7 +8,7 @@ import ./shore
 
 // A press is a tap if it's shorter than this, and strays no farther than `tap_slack`.
 const tap_ticks = 20
-const tap_slack: F32 = 1.5
+pub const tap_slack: F32 = 1.5
 pub const eddy_reach: F32 = 38
 
 pub type Grip = pad(PadId) | decoy(Int) | water
