@@ -273,3 +273,17 @@ test "the pond shifting under the mouse drags no pad, loses no tap and doesn't l
     expect tab.count(css(".flag")) == decoys and tab.count(css(".dial .decoy")) == decoys
   }
 }
+
+test "once C has taken out the decoy that's held, moving the mouse earns no flag" {
+  set_time_limit(8m)
+  var outing = holding_at_280()
+  tab = outing.tab
+  tab.press("c")
+  tab.point_at(css("canvas"), 356.0, 300.0)
+  outing.play_to(620)
+  tab.pointer_up()
+  tab.press("s")
+  expect deeds_from(outing, 240) == "You took out a decoy."
+  expect tab.count(css(".round")) == 5 and tab.count(css(".flag")) == 2
+  expect [360, 480, 600].all(tick => deeds_from(outing, tick) is none)
+}
