@@ -484,6 +484,22 @@ test "a hold whose decoy is cleared away winds nothing, and drops nothing" {
   expect timeline.score.deeds_in(36) == [Deed.took_out(0)]
 }
 
+test "however the held decoy goes, the rest of the press earns no flag, and no other press is lost" {
+  (held, way, ticks) = (each(0, 1), each("clear", "sixth"), each(5, 30))
+  var timeline = first_pond_at(200)
+  for _ in 0..5 { timeline.pester_best_singer() }
+  timeline.press(copy timeline.present.decoys[held].at)
+  play_to(edit timeline, 200 + ticks)
+  if way == "clear" { timeline.clear_decoys() } else { timeline.pester_best_singer() }
+  before = flags(timeline)
+  has_gone = timeline.present.decoys.all(decoy => decoy.id != held)
+
+  if each(true, false) { timeline.move_hand(open_water) }
+  play_to(edit timeline, 500)
+  timeline.release()
+  expect has_gone == (held == 0 or way == "clear") and (flags(timeline) == before) == has_gone
+}
+
 test "going back to after a winding keeps it, and going back into the hold undoes it" {
   var timeline = after_a_long_hold()
   play_to(edit timeline, 4800)

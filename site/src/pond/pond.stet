@@ -54,6 +54,9 @@ pub type Pond {
     id < @next_decoy_id or last_heard(@habitat.air, :decoy(id)) is none
   }
 
+  // The hand never holds a decoy that has gone, so it can't be said to drag or wind one.
+  claim if @hand is some(hand) and hand.grip is :decoy(id) { @decoys.any(decoy => decoy.id == id) }
+
   // Nothing but letting go changes a decoy's moment.
   claim every method except [release] { @keeps_moments_of(old self) }
 
