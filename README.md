@@ -86,7 +86,7 @@ The tests check the notes' pitches and that the page runs with its sound on, but
 - The score has the last 60 rounds, counting the one under way. It starts closed, records from the first picture on, and starts over in another pond. A round that has dropped off is gone for good.
 - A round is a column, and a call is a mark in its color, as far down as its moment. Calls that begin at the same tick make one heavier mark. A decoy's are white, and those of a male who's pointed at or followed stand out.
 - The line is the share of a round's frog calls that had room, and breaks at a round with none. A call has room unless another, made less than 25 units away, overlaps it. It counts in the round where it began, and has room until such a call comes.
-- A flag marks each round in which the viewer dropped, wound or took out a decoy, dragged something, stirred an eddy or changed the neighbors tracked. A long drag or eddy flags every round that it acts in.
+- A flag marks each round in which the viewer dropped, wound or took out a decoy, dragged something, stirred an eddy or changed the neighbors tracked. A long drag or eddy flags every round that it acts in. A flag tells only of what the viewer did, so once a held decoy has gone, however it went, the rest of that press earns none.
 - Pointing at a column or choosing it gives the score's own caption, so a frog's can show beside it. "How long ago" is in the night's time, from the round's beginning to the present.
 - Choosing a round pauses the pond, which ends a press as any pause does. It shows the round's first tick, before anything that the viewer did at that tick. The page says that it's the past, even with the score closed.
 - From the present, `[` goes to the beginning of the round under way, and `]` only opens the score. Going past the last column returns to the tick that was left, still paused.

@@ -102,7 +102,11 @@ pub fn Pond.new(seed: Int) -> Pond {
 pub fn Pond.set_attention(edit self, attention: Attention) { @habitat.attention = attention }
 
 pub fn Pond.drop_decoy(edit self, at: Vec2) {
-  if @decoys.size == most_decoys { _ = @decoys.remove(0) }
+  if @decoys.size == most_decoys {
+    oldest = @decoys.remove(0)
+    if @hand?.grip == some(:decoy(oldest.id)) { @hand = none }
+  }
+
   @decoys.push(Decoy(@next_decoy_id, at, edit @habitat))
   @next_decoy_id += 1
 }
@@ -115,7 +119,10 @@ pub fn Pond.pester_best_singer(edit self) {
   @drop_decoy(@habitat.open_water_near(best?.at else Vec2.zero()))
 }
 
-pub fn Pond.clear_decoys(edit self) { @decoys.clear() }
+pub fn Pond.clear_decoys(edit self) {
+  @decoys.clear()
+  if @hand?.grip is some(:decoy(_)) { @hand = none }
+}
 
 // The nearest frog that's within reach, unless a decoy is nearer.
 pub fn Pond.frog_at(self, place: Vec2) -> Frog? {
@@ -143,7 +150,7 @@ pub fn Pond.move_hand(edit self, at: Vec2, is_drag: Bool = false) {
   if edit @hand is some(hand) { hand.move_to(at, is_drag) }
 }
 
-// The decoy that letting go would wind. It's none if the one that was held has gone.
+// The decoy that letting go would wind.
 pub fn Pond.winding(self) -> read Decoy? {
   id = try @hand?.winding()
   @decoys.first_where(decoy => decoy.id == id)
