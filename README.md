@@ -53,17 +53,21 @@ The pond moves in ticks, 60 to a second, and a round is 120 of them. The points 
    - Each tick adds just the calls that begin then, and they stay until their round drops off. No call is ever there twice, or later than the present.
    - Going on from the past takes away just the later calls. Nothing else that the viewer does in that pond adds or takes any.
    - There are never more than 60 rounds, and one that has dropped off never returns.
-   - A round's two counts are right: its frog calls, and those that had room, which no call from less than 25 units away overlaps. The faint line starts with the counts that the abandoned rounds had.
-   - *Where it stops:* that the faint line keeps those counts as the night goes on is only tested. So are the flags, and turning the record into marks, lines and captions.
+   - A round's two counts are right: its frog calls, and those that had room, which no call from less than 25 units away overlaps. The faint line starts with just those abandoned rounds whose counts were final, as they were then. No call that comes later changes a final count.
+   - *Where it stops:* that the faint line keeps those counts as the night goes on is only tested, as is that a count stays put when an older round drops off. So is turning the record into marks, lines and captions, and with it when a caption says "was".
 7. **Only looking, at the score or the past, never changes the night.**
    - Choosing a round by its column changes neither the present nor the score, except that it ends a press, as any pause does. Both stay as they are for as long as that round is shown.
-   - Tapping a frog there doesn't leave the past. Nor do pointing and waiting, with nothing pressed.
-   - *Where it stops:* telling a tap from a drag or a hold, which do leave the past, is only tested. So is that the night is unchanged by `[`, `]` and the button that returns to the present, and by opening, closing and pointing at the score.
+   - Tapping a frog there doesn't leave the past. Nor do pointing and waiting, with nothing pressed. A press there on the bank, and on no frog, pad or decoy, changes nothing and holds nothing.
+   - *Where it stops:* telling a tap from a drag or a hold, which do leave the past, is only tested. So is that the night is unchanged by `[`, `]` and the button that returns to the present, and by opening, closing and pointing at the score. So are finding what's under a press, and that one on the sign or between the panels does nothing.
 8. **Nothing but winding changes a decoy's moment, and winding never takes one out or drops one.**
    - A decoy always calls just when its moment comes, held or not. Nothing but letting go changes that moment. Going back shows the moment that it had then.
    - Letting go of a decoy that was pressed for 20 ticks or more, and never dragged, gives it the moment of the next tick. It moves, adds and removes no decoy, and leaves the others as they were. Letting go of any other press changes no decoy's moment.
    - No press outlasts a pause or a look at the past, and letting go afterward changes nothing in the pond.
    - *Where it stops:* that a decoy stays in the pond while it's held is only tested. So are finding which decoy is pressed, timing the press, telling a hold from a drag, a lost touch, the flag, the spring and the captions.
+9. **Until the viewer earns a flag, the night is as it would be left alone, and a flag tells only of what the viewer did.**
+   - While a press lasts, the hand neither moves a pad or a decoy nor holds one still, unless it's dragging or stirring. At each tick that it does either, that round has a flag.
+   - The hand never holds a decoy that has gone.
+   - *Where it stops:* that the whole night is then the same is only tested. So are the flags for anything but a drag or an eddy, what each flag says, that there's none without a deed, and that the pond shifting under the pointer makes no drag.
 
 It's also proved that the viewer's hand gives a pad a new home only by dragging it, and that **a tap on a frog never drops a decoy,** however the frog or the hand moves during the press. Finding which frog is there is only tested.
 
@@ -73,9 +77,10 @@ Three things are only checked as it runs, and would panic: that a male whom a fe
 
 - **Where each proof stops,** as above, and the exact formula for loudness. A referee, in site/src/pond/referee.tests, watches whole ponds under random gestures, and while decoys are wound again and again. He keeps his own record of the calls, and checks each aim, call and bearing against it. He also checks each hop, where each frog sits, and the color of each clutch. The same tests check on each tick that a caller sits on his own pad, and that each reserve is exactly right.
 - **Going back, against a slow model.** site/src/history/replay.tests makes random gestures and goings back, and compares the pond and its score with a night that's played again from a diary of what was done.
+- **Comparing two nights.** site/src/history/timeline.tests makes random presses, and compares each night that has no flag with one that was left alone. site/src/page/chart.tests plays random nights twice, and checks each "was" at each tick.
 - **That teams form.** In one layout in ten or twenty, a few frogs chase each other around and never settle, since listening isn't always mutual. And in a whole pond someone is always arriving or leaving.
 - **The frogs' lives:** giving way to a decoy, hopping from a crowd, waiting beside a singer, eating, pairing and hatching. The chorus lasts through ten minutes left alone, and through five of heaped pads and decoys.
-- **The picture and the page.** site/src/app.tests opens it on a GPU, looks for each kind of thing in the picture, and reads the figures, the dial and a caption. site/src/keyboard.tests makes each gesture by the keys, and site/src/tapping.tests follows tapped frogs and slipping fingers. site/src/scoring.tests reads the score back, site/src/going_back.tests goes back by it, and site/src/winding.tests winds a decoy by mouse, finger and space bar. site/src/layout.tests measures the panels and the pond in 52 windows, with the score closed and open, with a mouse and on a touch screen.
+- **The picture and the page.** site/src/app.tests opens it on a GPU, looks for each kind of thing in the picture, and reads the figures, the dial and a caption. site/src/keyboard.tests makes each gesture by the keys, and site/src/tapping.tests follows tapped frogs and slipping fingers. site/src/scoring.tests reads the score back, site/src/going_back.tests goes back by it, and site/src/winding.tests winds a decoy by mouse, finger and space bar, and as the pond shifts. site/src/layout.tests measures the panels and the pond in 52 windows, with the score closed and open, with a mouse and on a touch screen, and presses between the panels and on the sign in 11.
 
 The tests check the notes' pitches and that the page runs with its sound on, but nobody has listened to it. It has only been drawn on Chromium's software GPU, so its frame rate on a real one is unmeasured, and it has only been touched on Chromium's simulated phones.
 
@@ -109,6 +114,15 @@ The tests check the notes' pitches and that the page runs with its sound on, but
 - A hold that ends by a pause, by going back or by a lost touch winds nothing. Nor does one whose decoy has gone, by `C` or to make way for a sixth.
 - Only the round in which it's let go gets a flag, and does even if the moment is the one that it had.
 - A round that began during a hold shows the spring, as one shows an eddy's foam. But its caption doesn't say to let go, and playing on from there winds nothing.
+
+## Limits
+
+- In the past, a pinch that lands on the water is a press there, and abandons the later rounds. So is the second half of a double click, as on "Close the score".
+- Going to another pond throws away the night and its score at one press, with no way back. Once that button has been clicked, the space bar presses it again.
+- A press is timed in ticks, and a frame counts for at most 15. So if frames stall, a hold can pass for a tap and take the decoy out.
+- A key that's typed with Alt, or with Ctrl and Alt, does nothing. Some keyboards type `[` and `]` that way.
+- In a window that's lower than promised below, or with large type, the caption or the open score can cover some of the figures.
+- A press is measured from the window's top left corner. If that corner itself moves on the screen during a press, the next movement can count as a drag.
 
 ## Where the brief was silent
 
