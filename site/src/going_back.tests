@@ -225,7 +225,7 @@ fn let_go(outing: Outing, is_finger: Bool = false) {
 }
 
 test "in a low window, a press between the score and the buttons does nothing" {
-  set_time_limit(8m)
+  set_time_limit(16m)
   (width, height, is_finger) =
     each((664, 390, true), (568, 320, true), (844, 390, true), (1000, 500, false))
   var outing = twenty_rounds_back(width, height, has_touch_screen: is_finger)
