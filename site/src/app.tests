@@ -10,6 +10,7 @@ import ./pond/brood { Young }
 import ./pond/females { Female }
 import ./pond/fireflies { Firefly }
 import ./pond/habitat { place_of }
+import ./pond/helpers { open_water }
 import ./pond/males { Male }
 import ./pond/pads { room_at }
 import ./pond/pond { Pond }
@@ -161,8 +162,6 @@ test "eggs and tadpoles glow in their father's color" {
     expect glows_like(outing.color_at(young.at), hues.of_phase(young.phase else 0))
   }
 }
-
-const open_water: Vec2 = vec2(-24, 0)
 
 test "a tap on the water puts a decoy there, with a brass key, in a red and white ring" {
   set_time_limit(8m)

@@ -3,11 +3,10 @@ import shading { Vec2, vec2 }
 import test_tabs { css }
 import ./draw/hues
 import ./outing { Outing, glows_like }
+import ./pond/helpers { open_water }
 import ./pond/pond { Pond }
 
 with test_tabs
-
-const open_water: Vec2 = vec2(-24, 0)
 
 fn is_in_the_past(outing: Outing) -> Bool {
   outing.tab.is_visible("In the past") and outing.tab.is_visible("Play")

@@ -3,11 +3,9 @@ import shading { Vec2, direction, vec2 }
 import test_tabs { css }
 import ./outing { Outing, is_leaf, whiteness }
 import ./page/subject { Subject }
-import ./pond/helpers { swimmers_in_the_open }
+import ./pond/helpers { open_water, swimmers_in_the_open }
 
 with test_tabs
-
-const open_water: Vec2 = vec2(-24, 0)
 
 // Works the page by its keys, and gives the twin what a mouse would. `at` is the marker's place.
 data Typist { outing: Outing, at: Vec2 = Vec2.zero() }

@@ -4,7 +4,7 @@ import shading { Vec2, direction, vec2 }
 import test_tabs { BoundingBox, BrowserTab, css }
 import ./outing { Outing, whole_window }
 import ./page/subject { Subject }
-import ./pond/helpers { open_water_in }
+import ./pond/helpers { open_water, open_water_in }
 import ./pond/shore
 
 with test_tabs
@@ -123,7 +123,7 @@ fn expect_pond_in_place(edit outing: Outing) {
   twin = copy outing.twin
   callers = twin.males.filter(male => male.role is :calling).map(male => male.body.at)
   [left, .., right] = callers.sorted_by(at => at.x) else panic("the night begins with callers")
-  for at in [vec2(-24, 0), left - vec2(4, 0), right + vec2(4, 0), left + 2.8, right - 2.8, left] {
+  for at in [open_water, left - vec2(4, 0), right + vec2(4, 0), left + 2.8, right - 2.8, left] {
     outing.point_at(at)
     expected = Subject.at(at, twin)?.caption(twin)
     expect outing.tab.texts(css(".caption:not(.spare)")).first() == expected

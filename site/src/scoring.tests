@@ -3,6 +3,7 @@ import shading { vec2 }
 import test_tabs { css }
 import ./draw/hues
 import ./outing { Outing }
+import ./pond/helpers { open_water }
 
 with test_tabs
 
@@ -56,7 +57,7 @@ test "a decoy earns a flag and white marks, and the calls of a male who's pointe
   tab = outing.tab
   tab.press("s")
   outing.resize(960, 600)
-  outing.press(vec2(-24, 0))
+  outing.press(open_water)
   outing.release()
   outing.pass_frames(24)
   expect tab.count(css(".flag")) == 1 and tab.count(css("[data-round='1'] .flag")) == 1

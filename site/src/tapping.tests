@@ -7,7 +7,7 @@ import ./outing { Outing, brightness, whiteness }
 import ./page/subject { Subject }
 import ./pond/females { Female }
 import ./pond/habitat { place_of }
-import ./pond/helpers { open_water_in, run_for, swimmers_in_the_open }
+import ./pond/helpers { open_water, open_water_in, run_for, swimmers_in_the_open }
 import ./pond/pads { room_at }
 import ./pond/pond { Pond }
 
@@ -151,7 +151,7 @@ test "pointing with the mouse or the keys, a press, and another pond each let th
     outing.look()
     expect has_ring(outing, outing.twin.males[0].body.at)
     match ending {
-      "mouse" => outing.point_at(vec2(-24, 0))
+      "mouse" => outing.point_at(open_water)
       "arrow" => tab.press("left")
       "hold" => {
         outing.touch(copy outing.twin.males[0].body.at)
@@ -268,7 +268,7 @@ test "a frog is followed into the past, where a tap only looks and a drag goes o
   expect outing.tick() == 600 and tab.is_visible("In the past") and tab.count(css(".round")) == 9
 
   outing.touch(past.males[0].body.at)
-  outing.slide_to(vec2(-24, 0))
+  outing.slide_to(open_water)
   outing.pass_frames(2)
   outing.lift()
   expect outing.tick() == 630 and not tab.is_visible("In the past")

@@ -4,7 +4,7 @@ import test_tabs { css, role }
 import ./draw/hues
 import ./draw/lights
 import ./outing { Outing, glows_like }
-import ./pond/helpers { swimmers_in_the_open }
+import ./pond/helpers { open_water, swimmers_in_the_open }
 
 with test_tabs
 
@@ -122,7 +122,7 @@ test "a finger that slips eight pixels winds a decoy, and one whose touch is los
 test "a pause, a drag or C ends the winding, and its caption and its spring go" {
   set_time_limit(8m)
   var outing = Outing()
-  (tab, at) = (outing.tab, vec2(-24, 0))
+  (tab, at) = (outing.tab, open_water)
   for ending in ["pause", "drag", "clear"] {
     tab.press("c")
     outing.press(at)
@@ -170,10 +170,10 @@ test "the help tells of winding" {
 // At 960 by 600, a decoy was dropped at the pixel (336, 300), and has been pressed since tick 240.
 fn holding_at_280() -> Outing {
   var outing = Outing()
-  outing.press(vec2(-24, 0))
+  outing.press(open_water)
   outing.release()
   outing.play_to(240)
-  outing.press(vec2(-24, 0))
+  outing.press(open_water)
   outing.play_to(280)
   outing
 }
@@ -199,7 +199,7 @@ test "if the score opens during a hold, a move of one pixel still winds, and one
   if pixels == 1.0 {
     expect deeds_from(outing, 240) == "You wound a decoy." and has_white_mark(outing, 3, 91)
     expect tab.count(css("[data-round='2'] [fill='rgb(255 255 255)'][y='107.75']")) == 1
-    outing.point_at(vec2(-24, 0))
+    outing.point_at(open_water)
   } else {
     expect deeds_from(outing, 240) == "You dragged a decoy." and has_white_mark(outing, 3, own)
     tab.point_at(css("canvas"), 336.0 + pixels, 300.0)
@@ -228,7 +228,7 @@ test "however the pond shifts under a press, it may stray just as many pixels as
   set_time_limit(16m)
   is_finger = each(false, true)
   var outing = Outing(has_touch_screen: is_finger)
-  (tab, at) = (outing.tab, vec2(-24, 0))
+  (tab, at) = (outing.tab, open_water)
   for k in 1..views.size {
     for (from, to) in [(views[k - 1], views[k]), (views[k], views[k - 1])] {
       change_view(edit outing, from)
@@ -259,7 +259,7 @@ test "the pond shifting under the mouse drags no pad, loses no tap and doesn't l
   set_time_limit(8m)
   var outing = Outing()
   (tab, caller) = (outing.tab, copy outing.twin.males[0].body.at)
-  for (key, at, decoys) in [("s", caller, 0), ("[", caller, 0), ("p", vec2(-24, 0), 1)] {
+  for (key, at, decoys) in [("s", caller, 0), ("[", caller, 0), ("p", open_water, 1)] {
     tab.press(key)
     change_view(edit outing, (960, 600, true))
     (x, y) = outing.fit.pixel_of(at)

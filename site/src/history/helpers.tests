@@ -1,18 +1,6 @@
 import ../pond/pond { Pond }
-import ../rules/roster { Call, MaleId, Roster, Spot }
+import ../rules/roster { Call }
 import ./score { Score }
-
-// `x` and `y` are in tenths of a unit.
-pub fn frog_call(id: MaleId, start: Size, x: Int, y: Int = 0) -> Call {
-  var males = Roster()
-  _ = males.take_pad(id, id)
-  males.feed(id, 1)
-  males.call(id, start, Spot { x, y }, 100) else panic("he has a pad and a unit")
-}
-
-pub fn decoy_call(id: Int, start: Size, x: Int) -> Call {
-  Call.of_decoy(id, start, Spot { x, y: 0 }, 240)
-}
 
 // The score from tick 120 until `now`, of a night that has just these calls.
 pub fn score_of(calls: [Call], now: Size) -> Score {

@@ -1,4 +1,5 @@
-import ./helpers { decoy_call, frog_call, score_of }
+import ../rules/helpers as rules_helpers { decoy_call, frog_call }
+import ./helpers { score_of }
 
 fn counts(score: Score, round: Size) -> (Int, Int) {
   share = score.share(round)

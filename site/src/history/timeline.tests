@@ -1,10 +1,8 @@
 import shading { vec2 }
-import ../pond/helpers as pond_helpers { swimmers_in_the_open }
+import ../pond/helpers as pond_helpers { open_water, swimmers_in_the_open }
 import ../pond/pads
 import ../rules/roster { MaleId, PadId }
 import ./helpers { are_alike }
-
-const open_water: Vec2 = vec2(-24, 0)
 
 fn play_to(edit timeline: Timeline, tick: Size) {
   for _ in timeline.present.habitat.now..tick { timeline.step() }

@@ -1,5 +1,4 @@
-import shading { vec2 }
-import ../pond/helpers { run_for }
+import ../pond/helpers { open_water, run_for }
 
 test "callers in the same slot are stacked, and others aren't" {
   var marks = List<Mark>()
@@ -10,7 +9,7 @@ test "callers in the same slot are stacked, and others aren't" {
 test "a decoy is on the dial, but isn't counted as a frog" {
   var pond = Pond(1)
   before = Census.of(pond)
-  pond.drop_decoy(vec2(-24, 0))
+  pond.drop_decoy(open_water)
   after = Census.of(pond)
   expect Census { ..after, marks: before.marks } == before and after.calling + after.silent == 30
   expect after.marks.size == after.calling + 1 and after.marks.count(mark => mark.is_decoy) == 1

@@ -1,6 +1,7 @@
-import ../history/helpers { decoy_call, frog_call, score_of }
+import ../history/helpers { score_of }
 import ../history/timeline { Timeline }
 import ../pond/pond { Pond }
+import ../rules/helpers as rules_helpers { decoy_call, frog_call }
 
 test "calls that coincide make one heavier note, and a decoy's stays apart from them" {
   calls = [

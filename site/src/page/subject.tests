@@ -1,5 +1,5 @@
 import shading { vec2 }
-import ../pond/helpers { run_until }
+import ../pond/helpers { open_water, run_until }
 import ../pond/pads
 import ../pond/shore
 
@@ -7,9 +7,9 @@ fn caption_at(place: Vec2, pond: Pond) -> Text { Subject.at(place, pond)?.captio
 
 test "open water is no subject, until there's a decoy in it" {
   var pond = Pond(1)
-  expect Subject.at(vec2(-24, 0), pond) is none
-  pond.drop_decoy(vec2(-24, 0))
-  expect caption_at(vec2(-23, 1), pond).starts_with("A decoy")
+  expect Subject.at(open_water, pond) is none
+  pond.drop_decoy(open_water)
+  expect caption_at(open_water + 1, pond).starts_with("A decoy")
 }
 
 test "a male's caption gives his own reserve, and only a caller listens" {

@@ -1,6 +1,6 @@
 import shading { vec2 }
 import ../rules/beat { call_ticks, distance, period }
-import ./helpers { run_for, run_until }
+import ./helpers { open_water, run_for, run_until }
 import ./males { Male }
 import ./pads { room_at }
 import ./pond { Pond }
@@ -70,7 +70,7 @@ test "a caller who can't bear the din hops to another pad" {
 
 test "a call is still heard after its decoy is taken out, and after another is dropped" {
   var pond = Pond(1)
-  pond.drop_decoy(vec2(-24, 0))
+  pond.drop_decoy(open_water)
   expect run_until(edit pond, 2, now => now.decoys[0].last_call is not none)
   call = copy pond.habitat.air.first_where(call => call.voice == :decoy(0)) else panic("it called")
   pond.clear_decoys()
@@ -104,8 +104,8 @@ test "a decoy can be dropped beside the best singer without aiming" {
 
 test "two decoys that are dropped in the same place move apart" {
   var pond = Pond(1)
-  pond.drop_decoy(vec2(-24, 0))
-  pond.drop_decoy(vec2(-24, 0))
+  pond.drop_decoy(open_water)
+  pond.drop_decoy(open_water)
   run_for(edit pond, 5)
   expect (pond.decoys[1].at - pond.decoys[0].at).length() > 7
 }
@@ -125,7 +125,7 @@ fn calls_until(edit pond: Pond, tick: Size) -> List<Size> {
 
 test "a decoy can be wound to every moment, even in the middle of its own call" {
   var start = Pond(1)
-  start.drop_decoy(vec2(-24, 0))
+  start.drop_decoy(open_water)
   run_for(edit start, 2)
   start.press(copy start.decoys[0].at)
   own = start.decoys[0].phase
@@ -153,12 +153,12 @@ test "a hold winds nothing if its decoy has made way for a sixth" {
 test "a press that strays is a drag even if it comes back, and one that trembles still winds" {
   (stray, is_wound) = each((1.4, true), (1.6, false))
   var pond = Pond(1)
-  pond.drop_decoy(vec2(-24, 0))
+  pond.drop_decoy(open_water)
   own = pond.decoys[0].phase
-  pond.press(vec2(-24, 0))
+  pond.press(open_water)
   run_for(edit pond, 1)
-  pond.move_hand(vec2(-24, F32(stray)))
-  pond.move_hand(vec2(-24, 0))
+  pond.move_hand(open_water + vec2(0, F32(stray)))
+  pond.move_hand(open_water)
   pond.release()
   expect own != 61 and pond.decoys[0].phase == (if is_wound { 61 } else { own })
 }

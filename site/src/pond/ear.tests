@@ -1,3 +1,4 @@
+import ../rules/helpers as rules_helpers { frog_call }
 import ./helpers { empty_water }
 
 // Plays the calls to an ear in the middle of an empty pond, up to a tick.
@@ -36,10 +37,7 @@ test "she follows a far call that's clear, and not two near ones that collide" {
 }
 
 test "a decoy can drown a frog's call, and a frog a decoy's" {
-  var males = roster.Roster()
-  males.feed(0, 1)
-  expect males.take_pad(0, 0)
-  frog = males.call(0, 10, Spot { x: -100, y: 0 }, 100) else panic("he's fed and seated")
+  frog = frog_call(0, 10, -100)
   expect followed_after([frog]) == Voice.male(0)
   expect followed_after([frog, call_from(100, each(1, 10, 25))]) is none
 }

@@ -1,8 +1,6 @@
 import shading { vec2 }
-import ./helpers { run_for, run_until }
+import ./helpers { open_water, run_for, run_until }
 import ./pond { Pond }
-
-const open_water: Vec2 = vec2(-24, 0)
 
 fn tap(edit pond: Pond, at: Vec2) {
   pond.press(at)

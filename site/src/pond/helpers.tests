@@ -6,6 +6,9 @@ import ./pads
 import ./pond { Pond }
 import ./shore
 
+// As the first pond begins, no pad or frog is near this place, so a tap there drops a decoy.
+pub const open_water: Vec2 = vec2(-24, 0)
+
 // A habitat with no pads and nobody in it.
 pub fn empty_water() -> Habitat {
   var habitat = Habitat(1)
