@@ -10,7 +10,7 @@ import ./pond/brood { Young }
 import ./pond/females { Female }
 import ./pond/fireflies { Firefly }
 import ./pond/habitat { place_of }
-import ./pond/helpers { open_water }
+import ./pond/helpers { lone_pad, open_water, steady_caller, steady_caller_in }
 import ./pond/males { Male }
 import ./pond/pads { room_at }
 import ./pond/pond { Pond }
@@ -184,7 +184,7 @@ test "a tap on the water puts a decoy there, with a brass key, in a red and whit
 test "a dragged pad moves in the picture, and a press that's held stirs up foam" {
   set_time_limit(8m)
   var outing = Outing()
-  pad = copy outing.twin.habitat.pads[33]
+  pad = copy outing.twin.habitat.pads[lone_pad]
   outing.press(pad.at.map(shading.round))
   outing.point_at(open_water)
   outing.pass_frames(3)
@@ -263,10 +263,13 @@ test "pointing at a caller shows whom he tracks, the gap that he aims for, and h
   tab = outing.tab
   expect tab.has_text(css(".caption"), "Tap the water") and tab.count(css(".gap")) == 0
 
-  outing.point_at(copy outing.twin.males[0].body.at)
+  outing.point_at(steady_caller_in(outing.twin).body.at)
   outing.look()
-  (habitat, male) = (outing.twin.habitat, outing.twin.males[0])
-  expect tab.has_text(css(".caption"), "He has {habitat.roster.reserve_of(0)} calls left.")
+  (habitat, male) = (outing.twin.habitat, steady_caller_in(outing.twin))
+  expect tab.has_text(
+    css(".caption"),
+    "He has {habitat.roster.reserve_of(steady_caller)} calls left.",
+  )
 
   tracked = male.song.neighbors(male.body.at, habitat).tracked
   for call in tracked {

@@ -3,7 +3,7 @@ import shading { Vec2, vec2 }
 import test_tabs { css }
 import ./draw/hues
 import ./outing { Outing, glows_like }
-import ./pond/helpers { open_water }
+import ./pond/helpers { open_water, steady_caller_in }
 import ./pond/pond { Pond }
 
 with test_tabs
@@ -277,7 +277,7 @@ test "in the past, a finger on the bank doesn't even let go of the frog that's f
   tab = outing.tab
   tab.press("[")
   outing.resize(390, 664)
-  outing.touch(Pond(1).males[0].body.at)
+  outing.touch(steady_caller_in(Pond(1)).body.at)
   outing.lift()
   outing.touch(vec2(0, 52))
   outing.slide_to(open_water)

@@ -3,7 +3,7 @@ import shading { Vec2, direction, vec2 }
 import test_tabs { css }
 import ./outing { Outing, is_leaf, whiteness }
 import ./page/subject { Subject }
-import ./pond/helpers { open_water, swimmers_in_the_open }
+import ./pond/helpers { open_water, steady_caller, steady_caller_in, swimmers_in_the_open }
 
 with test_tabs
 
@@ -65,14 +65,16 @@ test "the keys can drag a decoy, and take it out" {
 test "the keys can point at a caller, and drag his pad" {
   set_time_limit(8m)
   var typist = Typist { outing: Outing() }
-  typist.point_near(copy typist.outing.twin.males[0].body.at)
-  expect typist.sees("He has {typist.outing.twin.habitat.roster.reserve_of(0)} calls left.")
+  typist.point_near(steady_caller_in(typist.outing.twin).body.at)
+  expect typist.sees(
+    "He has {typist.outing.twin.habitat.roster.reserve_of(steady_caller)} calls left."
+  )
   expect typist.outing.tab.count(css(".gap")) == 1
 
   typist.drag_to(open_water)
   twin = typist.outing.twin
-  expect (twin.males[0].body.at - open_water).length() < 2
-  expect typist.sees(Subject.male(twin.males[0]).caption(twin))
+  expect (steady_caller_in(twin).body.at - open_water).length() < 2
+  expect typist.sees(Subject.male(steady_caller_in(twin)).caption(twin))
 }
 
 test "the space bar on a swimming frog describes him, and drops no decoy" {

@@ -4,7 +4,7 @@ import shading { Vec2, direction, vec2 }
 import test_tabs { BoundingBox, BrowserTab, css }
 import ./outing { Outing, whole_window }
 import ./page/subject { Subject }
-import ./pond/helpers { open_water, open_water_in }
+import ./pond/helpers { lone_pad, open_water, open_water_in, steady_caller_in }
 import ./pond/shore
 
 with test_tabs
@@ -197,7 +197,7 @@ test "on a phone, a finger can take a caller to each end of the pond, and put a 
 
 // Does every kind of thing within the first round, which gives the score its longest caption.
 fn do_everything(edit outing: Outing) {
-  (place, pad) = (open_water_in(outing.twin), copy outing.twin.habitat.pads[33].at)
+  (place, pad) = (open_water_in(outing.twin), copy outing.twin.habitat.pads[lone_pad].at)
   for frames in [0, 2] {
     outing.press(place)
     outing.pass_frames(frames)
@@ -219,7 +219,7 @@ test "the open score hides no water and no panel, and has room for its longest c
   has_touch_screen = each(false, true)
   var outing = Outing(has_touch_screen: has_touch_screen)
   (tab, edge) = (outing.tab, waterline())
-  caller = copy outing.twin.males[0].body.at
+  caller = steady_caller_in(outing.twin).body.at
 
   // An abandoned night adds to the caption and the legend.
   outing.pass_frames(9)
@@ -418,7 +418,7 @@ test "with the score open on a small upright phone, the figures are off the wate
     // The scales are those that the pond had while the figures lay over it.
     for (width, height, scale) in [(320, 568, 1.509), (390, 664, 2.075)] {
       outing.resize(width, height)
-      outing.point_at(copy outing.twin.males[0].body.at)
+      outing.point_at(steady_caller_in(outing.twin).body.at)
       expect tab.is_visible("In the past") == (key == "[") and F64(outing.fit.scale) >= scale
       expect_figures_on_the_bank(outing, edge)
       expect_panels_fit(

@@ -3,7 +3,7 @@ import shading { vec2 }
 import test_tabs { css }
 import ./draw/hues
 import ./outing { Outing }
-import ./pond/helpers { open_water }
+import ./pond/helpers { open_water, steady_caller, steady_caller_in }
 
 with test_tabs
 
@@ -64,9 +64,9 @@ test "a decoy earns a flag and white marks, and the calls of a male who's pointe
   expect tab.count(css(".mark[fill='rgb(255 255 255)']")) == 3 and tab.count(css(".solo")) == 0
 
   // His first call came before the first picture.
-  outing.point_at(copy outing.twin.males[0].body.at)
-  last = outing.twin.males[0].song.last_call else panic("he's calling")
-  expect tab.count(css(".solo")) == outing.twin.habitat.roster.accounts[0].calls - 1
+  outing.point_at(steady_caller_in(outing.twin).body.at)
+  last = steady_caller_in(outing.twin).song.last_call else panic("he's calling")
+  expect tab.count(css(".solo")) == outing.twin.habitat.roster.accounts[steady_caller].calls - 1
   expect tab.count(css(".solo[d='M{last / 120}.5 {18 + last % 120}h0']")) == 1
 
   outing.point_at_column(0)

@@ -7,7 +7,9 @@ import ./outing { Outing, brightness, whiteness }
 import ./page/subject { Subject }
 import ./pond/females { Female }
 import ./pond/habitat { place_of }
-import ./pond/helpers { open_water, open_water_in, run_for, swimmers_in_the_open }
+import ./pond/helpers {
+  open_water, open_water_in, run_for, steady_caller, steady_caller_in, swimmers_in_the_open,
+}
 import ./pond/pads { room_at }
 import ./pond/pond { Pond }
 
@@ -121,7 +123,7 @@ test "the lines and the gap follow a tapped male to his next pad, and show only 
   set_time_limit(8m)
   var outing = on_a_phone()
   tab = outing.tab
-  id = 0
+  id = steady_caller
   start = copy outing.twin.males[id].body.at
   tap(edit outing, start)
   expect tab.count(css(".gap")) == 1
@@ -147,14 +149,14 @@ test "pointing with the mouse or the keys, a press, and another pond each let th
   var outing = on_a_phone()
   tab = outing.tab
   for ending in ["mouse", "arrow", "hold", "pond"] {
-    tap(edit outing, copy outing.twin.males[0].body.at)
+    tap(edit outing, steady_caller_in(outing.twin).body.at)
     outing.look()
-    expect has_ring(outing, outing.twin.males[0].body.at)
+    expect has_ring(outing, steady_caller_in(outing.twin).body.at)
     match ending {
       "mouse" => outing.point_at(open_water)
       "arrow" => tab.press("left")
       "hold" => {
-        outing.touch(copy outing.twin.males[0].body.at)
+        outing.touch(steady_caller_in(outing.twin).body.at)
         outing.pass_frames(2)
         outing.lift()
       }
@@ -165,7 +167,7 @@ test "pointing with the mouse or the keys, a press, and another pond each let th
     }
 
     outing.look()
-    expect not has_ring(outing, outing.twin.males[0].body.at)
+    expect not has_ring(outing, steady_caller_in(outing.twin).body.at)
   }
 }
 
@@ -208,12 +210,12 @@ test "a finger that slips on a caller leaves his pad alone, and one that moves 2
   set_time_limit(8m)
   var outing = Outing(has_touch_screen: true)
   outing.resize(390, 664)
-  start = copy outing.twin.males[0].body.at
+  start = steady_caller_in(outing.twin).body.at
   slip(edit outing, start, 10)
   outing.pass_frames(1)
   outing.lift()
   outing.look()
-  expect has_ring(outing, outing.twin.males[0].body.at)
+  expect has_ring(outing, steady_caller_in(outing.twin).body.at)
 
   goal = start + vec2(0, 20 / outing.fit.scale)
   outing.touch(start)
@@ -222,7 +224,7 @@ test "a finger that slips on a caller leaves his pad alone, and one that moves 2
   outing.lift()
   tap(edit outing, goal)
   outing.look()
-  at = outing.twin.males[0].body.at
+  at = steady_caller_in(outing.twin).body.at
   expect (at - goal).length() < 1 and has_ring(outing, at)
 }
 
@@ -259,15 +261,15 @@ test "a frog is followed into the past, where a tap only looks and a drag goes o
   tab.press("[")
 
   past = first_pond_in(5)
-  outing.touch(past.males[0].body.at)
+  outing.touch(steady_caller_in(past).body.at)
   outing.pass_frames(1)
   outing.lift()
   outing.pass_frames(4)
-  expect caption(outing) == Subject.male(past.males[0]).caption(past)
-  expect tab.count(css(".solo")) == outing.twin.habitat.roster.accounts[0].calls - 1
+  expect caption(outing) == Subject.male(steady_caller_in(past)).caption(past)
+  expect tab.count(css(".solo")) == outing.twin.habitat.roster.accounts[steady_caller].calls - 1
   expect outing.tick() == 600 and tab.is_visible("In the past") and tab.count(css(".round")) == 9
 
-  outing.touch(past.males[0].body.at)
+  outing.touch(steady_caller_in(past).body.at)
   outing.slide_to(open_water)
   outing.pass_frames(2)
   outing.lift()

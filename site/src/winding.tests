@@ -4,7 +4,7 @@ import test_tabs { css, role }
 import ./draw/hues
 import ./draw/lights
 import ./outing { Outing, glows_like }
-import ./pond/helpers { open_water, swimmers_in_the_open }
+import ./pond/helpers { open_water, steady_caller_in, swimmers_in_the_open }
 
 with test_tabs
 
@@ -258,7 +258,7 @@ test "however the pond shifts under a press, it may stray just as many pixels as
 test "the pond shifting under the mouse drags no pad, loses no tap and doesn't leave the past" {
   set_time_limit(8m)
   var outing = Outing()
-  (tab, caller) = (outing.tab, copy outing.twin.males[0].body.at)
+  (tab, caller) = (outing.tab, steady_caller_in(outing.twin).body.at)
   for (key, at, decoys) in [("s", caller, 0), ("[", caller, 0), ("p", open_water, 1)] {
     tab.press(key)
     change_view(edit outing, (960, 600, true))

@@ -1,5 +1,7 @@
 import shading { vec2 }
-import ../pond/helpers as pond_helpers { open_water, swimmers_in_the_open }
+import ../pond/helpers as pond_helpers {
+  open_water, steady_caller_in, steady_pad, swimmers_in_the_open,
+}
 import ../pond/pads
 import ../rules/roster { MaleId, PadId }
 import ./helpers { are_alike }
@@ -51,7 +53,7 @@ test "each thing that the viewer does flags its round, and a long one flags each
   play_to(edit timeline, 500)
   timeline.release()
   play_to(edit timeline, 720)
-  timeline.press(copy timeline.present.habitat.pads[0].at)
+  timeline.press(copy timeline.present.habitat.pads[steady_pad].at)
   timeline.move_hand(open_water)
   play_to(edit timeline, 730)
   timeline.set_attention(4)
@@ -71,7 +73,7 @@ test "what changes nothing earns no flag" {
   timeline.clear_decoys()
   timeline.set_attention(2)
   tap(edit timeline, vec2(-78, -48))
-  timeline.press(copy timeline.present.habitat.pads[0].at)
+  timeline.press(copy timeline.present.habitat.pads[steady_pad].at)
   play_to(edit timeline, 200)
   timeline.release()
   timeline.press(open_water)
@@ -176,7 +178,7 @@ test "five decoys can be tried, compared and taken back" {
 test "after a look at the past, the night goes on as one that never looked back" {
   var timeline = first_pond_at(600)
   tap(edit timeline, open_water)
-  timeline.press(copy timeline.present.habitat.pads[0].at)
+  timeline.press(copy timeline.present.habitat.pads[steady_pad].at)
   timeline.move_hand(vec2(-12, 21))
   play_to(edit timeline, 800)
   timeline.release()
@@ -294,7 +296,7 @@ test "after ten minutes there are sixty rounds, and those that dropped off never
 test "in the past, a tap on a caller only looks, and dragging his pad goes on from there" {
   var timeline = first_pond_at(700)
   timeline.look_at(3)
-  at = copy timeline.shown().males[0].body.at
+  at = steady_caller_in(timeline.shown()).body.at
   timeline.press(at)
   timeline.move_hand(at + 1)
   for _ in 0..19 { timeline.step() }
@@ -327,7 +329,7 @@ test "in the past, holding a swimmer stirs an eddy, as soon as it would in the p
 test "choosing another round ends a press on a frog in the past" {
   var timeline = first_pond_at(700)
   timeline.look_at(3)
-  timeline.press(copy timeline.shown().males[0].body.at)
+  timeline.press(steady_caller_in(timeline.shown()).body.at)
   timeline.look_by(-1)
   timeline.move_hand(open_water)
   for _ in 0..60 { timeline.step() }

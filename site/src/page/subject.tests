@@ -1,5 +1,5 @@
 import shading { vec2 }
-import ../pond/helpers { open_water, run_until }
+import ../pond/helpers { open_water, run_until, steady_caller_in }
 import ../pond/pads
 import ../pond/shore
 
@@ -15,16 +15,19 @@ test "open water is no subject, until there's a decoy in it" {
 test "a male's caption gives his own reserve, and only a caller listens" {
   pond = Pond(1)
   silent = pond.males.first_where(male => male.role is :waiting(_)) else panic("some begin silent")
+
+  // He isn't the first male, so that a mix-up of numbers would show.
+  caller = pond.males[3]
   reserves = pond.habitat.roster.accounts.map(account => account.reserve)
-  expect caption_at(pond.males[3].body.at, pond).ends_with("He has {reserves[3]} calls left.")
+  expect caption_at(caller.body.at, pond).ends_with("He has {reserves[caller.id]} calls left.")
   expect caption_at(silent.body.at, pond).ends_with("He has saved up {reserves[silent.id]} calls.")
-  expect Subject.male(pond.males[3]).listening(pond)?.tracked.size == 2
+  expect Subject.male(caller).listening(pond)?.tracked.size == 2
   expect Subject.male(silent).listening(pond) is none
 }
 
 test "a passing male's caption says whether he's hopping or swimming" {
   pond = Pond(1)
-  var habitat = copy pond.habitat, male = copy pond.males[0]
+  var habitat = copy pond.habitat, male = steady_caller_in(pond)
   male.role = :moving
   expect of_male(male, pond) == "He's hopping to a free pad."
   male.body.swim_toward(male.body.mouth(), 0, 0.15, edit habitat)

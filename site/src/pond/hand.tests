@@ -1,5 +1,5 @@
 import shading { vec2 }
-import ./helpers { open_water, run_for, run_until }
+import ./helpers { open_water, run_for, run_until, steady_caller_in, steady_pad }
 import ./pond { Pond }
 
 fn tap(edit pond: Pond, at: Vec2) {
@@ -34,7 +34,7 @@ test "a decoy that's dropped at the water's edge is afloat at once" {
 
 test "a tap on a pad or on the bank, a long press and a canceled touch drop nothing" {
   var pond = Pond(1)
-  tap(edit pond, copy pond.habitat.pads[3].at)
+  tap(edit pond, copy pond.habitat.pads[steady_pad].at)
   tap(edit pond, vec2(-78, -48))
   pond.press(open_water)
   pond.cancel_press()
@@ -52,10 +52,10 @@ test "a decoy can be dragged, but not out of the pond" {
 
 test "a dragged pad takes its caller along, and stays where it's put" {
   var pond = Pond(1)
-  drag(edit pond, copy pond.habitat.pads[0].at, open_water)
-  expect (pond.males[0].body.at - open_water).length() < 1
+  drag(edit pond, copy pond.habitat.pads[steady_pad].at, open_water)
+  expect (steady_caller_in(pond).body.at - open_water).length() < 1
   run_for(edit pond, 60)
-  expect (pond.habitat.pads[0].at - open_water).length() < 2
+  expect (pond.habitat.pads[steady_pad].at - open_water).length() < 2
 }
 
 test "an eddy crowds the pads so that callers hop away, and the pads drift home afterward" {

@@ -1,5 +1,6 @@
 import shading { Vec2, vec2 }
 import ../rules/beat { ticks_per_second }
+import ../rules/roster { MaleId, PadId }
 import ./habitat { Habitat }
 import ./males { Male }
 import ./pads
@@ -8,6 +9,17 @@ import ./shore
 
 // As the first pond begins, no pad or frog is near this place, so a tap there drops a decoy.
 pub const open_water: Vec2 = vec2(-24, 0)
+
+// A male of the first pond for tests that point at a caller, tap him or drag him. He's on this pad,
+// far from `open_water`, and stays there if he's left alone. The test below has the details.
+pub const steady_caller: MaleId = 0
+pub const steady_pad: PadId = 0
+
+// A pad of the first pond for tests that drag one. It's far from `open_water`, and from other pads,
+// so it leaves bare water behind.
+pub const lone_pad: PadId = 33
+
+pub fn steady_caller_in(pond: Pond) -> Male { pond.males[steady_caller] }
 
 // A habitat with no pads and nobody in it.
 pub fn empty_water() -> Habitat {
@@ -45,4 +57,23 @@ pub fn swimmers_in_the_open(pond: Pond) -> List<Male> {
   pond.males.filter(
     male => male.role is :waiting(_) and pads.room_at(male.body.at, pond.habitat.pads) > 2
   )
+}
+
+// If the first pond changes, this says which of the choices above has to be made again.
+test "the first pond has the water, the caller and the pad that other tests count on" {
+  var pond = Pond(1)
+  (caller, pad) = (steady_caller_in(pond), copy pond.habitat.pads[lone_pad])
+  expect shore.is_water(open_water) and pads.room_at(open_water, pond.habitat.pads) > 2
+  expect pond.frog_at(open_water) is none
+  expect [caller.body.at, pad.at].all(at => (at - open_water).length() > 50)
+  expect pads.room_at(pad.at, pond.habitat.pads.filter(other => other != pad)) > pad.radius
+
+  // He has made one call that isn't on the score. A reserve of two digits gives the longest
+  // caption.
+  expect pond.habitat.roster.accounts[steady_caller].calls == 1
+  expect not run_until(edit pond, 22, now => {
+    steady_caller_in(now).role is not :calling
+      or now.habitat.roster.pad_of(steady_caller) != steady_pad
+      or now.habitat.roster.reserve_of(steady_caller) < 10
+  })
 }

@@ -1,22 +1,22 @@
 import shading { vec2 }
 import ../rules/roster { Call }
 import ./habitat { spot_of }
-import ./helpers { run_for, run_until }
+import ./helpers { run_for, run_until, steady_caller }
 import ./pond { Pond }
 
 test "a male makes just as many calls as his reserve, and then leaves his pad for the water" {
   var pond = Pond(1), calls = 0
-  reserve = pond.habitat.roster.reserve_of(0)
-  while pond.males[0].role is not :waiting(_) {
+  reserve = pond.habitat.roster.reserve_of(steady_caller)
+  while pond.males[steady_caller].role is not :waiting(_) {
     pond.step()
     calls += pond.habitat.air.count(
-      call => call.voice == :male(0) and call.start == pond.habitat.now
+      call => call.voice == :male(steady_caller) and call.start == pond.habitat.now
     )
   }
 
   expect calls == reserve > 0
-  expect pond.habitat.roster.pad_of(0) is none
-  expect run_until(edit pond, 2, now => now.males[0].body.footing is :water)
+  expect pond.habitat.roster.pad_of(steady_caller) is none
+  expect run_until(edit pond, 2, now => now.males[steady_caller].body.footing is :water)
 }
 
 test "silent males wait beside singers, and spend nothing" {
