@@ -1,7 +1,6 @@
 import math { tau }
 import shading { Rgb, Vec2, direction, rgb, vec2 }
 import test_tabs { BrowserTab, css, open_tab, role, wait }
-import ./draw/eddy
 import ./draw/hues
 import ./draw/plants
 import ./draw/rings { Ring }
@@ -196,11 +195,7 @@ test "a dragged pad moves in the picture, and a press that's held stirs up foam"
   outing.press(vec2(-12, 21))
   outing.pass_frames(4)
   outing.look()
-  hand = outing.twin.hand else panic("it's pressed")
-  flecks = eddy.streaks(hand, outing.twin.habitat.time())
-    .filter(fleck => fleck.color.b > 0.35 and room_at(fleck.from, outing.twin.habitat.pads) > 2)
-  expect flecks.size >= 8
-  expect flecks[..8].count(fleck => outing.color_at(fleck.from.mix(fleck.to, 0.5)).g > 0.35) >= 6
+  outing.expect_foam()
 }
 
 test "lilies bloom in the shallows, and sedges hang over the water" {
@@ -249,27 +244,19 @@ test "the figures and the dial say what's in the pond" {
 
   // A phase is three degrees, clockwise from the top.
   expect tab.attribute(css(".hand"), "transform") == "rotate({twin.habitat.now % 120 * 3})"
-  dot = vec2(number(tab, ".decoy", "cx"), number(tab, ".decoy", "cy")).normalize_or_zero()
-  expect dot.dot(direction(F32(twin.decoys[0].phase * 3 - 90).to_radians())) > 0.999
-}
-
-fn number(tab: BrowserTab, selector: Str, attribute: Str) -> F32 {
-  F32(tab.attribute(css(selector), attribute)?.to_float() else panic("it's a number"))
+  expect outing.has_decoy_dot(twin.decoys[0].phase)
 }
 
 test "pointing at a caller shows whom he tracks, the gap that he aims for, and his reserve" {
   set_time_limit(8m)
   var outing = Outing()
   tab = outing.tab
-  expect tab.has_text(css(".caption"), "Tap the water") and tab.count(css(".gap")) == 0
+  expect outing.caption().contains("Tap the water") and tab.count(css(".gap")) == 0
 
   outing.point_at(steady_caller_in(outing.twin).body.at)
   outing.look()
   (habitat, male) = (outing.twin.habitat, steady_caller_in(outing.twin))
-  expect tab.has_text(
-    css(".caption"),
-    "He has {habitat.roster.reserve_of(steady_caller)} calls left.",
-  )
+  expect outing.caption().contains("He has {habitat.roster.reserve_of(steady_caller)} calls left.")
 
   tracked = male.song.neighbors(male.body.at, habitat).tracked
   for call in tracked {
@@ -283,11 +270,10 @@ test "pointing at a caller shows whom he tracks, the gap that he aims for, and h
   expect tab.attribute(css(".gap"), "transform") == "rotate({(start + 8) * 3 - 90})"
 }
 
-fn tick(tab: BrowserTab) -> F32 { number(tab, "canvas", "data-tick") }
-
 test "the buttons and their keys drop and clear decoys, pause, and go to another pond" {
   set_time_limit(8m)
-  tab = Outing().tab
+  outing = Outing()
+  tab = outing.tab
   tab.click("Drop a decoy by the best singer")
   tab.press("d")
   expect tab.count(css(".dial .decoy")) == 2
@@ -295,16 +281,16 @@ test "the buttons and their keys drop and clear decoys, pause, and go to another
   expect tab.count(css(".dial .decoy")) == 0
 
   tab.click("Pause")
-  paused_at = tick(tab)
+  paused_at = outing.tick()
   wait(1s)
-  expect tick(tab) == paused_at
+  expect outing.tick() == paused_at
   tab.click("Play")
   wait(1s)
-  expect tick(tab) == paused_at + 60
+  expect outing.tick() == paused_at + 60
 
   tab.click(role(:button, "1"))
   tab.press("n")
-  expect tick(tab) == 120 and tab.texts(css("[aria-pressed=true]")) == ["1"]
+  expect outing.tick() == 120 and tab.texts(css("[aria-pressed=true]")) == ["1"]
 
   // A few frogs who are changing sides can count as a team for a moment, so this reads it often.
   wait(40s)
@@ -335,13 +321,14 @@ fn command_keys() -> List<Text> { ["d", "c", "m", "p", "n", "1", "2", "3", "4"] 
 
 test "holding any command's key does no more than pressing it" {
   set_time_limit(8m)
-  tab = Outing().tab
+  outing = Outing()
+  tab = outing.tab
   for key in command_keys() {
     tab.key_down(key)
     wait(1s)
-    before = (tab.screen(), tab.count(css(".dial .decoy")), tick(tab))
+    before = (tab.screen(), tab.count(css(".dial .decoy")), outing.tick())
     tab.key_repeat(key)
-    expect (tab.screen(), tab.count(css(".dial .decoy")), tick(tab)) == before
+    expect (tab.screen(), tab.count(css(".dial .decoy")), outing.tick()) == before
     tab.key_up(key)
     if tab.is_visible("Play") { tab.press("p") }
   }
@@ -381,12 +368,13 @@ test "whatever key is pressed during a long press, letting go drops no decoy and
 
 test "the sound is off until it's asked for, and the pond plays on with it" {
   set_time_limit(8m)
-  tab = Outing().tab
+  outing = Outing()
+  tab = outing.tab
   tab.click("Listen")
   tab.press("d")
-  before = tick(tab)
+  before = outing.tick()
   wait(5s)
-  expect tick(tab) == before + 300
+  expect outing.tick() == before + 300
   tab.click("Mute")
   expect tab.is_visible("Listen")
 }
@@ -418,7 +406,7 @@ test "a phone shows the pond on its side, and a finger lands where it's put" {
   outing.touch(open_water)
   outing.lift()
   outing.look()
-  expect outing.fit.is_turned and outing.tab.has_text(css(".caption"), "A decoy")
+  expect outing.fit.is_turned and outing.caption().contains("A decoy")
   expect brightness(outing.color_at(open_water)) > 0.59
   expect outing.color_at(vec2(36, -19)).b > 0.59
 }
@@ -427,11 +415,11 @@ test "the same pond is drawn again after the GPU is lost" {
   set_time_limit(8m)
   var outing = Outing()
   outing.pass_frames(8)
-  before = tick(outing.tab)
+  before = outing.tick()
   outing.tab.lose_gpu(missing_for: 3s)
   outing.pass_frames(32)
   outing.look()
-  expect tick(outing.tab) > before and outing.tab.count(role(:alert)) == 0
+  expect outing.tick() > before and outing.tab.count(role(:alert)) == 0
   expect outing.color_at(vec2(36, -19)).b > 0.6
 }
 

@@ -8,10 +8,6 @@ import ./pond/pond { Pond }
 
 with test_tabs
 
-fn is_in_the_past(outing: Outing) -> Bool {
-  outing.tab.is_visible("In the past") and outing.tab.is_visible("Play")
-}
-
 fn figures(outing: Outing) -> List<Text> { outing.tab.texts(css(".figures dd")) }
 
 test "five decoys can be tried from an earlier round, compared, and taken back" {
@@ -21,7 +17,7 @@ test "five decoys can be tried from an earlier round, compared, and taken back" 
   outing.pass_frames(280)
   tab.press("s")
   outing.click_column(29)
-  expect outing.tick() == 3600 and is_in_the_past(outing) and tab.count(css(".round")) == 36
+  expect outing.tick() == 3600 and outing.is_in_the_past() and tab.count(css(".round")) == 36
   expect tab.attribute(css(".later"), "x") == "30" and tab.attribute(css(".later"), "width") == "6"
 
   for _ in 0..5 { tab.press("d") }
@@ -55,11 +51,11 @@ test "stepping back, looking around and stepping forward returns to the tick tha
   expect left % 120 > 0
 
   for _ in 0..10 { tab.press("[") }
-  outing.resize(960, 600)
+  outing.find_pond()
   for pad in copy outing.twin.habitat.pads[..4] { outing.point_at(pad.at) }
   tab.press("s")
   outing.pass_frames(4)
-  expect outing.tick() == (left / 120 - 9) * 120 and is_in_the_past(outing)
+  expect outing.tick() == (left / 120 - 9) * 120 and outing.is_in_the_past()
   tab.press("s")
   for _ in 0..10 { tab.press("]") }
   outing.pass_frames(4)
@@ -72,7 +68,7 @@ test "stepping back, looking around and stepping forward returns to the tick tha
   expect tab.attribute(css(".abandoned"), "d") == ""
   for male in twin.males.filter(male => male.role is :calling) {
     outing.point_at(male.body.at)
-    expect tab.has_text(css(".caption"), "He has {twin.habitat.roster.reserve_of(male.id)} call")
+    expect outing.caption().contains("He has {twin.habitat.roster.reserve_of(male.id)} call")
   }
 }
 
@@ -91,7 +87,7 @@ test "a round is shown with its decoy, its figures and its neighbors tracked" {
   later = figures(outing)
 
   tab.press("s")
-  outing.resize(960, 600)
+  outing.find_pond()
   outing.click_column(12)
   outing.look()
   (calling, tally) = (then.males.count(male => male.role is :calling), then.habitat.tally)
@@ -132,7 +128,7 @@ test "a finger drags along the score, and past its last column to the present" {
   }
 
   tab.finger_up()
-  expect outing.reading().starts_with("6 seconds ago: ") and is_in_the_past(outing)
+  expect outing.reading().starts_with("6 seconds ago: ") and outing.is_in_the_past()
   tab.tap("Return to the present")
   expect outing.tick() == left and tab.is_visible("Play") and tab.count(css(".past")) == 0
 }
@@ -174,7 +170,7 @@ test "going back ends a press, so neither moving nor letting go leaves the past 
   tab.key_up("[")
   outing.point_at(vec2(-20, -10))
   outing.pass_frames(4)
-  expect outing.tick() == 360 and is_in_the_past(outing) and tab.count(css(".flag")) == 3
+  expect outing.tick() == 360 and outing.is_in_the_past() and tab.count(css(".flag")) == 3
   expect outing.reading().ends_with("You stirred an eddy.")
 
   tab.press("p")
@@ -192,22 +188,22 @@ test "a press that just misses the score doesn't leave the past" {
   outing.tab.point_at(css("main"), score.x + 200.0, score.y + score.height + 2.0)
   outing.tab.pointer_down()
   outing.tab.pointer_up()
-  expect is_in_the_past(outing)
+  expect outing.is_in_the_past()
 }
 
 // ## Presses that miss the pond
 
-fn twenty_rounds_back(width: Int, height: Int, has_touch_screen: Bool = false) -> Outing {
+fn twenty_rounds_back(window: (Int, Int)? = none, has_touch_screen: Bool = false) -> Outing {
   var outing = Outing(has_touch_screen: has_touch_screen)
   outing.play_to(3600)
   for _ in 0..20 { outing.tab.press("[") }
-  outing.resize(width, height)
+  if window is some((width, height)) { outing.resize(width, height) } else { outing.find_pond() }
   outing
 }
 
 fn expect_still_twenty_back(edit outing: Outing) {
   outing.pass_frames(2)
-  expect is_in_the_past(outing) and outing.tick() == 1320 and outing.tab.count(css(".round")) == 30
+  expect outing.is_in_the_past() and outing.tick() == 1320 and outing.tab.count(css(".round")) == 30
 }
 
 fn press_pixel(outing: Outing, x: F64, y: F64, is_finger: Bool = false) {
@@ -227,7 +223,7 @@ test "in a low window, a press between the score and the buttons does nothing" {
   set_time_limit(16m)
   (width, height, is_finger) =
     each((664, 390, true), (568, 320, true), (844, 390, true), (1000, 500, false))
-  var outing = twenty_rounds_back(width, height, has_touch_screen: is_finger)
+  var outing = twenty_rounds_back(window: (width, height), has_touch_screen: is_finger)
   (tab, score) = (outing.tab, outing.tab.bounding_box(css(".score")))
   (x, y) = if width == 664 {
     (541.0, 290.0)
@@ -249,7 +245,7 @@ test "in a low window, a press between the score and the buttons does nothing" {
 
 test "in the past, a press on the sign or the bank does nothing, and one on the water goes on" {
   set_time_limit(8m)
-  var outing = twenty_rounds_back(960, 600)
+  var outing = twenty_rounds_back()
   (tab, sign) = (outing.tab, outing.tab.bounding_box(css(".past strong")))
   for (x, y) in [(sign.x + sign.width / 2.0, sign.y + sign.height / 2.0), (100.0, 200.0)] {
     press_pixel(outing, x, y)
@@ -267,7 +263,7 @@ test "in the past, a press on the sign or the bank does nothing, and one on the 
   outing.press(open_water)
   outing.release()
   outing.pass_frames(1)
-  expect 1320 < outing.tick() <= 1335 and not is_in_the_past(outing)
+  expect 1320 < outing.tick() <= 1335 and not outing.is_in_the_past()
   expect tab.count(css(".round")) == 11 and tab.count(css(".dial .decoy")) == 1
 }
 
@@ -282,15 +278,10 @@ test "in the past, a finger on the bank doesn't even let go of the frog that's f
   outing.touch(vec2(0, 52))
   outing.slide_to(open_water)
   outing.lift()
-  expect is_in_the_past(outing) and tab.has_text(css(".caption"), "He aims for the longest gap")
+  expect outing.is_in_the_past() and outing.caption().contains("He aims for the longest gap")
 }
 
 // ## Comparing
-
-fn reading_of(outing: Outing, tick: Int) -> Text {
-  outing.point_at_column(tick / 120 - 1)
-  outing.reading().cut_text(": ").1 else panic("it says how long ago")
-}
 
 fn played_again_from(tick: Int) -> Outing {
   var outing = Outing()
@@ -311,12 +302,12 @@ test "a round that was left part of the way through isn't compared, nor one that
   set_time_limit(16m)
   var outing = played_again_from(4830)
   outing.play_to(4810)
-  expect reading_of(outing, 4680) == "18 frog calls, 10 had room."
+  expect outing.reading_of(4680) == "18 frog calls, 10 had room."
   outing.play_to(4816)
-  expect reading_of(outing, 4680) == "18 frog calls, 10 had room (was 10 of 18)."
+  expect outing.reading_of(4680) == "18 frog calls, 10 had room (was 10 of 18)."
   outing.play_to(5100)
-  expect reading_of(outing, 4800) == "19 frog calls, 12 had room."
-  expect reading_of(outing, 4680) == "18 frog calls, 10 had room (was 10 of 18)."
+  expect outing.reading_of(4800) == "19 frog calls, 12 had room."
+  expect outing.reading_of(4680) == "18 frog calls, 10 had room (was 10 of 18)."
   expect end_of_faint_line(outing) == 4680
 }
 
@@ -325,8 +316,8 @@ test "an abandoned round is only compared if the next was 16 ticks old" {
   (left, was, end) = each((4922, "", 4680), (4936, " (was 12 of 19)", 4800))
   var outing = played_again_from(left)
   outing.play_to(5100)
-  expect reading_of(outing, 4800) == "19 frog calls, 12 had room{was}."
-  expect not reading_of(outing, 4920).contains("was") and end_of_faint_line(outing) == end
+  expect outing.reading_of(4800) == "19 frog calls, 12 had room{was}."
+  expect not outing.reading_of(4920).contains("was") and end_of_faint_line(outing) == end
 }
 
 test "abandoning no whole round leaves no faint line, even if there was one" {

@@ -39,14 +39,13 @@ fn Typist.drag_to(edit self, goal: Vec2) {
   @release()
 }
 
-fn Typist.sees(self, words: Str) -> Bool { @outing.tab.has_text(css(".caption"), words) }
-
 test "the keys alone can drop a decoy in a chosen place" {
   set_time_limit(8m)
-  tab = Outing().tab
+  outing = Outing()
+  tab = outing.tab
   for _ in 0..12 { tab.press("left") }
   tab.press("space")
-  expect tab.count(css(".dial .decoy")) == 1 and tab.has_text(css(".caption"), "A decoy")
+  expect tab.count(css(".dial .decoy")) == 1 and outing.caption().contains("A decoy")
 }
 
 test "the keys can drag a decoy, and take it out" {
@@ -56,7 +55,7 @@ test "the keys can drag a decoy, and take it out" {
   typist.press()
   typist.release()
   typist.drag_to(vec2(-12, 20))
-  expect typist.sees("A decoy")
+  expect typist.outing.caption().contains("A decoy")
   typist.press()
   typist.release()
   expect typist.outing.tab.count(css(".dial .decoy")) == 0
@@ -66,15 +65,14 @@ test "the keys can point at a caller, and drag his pad" {
   set_time_limit(8m)
   var typist = Typist { outing: Outing() }
   typist.point_near(steady_caller_in(typist.outing.twin).body.at)
-  expect typist.sees(
-    "He has {typist.outing.twin.habitat.roster.reserve_of(steady_caller)} calls left."
-  )
+  expect typist.outing.caption()
+    .contains("He has {typist.outing.twin.habitat.roster.reserve_of(steady_caller)} calls left.")
   expect typist.outing.tab.count(css(".gap")) == 1
 
   typist.drag_to(open_water)
   twin = typist.outing.twin
   expect (steady_caller_in(twin).body.at - open_water).length() < 2
-  expect typist.sees(Subject.male(steady_caller_in(twin)).caption(twin))
+  expect typist.outing.caption().contains(Subject.male(steady_caller_in(twin)).caption(twin))
 }
 
 test "the space bar on a swimming frog describes him, and drops no decoy" {
@@ -84,7 +82,8 @@ test "the space bar on a swimming frog describes him, and drops no decoy" {
   typist.point_near(copy swimmers_in_the_open(typist.outing.twin)[0].body.at)
   typist.press()
   typist.release()
-  expect typist.sees("He keeps silent") and typist.outing.tab.count(css(".dial .decoy")) == 0
+  expect typist.outing.caption().contains("He keeps silent")
+    and typist.outing.tab.count(css(".dial .decoy")) == 0
 }
 
 test "holding the space bar stirs one eddy, however often the key repeats" {
@@ -132,7 +131,7 @@ test "in a tall window, up is still up" {
   for _ in 0..12 { tab.press("up") }
   tab.press("space")
   outing.point_at(open_water)
-  expect tab.has_text(css(".caption"), "A decoy")
+  expect outing.caption().contains("A decoy")
 }
 
 test "a press ends if the focus leaves the pond, and the space bar still works a button" {

@@ -81,7 +81,7 @@ test "the panels stay on the screen and off each other, from a small phone to a 
   show_long_caption(edit outing, each(false, true))
   for (width, height) in windows() {
     tab.resize(width, height)
-    expect tab.texts(css(".caption"))[0].size == 80
+    expect outing.caption().size == 80
     expect_panels_fit(tab, width, height)
 
     // A phone's caption isn't cut short by its slot, since it's still a whole number of lines.
@@ -181,7 +181,7 @@ test "on a phone, a finger can take a caller to each end of the pond, and put a 
 
     outing.touch(at)
     outing.lift()
-    expect tab.texts(css(".caption")) == [Subject.male(outing.twin.males[id]).caption(outing.twin)]
+    expect outing.caption() == Subject.male(outing.twin.males[id]).caption(outing.twin)
     expect tab.count(css(".gap")) == 1 and tab.count(css(".dial .decoy")) == 0
   }
 
@@ -231,7 +231,7 @@ test "the open score hides no water and no panel, and has room for its longest c
       + [(1023, 513), (1024, 513), (1024, 512), (568, 513), (568, 568)] {
     outing.resize(width, height)
     outing.point_at(caller)
-    expect tab.texts(css(".caption"))[0].size == 80 and tab.is_visible("In the past")
+    expect outing.caption().size == 80 and tab.is_visible("In the past")
     has_dial = tab.is_visible(css(".dial"))
     expect has_dial or min(width, height) <= 430
     expect_panels_fit(
@@ -275,9 +275,9 @@ test "the dial opens the score, a tap beside it lands where it's put, and its bu
   }
 
   for (width, height) in sizes {
-    tab.resize(width, height)
-    if has_touch_screen { tab.tap("Score of the night") } else { tab.click("Score of the night") }
     outing.resize(width, height)
+    if has_touch_screen { tab.tap("Score of the night") } else { tab.click("Score of the night") }
+    outing.find_pond()
     expect tab.is_visible(css(".score"))
     if has_touch_screen {
       (x, y) = outing.fit.pixel_of(place)
@@ -292,7 +292,7 @@ test "the dial opens the score, a tap beside it lands where it's put, and its bu
     // Pointing finds a decoy within 4.2 units.
     for way in [vec2(4, 0), vec2(-4, 0), vec2(0, 4), vec2(0, -4)] {
       outing.point_at(place + way)
-      expect tab.has_text(css(".caption"), "A decoy never")
+      expect outing.caption().contains("A decoy never")
     }
 
     tab.press("c")
@@ -457,7 +457,7 @@ test "on a phone, a decoy's captions fit in their slot" {
     for (width, height) in windows().filter(((across, down)) => min(across, down) <= 430) {
       tab.resize(width, height)
       lines = (tab.bounding_box(css(".caption")).height - 9.6) / 16.2
-      expect tab.has_text(css(".caption"), words) and (lines - lines.round()).abs() < 0.02
+      expect outing.caption().contains(words) and (lines - lines.round()).abs() < 0.02
     }
 
     outing.pass_frames(2)

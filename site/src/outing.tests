@@ -1,7 +1,9 @@
 // Helpers for tests that open the page on a GPU, and look in its picture. The same seed always
 // gives the same night, so a twin of the page's pond, kept in step with it, says where to look.
-import shading { Rgb, Vec2, rgb, vec2, vec3 }
+import shading { Rgb, Vec2, direction, rgb, vec2, vec3 }
 import test_tabs { BrowserTab, css, open_blank_tab, wait }
+import ./draw/eddy
+import ./pond/pads { room_at }
 import ./pond/pond { Pond }
 
 // In a window of this size, the pond has six pixels to a unit, and its middle is in the middle.
@@ -21,7 +23,7 @@ pub fn whole_window(across: Int, down: Int) -> Fit {
   Fit { middle: vec2(F32(across), F32(down)) / 2, scale, is_turned: down > across }
 }
 
-pub data Outing { tab: BrowserTab, twin: Pond, fit: Fit }
+pub data Outing { tab: BrowserTab, twin: Pond, window: (Int, Int), fit: Fit }
 
 // It runs at four frames a second, and only draws when it's asked to look.
 pub fn Outing.new(has_touch_screen: Bool = false) -> Outing {
@@ -32,10 +34,18 @@ pub fn Outing.new(has_touch_screen: Bool = false) -> Outing {
   tab.set_frame_rate(4)
   tab.set_gpu_drawing(false)
   tab.visit("/")
-  var outing = Outing { tab, twin: Pond(1), fit: whole_window(width, height) }
+  var outing = Outing {
+    tab,
+    twin: Pond(1),
+    window: (width, height),
+    fit: whole_window(width, height),
+  }
+
   outing.pass_frames(1)
   outing
 }
+
+// ## Time passing
 
 pub fn Outing.tick(self) -> Int {
   @tab.attribute(css("canvas"), "data-tick")?.to_int() else panic("the page has no clock")
@@ -79,8 +89,17 @@ pub fn Outing.look_when(edit self, is_ready: fn(Pond) -> Bool) {
   panic("the pond never came to that")
 }
 
+// ## The window
+
 pub fn Outing.resize(edit self, across: Int, down: Int) {
   @tab.resize(across, down)
+  @window = (across, down)
+  @find_pond()
+}
+
+// Opening or closing the score shifts the pond, so call this before aiming at a place in it again.
+pub fn Outing.find_pond(edit self) {
+  (across, down) = @window
   @fit = whole_window(across, down)
   if min(across, down) > 430 and @tab.count(css(".score")) == 0 { return }
 
@@ -90,6 +109,8 @@ pub fn Outing.resize(edit self, across: Int, down: Int) {
   scales = room / (if @fit.is_turned { vec2(95.4, 161.4) } else { vec2(161.4, 95.4) })
   (@fit.middle, @fit.scale) = (vec2(F32(box.x), F32(box.y)) + room / 2, min(scales.x, scales.y))
 }
+
+// ## Pointing and pressing
 
 pub fn Outing.point_at(edit self, at: Vec2) {
   (x, y) = @fit.pixel_of(at)
@@ -125,6 +146,8 @@ pub fn Outing.lift(edit self) {
   @twin.release()
 }
 
+// ## The score
+
 // The middle of one of the score's columns, from the top left of its drawing, which is 63 wide.
 pub fn Outing.pixel_of_column(self, column: Int) -> (F64, F64) {
   box = @tab.bounding_box(css(".staff"))
@@ -144,11 +167,55 @@ pub fn Outing.click_column(self, column: Int) {
 
 pub fn Outing.reading(self) -> Text { @tab.texts(css(".reading")).join("") }
 
+// What it says of the round from this tick, after how long ago that was. The first column has to be
+// the round from tick 120.
+pub fn Outing.reading_of(self, tick: Int) -> Text {
+  @point_at_column(tick / 120 - 1)
+  @reading().cut_text(": ").1 else panic("it says how long ago")
+}
+
+// Whether the round's only white mark is at this moment.
+pub fn Outing.has_white_mark(self, round: Int, moment: Int) -> Bool {
+  mark = css("[data-round='{round}'] [fill='rgb(255 255 255)']")
+  @tab.count(mark) == 1 and @tab.attribute(mark, "y") == "{F64(18 + moment) - 1.25}"
+}
+
+// ## The other panels
+
+pub const winding_caption = "You're winding this decoy. Let go when it should call."
+
+// It's empty if none shows, as in a small window once the viewer has pressed the pond and points at
+// nothing.
+pub fn Outing.caption(self) -> Text { @tab.texts(css(".caption")).join("") }
+
+pub fn Outing.is_in_the_past(self) -> Bool {
+  @tab.is_visible("In the past") and @tab.is_visible("Play")
+}
+
+// Whether the dial's only decoy is at this moment. Each is three degrees, clockwise from the top.
+pub fn Outing.has_decoy_dot(self, moment: Int) -> Bool {
+  [some(x), some(y)] = ["cx", "cy"].map(name => @tab.attribute(css(".decoy"), name)?.to_float())
+    else panic("they're numbers")
+  dot = vec2(F32(x), F32(y)).normalize_or_zero()
+  dot.dot(direction(F32(moment * 3 - 90).to_radians())) > 0.999
+}
+
+// ## The picture
+
 // Each channel is from 0.0 to 1.0, as the screen shows it.
 pub fn Outing.color_at(self, at: Vec2) -> Rgb {
   (x, y) = @fit.pixel_of(at)
   color = @tab.color_at(css("canvas"), x, y)
   rgb(F32(color.r), F32(color.g), F32(color.b)) / 255
+}
+
+// Most of the eddy's bright flecks that are clear of the pads show in the picture.
+pub fn Outing.expect_foam(self) {
+  hand = @twin.hand else panic("it's pressed")
+  flecks = eddy.streaks(hand, @twin.habitat.time())
+    .filter(fleck => fleck.color.b > 0.35 and room_at(fleck.from, @twin.habitat.pads) > 2)
+  expect flecks.size >= 8
+  expect flecks[..8].count(fleck => @color_at(fleck.from.mix(fleck.to, 0.5)).g > 0.35) >= 6
 }
 
 pub fn brightness(color: Rgb) -> F32 { max(color.r, max(color.g, color.b)) }

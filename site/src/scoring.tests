@@ -56,7 +56,7 @@ test "a decoy earns a flag and white marks, and the calls of a male who's pointe
   var outing = Outing()
   tab = outing.tab
   tab.press("s")
-  outing.resize(960, 600)
+  outing.find_pond()
   outing.press(open_water)
   outing.release()
   outing.pass_frames(24)

@@ -26,9 +26,6 @@ fn tap(edit outing: Outing, at: Vec2) {
   outing.lift()
 }
 
-// The caption, unless it has gone back to the invitation.
-fn caption(outing: Outing) -> Text? { copy outing.tab.texts(css(".caption:not(.spare)")).first() }
-
 // A ripple or a petal may be as pale in places, but not all the way around.
 fn has_ring(outing: Outing, middle: Vec2) -> Bool {
   List
@@ -45,7 +42,7 @@ test "a click on a swimming frog describes him and drops nothing, and holding th
   at = copy outing.twin.males[id].body.at
   outing.press(at)
   outing.release()
-  expect tab.has_text(css(".caption"), "He keeps silent") and tab.count(css(".dial .decoy")) == 0
+  expect outing.caption().contains("He keeps silent") and tab.count(css(".dial .decoy")) == 0
 
   // A mouse can follow him for itself.
   outing.look()
@@ -54,11 +51,8 @@ test "a click on a swimming frog describes him and drops nothing, and holding th
   outing.press(copy outing.twin.males[id].body.at)
   outing.pass_frames(3)
   outing.look()
-  hand = outing.twin.hand else panic("it's pressed")
-  flecks = eddy.streaks(hand, outing.twin.habitat.time())
-    .filter(fleck => fleck.color.b > 0.35 and room_at(fleck.from, outing.twin.habitat.pads) > 2)
-  expect hand.frog is not none and flecks.size >= 8
-  expect flecks[..8].count(fleck => outing.color_at(fleck.from.mix(fleck.to, 0.5)).g > 0.35) >= 6
+  expect outing.twin.hand?.frog is not none
+  outing.expect_foam()
 }
 
 // A female who's out in the open with a bearing, and will be well away from there in three seconds.
@@ -81,7 +75,7 @@ test "after a finger's tap, the caption and a ring stay with a female until she 
   tapped = copy setting_out(outing.twin) else panic("one was found")
   tap(edit outing, tapped.body.at)
   expect outing.tab.count(css(".dial .decoy")) == 0
-  expect caption(outing) == "She's swimming toward the loudest call that stood clear."
+  expect outing.caption() == "She's swimming toward the loudest call that stood clear."
 
   outing.pass_frames(11)
   outing.look()
@@ -93,13 +87,13 @@ test "after a finger's tap, the caption and a ring stay with a female until she 
   var captions = Set<Text>()
   while outing.twin.females.first_where(female => female.arrived == tapped.arrived) is some(later) {
     her = later
-    expect caption(outing) == Subject.female(her).caption(outing.twin)
-    captions.add(caption(outing) else "")
+    expect outing.caption() == Subject.female(her).caption(outing.twin)
+    captions.add(outing.caption())
     outing.pass_frames(3)
   }
 
   outing.look()
-  expect captions.size >= 4 and caption(outing) is none and not has_ring(outing, her.body.at)
+  expect captions.size >= 4 and outing.caption() == "" and not has_ring(outing, her.body.at)
 }
 
 test "a finger's tap on a silent male gives his reserve, and one on open water ends that" {
@@ -110,7 +104,7 @@ test "a finger's tap on a silent male gives his reserve, and one on open water e
   tap(edit outing, copy outing.twin.males[id].body.at)
   outing.look()
   reserve = outing.twin.habitat.roster.reserve_of(id)
-  expect outing.tab.has_text(css(".caption"), "He has saved up {reserve} calls.")
+  expect outing.caption().contains("He has saved up {reserve} calls.")
   expect has_ring(outing, outing.twin.males[id].body.at)
 
   tap(edit outing, open_water_in(outing.twin))
@@ -132,7 +126,7 @@ test "the lines and the gap follow a tapped male to his next pad, and show only 
   tab.tap("Drop a decoy by the best singer")
   outing.twin.pester_best_singer()
   outing.look_when(pond => pond.males[id].role is not :calling)
-  expect caption(outing) == Subject.male(outing.twin.males[id]).caption(outing.twin)
+  expect outing.caption() == Subject.male(outing.twin.males[id]).caption(outing.twin)
   expect tab.count(css(".gap")) == 0
 
   outing.look_when(pond => pond.males[id].role is :calling)
@@ -248,16 +242,16 @@ test "a frog is followed into the past, where a tap only looks and a drag goes o
   tapped = third_female(outing.twin)
   tap(edit outing, tapped)
   tab.press("[")
-  outing.resize(430, 932)
+  outing.find_pond()
   outing.look()
   then = third_female(first_pond_in(9))
   expect outing.tick() == 1080 and has_ring(outing, then) and not has_ring(outing, tapped)
 
   for _ in 0..4 { tab.press("[") }
   outing.look()
-  expect caption(outing) is none and not has_ring(outing, then) and not has_ring(outing, tapped)
+  expect outing.caption() == "" and not has_ring(outing, then) and not has_ring(outing, tapped)
   tab.press("]")
-  expect caption(outing)?.starts_with("She") == true
+  expect outing.caption().starts_with("She")
   tab.press("[")
 
   past = first_pond_in(5)
@@ -265,7 +259,7 @@ test "a frog is followed into the past, where a tap only looks and a drag goes o
   outing.pass_frames(1)
   outing.lift()
   outing.pass_frames(4)
-  expect caption(outing) == Subject.male(steady_caller_in(past)).caption(past)
+  expect outing.caption() == Subject.male(steady_caller_in(past)).caption(past)
   expect tab.count(css(".solo")) == outing.twin.habitat.roster.accounts[steady_caller].calls - 1
   expect outing.tick() == 600 and tab.is_visible("In the past") and tab.count(css(".round")) == 9
 
@@ -282,10 +276,10 @@ test "a female isn't followed in a night that goes on from before she came" {
   var outing = on_a_phone()
   outing.pass_frames(70)
   tap(edit outing, third_female(outing.twin))
-  expect caption(outing) is not none
+  expect outing.caption() != ""
   for key in ["[", "[", "[", "[", "[", "p"] { outing.tab.press(key) }
   outing.pass_frames(16)
-  expect outing.tick() == 840 and caption(outing) is none
+  expect outing.tick() == 840 and outing.caption() == ""
 }
 
 test "a tap on a caller describes and follows him, and the night is as it was without it" {
@@ -300,10 +294,10 @@ test "a tap on a caller describes and follows him, and the night is as it was wi
   outing.touch(vec2(5.3, -36.8))
   outing.play_to(3606)
   outing.lift()
-  expect caption(outing)?.starts_with("He aims for the longest gap") == true
+  expect outing.caption().starts_with("He aims for the longest gap")
 
   outing.play_to(7300)
-  expect caption(outing) is not none and tab.count(css(".solo")) > 0
+  expect outing.caption() != "" and tab.count(css(".solo")) > 0
   outing.point_at_column(56)
   expect outing.reading() == "7 seconds ago: 18 frog calls, 16 had room (was 16 of 18)."
   expect tab.count(css(".flag")) == 0

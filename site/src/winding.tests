@@ -3,12 +3,10 @@ import shading { Vec2, direction, vec2 }
 import test_tabs { css, role }
 import ./draw/hues
 import ./draw/lights
-import ./outing { Outing, glows_like }
+import ./outing { Outing, glows_like, winding_caption }
 import ./pond/helpers { open_water, steady_caller_in, swimmers_in_the_open }
 
 with test_tabs
-
-const let_go = "You're winding this decoy. Let go when it should call."
 
 // The score is open, and D was pressed at tick 3600. Left alone, that decoy's moment is 99.
 fn pestered_pond_at(tick: Int, has_touch_screen: Bool = false) -> Outing {
@@ -18,19 +16,11 @@ fn pestered_pond_at(tick: Int, has_touch_screen: Bool = false) -> Outing {
   outing.twin.pester_best_singer()
   outing.play_to(tick)
   outing.tab.press("s")
-  if has_touch_screen { outing.resize(390, 664) } else { outing.resize(960, 600) }
+  if has_touch_screen { outing.resize(390, 664) } else { outing.find_pond() }
   outing
 }
 
 fn decoy_place(outing: Outing) -> Vec2 { outing.twin.decoys[0].at }
-
-fn caption(outing: Outing) -> Text { outing.tab.texts(css(".caption")).join("") }
-
-// Whether the round's only white mark is at this moment.
-fn has_white_mark(outing: Outing, round: Int, moment: Int) -> Bool {
-  mark = css("[data-round='{round}'] [fill='rgb(255 255 255)']")
-  outing.tab.count(mark) == 1 and outing.tab.attribute(mark, "y") == "{F64(18 + moment) - 1.25}"
-}
 
 fn has_spring(outing: Outing, middle: Vec2) -> Bool {
   now = outing.tick()
@@ -47,27 +37,22 @@ test "a held decoy has a spring and says to let go, and then its color, dot and 
   tab = outing.tab
   outing.press(decoy_place(outing))
   outing.look()
-  expect caption(outing).contains("Hold it to wind it")
+  expect outing.caption().contains("Hold it to wind it")
     and not has_spring(outing, decoy_place(outing))
   outing.look()
-  expect caption(outing) == let_go and has_spring(outing, decoy_place(outing))
+  expect outing.caption() == winding_caption and has_spring(outing, decoy_place(outing))
   expect glows_like(outing.color_at(decoy_place(outing)), hues.of_phase(99))
 
   outing.play_to(4358)
   outing.release()
-  expect caption(outing).starts_with("A decoy")
+  expect outing.caption().starts_with("A decoy")
   outing.play_to(4605)
   outing.look()
   expect not has_spring(outing, decoy_place(outing))
   expect glows_like(outing.color_at(decoy_place(outing)), hues.of_phase(39))
-  expect has_white_mark(outing, 35, 99)
-  expect [36, 37, 38].all(round => has_white_mark(outing, round, 39))
-
-  // A moment is three degrees, clockwise from the top.
-  [some(x), some(y)] = ["cx", "cy"].map(name => tab.attribute(css(".decoy"), name)?.to_float())
-    else panic("they're numbers")
-  dot = vec2(F32(x), F32(y)).normalize_or_zero()
-  expect dot.dot(direction(F32(39 * 3 - 90).to_radians())) > 0.999
+  expect outing.has_white_mark(35, 99)
+  expect [36, 37, 38].all(round => outing.has_white_mark(round, 39))
+  expect outing.has_decoy_dot(39)
   outing.point_at_column(35)
   expect outing.reading().ends_with("had room. You wound a decoy.")
   expect tab.count(css(".flag")) == 2 and tab.count(css("[data-round='36'] .flag")) == 1
@@ -82,19 +67,21 @@ test "the space bar winds a decoy, and going back into the hold shows it but win
   tab.key_down("space")
   outing.play_to(4400)
   tab.key_repeat("space")
-  expect caption(outing) == let_go
+  expect outing.caption() == winding_caption
   tab.key_up("space")
   outing.play_to(4800)
-  expect has_white_mark(outing, 35, 99) and has_white_mark(outing, 36, 81)
+  expect outing.has_white_mark(35, 99) and outing.has_white_mark(36, 81)
   expect tab.count(css(".flag")) == 2 and tab.count(css("[data-round='36'] .flag")) == 1
 
   outing.click_column(35)
   outing.point_at(at)
   outing.look()
-  expect outing.tick() == 4320 and has_spring(outing, at) and caption(outing).starts_with("A decoy")
+  expect outing.tick() == 4320
+    and has_spring(outing, at)
+    and outing.caption().starts_with("A decoy")
   tab.press("p")
   outing.play_to(4545)
-  expect has_white_mark(outing, 36, 99) and has_white_mark(outing, 37, 99)
+  expect outing.has_white_mark(36, 99) and outing.has_white_mark(37, 99)
   expect tab.count(css(".flag")) == 1
 }
 
@@ -106,17 +93,17 @@ test "a finger that slips eight pixels winds a decoy, and one whose touch is los
   outing.touch(at)
   tab.finger_move(css("canvas"), x + 8.0, y)
   outing.play_to(4360)
-  expect caption(outing) == let_go
+  expect outing.caption() == winding_caption
   outing.lift()
 
   outing.play_to(4440)
   outing.touch(at)
   outing.pass_frames(2)
-  expect caption(outing) == let_go
+  expect outing.caption() == winding_caption
   tab.cancel_touch()
   outing.play_to(4560)
-  expect has_white_mark(outing, 36, 41) and has_white_mark(outing, 37, 41)
-  expect tab.count(css(".flag")) == 2 and caption(outing).starts_with("A decoy")
+  expect outing.has_white_mark(36, 41) and outing.has_white_mark(37, 41)
+  expect tab.count(css(".flag")) == 2 and outing.caption().starts_with("A decoy")
 }
 
 test "a pause, a drag or C ends the winding, and its caption and its spring go" {
@@ -130,7 +117,7 @@ test "a pause, a drag or C ends the winding, and its caption and its spring go" 
     color = tab.attribute(css(".decoy"), "fill")
     outing.press(at)
     outing.pass_frames(2)
-    expect caption(outing) == let_go
+    expect outing.caption() == winding_caption
     match ending {
       "pause" => for _ in 0..2 { tab.press("p") }
       "drag" => for place in [at + 3, at] { outing.point_at(place) }
@@ -138,7 +125,7 @@ test "a pause, a drag or C ends the winding, and its caption and its spring go" 
     }
 
     outing.look()
-    expect caption(outing) != let_go and not has_spring(outing, at)
+    expect outing.caption() != winding_caption and not has_spring(outing, at)
     outing.release()
     expect tab.count(css(".decoy")) == (if ending == "clear" { 0 } else { 1 })
     if ending != "clear" { expect tab.attribute(css(".decoy"), "fill") == color }
@@ -155,7 +142,7 @@ test "the caption says to let go even if a frog is nearer than the decoy" {
   at = swimmer.mix(decoy_place(outing), 0.25)
   outing.press(at)
   outing.pass_frames(2)
-  expect outing.twin.frog_at(at) is not none and caption(outing) == let_go
+  expect outing.twin.frog_at(at) is not none and outing.caption() == winding_caption
 }
 
 test "the help tells of winding" {
@@ -178,12 +165,6 @@ fn holding_at_280() -> Outing {
   outing
 }
 
-// What the score says that the viewer did in the round from this tick.
-fn deeds_from(outing: Outing, tick: Int) -> Text? {
-  outing.point_at_column(tick / 120 - 1)
-  copy outing.reading().cut_text(". ").1
-}
-
 test "if the score opens during a hold, a move of one pixel still winds, and one of 20 drags" {
   set_time_limit(8m)
   (key, pixels) = each(("s", 1.0), ("]", 1.0), ("s", 20.0))
@@ -195,17 +176,19 @@ test "if the score opens during a hold, a move of one pixel still winds, and one
   outing.play_to(330)
   tab.pointer_up()
   outing.play_to(479)
-  outing.resize(960, 600)
+  outing.find_pond()
   if pixels == 1.0 {
-    expect deeds_from(outing, 240) == "You wound a decoy." and has_white_mark(outing, 3, 91)
+    expect outing.reading_of(240).ends_with("had room. You wound a decoy.")
+      and outing.has_white_mark(3, 91)
     expect tab.count(css("[data-round='2'] [fill='rgb(255 255 255)'][y='107.75']")) == 1
     outing.point_at(open_water)
   } else {
-    expect deeds_from(outing, 240) == "You dragged a decoy." and has_white_mark(outing, 3, own)
+    expect outing.reading_of(240).ends_with("had room. You dragged a decoy.")
+      and outing.has_white_mark(3, own)
     tab.point_at(css("canvas"), 336.0 + pixels, 300.0)
   }
 
-  expect caption(outing).starts_with("A decoy")
+  expect outing.caption().starts_with("A decoy")
 }
 
 // Each is the window's size, and whether the score is open.
@@ -221,7 +204,7 @@ const views: List<(Int, Int, Bool)> = [
 fn change_view(edit outing: Outing, to: (Int, Int, Bool)) {
   (width, height, has_score) = to
   if outing.tab.is_visible(css(".score")) != has_score { outing.tab.press("s") }
-  outing.resize(width, height)
+  if outing.window == (width, height) { outing.find_pond() } else { outing.resize(width, height) }
 }
 
 test "however the pond shifts under a press, it may stray just as many pixels as when it began" {
@@ -247,7 +230,7 @@ test "however the pond shifts under a press, it may stray just as many pixels as
           tab.point_at(css("html"), x - pixels, y)
         }
 
-        expect (caption(outing) == let_go) == (pixels < slack)
+        expect (outing.caption() == winding_caption) == (pixels < slack)
       }
 
       if is_finger { outing.lift() } else { outing.release() }
@@ -259,9 +242,11 @@ test "the pond shifting under the mouse drags no pad, loses no tap and doesn't l
   set_time_limit(8m)
   var outing = Outing()
   (tab, caller) = (outing.tab, steady_caller_in(outing.twin).body.at)
+
+  // The score is open as each press begins.
   for (key, at, decoys) in [("s", caller, 0), ("[", caller, 0), ("p", open_water, 1)] {
     tab.press(key)
-    change_view(edit outing, (960, 600, true))
+    outing.find_pond()
     (x, y) = outing.fit.pixel_of(at)
     outing.press(at)
     tab.press("s")
@@ -283,7 +268,7 @@ test "once C has taken out the decoy that's held, moving the mouse earns no flag
   outing.play_to(620)
   tab.pointer_up()
   tab.press("s")
-  expect deeds_from(outing, 240) == "You took out a decoy."
+  expect outing.reading_of(240).ends_with("had room. You took out a decoy.")
   expect tab.count(css(".round")) == 5 and tab.count(css(".flag")) == 2
-  expect [360, 480, 600].all(tick => deeds_from(outing, tick) is none)
+  expect [360, 480, 600].all(tick => not outing.reading_of(tick).contains(". "))
 }
