@@ -165,8 +165,7 @@ test "eggs and tadpoles glow in their father's color" {
 test "a tap on the water puts a decoy there, with a brass key, in a red and white ring" {
   set_time_limit(8m)
   var outing = Outing()
-  outing.press(open_water)
-  outing.release()
+  outing.tap(open_water)
   outing.look()
   decoy = outing.twin.decoys[0]
   ring = List.filled_by(
@@ -223,8 +222,7 @@ fn tallies_differ(pond: Pond) -> Bool {
 test "the figures and the dial say what's in the pond" {
   set_time_limit(8m)
   var outing = Outing()
-  outing.press(open_water)
-  outing.release()
+  outing.tap(open_water)
   outing.pass_frames(360)
   outing.look_when(tallies_differ)
   (tab, twin) = (outing.tab, outing.twin)
@@ -351,10 +349,7 @@ test "whatever key is pressed during a long press, letting go drops no decoy and
   for key in command_keys() {
     for is_on_decoy in [false, true] {
       tab.press("c")
-      if is_on_decoy {
-        outing.press(open_water)
-        outing.release()
-      }
+      if is_on_decoy { outing.tap(open_water) }
 
       outing.press(open_water)
       tab.press(key)
@@ -403,8 +398,8 @@ test "a phone shows the pond on its side, and a finger lands where it's put" {
   set_time_limit(8m)
   var outing = Outing()
   outing.resize(400, 640)
-  outing.touch(open_water)
-  outing.lift()
+  outing.presses_with = :finger
+  outing.tap(open_water)
   outing.look()
   expect outing.fit.is_turned and outing.caption().contains("A decoy")
   expect brightness(outing.color_at(open_water)) > 0.59

@@ -104,8 +104,7 @@ test "a round is shown with its decoy, its figures and its neighbors tracked" {
   expect glows_like(outing.color_at(then.decoys[0].at), hues.of_phase(then.decoys[0].phase))
 
   // A press on the water makes it the present, and plays on.
-  outing.press(open_water)
-  outing.release()
+  outing.tap(open_water)
   outing.pass_frames(1)
   expect outing.tick() == 1575 and tab.count(css(".dial .decoy")) == 2
 }
@@ -185,9 +184,7 @@ test "a press that just misses the score doesn't leave the past" {
   var outing = Outing()
   outing.tab.press("[")
   score = outing.tab.bounding_box(css(".score"))
-  outing.tab.point_at(css("main"), score.x + 200.0, score.y + score.height + 2.0)
-  outing.tab.pointer_down()
-  outing.tab.pointer_up()
+  outing.tap_pixel((score.x + 200.0, score.y + score.height + 2.0))
   expect outing.is_in_the_past()
 }
 
@@ -206,40 +203,21 @@ fn expect_still_twenty_back(edit outing: Outing) {
   expect outing.is_in_the_past() and outing.tick() == 1320 and outing.tab.count(css(".round")) == 30
 }
 
-fn press_pixel(outing: Outing, x: F64, y: F64, is_finger: Bool = false) {
-  if is_finger {
-    outing.tab.finger_down(css("main"), x, y)
-  } else {
-    outing.tab.point_at(css("main"), x, y)
-    outing.tab.pointer_down()
-  }
-}
-
-fn let_go(outing: Outing, is_finger: Bool = false) {
-  if is_finger { outing.tab.finger_up() } else { outing.tab.pointer_up() }
-}
-
 test "in a low window, a press between the score and the buttons does nothing" {
   set_time_limit(16m)
   (width, height, is_finger) =
     each((664, 390, true), (568, 320, true), (844, 390, true), (1000, 500, false))
   var outing = twenty_rounds_back(window: (width, height), has_touch_screen: is_finger)
   (tab, score) = (outing.tab, outing.tab.bounding_box(css(".score")))
-  (x, y) = if width == 664 {
-    (541.0, 290.0)
-  } else {
-    (score.x + 99.0, score.y + score.height + 2.0)
-  }
-
-  press_pixel(outing, x, y, is_finger: is_finger)
-  let_go(outing, is_finger: is_finger)
+  pixel = if width == 664 { (541.0, 290.0) } else { (score.x + 99.0, score.y + score.height + 2.0) }
+  outing.tap_pixel(pixel)
   expect_still_twenty_back(edit outing)
 
   tab.click("Return to the present")
   tab.press("p")
-  press_pixel(outing, x, y, is_finger: is_finger)
+  outing.press_pixel(pixel)
   outing.pass_frames(4)
-  let_go(outing, is_finger: is_finger)
+  outing.release()
   expect outing.tick() >= 3660 and tab.count(css(".flag")) == 0
 }
 
@@ -247,21 +225,19 @@ test "in the past, a press on the sign or the bank does nothing, and one on the 
   set_time_limit(8m)
   var outing = twenty_rounds_back()
   (tab, sign) = (outing.tab, outing.tab.bounding_box(css(".past strong")))
-  for (x, y) in [(sign.x + sign.width / 2.0, sign.y + sign.height / 2.0), (100.0, 200.0)] {
-    press_pixel(outing, x, y)
-    let_go(outing)
+  for pixel in [(sign.x + sign.width / 2.0, sign.y + sign.height / 2.0), (100.0, 200.0)] {
+    outing.tap_pixel(pixel)
     expect_still_twenty_back(edit outing)
   }
 
-  press_pixel(outing, 100.0, 200.0)
+  outing.press_pixel((100, 200))
   outing.pass_frames(4)
   outing.point_at(open_water)
   outing.pass_frames(1)
-  let_go(outing)
+  outing.release()
   expect_still_twenty_back(edit outing)
 
-  outing.press(open_water)
-  outing.release()
+  outing.tap(open_water)
   outing.pass_frames(1)
   expect 1320 < outing.tick() <= 1335 and not outing.is_in_the_past()
   expect tab.count(css(".round")) == 11 and tab.count(css(".dial .decoy")) == 1
@@ -273,11 +249,10 @@ test "in the past, a finger on the bank doesn't even let go of the frog that's f
   tab = outing.tab
   tab.press("[")
   outing.resize(390, 664)
-  outing.touch(steady_caller_in(Pond(1)).body.at)
-  outing.lift()
-  outing.touch(vec2(0, 52))
-  outing.slide_to(open_water)
-  outing.lift()
+  outing.tap(steady_caller_in(Pond(1)).body.at)
+  outing.press(vec2(0, 52))
+  outing.move_to(open_water)
+  outing.release()
   expect outing.is_in_the_past() and outing.caption().contains("He aims for the longest gap")
 }
 

@@ -145,8 +145,7 @@ test "a press ends if the focus leaves the pond, and the space bar still works a
   expect typist.outing.tab.count(css(".dial .decoy")) == 0
 
   // The mouse would be ignored if the keys still had hold.
-  typist.outing.press(open_water)
-  typist.outing.release()
+  typist.outing.tap(open_water)
   typist.outing.tab.press_in("Pause", "space")
   expect typist.outing.tab.is_visible("Play") and typist.outing.tab.count(css(".dial .decoy")) == 1
 }

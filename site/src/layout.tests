@@ -51,14 +51,16 @@ fn windows() -> List<(Int, Int)> {
   sides.flat_map(((short, longs)) => longs.flat_map(long => [(short, long), (long, short)]))
 }
 
-// The two longest captions are a caller's and a silent male's. This holds one of them still.
+// The two longest captions are a caller's and a silent male's. This holds one of them still, by a
+// touch that leaves the frog pointed at.
 fn show_long_caption(edit outing: Outing, is_calling: Bool) {
   twin = outing.twin
   male = twin.males.first_where(
     male => (male.role is :calling) == is_calling and twin.habitat.roster.reserve_of(male.id) >= 10
   )
 
-  outing.touch(male?.body.at else panic("the night begins with both kinds"))
+  outing.presses_with = :finger
+  outing.press(male?.body.at else panic("the night begins with both kinds"))
   outing.tab.cancel_touch()
   outing.tab.press("p")
 }
@@ -172,23 +174,21 @@ test "on a phone, a finger can take a caller to each end of the pond, and put a 
   outing.resize(width, height)
   id = outing.twin.males.max_by(male => outing.twin.habitat.roster.reserve_of(male.id))?.id else 0
   for end in [vec2(-79, 0), vec2(79, 0)] {
-    outing.touch(copy outing.twin.males[id].body.at)
-    outing.slide_to(end)
+    outing.press(copy outing.twin.males[id].body.at)
+    outing.move_to(end)
     outing.pass_frames(2)
-    outing.lift()
+    outing.release()
     at = copy outing.twin.males[id].body.at
     expect at.x / end.x > 0.8 and shore.depth(at) < 5.5
 
-    outing.touch(at)
-    outing.lift()
+    outing.tap(at)
     expect outing.caption() == Subject.male(outing.twin.males[id]).caption(outing.twin)
     expect tab.count(css(".gap")) == 1 and tab.count(css(".dial .decoy")) == 0
   }
 
   // A decoy's ring is only a unit wide, and is red or white all the way around.
   place = open_water_in(outing.twin)
-  outing.touch(place)
-  outing.lift()
+  outing.tap(place)
   outing.look()
   decoy = outing.twin.decoys[0]
   ring = List.filled_by(8, k => decoy.at + direction(decoy.heading + F32(k) * tau / 8) * 3.65)
@@ -198,6 +198,9 @@ test "on a phone, a finger can take a caller to each end of the pond, and put a 
 // Does every kind of thing within the first round, which gives the score its longest caption.
 fn do_everything(edit outing: Outing) {
   (place, pad) = (open_water_in(outing.twin), copy outing.twin.habitat.pads[lone_pad].at)
+
+  // The drags are short, and would be within a finger's slack.
+  outing.presses_with = :mouse
   for frames in [0, 2] {
     outing.press(place)
     outing.pass_frames(frames)
@@ -276,18 +279,12 @@ test "the dial opens the score, a tap beside it lands where it's put, and its bu
 
   for (width, height) in sizes {
     outing.resize(width, height)
-    if has_touch_screen { tab.tap("Score of the night") } else { tab.click("Score of the night") }
+    outing.tap_button("Score of the night")
     outing.find_pond()
     expect tab.is_visible(css(".score"))
-    if has_touch_screen {
-      (x, y) = outing.fit.pixel_of(place)
-      outing.touch(place)
-      tab.finger_move(css("canvas"), x + 8.0, y)
-      outing.lift()
-    } else {
-      outing.press(place)
-      outing.release()
-    }
+    outing.press(place)
+    if has_touch_screen { outing.slip_from(place, 8) }
+    outing.release()
 
     // Pointing finds a decoy within 4.2 units.
     for way in [vec2(4, 0), vec2(-4, 0), vec2(0, 4), vec2(0, -4)] {
@@ -298,7 +295,7 @@ test "the dial opens the score, a tap beside it lands where it's put, and its bu
     tab.press("c")
     outing.twin.clear_decoys()
     expect_pond_in_place(edit outing)
-    if has_touch_screen { tab.tap("Close the score") } else { tab.click("Close the score") }
+    outing.tap_button("Close the score")
     expect tab.count(css(".score")) == 0 and tab.count(css(".dial .decoy")) == 0
   }
 }
@@ -342,23 +339,11 @@ fn between(a: BoundingBox, b: BoundingBox) -> List<(F64, F64)> {
   ]
 }
 
-fn tap_pixel(tab: BrowserTab, pixel: (F64, F64), is_finger: Bool) {
-  if is_finger {
-    tab.finger_down(css("html"), pixel.0, pixel.1)
-    tab.finger_up()
-  } else {
-    tab.point_at(css("html"), pixel.0, pixel.1)
-    tab.pointer_down()
-    tab.pointer_up()
-  }
-}
-
 // A press that reached the pond would end the pause. A browser may also give a finger's to a button
 // that's near it.
 test "in any window, no press between the panels around the open score does anything" {
   set_time_limit(8m)
-  is_finger = each(true, false)
-  var outing = Outing(has_touch_screen: is_finger)
+  var outing = Outing(has_touch_screen: each(true, false))
   tab = outing.tab
   outing.pass_frames(8)
   for key in ["s", "p"] { tab.press(key) }
@@ -373,7 +358,7 @@ test "in any window, no press between the panels around the open score does anyt
     gaps.retain(pixel => not panels.any(box => covers(box, pixel)))
     expect gaps.size >= 2
     for pixel in gaps {
-      tap_pixel(tab, pixel, is_finger)
+      outing.tap_pixel(pixel)
       expect tab.is_visible("Play") and tab.is_visible("Listen") and tab.is_visible(css(".score"))
       expect tab.count(css(".flag, .past, dialog")) == 0 and tab.count(css(".round")) == 2
     }
@@ -382,13 +367,15 @@ test "in any window, no press between the panels around the open score does anyt
 
 test "in any window, no press on the sign that this is the past reaches the water under it" {
   set_time_limit(8m)
-  tab = Outing(has_touch_screen: true).tab
+  var outing = Outing(has_touch_screen: true)
+  tab = outing.tab
+  outing.presses_with = :mouse
   for key in ["[", "s"] {
     tab.press(key)
     for (width, height) in arrangements {
       tab.resize(width, height)
       sign = tab.bounding_box(css(".past"))
-      for pixel in between(sign, sign) { tap_pixel(tab, pixel, false) }
+      for pixel in between(sign, sign) { outing.tap_pixel(pixel) }
       expect tab.is_visible("In the past")
     }
   }
@@ -450,9 +437,8 @@ test "on a phone, a decoy's captions fit in their slot" {
   set_time_limit(8m)
   var outing = Outing(has_touch_screen: true)
   (tab, place) = (outing.tab, open_water_in(outing.twin))
-  outing.touch(place)
-  outing.lift()
-  outing.touch(place)
+  outing.tap(place)
+  outing.press(place)
   for words in ["Hold it to wind it", "Let go when"] {
     for (width, height) in windows().filter(((across, down)) => min(across, down) <= 430) {
       tab.resize(width, height)

@@ -23,7 +23,10 @@ pub fn whole_window(across: Int, down: Int) -> Fit {
   Fit { middle: vec2(F32(across), F32(down)) / 2, scale, is_turned: down > across }
 }
 
-pub data Outing { tab: BrowserTab, twin: Pond, window: (Int, Int), fit: Fit }
+pub type Device = mouse | finger
+
+// `presses_with` begins as a finger on a touch screen, and as the mouse elsewhere.
+pub data Outing { tab: BrowserTab, twin: Pond, window: (Int, Int), fit: Fit, presses_with: Device }
 
 // It runs at four frames a second, and only draws when it's asked to look.
 pub fn Outing.new(has_touch_screen: Bool = false) -> Outing {
@@ -39,6 +42,7 @@ pub fn Outing.new(has_touch_screen: Bool = false) -> Outing {
     twin: Pond(1),
     window: (width, height),
     fit: whole_window(width, height),
+    presses_with: if has_touch_screen { :finger } else { :mouse },
   }
 
   outing.pass_frames(1)
@@ -112,38 +116,75 @@ pub fn Outing.find_pond(edit self) {
 
 // ## Pointing and pressing
 
+// Pointing is always by the mouse, even on a touch screen.
 pub fn Outing.point_at(edit self, at: Vec2) {
-  (x, y) = @fit.pixel_of(at)
-  @tab.point_at(css("canvas"), x, y)
+  @move_on(:mouse, "canvas", @fit.pixel_of(at))
   @twin.move_hand(at)
 }
 
 pub fn Outing.press(edit self, at: Vec2) {
-  @point_at(at)
-  @tab.pointer_down()
+  @press_on("canvas", @fit.pixel_of(at))
   @twin.press(at)
 }
 
-pub fn Outing.release(edit self) {
-  @tab.pointer_up()
-  @twin.release()
-}
-
-pub fn Outing.touch(edit self, at: Vec2) {
-  (x, y) = @fit.pixel_of(at)
-  @tab.finger_down(css("canvas"), x, y)
-  @twin.press(at)
-}
-
-pub fn Outing.slide_to(edit self, at: Vec2) {
-  (x, y) = @fit.pixel_of(at)
-  @tab.finger_move(css("canvas"), x, y)
+pub fn Outing.move_to(edit self, at: Vec2) {
+  @move_on(@presses_with, "canvas", @fit.pixel_of(at))
   @twin.move_hand(at)
 }
 
-pub fn Outing.lift(edit self) {
-  @tab.finger_up()
+pub fn Outing.release(edit self) {
+  match @presses_with {
+    :mouse => @tab.pointer_up()
+    :finger => @tab.finger_up()
+  }
+
   @twin.release()
+}
+
+pub fn Outing.tap(edit self, at: Vec2) {
+  @press(at)
+  @release()
+}
+
+// These go by the window's pixels, whatever is there, and the twin isn't told of them.
+pub fn Outing.press_pixel(self, pixel: (F64, F64)) { @press_on("html", pixel) }
+
+pub fn Outing.move_to_pixel(self, pixel: (F64, F64)) { @move_on(@presses_with, "html", pixel) }
+
+pub fn Outing.tap_pixel(edit self, pixel: (F64, F64)) {
+  @press_pixel(pixel)
+  @release()
+}
+
+// Moves a press to this many pixels right of a place. The twin's hand stays where it was.
+pub fn Outing.slip_from(self, at: Vec2, pixels: F64) {
+  (x, y) = @fit.pixel_of(at)
+  @move_to_pixel((x + pixels, y))
+}
+
+pub fn Outing.tap_button(self, label: Str) {
+  match @presses_with {
+    :mouse => @tab.click(label)
+    :finger => @tab.tap(label)
+  }
+}
+
+// The test fails if something else covers the element at that pixel.
+fn Outing.press_on(self, element: Str, pixel: (F64, F64)) {
+  match @presses_with {
+    :mouse => {
+      @tab.point_at(css(element), pixel.0, pixel.1)
+      @tab.pointer_down()
+    }
+    :finger => @tab.finger_down(css(element), pixel.0, pixel.1)
+  }
+}
+
+fn Outing.move_on(self, device: Device, element: Str, pixel: (F64, F64)) {
+  match device {
+    :mouse => @tab.point_at(css(element), pixel.0, pixel.1)
+    :finger => @tab.finger_move(css(element), pixel.0, pixel.1)
+  }
 }
 
 // ## The score

@@ -57,8 +57,7 @@ test "a decoy earns a flag and white marks, and the calls of a male who's pointe
   tab = outing.tab
   tab.press("s")
   outing.find_pond()
-  outing.press(open_water)
-  outing.release()
+  outing.tap(open_water)
   outing.pass_frames(24)
   expect tab.count(css(".flag")) == 1 and tab.count(css("[data-round='1'] .flag")) == 1
   expect tab.count(css(".mark[fill='rgb(255 255 255)']")) == 3 and tab.count(css(".solo")) == 0

@@ -21,11 +21,6 @@ fn on_a_phone() -> Outing {
   outing
 }
 
-fn tap(edit outing: Outing, at: Vec2) {
-  outing.touch(at)
-  outing.lift()
-}
-
 // A ripple or a petal may be as pale in places, but not all the way around.
 fn has_ring(outing: Outing, middle: Vec2) -> Bool {
   List
@@ -40,8 +35,7 @@ test "a click on a swimming frog describes him and drops nothing, and holding th
   outing.look_when(pond => not swimmers_in_the_open(pond).is_empty())
   id = swimmers_in_the_open(outing.twin)[0].id
   at = copy outing.twin.males[id].body.at
-  outing.press(at)
-  outing.release()
+  outing.tap(at)
   expect outing.caption().contains("He keeps silent") and tab.count(css(".dial .decoy")) == 0
 
   // A mouse can follow him for itself.
@@ -73,7 +67,7 @@ test "after a finger's tap, the caption and a ring stay with a female until she 
   var outing = on_a_phone()
   outing.look_when(pond => setting_out(pond) is not none)
   tapped = copy setting_out(outing.twin) else panic("one was found")
-  tap(edit outing, tapped.body.at)
+  outing.tap(tapped.body.at)
   expect outing.tab.count(css(".dial .decoy")) == 0
   expect outing.caption() == "She's swimming toward the loudest call that stood clear."
 
@@ -101,13 +95,13 @@ test "a finger's tap on a silent male gives his reserve, and one on open water e
   var outing = on_a_phone()
   outing.look_when(pond => not swimmers_in_the_open(pond).is_empty())
   id = swimmers_in_the_open(outing.twin)[0].id
-  tap(edit outing, copy outing.twin.males[id].body.at)
+  outing.tap(copy outing.twin.males[id].body.at)
   outing.look()
   reserve = outing.twin.habitat.roster.reserve_of(id)
   expect outing.caption().contains("He has saved up {reserve} calls.")
   expect has_ring(outing, outing.twin.males[id].body.at)
 
-  tap(edit outing, open_water_in(outing.twin))
+  outing.tap(open_water_in(outing.twin))
   outing.look()
   expect outing.tab.count(css(".dial .decoy")) == 1
   expect not has_ring(outing, outing.twin.males[id].body.at)
@@ -119,11 +113,11 @@ test "the lines and the gap follow a tapped male to his next pad, and show only 
   tab = outing.tab
   id = steady_caller
   start = copy outing.twin.males[id].body.at
-  tap(edit outing, start)
+  outing.tap(start)
   expect tab.count(css(".gap")) == 1
 
   // A decoy that's dropped by its button doesn't end it.
-  tab.tap("Drop a decoy by the best singer")
+  outing.tap_button("Drop a decoy by the best singer")
   outing.twin.pester_best_singer()
   outing.look_when(pond => pond.males[id].role is not :calling)
   expect outing.caption() == Subject.male(outing.twin.males[id]).caption(outing.twin)
@@ -143,16 +137,16 @@ test "pointing with the mouse or the keys, a press, and another pond each let th
   var outing = on_a_phone()
   tab = outing.tab
   for ending in ["mouse", "arrow", "hold", "pond"] {
-    tap(edit outing, steady_caller_in(outing.twin).body.at)
+    outing.tap(steady_caller_in(outing.twin).body.at)
     outing.look()
     expect has_ring(outing, steady_caller_in(outing.twin).body.at)
     match ending {
       "mouse" => outing.point_at(open_water)
       "arrow" => tab.press("left")
       "hold" => {
-        outing.touch(steady_caller_in(outing.twin).body.at)
+        outing.press(steady_caller_in(outing.twin).body.at)
         outing.pass_frames(2)
-        outing.lift()
+        outing.release()
       }
       else => {
         tab.press("n")
@@ -165,13 +159,6 @@ test "pointing with the mouse or the keys, a press, and another pond each let th
   }
 }
 
-// Touches a place, and slips this many pixels to the right. The twin's hand stays where it landed.
-fn slip(edit outing: Outing, at: Vec2, pixels: F64) {
-  (x, y) = outing.fit.pixel_of(at)
-  outing.touch(at)
-  outing.tab.finger_move(css("canvas"), x + pixels, y)
-}
-
 test "a finger may slip ten pixels and still drop a decoy, whatever the pond's size" {
   set_time_limit(8m)
   var outing = Outing(has_touch_screen: true)
@@ -179,8 +166,9 @@ test "a finger may slip ten pixels and still drop a decoy, whatever the pond's s
   for (width, height) in [(390, 664), (568, 320), (1920, 1080)] {
     outing.resize(width, height)
     for (pixels, decoys) in [(5.0, 1), (8.0, 1), (10.0, 1), (11.0, 0)] {
-      slip(edit outing, place, pixels)
-      tab.finger_up()
+      outing.press(place)
+      outing.slip_from(place, pixels)
+      outing.release()
       expect tab.count(css(".dial .decoy")) == decoys
       tab.press("c")
     }
@@ -205,18 +193,19 @@ test "a finger that slips on a caller leaves his pad alone, and one that moves 2
   var outing = Outing(has_touch_screen: true)
   outing.resize(390, 664)
   start = steady_caller_in(outing.twin).body.at
-  slip(edit outing, start, 10)
+  outing.press(start)
+  outing.slip_from(start, 10)
   outing.pass_frames(1)
-  outing.lift()
+  outing.release()
   outing.look()
   expect has_ring(outing, steady_caller_in(outing.twin).body.at)
 
   goal = start + vec2(0, 20 / outing.fit.scale)
-  outing.touch(start)
-  outing.slide_to(goal)
+  outing.press(start)
+  outing.move_to(goal)
   outing.pass_frames(1)
-  outing.lift()
-  tap(edit outing, goal)
+  outing.release()
+  outing.tap(goal)
   outing.look()
   at = steady_caller_in(outing.twin).body.at
   expect (at - goal).length() < 1 and has_ring(outing, at)
@@ -240,7 +229,7 @@ test "a frog is followed into the past, where a tap only looks and a drag goes o
   tab = outing.tab
   outing.pass_frames(70)
   tapped = third_female(outing.twin)
-  tap(edit outing, tapped)
+  outing.tap(tapped)
   tab.press("[")
   outing.find_pond()
   outing.look()
@@ -255,18 +244,18 @@ test "a frog is followed into the past, where a tap only looks and a drag goes o
   tab.press("[")
 
   past = first_pond_in(5)
-  outing.touch(steady_caller_in(past).body.at)
+  outing.press(steady_caller_in(past).body.at)
   outing.pass_frames(1)
-  outing.lift()
+  outing.release()
   outing.pass_frames(4)
   expect outing.caption() == Subject.male(steady_caller_in(past)).caption(past)
   expect tab.count(css(".solo")) == outing.twin.habitat.roster.accounts[steady_caller].calls - 1
   expect outing.tick() == 600 and tab.is_visible("In the past") and tab.count(css(".round")) == 9
 
-  outing.touch(steady_caller_in(past).body.at)
-  outing.slide_to(open_water)
+  outing.press(steady_caller_in(past).body.at)
+  outing.move_to(open_water)
   outing.pass_frames(2)
-  outing.lift()
+  outing.release()
   expect outing.tick() == 630 and not tab.is_visible("In the past")
   expect tab.count(css(".round")) == 5 and tab.count(css("[data-round='5'] .flag")) == 1
 }
@@ -275,7 +264,7 @@ test "a female isn't followed in a night that goes on from before she came" {
   set_time_limit(8m)
   var outing = on_a_phone()
   outing.pass_frames(70)
-  tap(edit outing, third_female(outing.twin))
+  outing.tap(third_female(outing.twin))
   expect outing.caption() != ""
   for key in ["[", "[", "[", "[", "[", "p"] { outing.tab.press(key) }
   outing.pass_frames(16)
@@ -291,9 +280,9 @@ test "a tap on a caller describes and follows him, and the night is as it was wi
   outing.resize(390, 664)
   outing.click_column(29)
   tab.press("p")
-  outing.touch(vec2(5.3, -36.8))
+  outing.press(vec2(5.3, -36.8))
   outing.play_to(3606)
-  outing.lift()
+  outing.release()
   expect outing.caption().starts_with("He aims for the longest gap")
 
   outing.play_to(7300)

@@ -89,15 +89,14 @@ test "a finger that slips eight pixels winds a decoy, and one whose touch is los
   set_time_limit(16m)
   var outing = pestered_pond_at(4340, has_touch_screen: true)
   (tab, at) = (outing.tab, decoy_place(outing))
-  (x, y) = outing.fit.pixel_of(at)
-  outing.touch(at)
-  tab.finger_move(css("canvas"), x + 8.0, y)
+  outing.press(at)
+  outing.slip_from(at, 8)
   outing.play_to(4360)
   expect outing.caption() == winding_caption
-  outing.lift()
+  outing.release()
 
   outing.play_to(4440)
-  outing.touch(at)
+  outing.press(at)
   outing.pass_frames(2)
   expect outing.caption() == winding_caption
   tab.cancel_touch()
@@ -112,8 +111,7 @@ test "a pause, a drag or C ends the winding, and its caption and its spring go" 
   (tab, at) = (outing.tab, open_water)
   for ending in ["pause", "drag", "clear"] {
     tab.press("c")
-    outing.press(at)
-    outing.release()
+    outing.tap(at)
     color = tab.attribute(css(".decoy"), "fill")
     outing.press(at)
     outing.pass_frames(2)
@@ -137,8 +135,7 @@ test "the caption says to let go even if a frog is nearer than the decoy" {
   var outing = Outing()
   outing.look_when(pond => not swimmers_in_the_open(pond).is_empty())
   swimmer = copy swimmers_in_the_open(outing.twin)[0].body.at
-  outing.press(swimmer + vec2(5, 0))
-  outing.release()
+  outing.tap(swimmer + vec2(5, 0))
   at = swimmer.mix(decoy_place(outing), 0.25)
   outing.press(at)
   outing.pass_frames(2)
@@ -157,8 +154,7 @@ test "the help tells of winding" {
 // At 960 by 600, a decoy was dropped at the pixel (336, 300), and has been pressed since tick 240.
 fn holding_at_280() -> Outing {
   var outing = Outing()
-  outing.press(open_water)
-  outing.release()
+  outing.tap(open_water)
   outing.play_to(240)
   outing.press(open_water)
   outing.play_to(280)
@@ -172,9 +168,9 @@ test "if the score opens during a hold, a move of one pixel still winds, and one
   (tab, own) = (outing.tab, outing.twin.decoys[0].phase)
   tab.press(key)
   outing.play_to(290)
-  tab.point_at(css("canvas"), 336.0 + pixels, 300.0)
+  outing.move_to_pixel((336.0 + pixels, 300))
   outing.play_to(330)
-  tab.pointer_up()
+  outing.release()
   outing.play_to(479)
   outing.find_pond()
   if pixels == 1.0 {
@@ -185,7 +181,7 @@ test "if the score opens during a hold, a move of one pixel still winds, and one
   } else {
     expect outing.reading_of(240).ends_with("had room. You dragged a decoy.")
       and outing.has_white_mark(3, own)
-    tab.point_at(css("canvas"), 336.0 + pixels, 300.0)
+    outing.move_to_pixel((336.0 + pixels, 300))
   }
 
   expect outing.caption().starts_with("A decoy")
@@ -216,24 +212,18 @@ test "however the pond shifts under a press, it may stray just as many pixels as
     for (from, to) in [(views[k - 1], views[k]), (views[k], views[k - 1])] {
       change_view(edit outing, from)
       tab.press("c")
-      outing.press(at)
-      outing.release()
+      outing.tap(at)
       (x, y) = outing.fit.pixel_of(at)
       slack = if is_finger { 10.0 } else { F64(outing.fit.scale) * 1.5 }
-      if is_finger { outing.touch(at) } else { outing.press(at) }
+      outing.press(at)
       change_view(edit outing, to)
       outing.pass_frames(2)
       for pixels in [slack - 0.7, slack + 0.7] {
-        if is_finger {
-          tab.finger_move(css("html"), x - pixels, y)
-        } else {
-          tab.point_at(css("html"), x - pixels, y)
-        }
-
+        outing.move_to_pixel((x - pixels, y))
         expect (outing.caption() == winding_caption) == (pixels < slack)
       }
 
-      if is_finger { outing.lift() } else { outing.release() }
+      outing.release()
     }
   }
 }
@@ -250,7 +240,7 @@ test "the pond shifting under the mouse drags no pad, loses no tap and doesn't l
     (x, y) = outing.fit.pixel_of(at)
     outing.press(at)
     tab.press("s")
-    tab.point_at(css("html"), x + 1.0, y)
+    outing.move_to_pixel((x + 1.0, y))
     outing.pass_frames(1)
     outing.release()
     tab.press("s")
@@ -264,9 +254,9 @@ test "once C has taken out the decoy that's held, moving the mouse earns no flag
   var outing = holding_at_280()
   tab = outing.tab
   tab.press("c")
-  tab.point_at(css("canvas"), 356.0, 300.0)
+  outing.move_to_pixel((356, 300))
   outing.play_to(620)
-  tab.pointer_up()
+  outing.release()
   tab.press("s")
   expect outing.reading_of(240).ends_with("had room. You took out a decoy.")
   expect tab.count(css(".round")) == 5 and tab.count(css(".flag")) == 2
