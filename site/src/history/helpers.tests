@@ -1,6 +1,8 @@
+import shading { Vec2 }
 import ../pond/pond { Pond }
 import ../rules/roster { Call }
-import ./score { Score }
+import ./score { Deed, Score }
+import ./timeline { Timeline }
 
 // The score from tick 120 until `now`, of a night that has just these calls.
 pub fn score_of(calls: [Call], now: Size) -> Score {
@@ -20,4 +22,29 @@ pub fn are_alike(a: Pond, b: Pond) -> Bool {
     and (one.swimmers, one.attention, one.tally) == (other.swimmers, other.attention, other.tally)
     and one.roster.accounts == other.roster.accounts
     and one.rng.float() == other.rng.float()
+}
+
+// A round's frog calls, and those that had room.
+pub fn counts(score: Score, round: Size) -> (Int, Int) {
+  share = score.share(round)
+  (share.frog_calls, share.with_room)
+}
+
+pub fn play_to(edit timeline: Timeline, tick: Size) {
+  for _ in timeline.present.habitat.now..tick { timeline.step() }
+}
+
+pub fn first_pond_at(tick: Size) -> Timeline {
+  var timeline = Timeline(Pond(1))
+  play_to(edit timeline, tick)
+  timeline
+}
+
+pub fn tap(edit timeline: Timeline, at: Vec2) {
+  timeline.press(at)
+  timeline.release()
+}
+
+pub fn flags(timeline: Timeline) -> List<(Int, Deed)> {
+  timeline.score.flags.map(flag => (flag.round, flag.deed))
 }

@@ -1,10 +1,5 @@
 import ../rules/helpers as rules_helpers { decoy_call, frog_call }
-import ./helpers { score_of }
-
-fn counts(score: Score, round: Size) -> (Int, Int) {
-  share = score.share(round)
-  (share.frog_calls, share.with_room)
-}
+import ./helpers { counts, first_pond_at, flags, score_of }
 
 test "two frogs have no room at 24 units and 15 ticks, and both have at 25 units or 16 ticks" {
   (x, y, ticks, with_room) = each(
@@ -41,4 +36,13 @@ test "a call is crowded by one from before the first picture, or from a round th
 test "the oldest round drops off just as the sixty-first begins" {
   full = score_of([], 61 * 120 - 1)
   expect (full.oldest, full.latest()) == (1, 60)
+}
+
+test "the first pond, left alone, has more calls with room once its teams have formed" {
+  timeline = first_pond_at(4320)
+  expect counts(timeline.score, 2) == (23, 10)
+  expect counts(timeline.score, 20) == (22, 16)
+  expect counts(timeline.score, 31) == (20, 14)
+  expect Set.of(timeline.score.calls_in(20).map(call => call.start)).size == 5
+  expect flags(timeline).is_empty() and timeline.score.oldest == 1
 }
