@@ -1,6 +1,6 @@
 import math { tau }
-import shading { Rgb, Vec2, direction, rgb, vec2 }
-import test_tabs { BrowserTab, css, open_tab, role, wait }
+import shading { Vec2, direction, rgb, vec2 }
+import test_tabs { css, open_tab, role, wait }
 import ./draw/hues
 import ./draw/plants
 import ./draw/rings { Ring }

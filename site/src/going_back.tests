@@ -1,9 +1,9 @@
 // Going back by the page's score. The first column, number 0, is the round from tick 120.
-import shading { Vec2, vec2 }
+import shading { vec2 }
 import test_tabs { css }
 import ./draw/hues
 import ./outing { Outing, glows_like }
-import ./pond/helpers { open_water, steady_caller_in }
+import ./pond/helpers { open_water }
 import ./pond/pond { Pond }
 
 with test_tabs
@@ -177,83 +177,6 @@ test "going back ends a press, so neither moving nor letting go leaves the past 
   outing.release()
   expect outing.tick() == 420 and tab.count(css(".flag")) == 2
   expect tab.count(css(".dial .decoy")) == 0
-}
-
-test "a press that just misses the score doesn't leave the past" {
-  set_time_limit(8m)
-  var outing = Outing()
-  outing.tab.press("[")
-  score = outing.tab.bounding_box(css(".score"))
-  outing.tap_pixel((score.x + 200.0, score.y + score.height + 2.0))
-  expect outing.is_in_the_past()
-}
-
-// ## Presses that miss the pond
-
-fn twenty_rounds_back(window: (Int, Int)? = none, has_touch_screen: Bool = false) -> Outing {
-  var outing = Outing(has_touch_screen: has_touch_screen)
-  outing.play_to(3600)
-  for _ in 0..20 { outing.tab.press("[") }
-  if window is some((width, height)) { outing.resize(width, height) } else { outing.find_pond() }
-  outing
-}
-
-fn expect_still_twenty_back(edit outing: Outing) {
-  outing.pass_frames(2)
-  expect outing.is_in_the_past() and outing.tick() == 1320 and outing.tab.count(css(".round")) == 30
-}
-
-test "in a low window, a press between the score and the buttons does nothing" {
-  set_time_limit(16m)
-  (width, height, is_finger) =
-    each((664, 390, true), (568, 320, true), (844, 390, true), (1000, 500, false))
-  var outing = twenty_rounds_back(window: (width, height), has_touch_screen: is_finger)
-  (tab, score) = (outing.tab, outing.tab.bounding_box(css(".score")))
-  pixel = if width == 664 { (541.0, 290.0) } else { (score.x + 99.0, score.y + score.height + 2.0) }
-  outing.tap_pixel(pixel)
-  expect_still_twenty_back(edit outing)
-
-  tab.click("Return to the present")
-  tab.press("p")
-  outing.press_pixel(pixel)
-  outing.pass_frames(4)
-  outing.release()
-  expect outing.tick() >= 3660 and tab.count(css(".flag")) == 0
-}
-
-test "in the past, a press on the sign or the bank does nothing, and one on the water goes on" {
-  set_time_limit(8m)
-  var outing = twenty_rounds_back()
-  (tab, sign) = (outing.tab, outing.tab.bounding_box(css(".past strong")))
-  for pixel in [(sign.x + sign.width / 2.0, sign.y + sign.height / 2.0), (100.0, 200.0)] {
-    outing.tap_pixel(pixel)
-    expect_still_twenty_back(edit outing)
-  }
-
-  outing.press_pixel((100, 200))
-  outing.pass_frames(4)
-  outing.point_at(open_water)
-  outing.pass_frames(1)
-  outing.release()
-  expect_still_twenty_back(edit outing)
-
-  outing.tap(open_water)
-  outing.pass_frames(1)
-  expect 1320 < outing.tick() <= 1335 and not outing.is_in_the_past()
-  expect tab.count(css(".round")) == 11 and tab.count(css(".dial .decoy")) == 1
-}
-
-test "in the past, a finger on the bank doesn't even let go of the frog that's followed" {
-  set_time_limit(8m)
-  var outing = Outing(has_touch_screen: true)
-  tab = outing.tab
-  tab.press("[")
-  outing.resize(390, 664)
-  outing.tap(steady_caller_in(Pond(1)).body.at)
-  outing.press(vec2(0, 52))
-  outing.move_to(open_water)
-  outing.release()
-  expect outing.is_in_the_past() and outing.caption().contains("He aims for the longest gap")
 }
 
 // ## Comparing

@@ -2,7 +2,7 @@
 import math { tau }
 import shading { Vec2, direction, vec2 }
 import test_tabs { BoundingBox, BrowserTab, css }
-import ./outing { Outing, whole_window }
+import ./outing { Outing, covers, whole_window }
 import ./page/subject { Subject }
 import ./pond/helpers { lone_pad, open_water, open_water_in, steady_caller_in }
 import ./pond/shore
@@ -96,10 +96,6 @@ test "the panels stay on the screen and off each other, from a small phone to a 
       expect panel.x <= button.x and button.x + button.width <= panel.x + panel.width
     }
   }
-}
-
-fn covers(box: BoundingBox, pixel: (F64, F64)) -> Bool {
-  box.x <= pixel.0 <= box.x + box.width and box.y <= pixel.1 <= box.y + box.height
 }
 
 test "on a phone on its side, no caller is under the buttons" {
@@ -310,74 +306,6 @@ test "with the score closed, the sign that this is the past is on the screen and
     tab.resize(width, height)
     expect tab.is_visible("In the past") and tab.is_visible("11 seconds ago")
     expect_panels_fit(tab, width, height)
-  }
-}
-
-// A press is slow to try, so these are just the windows at the ends of each arrangement.
-const arrangements: List<(Int, Int)> = [
-  (320, 568),
-  (376, 568),
-  (639, 513),
-  (640, 513),
-  (768, 1024),
-  (1023, 513),
-  (1024, 513),
-  (1920, 1080),
-  (568, 320),
-  (932, 430),
-  (1024, 512),
-]
-
-// Pixels just inside two opposite corners of the space across which two panels face each other.
-fn between(a: BoundingBox, b: BoundingBox) -> List<(F64, F64)> {
-  across = (max(a.x, b.x), min(a.x + a.width, b.x + b.width))
-  down = (max(a.y, b.y), min(a.y + a.height, b.y + b.height))
-  if across.0 >= across.1 and down.0 >= down.1 { return [] }
-  [
-    (min(across.0, across.1) + 1.0, min(down.0, down.1) + 1.0),
-    (max(across.0, across.1) - 1.0, max(down.0, down.1) - 1.0),
-  ]
-}
-
-// A press that reached the pond would end the pause. A browser may also give a finger's to a button
-// that's near it.
-test "in any window, no press between the panels around the open score does anything" {
-  set_time_limit(8m)
-  var outing = Outing(has_touch_screen: each(true, false))
-  tab = outing.tab
-  outing.pass_frames(8)
-  for key in ["s", "p"] { tab.press(key) }
-  for (width, height) in arrangements {
-    tab.resize(width, height)
-    panels = tab.bounding_boxes(css(".score, .dial, .controls")).filter(box => box.width > 0)
-    var gaps = List<(F64, F64)>()
-    for k, panel in panels {
-      for other in panels[..k] { gaps.append(between(panel, other)) }
-    }
-
-    gaps.retain(pixel => not panels.any(box => covers(box, pixel)))
-    expect gaps.size >= 2
-    for pixel in gaps {
-      outing.tap_pixel(pixel)
-      expect tab.is_visible("Play") and tab.is_visible("Listen") and tab.is_visible(css(".score"))
-      expect tab.count(css(".flag, .past, dialog")) == 0 and tab.count(css(".round")) == 2
-    }
-  }
-}
-
-test "in any window, no press on the sign that this is the past reaches the water under it" {
-  set_time_limit(8m)
-  var outing = Outing(has_touch_screen: true)
-  tab = outing.tab
-  outing.presses_with = :mouse
-  for key in ["[", "s"] {
-    tab.press(key)
-    for (width, height) in arrangements {
-      tab.resize(width, height)
-      sign = tab.bounding_box(css(".past"))
-      for pixel in between(sign, sign) { outing.tap_pixel(pixel) }
-      expect tab.is_visible("In the past")
-    }
   }
 }
 

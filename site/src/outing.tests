@@ -1,8 +1,10 @@
 // Helpers for tests that open the page on a GPU, and look in its picture. The same seed always
 // gives the same night, so a twin of the page's pond, kept in step with it, says where to look.
+import math { tau }
 import shading { Rgb, Vec2, direction, rgb, vec2, vec3 }
-import test_tabs { BrowserTab, css, open_blank_tab, wait }
+import test_tabs { BoundingBox, BrowserTab, css, open_blank_tab, wait }
 import ./draw/eddy
+import ./pond/helpers { open_water }
 import ./pond/pads { room_at }
 import ./pond/pond { Pond }
 
@@ -46,6 +48,16 @@ pub fn Outing.new(has_touch_screen: Bool = false) -> Outing {
   }
 
   outing.pass_frames(1)
+  outing
+}
+
+// A decoy was dropped at the pixel (336, 300), and has been pressed since tick 240.
+pub fn holding_at_280(has_touch_screen: Bool = false) -> Outing {
+  var outing = Outing(has_touch_screen: has_touch_screen)
+  outing.tap(open_water)
+  outing.play_to(240)
+  outing.press(open_water)
+  outing.play_to(280)
   outing
 }
 
@@ -112,6 +124,10 @@ pub fn Outing.find_pond(edit self) {
   room = vec2(F32(box.width), F32(box.height))
   scales = room / (if @fit.is_turned { vec2(95.4, 161.4) } else { vec2(161.4, 95.4) })
   (@fit.middle, @fit.scale) = (vec2(F32(box.x), F32(box.y)) + room / 2, min(scales.x, scales.y))
+}
+
+pub fn covers(box: BoundingBox, pixel: (F64, F64)) -> Bool {
+  box.x <= pixel.0 <= box.x + box.width and box.y <= pixel.1 <= box.y + box.height
 }
 
 // ## Pointing and pressing
@@ -248,6 +264,14 @@ pub fn Outing.color_at(self, at: Vec2) -> Rgb {
   (x, y) = @fit.pixel_of(at)
   color = @tab.color_at(css("canvas"), x, y)
   rgb(F32(color.r), F32(color.g), F32(color.b)) / 255
+}
+
+// The ring around a frog who's followed. A ripple or a petal may be as pale in places, but not all
+// the way around.
+pub fn Outing.has_ring(self, middle: Vec2) -> Bool {
+  List
+    .filled_by(8, k => middle + direction(F32(k) * tau / 8) * 5.4)
+    .all(at => whiteness(@color_at(at)) > 0.3)
 }
 
 // Most of the eddy's bright flecks that are clear of the pads show in the picture.

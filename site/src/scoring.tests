@@ -1,5 +1,4 @@
 // What the page's score shows.
-import shading { vec2 }
 import test_tabs { css }
 import ./draw/hues
 import ./outing { Outing }

@@ -1,9 +1,7 @@
 // What the page does when a frog is tapped.
-import math { tau }
-import shading { Vec2, direction, vec2 }
+import shading { Vec2, vec2 }
 import test_tabs { css }
-import ./draw/eddy
-import ./outing { Outing, brightness, whiteness }
+import ./outing { Outing, brightness }
 import ./page/subject { Subject }
 import ./pond/females { Female }
 import ./pond/habitat { place_of }
@@ -21,13 +19,6 @@ fn on_a_phone() -> Outing {
   outing
 }
 
-// A ripple or a petal may be as pale in places, but not all the way around.
-fn has_ring(outing: Outing, middle: Vec2) -> Bool {
-  List
-    .filled_by(8, k => middle + direction(F32(k) * tau / 8) * 5.4)
-    .all(at => whiteness(outing.color_at(at)) > 0.3)
-}
-
 test "a click on a swimming frog describes him and drops nothing, and holding there stirs an eddy" {
   set_time_limit(8m)
   var outing = Outing()
@@ -40,7 +31,7 @@ test "a click on a swimming frog describes him and drops nothing, and holding th
 
   // A mouse can follow him for itself.
   outing.look()
-  expect not has_ring(outing, outing.twin.males[id].body.at)
+  expect not outing.has_ring(outing.twin.males[id].body.at)
 
   outing.press(copy outing.twin.males[id].body.at)
   outing.pass_frames(3)
@@ -76,7 +67,7 @@ test "after a finger's tap, the caption and a ring stay with a female until she 
   var her = copy outing.twin.females.first_where(female => female.arrived == tapped.arrived)
     else panic("she's still searching")
   expect (her.body.at - tapped.body.at).length() > 4.2
-  expect has_ring(outing, her.body.at) and not has_ring(outing, tapped.body.at)
+  expect outing.has_ring(her.body.at) and not outing.has_ring(tapped.body.at)
 
   var captions = Set<Text>()
   while outing.twin.females.first_where(female => female.arrived == tapped.arrived) is some(later) {
@@ -87,7 +78,7 @@ test "after a finger's tap, the caption and a ring stay with a female until she 
   }
 
   outing.look()
-  expect captions.size >= 4 and outing.caption() == "" and not has_ring(outing, her.body.at)
+  expect captions.size >= 4 and outing.caption() == "" and not outing.has_ring(her.body.at)
 }
 
 test "a finger's tap on a silent male gives his reserve, and one on open water ends that" {
@@ -99,12 +90,12 @@ test "a finger's tap on a silent male gives his reserve, and one on open water e
   outing.look()
   reserve = outing.twin.habitat.roster.reserve_of(id)
   expect outing.caption().contains("He has saved up {reserve} calls.")
-  expect has_ring(outing, outing.twin.males[id].body.at)
+  expect outing.has_ring(outing.twin.males[id].body.at)
 
   outing.tap(open_water_in(outing.twin))
   outing.look()
   expect outing.tab.count(css(".dial .decoy")) == 1
-  expect not has_ring(outing, outing.twin.males[id].body.at)
+  expect not outing.has_ring(outing.twin.males[id].body.at)
 }
 
 test "the lines and the gap follow a tapped male to his next pad, and show only while he calls" {
@@ -125,7 +116,7 @@ test "the lines and the gap follow a tapped male to his next pad, and show only 
 
   outing.look_when(pond => pond.males[id].role is :calling)
   male = outing.twin.males[id]
-  expect (male.body.at - start).length() > 8 and has_ring(outing, male.body.at)
+  expect (male.body.at - start).length() > 8 and outing.has_ring(male.body.at)
   expect tab.count(css(".gap")) == 1
   for call in male.song.neighbors(male.body.at, outing.twin.habitat).tracked {
     expect brightness(outing.color_at(male.body.at.mix(place_of(call.at), 0.5))) > 0.6
@@ -139,7 +130,7 @@ test "pointing with the mouse or the keys, a press, and another pond each let th
   for ending in ["mouse", "arrow", "hold", "pond"] {
     outing.tap(steady_caller_in(outing.twin).body.at)
     outing.look()
-    expect has_ring(outing, steady_caller_in(outing.twin).body.at)
+    expect outing.has_ring(steady_caller_in(outing.twin).body.at)
     match ending {
       "mouse" => outing.point_at(open_water)
       "arrow" => tab.press("left")
@@ -155,60 +146,8 @@ test "pointing with the mouse or the keys, a press, and another pond each let th
     }
 
     outing.look()
-    expect not has_ring(outing, steady_caller_in(outing.twin).body.at)
+    expect not outing.has_ring(steady_caller_in(outing.twin).body.at)
   }
-}
-
-test "a finger may slip ten pixels and still drop a decoy, whatever the pond's size" {
-  set_time_limit(8m)
-  var outing = Outing(has_touch_screen: true)
-  (tab, place) = (outing.tab, open_water_in(outing.twin))
-  for (width, height) in [(390, 664), (568, 320), (1920, 1080)] {
-    outing.resize(width, height)
-    for (pixels, decoys) in [(5.0, 1), (8.0, 1), (10.0, 1), (11.0, 0)] {
-      outing.press(place)
-      outing.slip_from(place, pixels)
-      outing.release()
-      expect tab.count(css(".dial .decoy")) == decoys
-      tab.press("c")
-    }
-  }
-}
-
-test "a mouse still loses its tap at a unit and a half, which is five pixels on a phone" {
-  set_time_limit(8m)
-  var outing = Outing()
-  place = open_water_in(outing.twin)
-  outing.resize(390, 664)
-  for (way, decoys) in [(vec2(1.7, 0), 0), (vec2(1.2, 0), 1)] {
-    outing.press(place)
-    outing.point_at(place + way)
-    outing.release()
-    expect outing.tab.count(css(".dial .decoy")) == decoys
-  }
-}
-
-test "a finger that slips on a caller leaves his pad alone, and one that moves 20 pixels drags it" {
-  set_time_limit(8m)
-  var outing = Outing(has_touch_screen: true)
-  outing.resize(390, 664)
-  start = steady_caller_in(outing.twin).body.at
-  outing.press(start)
-  outing.slip_from(start, 10)
-  outing.pass_frames(1)
-  outing.release()
-  outing.look()
-  expect has_ring(outing, steady_caller_in(outing.twin).body.at)
-
-  goal = start + vec2(0, 20 / outing.fit.scale)
-  outing.press(start)
-  outing.move_to(goal)
-  outing.pass_frames(1)
-  outing.release()
-  outing.tap(goal)
-  outing.look()
-  at = steady_caller_in(outing.twin).body.at
-  expect (at - goal).length() < 1 and has_ring(outing, at)
 }
 
 // The first pond as a round began, if it was left alone.
@@ -234,11 +173,11 @@ test "a frog is followed into the past, where a tap only looks and a drag goes o
   outing.find_pond()
   outing.look()
   then = third_female(first_pond_in(9))
-  expect outing.tick() == 1080 and has_ring(outing, then) and not has_ring(outing, tapped)
+  expect outing.tick() == 1080 and outing.has_ring(then) and not outing.has_ring(tapped)
 
   for _ in 0..4 { tab.press("[") }
   outing.look()
-  expect outing.caption() == "" and not has_ring(outing, then) and not has_ring(outing, tapped)
+  expect outing.caption() == "" and not outing.has_ring(then) and not outing.has_ring(tapped)
   tab.press("]")
   expect outing.caption().starts_with("She")
   tab.press("[")

@@ -1,10 +1,10 @@
 // Winding a decoy on the page. The first column, number 0, is the round from tick 120.
-import shading { Vec2, direction, vec2 }
+import shading { Vec2, vec2 }
 import test_tabs { css, role }
 import ./draw/hues
 import ./draw/lights
-import ./outing { Outing, glows_like, winding_caption }
-import ./pond/helpers { open_water, steady_caller_in, swimmers_in_the_open }
+import ./outing { Outing, glows_like, holding_at_280, winding_caption }
+import ./pond/helpers { open_water, swimmers_in_the_open }
 
 with test_tabs
 
@@ -142,113 +142,6 @@ test "the caption says to let go even if a frog is nearer than the decoy" {
   expect outing.twin.frog_at(at) is not none and outing.caption() == winding_caption
 }
 
-test "the help tells of winding" {
-  set_time_limit(8m)
-  tab = Outing().tab
-  tab.press("?")
-  expect tab.has_text(role(:dialog), "to wind it, and let go when it should call")
-}
-
-// ## When the pond shifts, or the decoy goes
-
-// At 960 by 600, a decoy was dropped at the pixel (336, 300), and has been pressed since tick 240.
-fn holding_at_280() -> Outing {
-  var outing = Outing()
-  outing.tap(open_water)
-  outing.play_to(240)
-  outing.press(open_water)
-  outing.play_to(280)
-  outing
-}
-
-test "if the score opens during a hold, a move of one pixel still winds, and one of 20 drags" {
-  set_time_limit(8m)
-  (key, pixels) = each(("s", 1.0), ("]", 1.0), ("s", 20.0))
-  var outing = holding_at_280()
-  (tab, own) = (outing.tab, outing.twin.decoys[0].phase)
-  tab.press(key)
-  outing.play_to(290)
-  outing.move_to_pixel((336.0 + pixels, 300))
-  outing.play_to(330)
-  outing.release()
-  outing.play_to(479)
-  outing.find_pond()
-  if pixels == 1.0 {
-    expect outing.reading_of(240).ends_with("had room. You wound a decoy.")
-      and outing.has_white_mark(3, 91)
-    expect tab.count(css("[data-round='2'] [fill='rgb(255 255 255)'][y='107.75']")) == 1
-    outing.point_at(open_water)
-  } else {
-    expect outing.reading_of(240).ends_with("had room. You dragged a decoy.")
-      and outing.has_white_mark(3, own)
-    outing.move_to_pixel((336.0 + pixels, 300))
-  }
-
-  expect outing.caption().starts_with("A decoy")
-}
-
-// Each is the window's size, and whether the score is open.
-const views: List<(Int, Int, Bool)> = [
-  (960, 600, false),
-  (960, 600, true),
-  (1500, 900, true),
-  (1500, 900, false),
-  (1000, 500, false),
-  (500, 1000, false),
-]
-
-fn change_view(edit outing: Outing, to: (Int, Int, Bool)) {
-  (width, height, has_score) = to
-  if outing.tab.is_visible(css(".score")) != has_score { outing.tab.press("s") }
-  if outing.window == (width, height) { outing.find_pond() } else { outing.resize(width, height) }
-}
-
-test "however the pond shifts under a press, it may stray just as many pixels as when it began" {
-  set_time_limit(16m)
-  is_finger = each(false, true)
-  var outing = Outing(has_touch_screen: is_finger)
-  (tab, at) = (outing.tab, open_water)
-  for k in 1..views.size {
-    for (from, to) in [(views[k - 1], views[k]), (views[k], views[k - 1])] {
-      change_view(edit outing, from)
-      tab.press("c")
-      outing.tap(at)
-      (x, y) = outing.fit.pixel_of(at)
-      slack = if is_finger { 10.0 } else { F64(outing.fit.scale) * 1.5 }
-      outing.press(at)
-      change_view(edit outing, to)
-      outing.pass_frames(2)
-      for pixels in [slack - 0.7, slack + 0.7] {
-        outing.move_to_pixel((x - pixels, y))
-        expect (outing.caption() == winding_caption) == (pixels < slack)
-      }
-
-      outing.release()
-    }
-  }
-}
-
-test "the pond shifting under the mouse drags no pad, loses no tap and doesn't leave the past" {
-  set_time_limit(8m)
-  var outing = Outing()
-  (tab, caller) = (outing.tab, steady_caller_in(outing.twin).body.at)
-
-  // The score is open as each press begins.
-  for (key, at, decoys) in [("s", caller, 0), ("[", caller, 0), ("p", open_water, 1)] {
-    tab.press(key)
-    outing.find_pond()
-    (x, y) = outing.fit.pixel_of(at)
-    outing.press(at)
-    tab.press("s")
-    outing.move_to_pixel((x + 1.0, y))
-    outing.pass_frames(1)
-    outing.release()
-    tab.press("s")
-    expect tab.is_visible("In the past") == (key == "[")
-    expect tab.count(css(".flag")) == decoys and tab.count(css(".dial .decoy")) == decoys
-  }
-}
-
 test "once C has taken out the decoy that's held, moving the mouse earns no flag" {
   set_time_limit(8m)
   var outing = holding_at_280()
@@ -261,4 +154,11 @@ test "once C has taken out the decoy that's held, moving the mouse earns no flag
   expect outing.reading_of(240).ends_with("had room. You took out a decoy.")
   expect tab.count(css(".round")) == 5 and tab.count(css(".flag")) == 2
   expect [360, 480, 600].all(tick => not outing.reading_of(tick).contains(". "))
+}
+
+test "the help tells of winding" {
+  set_time_limit(8m)
+  tab = Outing().tab
+  tab.press("?")
+  expect tab.has_text(role(:dialog), "to wind it, and let go when it should call")
 }
