@@ -9,22 +9,6 @@ import ./pond/shore
 
 with test_tabs
 
-test "on a touch screen, the buttons cover neither the dial nor the caption" {
-  set_time_limit(8m)
-  tab = Outing(has_touch_screen: true).tab
-  for (width, height, part) in [(320, 568, ".dial"), (360, 640, ".dial"), (780, 360, ".caption")] {
-    tab.resize(width, height)
-    expect not tab.bounding_box(css(".controls")).overlaps(tab.bounding_box(css(part)))
-  }
-}
-
-test "on the narrowest phone, the buttons don't cover the dial" {
-  set_time_limit(8m)
-  tab = Outing().tab
-  tab.resize(320, 568)
-  expect not tab.bounding_box(css(".controls")).overlaps(tab.bounding_box(css(".dial")))
-}
-
 // Common windows, and those on each side of a change in the styles. A row has a shorter side, and
 // the longer ones to try with it.
 const sides: List<(Int, List<Int>)> = [
@@ -80,10 +64,11 @@ test "the panels stay on the screen and off each other, from a small phone to a 
   has_touch_screen = each(false, true)
   var outing = Outing(has_touch_screen: has_touch_screen)
   tab = outing.tab
-  show_long_caption(edit outing, each(false, true))
+  words = each("invitation", "caller", "silent male")
+  if words != "invitation" { show_long_caption(edit outing, words == "caller") }
   for (width, height) in windows() {
     tab.resize(width, height)
-    expect outing.caption().size == 80
+    expect outing.caption().size == (if words == "invitation" { 76 } else { 80 })
     expect_panels_fit(tab, width, height)
 
     // A phone's caption isn't cut short by its slot, since it's still a whole number of lines.
