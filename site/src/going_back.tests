@@ -156,6 +156,20 @@ test "the score stops at sixty rounds, and another pond starts an empty one" {
   expect tab.texts(css("[aria-pressed=true]")) == ["3"]
 }
 
+test "another pond, from the past, is paused and tracks as many neighbors as the round shown" {
+  set_time_limit(8m)
+  var outing = Outing()
+  tab = outing.tab
+  outing.play_to(300)
+  tab.press("3")
+  outing.play_to(500)
+  for key in ["4", "[", "n"] { tab.press(key) }
+  outing.pass_frames(4)
+  expect outing.tick() == 120 and tab.is_visible("Play") and tab.count(css(".past")) == 0
+  expect tab.texts(css("[aria-pressed=true]")) == ["3"]
+  expect tab.count(css(".round")) == 1 and tab.count(css(".flag")) == 0
+}
+
 test "going back ends a press, so neither moving nor letting go leaves the past or drops a decoy" {
   set_time_limit(8m)
   var outing = Outing()

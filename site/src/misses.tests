@@ -103,6 +103,11 @@ test "in any window, no press between the panels around the open score does anyt
 
 // ## On the sign or the bank
 
+// With the score open at 960 by 600, the first is on the bank. The second is on a caller in the
+// round from tick 1320.
+const bank_pixel = (100.0, 200.0)
+const caller_pixel = (338.0, 146.0)
+
 test "in any window, no press on the sign that this is the past reaches the water under it" {
   set_time_limit(8m)
   var outing = Outing(has_touch_screen: true)
@@ -123,12 +128,12 @@ test "in the past, a press on the sign or the bank does nothing, and one on the 
   set_time_limit(8m)
   var outing = twenty_rounds_back()
   (tab, sign) = (outing.tab, outing.tab.bounding_box(css(".past strong")))
-  for pixel in [(sign.x + sign.width / 2.0, sign.y + sign.height / 2.0), (100.0, 200.0)] {
+  for pixel in [(sign.x + sign.width / 2.0, sign.y + sign.height / 2.0), bank_pixel] {
     outing.tap_pixel(pixel)
     expect_still_twenty_back(edit outing)
   }
 
-  outing.press_pixel((100, 200))
+  outing.press_pixel(bank_pixel)
   outing.pass_frames(4)
   outing.point_at(open_water)
   outing.pass_frames(1)
@@ -152,4 +157,41 @@ test "in the past, a finger on the bank doesn't even let go of the frog that's f
   outing.move_to(open_water)
   outing.release()
   expect outing.is_in_the_past() and outing.caption().contains("He aims for the longest gap")
+}
+
+test "the mouse on the bank ends a pause, but in the past it only points" {
+  set_time_limit(8m)
+  var outing = Outing()
+  tab = outing.tab
+  outing.play_to(600)
+  for key in ["s", "p"] { tab.press(key) }
+  outing.tap_pixel(bank_pixel)
+  expect tab.is_visible("Pause") and tab.count(css(".dial .decoy, .flag")) == 0
+
+  outing.play_to(1400)
+  tab.press("[")
+  outing.press_pixel(bank_pixel)
+  outing.move_to_pixel((335, 149))
+  expect outing.caption().ends_with("He has 45 calls left.") and tab.count(css(".gap")) == 1
+  outing.pass_frames(4)
+  expect outing.is_in_the_past() and outing.tick() == 1320
+  outing.release()
+  outing.pass_frames(1)
+  expect outing.is_in_the_past() and outing.tick() == 1320
+}
+
+test "after a finger has missed in the past, its next press drags a pad and goes on from there" {
+  set_time_limit(8m)
+  var outing = Outing(has_touch_screen: true)
+  outing.play_to(1400)
+  outing.tab.press("[")
+  outing.tap_pixel(bank_pixel)
+  expect outing.is_in_the_past()
+
+  outing.press_pixel(caller_pixel)
+  outing.move_to_pixel((caller_pixel.0 + 30.0, caller_pixel.1))
+  expect not outing.is_in_the_past() and outing.tick() == 1320
+  outing.play_to(1380)
+  outing.release()
+  expect outing.reading_of(1320).ends_with("had room. You dragged a pad.")
 }
