@@ -5,6 +5,9 @@ import ./page/census { Census }
 import ./page/chart
 import ./page/controls { Controls }
 import ./page/dial { Dial }
+import ./page/frames
+import ./page/input
+import ./page/pointing
 import ./page/sheet { Sheet }
 import ./page/stage
 import ./pond/ear { Ear }
@@ -37,16 +40,16 @@ view Page() {
       tabindex="0"
       aria-label="A pond at night, where frogs on lily pads call in turn and send out colored ripples"
       data-tick={stage.pond.habitat.now}
-      on.mount={stage.show_on(element)}
-      on.pointerdown={stage.press(event)}
-      on.pointermove={stage.move(event)}
-      on.pointerup={stage.release(event)}
-      on.pointercancel={stage.cancel(event)}
-      on.pointerleave={stage.leave(event)}
-      on.keydown={stage.key_down(event)}
-      on.keyup={stage.key_up(event)}
-      on.blur={stage.lose_focus()}
-      class.can-grab={stage.can_grab}
+      on.mount={frames.show_on(element)}
+      on.pointerdown={input.press(event)}
+      on.pointermove={input.move(event)}
+      on.pointerup={input.release(event)}
+      on.pointercancel={input.cancel(event)}
+      on.pointerleave={input.leave(event)}
+      on.keydown={input.key_down(event)}
+      on.keyup={input.key_up(event)}
+      on.blur={input.lose_focus()}
+      class.can-grab={pointing.can_grab}
     ></canvas>
     <header>
       <h1>"Room in the Chorus"</h1>
@@ -55,7 +58,7 @@ view Page() {
         if stage.chosen is some(round) { <Past round={round}/> }
       </div>
     </header>
-    if stage.has_gpu == false {
+    if frames.has_gpu == false {
       <p class="notice" role="alert">"This pond needs a browser with WebGPU."</p>
     } else {
       <div class="room">
@@ -96,14 +99,18 @@ view DialButton() {
     data-tip-keys="S"
     on.click={sheet.toggle()}
   >
-    <Dial census={@latest} now={beat.phase_of(stage.pond.habitat.now)} gap={stage.listening?.gap}/>
+    <Dial
+      census={@latest}
+      now={beat.phase_of(stage.pond.habitat.now)}
+      gap={pointing.listening?.gap}
+    />
     <span class="opener"><Icon name={icons.history}/></span>
   </button>
 }
 
 view Caption() {
-  <p class="caption" class.spare={stage.was_touched and stage.pointed_at is none}>
-    {stage.pointed_at?.caption(stage.pond) else invitation}
+  <p class="caption" class.spare={input.was_touched and pointing.pointed_at is none}>
+    {pointing.pointed_at?.caption(stage.pond) else invitation}
   </p>
 }
 

@@ -5,6 +5,8 @@ import widgets/dialog
 import widgets/shortcuts { Command }
 import widgets/tooltips
 import ../pond/habitat { Attention }
+import ./input
+import ./pointing
 import ./sheet
 import ./sound
 import ./stage
@@ -47,14 +49,17 @@ live commands: List<Command<Action>> = [
 fn run(chosen: Action) {
   match chosen {
     :track(count) => stage.set_attention(count)
-    :point(way) => stage.move_marker(way)
+    :point(way) => input.move_marker(way)
     :drop_decoy => stage.pester_best_singer()
     :clear_decoys => stage.clear_decoys()
     :sound => sound.toggle()
     :pause => stage.toggle_pause()
     :score => sheet.toggle()
     :step(rounds) => sheet.step(rounds)
-    :new_pond => stage.go_to_another_pond()
+    :new_pond => {
+      stage.go_to_another_pond()
+      pointing.follow(none)
+    }
     :help => @shows_help = true
   }
 }

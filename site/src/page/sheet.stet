@@ -4,6 +4,7 @@ import ../draw/hues
 import ../history/score { most_rounds }
 import ../rules/beat { period }
 import ./chart { Column, Note }
+import ./pointing
 import ./stage
 
 // The drawing is measured in columns across, and in ticks down. Its width leaves a margin for
@@ -115,7 +116,7 @@ view Staff() {
   live columns = chart.columns(@steady)
   live shares = chart.line(@columns.map(column => column.share), @oldest)
   live abandoned = chart.line(@steady.abandoned, @oldest)
-  live solo: List<Size> = match stage.pointed_at {
+  live solo: List<Size> = match pointing.pointed_at {
     some(:male(male)) => chart.solo(@steady, male.id)
     else => []
   }
