@@ -41,11 +41,11 @@ view Page() {
       aria-label="A pond at night, where frogs on lily pads call in turn and send out colored ripples"
       data-tick={stage.pond.habitat.now}
       on.mount={frames.show_on(element)}
-      on.pointerdown={input.press(event)}
-      on.pointermove={input.move(event)}
-      on.pointerup={input.release(event)}
-      on.pointercancel={input.cancel(event)}
-      on.pointerleave={input.leave(event)}
+      on.pointerdown={input.pointer_down(event)}
+      on.pointermove={input.pointer_move(event)}
+      on.pointerup={input.pointer_up(event)}
+      on.pointercancel={input.pointer_cancel(event)}
+      on.pointerleave={input.pointer_leave(event)}
       on.keydown={input.key_down(event)}
       on.keyup={input.key_up(event)}
       on.blur={input.lose_focus()}
@@ -109,7 +109,7 @@ view DialButton() {
 }
 
 view Caption() {
-  <p class="caption" class.spare={input.was_touched and pointing.pointed_at is none}>
+  <p class="caption" class.spare={input.has_pressed_pond and pointing.pointed_at is none}>
     {pointing.pointed_at?.caption(stage.pond) else invitation}
   </p>
 }

@@ -8,7 +8,7 @@ import ./shore
 
 // A press is a tap if it's shorter than this, and strays no farther than `tap_slack`.
 const tap_ticks = 20
-pub const tap_slack: F32 = 1.5
+const tap_slack: F32 = 1.5
 pub const eddy_reach: F32 = 38
 
 pub type Grip = pad(PadId) | decoy(Int) | water
@@ -45,10 +45,13 @@ pub fn Hand.new(at: Vec2, pads: [Pad], decoys: [Decoy], frog: Frog? = none) -> H
   empty
 }
 
-// `is_drag` is for a move that's already known to be too far for a tap.
+pub fn strays(from: Vec2, to: Vec2) -> Bool { (to - from).length() > tap_slack }
+
+// `is_drag` is for a move that the page has found too far for a tap. The hand can't always tell,
+// since a finger's slack is in pixels, and the pond may have shifted under a mouse.
 pub fn Hand.move_to(edit self, at: Vec2, is_drag: Bool) {
   @at = at
-  if is_drag or (at - @pressed_at).length() > tap_slack { @has_strayed = true }
+  if is_drag or strays(@pressed_at, at) { @has_strayed = true }
 }
 
 // Time goes by while the pond stands still.
