@@ -1,7 +1,7 @@
 // A pond with its history. Whatever the viewer does goes through here, so the score misses nothing.
 import shading { Vec2 }
 import ../pond/habitat { Attention }
-import ../pond/hand { Hand }
+import ../pond/hand { Activity, Hand }
 import ../pond/pond { Pond }
 import ../pond/shore
 import ../rules/beat { call_ticks, period }
@@ -106,7 +106,7 @@ pub fn Timeline.step(edit self) -> ignorable Bool {
   @present.step()
 
   // What the hand has just done is part of the round that this tick may end.
-  if @present.hand is some(hand) and deed_of(hand) is some(deed) { @score.flag(deed) }
+  if @present.hand is some(hand) and deed_of(hand.activity()) is some(deed) { @score.flag(deed) }
   @score.record(@present.habitat.air)
   if @score.now % period == 0 {
     if @openings.size == most_rounds { _ = @openings.remove(0) }
@@ -116,13 +116,12 @@ pub fn Timeline.step(edit self) -> ignorable Bool {
   true
 }
 
-fn deed_of(hand: Hand) -> Deed? {
-  match hand.grip {
-    :pad(_) if hand.has_strayed => :dragged_pad
-    :decoy(_) if hand.has_strayed => :dragged_decoy
-    :water if hand.eddy() > 0 => :stirred
-    else => none
-  }
+// A tap or a winding earns its flag as it's let go.
+table deed_of(activity: Activity) -> Deed? {
+  :dragging_pad(_)                    => :dragged_pad
+  :dragging_decoy(_)                  => :dragged_decoy
+  :stirring                           => :stirred
+  :tapping or :resting or :winding(_) => none
 }
 
 // ## Pausing, and going back

@@ -13,6 +13,16 @@ pub const eddy_reach: F32 = 38
 
 pub type Grip = pad(PadId) | decoy(Int) | water
 
+// What a press amounts to so far. One that's `resting` is no longer a tap but has no effect, as
+// when a pad is held still.
+pub type Activity =
+  | tapping
+  | resting
+  | winding(decoy: Int)
+  | dragging_pad(PadId)
+  | dragging_decoy(Int)
+  | stirring
+
 // No two females arrive at the same tick.
 pub type Frog = male(MaleId) | female(arrived: Size)
 
@@ -57,19 +67,26 @@ pub fn Hand.move_to(edit self, at: Vec2, is_drag: Bool) {
 // Time goes by while the pond stands still.
 pub fn Hand.wait(edit self, ticks: Size) { @ticks += ticks }
 
-pub fn Hand.is_tap(self) -> Bool { @ticks < tap_ticks and not @has_strayed }
-
-// The decoy that's held for too long to be tapped, and hasn't been dragged.
-pub fn Hand.winding(self) -> Int? {
-  if @grip is :decoy(id) and @ticks >= tap_ticks and not @has_strayed { id } else { none }
+pub fn Hand.activity(self) -> Activity {
+  match @grip {
+    :pad(id) if @has_strayed => :dragging_pad(id)
+    :decoy(id) if @has_strayed => :dragging_decoy(id)
+    :decoy(id) if @ticks >= tap_ticks => :winding(id)
+    :water if @eddy() > 0 => :stirring
+    _ if @ticks < tap_ticks and not @has_strayed => :tapping
+    else => :resting
+  }
 }
+
+pub fn Hand.is_tap(self) -> Bool { @activity() is :tapping }
 
 // How strong the eddy has grown, from 0.0 to 1.0.
 pub fn Hand.eddy(self) -> F32 {
   if @grip is :water { saturate(F32(@ticks - tap_ticks) / 30) } else { 0 }
 }
 
-// It's dragging something, or stirring.
+// It's dragging something, or stirring. This doesn't ask `activity`, so that a slip there would be
+// noticed.
 pub spec fn Hand.is_at_work(self) -> Bool {
   if @grip is :water { @eddy() > 0 } else { @has_strayed }
 }
@@ -90,13 +107,13 @@ pub fn Hand.step(edit self, edit pads: [Pad], edit decoys: [Decoy]) {
   claim @is_at_work() or (identical(pads, old pads) and identical(decoys, old decoys))
 
   @ticks += 1
-  match @grip {
-    :pad(id) if @has_strayed => @replant(edit pads[id])
-    :decoy(id) if @has_strayed => for edit decoy in decoys {
+  match @activity() {
+    :dragging_pad(id) => @replant(edit pads[id])
+    :dragging_decoy(id) => for edit decoy in decoys {
       if decoy.id == id { decoy.at = @pull(decoy.at, decoy_radius) }
     }
-    :water if @eddy() > 0 => for edit pad in pads { @swirl(edit pad) }
-    else => {}
+    :stirring => for edit pad in pads { @swirl(edit pad) }
+    :tapping | :resting | :winding(_) => {}
   }
 }
 

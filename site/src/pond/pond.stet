@@ -152,7 +152,7 @@ pub fn Pond.move_hand(edit self, at: Vec2, is_drag: Bool = false) {
 
 // The decoy that letting go would wind.
 pub fn Pond.winding(self) -> read Decoy? {
-  id = try @hand?.winding()
+  :winding(id) = try @hand?.activity() else return none
   @decoys.first_where(decoy => decoy.id == id)
 }
 
@@ -191,7 +191,7 @@ pub fn Pond.release(edit self) {
 
   hand = @hand.take() else return
   for edit decoy in @decoys {
-    if decoy.id == hand.winding() { decoy.wind(@habitat.now) }
+    if hand.activity() == :winding(decoy.id) { decoy.wind(@habitat.now) }
   }
 
   if not hand.is_tap() { return }
