@@ -38,6 +38,14 @@ pub type Timeline {
   // No press outlasts a pause or a look at the past, so letting go afterward winds nothing.
   claim @mode is :playing or @present.hand is none
 
+  // A press that's waiting in the past can take hold of the round that's shown.
+  claim if @touch is some(hand) { @mode is :past(_) and @shown().has_grip_of(hand) }
+
+  // A press stays on the frog that it began on, even as it leaves the past.
+  claim every method except [press, take_hold] {
+    @hand() is none or @hand()?.frog == (old self).hand()?.frog
+  }
+
   // Only letting go changes a decoy's moment. Choosing a round shows the one that it had then.
   claim every method except [release, look_at, look_by] {
     @shown().keeps_moments_of((old self).shown())
@@ -98,7 +106,7 @@ pub fn Timeline.step(edit self) -> ignorable Bool {
   }
 
   if @mode is not :playing {
-    if edit @touch is some(hand) { hand.wait(1) }
+    if edit @touch is some(hand) { hand.wait() }
     @heed_touch()
     return false
   }
@@ -232,6 +240,7 @@ pub fn Timeline.press(edit self, at: Vec2) {
   claim if is_look { @has_only_looked(old self) }
   claim if is_miss { identical(self, old self) }
   claim is_look or is_miss or @mode is :playing
+  claim is_miss or (@hand() is some(hand) and hand.frog == (old self).shown().frog_at(at))
 
   if @ignores_press(at) { return }
   hand = @shown().hand_at(at)
@@ -274,8 +283,9 @@ fn Timeline.heed_touch(edit self) {
 
 // Nothing can be dragged while time stands still, so a press ends a pause.
 fn Timeline.take_hold(edit self, hand: Hand) {
+  proved require @shown().has_grip_of(hand)
+
   @resume_here()
   @mode = :playing
-  @present.press(hand.pressed_at, held_ticks: hand.ticks)
-  @present.move_hand(hand.at, is_drag: hand.has_strayed)
+  @present.take_hold(hand)
 }

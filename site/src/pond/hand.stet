@@ -65,7 +65,7 @@ pub fn Hand.move_to(edit self, at: Vec2, is_drag: Bool) {
 }
 
 // Time goes by while the pond stands still.
-pub fn Hand.wait(edit self, ticks: Size) { @ticks += ticks }
+pub fn Hand.wait(edit self) { @ticks += 1 }
 
 pub fn Hand.activity(self) -> Activity {
   match @grip {

@@ -68,7 +68,7 @@ pub type Pond {
   }
 
   // A press stays on the frog that it began on, wherever the frog or the hand goes.
-  claim every method except [press] { @hand is none or @hand?.frog == old @hand?.frog }
+  claim every method except [press, take_hold] { @hand is none or @hand?.frog == old @hand?.frog }
 
 pub spec fn Pond.keeps_moments_of(self, before: Pond) -> Bool {
   every decoy in @decoys {
@@ -137,13 +137,23 @@ pub fn Pond.frog_at(self, place: Vec2) -> Frog? {
 // The hand of a press that begins here.
 pub fn Pond.hand_at(self, at: Vec2) -> Hand { Hand(at, @habitat.pads, @decoys, frog: @frog_at(at)) }
 
-// `held_ticks` is how long the press has lasted already.
-pub fn Pond.press(edit self, at: Vec2, held_ticks: Size = 0) {
+// Any decoy that the hand holds is in this pond.
+pub spec fn Pond.has_grip_of(self, hand: Hand) -> Bool {
+  if hand.grip is :decoy(id) { @decoys.any(decoy => decoy.id == id) }
+}
+
+// The press may have begun a while ago, so long as the pond has stood still since.
+pub fn Pond.take_hold(edit self, hand: Hand) {
+  proved require @has_grip_of(hand)
+  claim identical(@hand, some(hand))
+
+  @hand = hand
+}
+
+pub fn Pond.press(edit self, at: Vec2) {
   claim @hand is some(hand) and hand.frog == old @frog_at(at)
 
-  var hand = @hand_at(at)
-  hand.wait(held_ticks)
-  @hand = hand
+  @take_hold(@hand_at(at))
 }
 
 pub fn Pond.move_hand(edit self, at: Vec2, is_drag: Bool = false) {
