@@ -70,7 +70,7 @@ test "a round comes back with its decoy, its neighbors tracked, its reserves and
   expect are_alike(timeline.shown(), then) and then.decoys.size == 1 and then.habitat.attention == 2
 }
 
-test "an eddy that was under way is let go, drops nothing, and the pads drift home" {
+test "an eddy that was under way is canceled, drops nothing, and the pads drift home" {
   var timeline = first_pond_at(200)
   timeline.press(open_water)
   play_to(edit timeline, 500)

@@ -7,7 +7,7 @@ import ../rules/roster { Call, MaleId }
 import ./helpers { are_alike }
 import ./timeline { Timeline }
 
-type Act = press(Vec2) | move(Vec2) | release | let_go | pester | clear | track(Attention)
+type Act = press(Vec2) | move(Vec2) | release | cancel | pester | clear | track(Attention)
 
 data Diary { seed: Int, now: Int = 120, acts: List<(Int, Act)> = [] }
 
@@ -27,7 +27,7 @@ fn Diary.replay(self) -> (Pond, List<Call>) {
         :press(at) => pond.press(at)
         :move(at) => pond.move_hand(at)
         :release => pond.release()
-        :let_go => pond.cancel_press()
+        :cancel => pond.cancel_press()
         :pester => pond.pester_best_singer()
         :clear => pond.clear_decoys()
         :track(count) => pond.set_attention(count)
@@ -120,12 +120,12 @@ fn make(edit timeline: Timeline, edit diary: Diary, gesture: Gesture) {
       timeline.release()
       timeline.look_by(6)
       timeline.toggle_pause()
-      diary.note(:let_go)
+      diary.note(:cancel)
     }
     :go_back(rounds) => {
       diary = look_back(edit timeline, diary, rounds)
       timeline.toggle_pause()
-      diary.note(:let_go)
+      diary.note(:cancel)
       expect timeline.score.flags.all(flag => flag.round * 120 < diary.now)
     }
   }

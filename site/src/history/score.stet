@@ -67,7 +67,9 @@ pub fn Score.latest(self) -> Size { @now / period }
 
 // The first round whose counts may yet change, since a call that's still to come could crowd its
 // last.
-pub fn Score.unsettled(self) -> Size { max(@now - call_ticks, 0) / period }
+fn Score.first_not_final(self) -> Size { max(@now - call_ticks, 0) / period }
+
+pub fn Score.is_final(self, round: Size) -> Bool { round < @first_not_final() }
 
 // As it would be if nothing more happened in this round, which is the same from tick to tick.
 pub fn Score.at_end_of_round(self) -> Score { Score { ..self, now: (@latest() + 1) * period - 1 } }
@@ -148,7 +150,7 @@ pub fn Score.rewind(edit self, round: Size) {
     (k < @abandoned.size) == ((round + k + 1) * 120 + 16 <= old @now)
   }
 
-  @abandoned = List.filled_by(max(@unsettled() - round, 0), k => @share(round + k))
+  @abandoned = List.filled_by(max(@first_not_final() - round, 0), k => @share(round + k))
   @calls.retain(call => call.start <= round * period)
   @flags.retain(flag => flag.round < round)
   @now = round * period

@@ -11,13 +11,14 @@ import ./score { Deed, Score, most_rounds }
 pub type Mode = playing | paused | past(round: Size)
 
 // `openings` has the whole pond as each of the score's rounds began, from the oldest on. Looking at
-// one leaves `present` alone. `touch` is a press on a frog in the past, while it may yet be a tap.
+// one leaves `present` alone. `pending_tap` is a press on a frog in the past, by any device, for as
+// long as it may yet be a tap.
 pub type Timeline {
   pub readonly present: Pond,
   pub readonly score: Score,
   pub readonly mode: Mode = :playing,
   openings: List<Pond>,
-  touch: Hand? = none,
+  pending_tap: Hand? = none,
 }
   // The score ends at the present, so it has no call from a night that was abandoned.
   claim @score.now == @present.habitat.now
@@ -38,8 +39,8 @@ pub type Timeline {
   // No press outlasts a pause or a look at the past, so letting go afterward winds nothing.
   claim @mode is :playing or @present.hand is none
 
-  // A press that's waiting in the past can take hold of the round that's shown.
-  claim if @touch is some(hand) { @mode is :past(_) and @shown().has_grip_of(hand) }
+  // A pending tap is in the past, and can take hold of the round that's shown.
+  claim if @pending_tap is some(hand) { @mode is :past(_) and @shown().has_grip_of(hand) }
 
   // A press stays on the frog that it began on, even as it leaves the past.
   claim every method except [press, take_hold] {
@@ -65,7 +66,7 @@ spec fn Timeline.keeps_openings_of(self, before: Timeline) -> Bool {
 
 // The same round of the same night is shown.
 spec fn Timeline.has_only_looked(self, before: Timeline) -> Bool {
-  identical(self, Timeline { ..before, touch: @touch })
+  identical(self, Timeline { ..before, pending_tap: @pending_tap })
 }
 
 pub fn Timeline.new(take pond: Pond) -> Timeline {
@@ -90,7 +91,7 @@ pub fn Timeline.step(edit self) -> ignorable Bool {
   spec now = old @present.habitat.now + 1
   claim result == (old @mode is :playing)
   claim if @mode is not :playing { @has_only_looked(old self) }
-  claim if old @touch is none { @mode == old @mode }
+  claim if old @pending_tap is none { @mode == old @mode }
   claim if result and now % 120 == 0 { identical(@openings[@openings.size - 1], @present) }
 
   // The score gains just the calls that begin at this tick, and loses none of its rounds'.
@@ -106,8 +107,8 @@ pub fn Timeline.step(edit self) -> ignorable Bool {
   }
 
   if @mode is not :playing {
-    if edit @touch is some(hand) { hand.wait() }
-    @heed_touch()
+    if edit @pending_tap is some(hand) { hand.wait() }
+    @take_hold_unless_tap()
     return false
   }
 
@@ -136,7 +137,7 @@ table deed_of(activity: Activity) -> Deed? {
 
 // A press is timed by the pond's ticks, so one that lasted through a pause would pass for a tap.
 pub fn Timeline.toggle_pause(edit self) {
-  claim identical(@present, (old self).shown().let_go())
+  claim identical(@present, (old self).shown().without_press())
 
   @cancel_press()
   @resume_here()
@@ -151,7 +152,7 @@ pub fn Timeline.look_at(edit self, round: Int) {
 
   // Looking never changes the night, except that it ends a press, as any pause does.
   claim identical(@score, old @score)
-  claim identical(@present, old @present) or identical(@present, (old @present).let_go())
+  claim identical(@present, old @present) or identical(@present, (old @present).without_press())
 
   if round > @score.latest() and @mode is not :past(_) { return }
   @cancel_press()
@@ -166,7 +167,7 @@ pub fn Timeline.look_by(edit self, rounds: Int) {
 // Makes what's shown the present, if it isn't already.
 fn Timeline.resume_here(edit self) {
   claim if old @mode is :past(_) {
-    identical(@present, (old self).shown().let_go())
+    identical(@present, (old self).shown().without_press())
       and @score.calls == (old @score.calls).filter(call => call.start <= @present.habitat.now)
   } else {
     identical(self, old self)
@@ -177,7 +178,7 @@ fn Timeline.resume_here(edit self) {
   @present.cancel_press()
   @openings.truncate(round - @score.oldest + 1)
   @score.rewind(round)
-  (@mode, @touch) = (:paused, none)
+  (@mode, @pending_tap) = (:paused, none)
 }
 
 // ## Changing the pond
@@ -220,18 +221,18 @@ fn Timeline.flag_decoys(edit self, before: [Int]) {
 
 // The press that's under way, in the past or the present.
 pub fn Timeline.hand(self) -> Hand? {
-  if @mode is :past(_) { @touch } else { @present.hand }
+  if @mode is :past(_) { @pending_tap } else { @present.hand }
 }
 
 // No tap could drop a decoy there, and there's nothing to describe or take hold of.
 spec fn is_bare_bank(at: Vec2, pond: Pond) -> Bool {
-  not (shore.depth(at) > 0) and pond.frog_at(at) is none and pond.hand_at(at).grip is :water
+  not (shore.depth(at) > 0) and pond.frog_at(at) is none and pond.hand_at(at).grip is :nothing
 }
 
 // In the past, a press on the bank was most likely meant for a panel.
 pub fn Timeline.ignores_press(self, at: Vec2) -> Bool {
   hand = @shown().hand_at(at)
-  @mode is :past(_) and not shore.is_water(at) and hand.grip is :water and hand.frog is none
+  @mode is :past(_) and not shore.is_water(at) and hand.grip is :nothing and hand.frog is none
 }
 
 pub fn Timeline.press(edit self, at: Vec2) {
@@ -244,15 +245,15 @@ pub fn Timeline.press(edit self, at: Vec2) {
 
   if @ignores_press(at) { return }
   hand = @shown().hand_at(at)
-  if @mode is :past(_) and hand.frog is not none { @touch = hand } else { @take_hold(hand) }
+  if @mode is :past(_) and hand.frog is not none { @pending_tap = hand } else { @take_hold(hand) }
 }
 
 pub fn Timeline.move_hand(edit self, at: Vec2, is_drag: Bool = false) {
-  claim if old @touch is none { @mode == old @mode }
+  claim if old @pending_tap is none { @mode == old @mode }
 
   if @mode is :past(_) {
-    if edit @touch is some(hand) { hand.move_to(at, is_drag) }
-    @heed_touch()
+    if edit @pending_tap is some(hand) { hand.move_to(at, is_drag) }
+    @take_hold_unless_tap()
   } else {
     @present.move_hand(at, is_drag: is_drag)
   }
@@ -262,7 +263,7 @@ pub fn Timeline.release(edit self) {
   claim if old @mode is :past(_) { @has_only_looked(old self) }
   claim if old @present.hand is none { identical(@present, old @present) }
 
-  @touch = none
+  @pending_tap = none
   if @mode is :past(_) { return }
   if @present.winding()?.id is some(id) { @score.flag(:wound(id)) }
   before = @decoy_ids()
@@ -271,13 +272,13 @@ pub fn Timeline.release(edit self) {
 }
 
 pub fn Timeline.cancel_press(edit self) {
-  @touch = none
+  @pending_tap = none
   @present.cancel_press()
 }
 
-// A touch that can no longer be a tap becomes a drag or a hold.
-fn Timeline.heed_touch(edit self) {
-  hand = copy @touch else return
+// A press in the past that can no longer be a tap becomes a drag or a hold.
+fn Timeline.take_hold_unless_tap(edit self) {
+  hand = copy @pending_tap else return
   if not hand.is_tap() { @take_hold(hand) }
 }
 

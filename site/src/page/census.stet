@@ -6,18 +6,18 @@ import ../rules/beat { Phase }
 // Callers whose phases are in the same slot of this many ticks are stacked on the dial.
 const slot_ticks = 4
 
-// A caller on the dial. `rank` is his place in his stack, from 0.
-pub data Mark { phase: Phase, rank: Size, is_decoy: Bool }
+// A caller or a decoy on the dial. `rank` is its place in its stack, from 0.
+pub data Dot { phase: Phase, rank: Size, is_decoy: Bool }
 
-pub data Census { marks: List<Mark>, teams: List<Team>, calling: Size, silent: Size, females: Size }
+pub data Census { dots: List<Dot>, teams: List<Team>, calling: Size, silent: Size, females: Size }
 
 pub fn Census.of(pond: Pond) -> Census {
   callers = pond.males.filter(male => male.role is :calling).map(male => male.song.phase())
-  var marks = List<Mark>()
-  for decoy in pond.decoys { add_mark(edit marks, decoy.phase, true) }
-  for phase in callers { add_mark(edit marks, phase, false) }
+  var dots = List<Dot>()
+  for decoy in pond.decoys { add_dot(edit dots, decoy.phase, true) }
+  for phase in callers { add_dot(edit dots, phase, false) }
   Census {
-    marks,
+    dots,
     teams: teams.find(callers),
     calling: callers.size,
     silent: pond.males.size - callers.size,
@@ -25,7 +25,7 @@ pub fn Census.of(pond: Pond) -> Census {
   }
 }
 
-fn add_mark(edit marks: List<Mark>, phase: Phase, is_decoy: Bool) {
-  rank = marks.count(mark => mark.phase / slot_ticks == phase / slot_ticks)
-  marks.push(Mark { phase, rank, is_decoy })
+fn add_dot(edit dots: List<Dot>, phase: Phase, is_decoy: Bool) {
+  rank = dots.count(dot => dot.phase / slot_ticks == phase / slot_ticks)
+  dots.push(Dot { phase, rank, is_decoy })
 }

@@ -1,9 +1,9 @@
 import ../pond/helpers { open_water, run_for }
 
 test "callers in the same slot are stacked, and others aren't" {
-  var marks = List<Mark>()
-  for phase in [40, 80, 41, 43, 44] { add_mark(edit marks, phase, false) }
-  expect marks.map(mark => mark.rank) == [0, 0, 1, 2, 0]
+  var dots = List<Dot>()
+  for phase in [40, 80, 41, 43, 44] { add_dot(edit dots, phase, false) }
+  expect dots.map(dot => dot.rank) == [0, 0, 1, 2, 0]
 }
 
 test "a decoy is on the dial, but isn't counted as a frog" {
@@ -11,8 +11,8 @@ test "a decoy is on the dial, but isn't counted as a frog" {
   before = Census.of(pond)
   pond.drop_decoy(open_water)
   after = Census.of(pond)
-  expect Census { ..after, marks: before.marks } == before and after.calling + after.silent == 30
-  expect after.marks.size == after.calling + 1 and after.marks.count(mark => mark.is_decoy) == 1
+  expect Census { ..after, dots: before.dots } == before and after.calling + after.silent == 30
+  expect after.dots.size == after.calling + 1 and after.dots.count(dot => dot.is_decoy) == 1
 }
 
 // Frogs come and go all the time in a whole pond, so it's never quite settled.

@@ -65,12 +65,14 @@ pub fn caption(score: Score, round: Size) -> Text {
     "{share.frog_calls.with_noun("frog call", "frog calls")}, {share.with_room} had room"
   }
 
-  before = score.abandoned
-    .first_where(
-      other => other.round == round and other.frog_calls > 0 and round < score.unsettled()
-    )
-    .map(other => " (was {other.with_room} of {other.frog_calls})")
-  "{how_long_ago(score, round)}: {calls}{before else ""}.{account(score.deeds_in(round))}"
+  "{how_long_ago(score, round)}: {calls}{comparison(score, round)}.{account(score.deeds_in(round))}"
+}
+
+// Only final counts are compared. Those that the score kept of the abandoned night all are.
+fn comparison(score: Score, round: Size) -> Text {
+  if not score.is_final(round) { return "" }
+  before = score.abandoned.first_where(share => share.round == round) else return ""
+  if before.frog_calls == 0 { "" } else { " (was {before.with_room} of {before.frog_calls})" }
 }
 
 // A sentence to follow the counts, if the viewer did anything.

@@ -3,7 +3,7 @@
 import math { tau }
 import ../draw/hues
 import ../rules/beat { Gap, Phase, call_ticks, period }
-import ./census { Census, Mark }
+import ./census { Census, Dot }
 
 const rim = 54.0
 const hub = 17.0
@@ -21,7 +21,7 @@ pub view Dial(census: Census, now: Phase, gap: Gap?) {
     for phase in 0..period by 2 { <Tick phase={phase}/> }
     if gap is some(longest) { <Wedge gap={longest}/> }
     <line class="hand" y1={-hub} y2={-rim} transform="rotate({now * 360 / period})"/>
-    for k, mark in census.marks key k { <Dot mark={mark}/> }
+    for k, dot in census.dots key k { <Caller dot={dot}/> }
     <text class="team-count" y="3">"{census.teams.size}"</text>
     <text class="team-word" y="12">
       if census.teams.size == 1 { "team" } else { "teams" }
@@ -54,9 +54,9 @@ view Tick(phase: Phase) {
 }
 
 // A stack runs in from the rim, and its dots close up so that even a tall one stops at the hub.
-view Dot(mark: Mark) {
-  (x, y) = point(mark.phase, hub + (rim - hub - 3.0) * (F64(mark.rank) * -0.15).exp())
-  (r, g, b) = hues.channels(mark.phase)
+view Caller(dot: Dot) {
+  (x, y) = point(dot.phase, hub + (rim - hub - 3.0) * (F64(dot.rank) * -0.15).exp())
+  (r, g, b) = hues.channels(dot.phase)
 
-  <circle class="caller" class.decoy={mark.is_decoy} cx={x} cy={y} r="2.3" fill="rgb({r} {g} {b})"/>
+  <circle class="caller" class.decoy={dot.is_decoy} cx={x} cy={y} r="2.3" fill="rgb({r} {g} {b})"/>
 }

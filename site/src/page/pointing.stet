@@ -26,7 +26,7 @@ pub live pointed_at: Subject? = match (@followed, @pointer) {
 pub live listening = @pointed_at?.listening(stage.pond)
 
 pub live can_grab =
-  @pointer is some(at) and Hand(at, stage.pond.habitat.pads, stage.pond.decoys).grip is not :water
+  @pointer is some(at) and Hand(at, stage.pond.habitat.pads, stage.pond.decoys).grip is not :nothing
 
 pub fn point_at(at: Vec2, is_marker: Bool = false) {
   (@pointer, @shows_marker, @followed) = (at, is_marker, none)

@@ -42,6 +42,11 @@ pub fn step(rounds: Int) {
   stage.look_by(rounds)
 }
 
+fn return_to_present() {
+  @pointed_slot = none
+  stage.return_to_present()
+}
+
 fn slot_under(event: PointerEvent) -> Int {
   (event.x * F64(width) / max(event.width, 1.0)).floor().to_int_clamped(-1, width)
 }
@@ -74,7 +79,11 @@ pub view Sheet() {
     <div class="tools">
       <Tool label="Close the score" icon={icons.x} data-tip-keys="S" on.click={toggle()}/>
       if stage.chosen is not none {
-        <Tool label="Return to the present" icon={icons.skip_forward} on.click={step(most_rounds)}/>
+        <Tool
+          label="Return to the present"
+          icon={icons.skip_forward}
+          on.click={return_to_present()}
+        />
       }
     </div>
   </section>

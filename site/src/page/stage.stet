@@ -28,6 +28,9 @@ pub fn look_at(round: Int) { @timeline.look_at(round) }
 
 pub fn look_by(rounds: Int) { @timeline.look_by(rounds) }
 
+// The present counts as one beyond the latest round.
+pub fn return_to_present() { look_at(@timeline.score.latest() + 1) }
+
 pub fn go_to_another_pond() {
   @seed += 1
   var next = Pond(@seed)

@@ -11,7 +11,8 @@ const tap_ticks = 20
 const tap_slack: F32 = 1.5
 pub const eddy_reach: F32 = 38
 
-pub type Grip = pad(PadId) | decoy(Int) | water
+// A hand holds nothing on open water, on a swimmer or on the bank.
+pub type Grip = pad(PadId) | decoy(Int) | nothing
 
 // What a press amounts to so far. One that's `resting` is no longer a tap but has no effect, as
 // when a pad is held still.
@@ -39,7 +40,7 @@ pub type Hand {
 }
 
 pub fn Hand.new(at: Vec2, pads: [Pad], decoys: [Decoy], frog: Frog? = none) -> Hand {
-  empty = Hand { grip: :water, at, frog, pressed_at: at }
+  empty = Hand { grip: :nothing, at, frog, pressed_at: at }
   for decoy in reverse decoys {
     if (decoy.at - at).length() < decoy_radius {
       return Hand { ..empty, grip: :decoy(decoy.id), offset: decoy.at - at }
@@ -72,7 +73,7 @@ pub fn Hand.activity(self) -> Activity {
     :pad(id) if @has_strayed => :dragging_pad(id)
     :decoy(id) if @has_strayed => :dragging_decoy(id)
     :decoy(id) if @ticks >= tap_ticks => :winding(id)
-    :water if @eddy() > 0 => :stirring
+    :nothing if @eddy() > 0 => :stirring
     _ if @ticks < tap_ticks and not @has_strayed => :tapping
     else => :resting
   }
@@ -82,13 +83,13 @@ pub fn Hand.is_tap(self) -> Bool { @activity() is :tapping }
 
 // How strong the eddy has grown, from 0.0 to 1.0.
 pub fn Hand.eddy(self) -> F32 {
-  if @grip is :water { saturate(F32(@ticks - tap_ticks) / 30) } else { 0 }
+  if @grip is :nothing { saturate(F32(@ticks - tap_ticks) / 30) } else { 0 }
 }
 
 // It's dragging something, or stirring. This doesn't ask `activity`, so that a slip there would be
 // noticed.
 pub spec fn Hand.is_at_work(self) -> Bool {
-  if @grip is :water { @eddy() > 0 } else { @has_strayed }
+  if @grip is :nothing { @eddy() > 0 } else { @has_strayed }
 }
 
 pub fn Hand.step(edit self, edit pads: [Pad], edit decoys: [Decoy]) {

@@ -206,7 +206,7 @@ pub fn Pond.release(edit self) {
 
   if not hand.is_tap() { return }
   match hand.grip {
-    :water => if hand.frog is none and shore.is_water(hand.at) { @drop_decoy(hand.at) }
+    :nothing => if hand.frog is none and shore.is_water(hand.at) { @drop_decoy(hand.at) }
     :decoy(id) => @decoys.retain(decoy => decoy.id != id)
     :pad(_) => {}
   }
@@ -214,8 +214,8 @@ pub fn Pond.release(edit self) {
 
 pub fn Pond.cancel_press(edit self) { @hand = none }
 
-// The same pond, with no press under way.
-pub spec fn Pond.let_go(self) -> Pond { Pond { ..self, hand: none } }
+// The same pond, with any press canceled.
+pub spec fn Pond.without_press(self) -> Pond { Pond { ..self, hand: none } }
 
 // ## Time passing
 
