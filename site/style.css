@@ -1,3 +1,5 @@
+/* First comes how each part looks, then what a small window or a touch screen changes in that, and
+   last where the parts go. */
 @import "stet/look";
 @palette { color: #5fc9a8 }
 
@@ -7,8 +9,11 @@
   --glass: rgb(3 10 14 / 0.72);
   --amber: #ffc978;
   --edge: clamp(0.6rem, 1.6vmin, 1.4rem);
-  --dial: clamp(6.5rem, 20vmin, 12rem);
+  --large-dial: clamp(6.5rem, 20vmin, 12rem);
+  --small-dial: 5.75rem;
 }
+
+/* ## How each part looks */
 
 html, body { margin: 0; height: 100%; overflow: hidden; background: #02060a; }
 main { color: var(--ink); }
@@ -20,13 +25,12 @@ canvas.can-grab:active { cursor: grabbing; }
 
 /* What's only there to be read lets the pointer through to the pond. */
 main > header, .figures, .caption {
-  position: fixed;
   pointer-events: none;
   user-select: none;
   text-shadow: 0 1px 6px #000, 0 0 2px #000;
 }
 
-main > header { display: block; top: var(--edge); left: calc(var(--edge) * 1.3); max-width: 19rem; }
+main > header { position: fixed; display: block; top: var(--edge); left: calc(var(--edge) * 1.3); max-width: 19rem; }
 main > header p { margin: 0.3rem 0 0; font-size: 0.8rem; line-height: 1.35; color: var(--faint); }
 h1 { margin: 0; font: italic 400 clamp(1.2rem, 3.6vmin, 2rem)/1.15 Georgia, serif; }
 
@@ -39,6 +43,7 @@ main.in-the-past > header p { display: none; }
 .past small { font-size: 0.75rem; color: var(--ink); }
 
 .figures {
+  position: fixed;
   top: var(--edge);
   right: calc(var(--edge) * 1.3);
   width: max-content;
@@ -54,9 +59,6 @@ main.in-the-past > header p { display: none; }
 .figures dd { margin: 0; font-size: 1.05rem; font-variant-numeric: tabular-nums; }
 
 .dial {
-  position: fixed;
-  bottom: var(--edge);
-  left: var(--edge);
   width: var(--dial);
   height: var(--dial);
   padding: 0;
@@ -89,13 +91,9 @@ main.in-the-past > header p { display: none; }
 .dial .team-word { font-size: 7.5px; fill: var(--faint); }
 
 .caption {
-  bottom: var(--edge);
-  left: 50%;
-  translate: -50%;
   width: max-content;
-  max-width: calc(100vw - 31rem);
   margin: 0;
-  padding: 0.3rem 0.9rem;
+  padding-block: 0.3rem;
   border-radius: 1rem;
   background: var(--glass);
   font-size: 0.82rem;
@@ -104,9 +102,6 @@ main.in-the-past > header p { display: none; }
 }
 
 .controls {
-  position: fixed;
-  right: var(--edge);
-  bottom: var(--edge);
   display: grid;
   gap: 0.2rem;
   padding: 0.45rem 0.5rem 0.3rem;
@@ -120,7 +115,6 @@ main.in-the-past > header p { display: none; }
 .attention [aria-pressed="true"] { background: var(--primary); color: var(--primary-foreground); }
 
 .score {
-  position: relative;
   container-type: inline-size;
   display: grid;
   grid-template: "legend legend" auto "staff tools" minmax(0, 1fr) "reading reading" auto / minmax(0, 1fr) auto;
@@ -181,16 +175,12 @@ dialog { width: 38rem; background: #07141a; }
 dialog h2 { outline: none; }
 dialog p { color: var(--ink); }
 
+/* ## Touch screens and small windows, whether the score is open or closed */
+
 /* Buttons are larger on a touch screen. */
 @media (pointer: coarse) {
   .attention .segmented { padding: 0; }
   .attention button { min-width: 2.75rem; min-height: 2.75rem; }
-  .caption { max-width: calc(100vw - 39rem); }
-}
-
-/* Without room between the dial and the buttons, the caption goes above them. */
-@media (max-width: 50rem) and (orientation: portrait), (max-width: 40rem), (max-width: 60rem) and (pointer: coarse) {
-  .caption { bottom: calc(var(--dial) + var(--edge) + 0.4rem); max-width: calc(100vw - 1.5rem); }
 }
 
 /* A small window gives the pond all the room that it can. */
@@ -204,86 +194,183 @@ dialog p { color: var(--ink); }
   .figures dd { font-size: 0.9rem; }
 }
 
+/* A phone packs its buttons closer, and keeps the caption within its slot. */
+@media (width <= 430px), (height <= 430px) {
+  .controls { gap: 0; padding: 0.125rem; }
+  .caption { max-height: 100%; overflow: hidden; }
+}
+
 /* The narrowest phones have only just room for the title beside the figures. */
 @media (max-width: 21rem) {
   main > header { max-width: 6.5rem; }
 }
 
-/* A phone gathers the dial, the caption and the buttons in a dock, and the pond is fitted to the
-   room that's left. The caption has a slot of its own, so nothing moves when it changes. */
+/* ## Where the panels go
+
+   On a phone, or with the score open, each panel has a slot in a grid, and the pond is fitted to the
+   .room that's left. No slot's size depends on its words, so the pond stays put as they change.
+   The panels are positioned so that they lie over the canvas. */
+
+.dial, .caption, .controls, .score, .backing { position: relative; }
+.dial { grid-area: dial; align-self: end; }
+.caption { grid-area: caption; place-self: center; max-width: 100%; padding-inline: 0.5rem; }
+.controls { grid-area: controls; place-self: end; }
+.score { grid-area: score; }
+
+/* ### With the score closed */
+
+/* Anything larger than a phone has no grid. The pond fills the window, and the panels float along
+   its bottom edge, with the caption in the width that the dial and the buttons leave. */
+@media (width > 430px) and (height > 430px) {
+  main:not(.scoring) { --dial: var(--large-dial); }
+  main:not(.scoring) :is(.dial, .caption, .controls) { position: fixed; bottom: var(--edge); }
+  main:not(.scoring) .dial { left: var(--edge); }
+  main:not(.scoring) .controls { right: var(--edge); }
+  main:not(.scoring) .caption { left: 50%; translate: -50%; max-width: calc(100vw - 31rem); padding-inline: 0.9rem; }
+
+  @media (pointer: coarse) {
+    main:not(.scoring) .caption { max-width: calc(100vw - 39rem); }
+  }
+
+  /* Where they leave too little, the caption goes above them. */
+  @media (max-width: 50rem) and (orientation: portrait), (max-width: 40rem), (max-width: 60rem) and (pointer: coarse) {
+    main:not(.scoring) .caption { bottom: calc(var(--dial) + var(--edge) + 0.4rem); max-width: calc(100vw - 1.5rem); }
+  }
+}
+
+/* A phone gathers them in a dock, which has one of the three arrangements that follow. */
 @media (width <= 430px), (height <= 430px) {
-  :root { --dial: 5.75rem; }
-  main { position: fixed; inset: 0; display: flex; flex-direction: column; }
-  .room { flex: 1; }
-  .dock {
-    display: grid;
-    grid-template: "caption caption" 2.75rem "dial controls" auto / var(--dial) minmax(0, 1fr);
-    gap: 0.25rem;
-    place-items: end;
-    padding: 0 0.375rem 0.375rem;
-  }
-  .dial, .caption, .controls { position: relative; inset: auto; }
-  .dial { grid-area: dial; }
-  .controls { grid-area: controls; gap: 0; padding: 0.125rem; }
-  .caption {
-    grid-area: caption;
-    place-self: center;
-    translate: none;
-    max-width: 100%;
-    max-height: 100%;
-    overflow: hidden;
-    padding-inline: 0.5rem;
+  main:not(.scoring) { --dial: var(--small-dial); position: fixed; inset: 0; display: flex; flex-direction: column; }
+  main:not(.scoring) .room { flex: 1; }
+  main:not(.scoring) .dock { display: grid; gap: 0.25rem; padding: 0 0.375rem 0.375rem; }
+}
+
+/* Upright, the caption is above the dial and the buttons. */
+@media (width <= 430px) and (aspect-ratio <= 1) {
+  main:not(.scoring) .dock { grid-template: "caption caption" 2.75rem "dial controls" auto / var(--dial) minmax(0, 1fr); }
+
+  /* Where the dial won't fit beside the buttons, it goes above them, beside the caption. */
+  @media (width < 23.5rem) and (pointer: coarse) {
+    main:not(.scoring) .dock { grid-template: "dial caption" var(--dial) "controls controls" auto / var(--dial) minmax(0, 1fr); }
+    main:not(.scoring) .controls { justify-self: stretch; }
   }
 }
 
-/* Where the dial won't fit beside the buttons, it goes above them, beside the caption. */
-@media (width < 23.5rem) and (pointer: coarse), (height <= 430px) and (aspect-ratio >= 2) {
-  .dock { grid-template: "dial caption" var(--dial) "controls controls" auto / var(--dial) minmax(0, 1fr); }
-  .controls { justify-self: stretch; }
-}
-
-/* In a stubby window, that would leave the pond less than two thirds of its length. */
-@media (21rem < width < 23.5rem) and (height <= 37.5rem) and (pointer: coarse) {
-  :root { --dial: 5rem; }
-}
-
-/* A phone on its side has the dock along the bottom, or down the right if it's wide enough. */
+/* On its side, the three are in a row along the bottom. */
 @media (height <= 430px) and (1 < aspect-ratio < 2) {
-  .dock { grid-template: "dial caption controls" var(--dial) / var(--dial) minmax(0, 1fr) auto; }
+  main:not(.scoring) .dock { grid-template: "dial caption controls" var(--dial) / var(--dial) minmax(0, 1fr) auto; }
 }
 
+/* If it's twice as wide as it's high, the dock is to the right of the pond. */
 @media (height <= 430px) and (aspect-ratio >= 2) {
-  main { flex-direction: row; }
-  .dock { align-self: end; width: 17.5rem; }
+  main:not(.scoring) { flex-direction: row; }
+  main:not(.scoring) .dock {
+    align-self: end;
+    width: 17.5rem;
+    grid-template: "dial caption" var(--dial) "controls controls" auto / var(--dial) minmax(0, 1fr);
+  }
+  main:not(.scoring) .controls { justify-self: stretch; }
 }
 
-/* With the score open, every window has a dock and a room. The score's height doesn't depend on
-   what it says, so the pond stays put. */
+/* In a stubby window, a full dial above the buttons would leave the pond less than two thirds of its
+   length. */
+@media (21rem < width < 23.5rem) and (height <= 37.5rem) and (pointer: coarse) {
+  main:not(.scoring) { --dial: 5rem; }
+}
+
+/* ### With the score open
+
+   The whole page is the grid. A window has just one of four arrangements, which is narrow, middling,
+   wide or low, and each gives its own dial, gutter and slots. */
+
 main.scoring {
-  --dial: 5.75rem;
-  --score: clamp(10.5rem, 26vh, 17rem);
-  --gutter: 0.375rem;
+  --slot-gap: calc(var(--gutter) - 0.125rem);
+  --score-height: clamp(10.5rem, 26vh, 17rem);
   position: fixed;
   inset: 0;
   display: grid;
-  grid-template:
-    "room room" minmax(0, 1fr) "caption caption" 2.9rem "score score" var(--score) "dial controls" auto
-    / var(--dial) minmax(0, 1fr);
-  gap: calc(var(--gutter) - 0.125rem);
+  gap: var(--slot-gap);
   padding: 0 var(--gutter) var(--gutter);
 }
-.scoring .room { grid-area: room; margin-left: calc(var(--gutter) * -1); }
 .scoring .dock { display: contents; }
 
-/* A press that just misses the score doesn't fall through to the pond. */
-.scoring .backing { position: relative; grid-area: 2 / 1 / -1 / -1; margin: calc(var(--gutter) * -1); margin-top: 0; }
-.scoring :is(.dial, .caption, .controls) { position: relative; inset: auto; }
-.scoring .dial { grid-area: dial; align-self: end; }
-.scoring .caption { grid-area: caption; place-self: center; translate: none; max-width: 100%; padding-inline: 0.5rem; }
-.scoring .controls { grid-area: controls; place-self: end; }
-.scoring .score { grid-area: score; }
+/* The room takes in the left gutter, so the water can reach that edge of the window. */
+.scoring .room { grid-area: room; margin-left: calc(var(--gutter) * -1); }
 
-/* Where the dial won't fit beside the buttons, it gives way. */
+/* The backing keeps a press that just misses a panel from reaching the pond. It lies behind every row
+   below the room's, and takes in the gutters to reach the window's sides and bottom. */
+.backing { grid-area: 2 / 1 / -1 / -1; margin: 0 calc(var(--gutter) * -1) calc(var(--gutter) * -1); }
+
+/* Narrow: the caption, the score, and then the dial and the buttons are stacked under the pond. */
+@media (width < 40rem) and (height > 32rem), (width < 40rem) and (orientation: portrait) {
+  main.scoring {
+    --dial: var(--small-dial);
+    --gutter: 0.375rem;
+    grid-template:
+      "room    room"     minmax(0, 1fr)
+      "caption caption"  2.9rem
+      "score   score"    var(--score-height)
+      "dial    controls" auto
+      / var(--dial) minmax(0, 1fr);
+  }
+}
+
+/* Middling: the caption goes between the dial and the buttons. */
+@media (40rem <= width < 64rem) and (height > 32rem) {
+  main.scoring {
+    --dial: var(--small-dial);
+    --gutter: 0.375rem;
+    grid-template:
+      "room  room    room"     minmax(0, 1fr)
+      "score score   score"    var(--score-height)
+      "dial  caption controls" auto
+      / var(--dial) minmax(0, 1fr) auto;
+  }
+}
+
+/* Wide: the score goes between the dial and the buttons, and the caption above the buttons. */
+@media (width >= 64rem) and (height > 32rem) {
+  main.scoring {
+    --dial: var(--large-dial);
+    --gutter: var(--edge);
+    grid-template:
+      "room room  room"     minmax(0, 1fr)
+      "dial score caption"  clamp(5.5rem, 19vh, 13rem)
+      "dial score controls" auto
+      / var(--dial) minmax(0, 1fr) min-content;
+  }
+
+  /* The caption wraps to the buttons' width, and doesn't widen their column. */
+  .scoring .caption { width: auto; }
+}
+
+/* Low: the score is beside the pond, above the buttons. */
+@media (height <= 32rem) and (orientation: landscape) {
+  main.scoring {
+    --dial: var(--small-dial);
+    --gutter: 0.375rem;
+    --score-width: max(18.2rem, 44vw);
+    grid-template:
+      "room room    score"    minmax(0, 1fr)
+      "dial caption controls" auto
+      / var(--dial) minmax(0, 1fr) var(--score-width);
+  }
+  .score { margin-top: var(--gutter); }
+  .scoring .controls { justify-self: stretch; }
+
+  /* The room has about the water's shape and sits low, so any spare height goes to the title and the
+     figures. Those keep to the left of the score. */
+  .scoring .room { align-self: end; width: calc(100% + var(--gutter)); max-height: 100%; aspect-ratio: 1.65; }
+  .scoring .figures { right: calc(var(--score-width) + 0.75rem); column-gap: 0.4rem; }
+  main.scoring > header { max-width: 5.2rem; }
+
+  /* The score is in the room's row here. So the backing reaches up across the gap between the rows,
+     and runs on behind the score to the window's top, with a gutter to each side of it. */
+  .backing { margin-top: calc(var(--slot-gap) * -1); }
+  .backing::before { content: ""; position: absolute; right: 0; bottom: 100%; width: calc(var(--score-width) + var(--gutter) * 2); height: 100vh; }
+}
+
+/* On the narrowest touch screens, the dial won't fit beside the buttons, and gives way. */
 @media (width < 23.5rem) and (pointer: coarse) {
   .scoring .dial { display: none; }
   .scoring .controls { grid-column: 1 / -1; justify-self: stretch; }
@@ -292,30 +379,9 @@ main.scoring {
   .reading { line-height: 1.1; }
 }
 
-/* Where there's width enough, the caption goes between the dial and the buttons. */
-@media (width >= 40rem) {
-  main.scoring {
-    grid-template:
-      "room room room" minmax(0, 1fr) "score score score" var(--score) "dial caption controls" auto
-      / var(--dial) minmax(0, 1fr) auto;
-  }
-}
-
-/* A wide window has the score there instead. */
-@media (width >= 64rem) and (height > 32rem) {
-  main.scoring {
-    --dial: clamp(6.5rem, 20vmin, 12rem);
-    --gutter: var(--edge);
-    grid-template:
-      "room room room" minmax(0, 1fr) "dial score caption" clamp(5.5rem, 19vh, 13rem) "dial score controls" auto
-      / var(--dial) minmax(0, 1fr) min-content;
-  }
-  .scoring .caption { width: auto; }
-}
-
-/* An upright one has a strip of bank beside the pond, whose water is 95.4 by 161.4 units, as in
-   lens.stet. The figures stand there in a column, unless it's too narrow for their words, or so wide
-   that they're on it already. */
+/* Any upright window has a strip of bank beside the pond, whose water is 95.4 by 161.4 units, as in
+   lens.stet. It runs from the water across the right gutter. The figures stand there in a column,
+   unless it's too narrow for their words, or so wide that they're on it already. */
 @media (aspect-ratio < 1) {
   .scoring .room { position: relative; container-type: size; pointer-events: none; }
   .scoring .bank {
@@ -333,21 +399,4 @@ main.scoring {
     max-width: calc(100cqw - 0.25rem);
     row-gap: 0.3rem;
   }
-}
-
-/* A low one has it beside the pond, over the buttons, and the figures move out of its way. */
-@media (height <= 32rem) and (orientation: landscape) {
-  main.scoring {
-    --side: max(18.2rem, 44vw);
-    grid-template: "room room score" minmax(0, 1fr) "dial caption controls" auto / var(--dial) minmax(0, 1fr) var(--side);
-  }
-  .scoring .room { align-self: end; width: calc(100% + var(--gutter)); max-height: 100%; aspect-ratio: 1.65; }
-  .scoring .score { margin-top: var(--gutter); }
-
-  /* The backing reaches up to the score, and runs on behind it. */
-  .scoring .backing { margin-top: calc(0.125rem - var(--gutter)); }
-  .scoring .backing::before { content: ""; position: absolute; right: 0; bottom: 100%; width: calc(var(--side) + var(--gutter) * 2); height: 100vh; }
-  .scoring .controls { justify-self: stretch; }
-  .scoring .figures { right: calc(var(--side) + 0.75rem); column-gap: 0.4rem; }
-  main.scoring > header { max-width: 5.2rem; }
 }
