@@ -32,6 +32,7 @@ pub fn point_at(at: Vec2, is_marker: Bool = false) {
   (@pointer, @shows_marker, @followed) = (at, is_marker, none)
 }
 
+// The mouse leaving the pond takes nothing from the marker.
 pub fn forget_mouse() {
   if not @shows_marker { @pointer = none }
 }
@@ -40,6 +41,7 @@ pub fn forget_marker() {
   if @shows_marker { (@pointer, @shows_marker) = (none, false) }
 }
 
+// None stops following.
 pub fn follow(frog: Frog?) { @followed = frog }
 
 // A female who has left isn't followed again in the past. Nor is one who hasn't come yet, once the

@@ -1,5 +1,4 @@
-// The night that's on show. Only a var's own file can change it, so each change has a function
-// here.
+// The night that's on show. Only this file can change it, so each change has a function here.
 import shading { Vec2 }
 import ../history/timeline { Timeline }
 import ../pond/habitat { Attention }
