@@ -10,6 +10,25 @@ with test_tabs
 
 fn figures(outing: Outing) -> List<Text> { outing.tab.texts(css(".figures dd")) }
 
+test "the first visit in README.md goes as it says" {
+  set_time_limit(8m)
+  var outing = Outing()
+  tab = outing.tab
+  outing.pass_frames(240)
+  for key in ["p", "s"] { tab.press(key) }
+  outing.click_column(0)
+  for _ in 0..11 { tab.press("]") }
+  expect tab.texts(css(".dial text")) == ["3", "teams"]
+  expect outing.reading().ends_with(": 24 frog calls, 15 had room.")
+
+  for key in ["d", "d", "d", "d", "d", "p"] { tab.press(key) }
+  outing.pass_frames(40)
+  tab.press("p")
+  expect tab.count(css("[data-round='12'] .flag")) == 1
+  expect outing.reading_of(13 * 120) == "23 frog calls, 9 had room (was 15 of 23)."
+  expect tab.attribute(css(".abandoned"), "d") != ""
+}
+
 test "five decoys can be tried from an earlier round, compared, and taken back" {
   set_time_limit(8m)
   var outing = Outing()
