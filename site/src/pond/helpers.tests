@@ -11,7 +11,8 @@ import ./shore
 pub const open_water: Vec2 = vec2(-24, 0)
 
 // A male of the first pond for tests that point at a caller, tap him or drag him. He's on this pad,
-// far from `open_water`, and stays there if he's left alone. The test below has the details.
+// far from `open_water`, and left alone he stays for 22 seconds or more. The test below checks
+// that.
 pub const steady_caller: MaleId = 0
 pub const steady_pad: PadId = 0
 
